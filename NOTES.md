@@ -1,0 +1,15 @@
+# Notes
+
+## Open questions
+- **Should a mark reach copies that were made before it?** Here it doesn't. Bytes that are copied or compacted while they're ordinary leave an ordinary original behind, and marking one of the two doesn't wipe the other. To reach it, the pool would have to wipe or track ordinary bytes, which SPEC.md says cost nothing. So mark before you copy, or add the bytes as secret.
+- **What is a view?** Here it's a run of bytes in one chunk that a chain holds. A chain is a sequence of views, and the audit has a line for each.
+
+## Rules that must always hold
+1. A secret byte that no view covers is zero in the pool, by the time the call that let go of it returns.
+2. Wiping never changes a byte that someone can still read.
+3. A secret byte stays secret through every slice, split, join, copy and compaction.
+4. A dump never reveals a marked byte.
+5. The audit lists every surviving view, and nothing else.
+6. Ordinary bytes are never wiped.
+
+## Other rules
