@@ -1,0 +1,42 @@
+fn span(start: Size, end: Size) -> Span { Span { start, end } }
+
+test "only the secret bytes that lose their last view are wiped" {
+  var marks = Marks.new(), bytes = copy "abcdefgh".bytes
+  marks.push(span(2, 6))
+  marks.cover(span(3, 4))
+  expect marks.uncover(span(0, 8), edit bytes) == 3
+  expect bytes == ['a', 'b', 0, 'd', 0, 0, 'g', 'h']
+  expect marks.within(span(0, 8)) == [span(3, 4)]
+}
+
+test "secrets are clipped to the span that's asked about, and counted from its start" {
+  var marks = Marks.new()
+  for secret in [span(0, 3), span(4, 5), span(6, 9)] { marks.push(secret) }
+  expect marks.within(span(2, 7)) == [span(0, 1), span(2, 3), span(4, 5)]
+  expect marks.within(span(3, 4)).is_empty() and marks.within(span(1, 1)).is_empty()
+}
+
+test "views that come and go leave a secret in one run" {
+  var marks = Marks.new(), bytes = [u8(7); 100]
+  marks.push(span(0, 100))
+  for at in 0..98 {
+    marks.cover(span(at, at + 3))
+    expect marks.uncover(span(at, at + 3), edit bytes) == 0
+  }
+
+  expect marks.runs == [Run { start: 0, end: 100, views: 1 }]
+}
+
+type Position = Int where 0 <= it <= 12
+
+test "a late mark counts the views that are already there" (ends: List<(Position, Position)>) {
+  var views = [span(0, 12)].list(), marks = Marks.new()
+  for (a, b) in ends { views.push(span(min(a, b), max(a, b))) }
+  marks.mark(span(4, 6), views)
+  marks.mark(span(2, 10), views)
+  for at in 0..12 {
+    counts = marks.runs.filter(run => run.start <= at < run.end).map(run => run.views)
+    expected = views.count(view => view.start <= at < view.end)
+    if 2 <= at < 10 { expect counts == [expected] } else { expect counts.is_empty() }
+  }
+}
