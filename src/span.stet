@@ -4,3 +4,10 @@ pub data Span { start: Size, end: Size } where start <= end
 pub fn Span.size(self) -> Size { @end - @start }
 
 pub fn Span.has(self, at: Int) -> Bool { @start <= at < @end }
+
+// Returns the part between two offsets from the start.
+pub fn Span.part(self, from: Size, to: Size) -> Span {
+  require from <= to <= @size()
+
+  Span { start: @start + from, end: @start + to }
+}
