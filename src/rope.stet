@@ -1,0 +1,90 @@
+// The contents of one chain: a sequence of views, which is searched by offset in logarithmic time.
+
+import ./arena { Arena, View }
+import ./span { Span }
+
+// A view, and where it stands in its rope. The first piece can start at any number, so that the
+// others needn't be renumbered when the front changes.
+data Piece { start: Int, end: Int, view: View }
+
+// Each piece starts where the one before it ends, and none is empty.
+pub type Rope { pieces: Deque<Piece> }
+
+pub fn Rope.new() -> Rope { Rope { pieces: Deque() } }
+
+pub fn Rope.size(self) -> Size {
+  if @pieces.is_empty() { 0 } else { @pieces[@pieces.size - 1].end - @pieces[0].start }
+}
+
+// Calls visit with each view that a range of the rope touches, and the span of its chunk that's in
+// the range.
+pub fn Rope.each_part<E>(self, arena: Arena, range: Span, visit: fn(View, Span) fails E) fails E {
+  indexes = @indexes_of(range)
+  for index in indexes.start..indexes.end {
+    visit(@pieces[index].view, @part_at(arena, index, range))
+  }
+}
+
+pub fn Rope.append(edit self, edit arena: Arena, bytes: [u8], is_secret: Bool) {
+  var rest = bytes
+  while not rest.is_empty() {
+    decreases rest.size
+
+    size = min(rest.size, arena.make_room(1))
+    whole = [Span { start: 0, end: size }]
+    (view, added) = @grow(edit arena, size, whole[..Int(is_secret)])
+    arena.chunks[view.chunk].write(added, rest[..size])
+    rest = rest[size..]
+  }
+}
+
+// Lets go of every byte.
+pub fn Rope.clear(edit self, edit arena: Arena) {
+  for piece in @pieces { arena.release(piece.view) }
+  @pieces.clear()
+}
+
+// Adds bytes from the open chunk, which the caller has made room for and then has to write. Returns
+// the view that covers them, and where they are in its chunk.
+fn Rope.grow(edit self, edit arena: Arena, size: Size, secrets: [Span]) -> (View, Span) {
+  if not (@pieces.last() is some(piece) and arena.can_grow(piece.view)) {
+    @push_back(arena.start_view(), 0)
+  }
+
+  edit last = @pieces[@pieces.size - 1]
+  last.end += size
+  (last.view, arena.chunks[last.view.chunk].grow(last.view.slot, size, secrets))
+}
+
+fn Rope.push_back(edit self, view: View, size: Size) {
+  start = @pieces.last()?.end else 0
+  @pieces.push_back(Piece { start, end: start + size, view })
+}
+
+// Returns the index of the piece that holds the byte at an offset.
+fn Rope.index_of(self, offset: Size) -> Size {
+  at = @pieces[0].start + offset
+  var low = 0, high = @pieces.size - 1
+  while low < high {
+    decreases high - low
+
+    middle = low + (high - low) / 2
+    if @pieces[middle].end <= at { low = middle + 1 } else { high = middle }
+  }
+
+  low
+}
+
+// Returns the indexes of the pieces that a range touches.
+fn Rope.indexes_of(self, range: Span) -> Span {
+  if range.size() == 0 { return Span { start: 0, end: 0 } }
+  Span { start: @index_of(range.start), end: @index_of(range.end - 1) + 1 }
+}
+
+// Returns the span of a piece's chunk that's in a range of the rope.
+fn Rope.part_at(self, arena: Arena, index: Size, range: Span) -> Span {
+  piece = @pieces[index]
+  offset = piece.start - @pieces[0].start
+  span = arena.span(piece.view)
+  span.part(max(range.start - offset, 0), min(range.end - offset, span.size()))
+}

@@ -1,0 +1,65 @@
+fn Pool.text(self, chain: Chain) -> Text {
+  var bytes = List<u8>()
+  @expose(chain, 0, chain.size, part => bytes.extend(part))
+  bytes.utf8_lossy()
+}
+
+// Returns all that the pool holds, with a dot for each zero and a bar between chunks.
+fn Pool.memory(self) -> Text {
+  whole = Span { start: 0, end: @arena.chunk_size }
+  @arena.chunks.map(chunk => chunk.bytes_in(whole).replace([0], ".").utf8_lossy()).join("|")
+}
+
+// Returns a chain that holds "pw=hunter2;", with the password marked.
+fn Pool.login(edit self) -> Chain {
+  var chain = @new_chain("login")
+  @append(edit chain, "pw=")
+  @append_secret(edit chain, "hunter2")
+  @append(edit chain, ";")
+  chain
+}
+
+test "a chain reads back what was appended, whatever the chunk size" {
+  var pool = Pool.new(each(1, 2, 5, 11, 4096))
+  login = pool.login()
+  expect login.size == 11 and pool.text(login) == "pw=hunter2;"
+  pool.release(login)
+}
+
+test "a range is exposed a view at a time" {
+  var pool = Pool.new(4), parts = List<Text>()
+  login = pool.login()
+  pool.expose(login, 3, 10, part => parts.push(part.utf8_lossy()))
+  expect parts == ["h", "unte", "r2"]
+  pool.release(login)
+}
+
+test "a release wipes the secret, and leaves the ordinary bytes" {
+  var pool = Pool.new(4)
+  login = pool.login()
+  expect pool.memory() == "pw=h|unte|r2;."
+  pool.release(login)
+  expect pool.memory() == "pw=.|....|..;."
+}
+
+test "a release leaves another chain's secret in the same chunk" {
+  var pool = Pool.new(24)
+  first = pool.login()
+  second = pool.login()
+  pool.release(first)
+  expect pool.memory() == "pw=.......;pw=hunter2;.."
+  pool.release(second)
+}
+
+test "a steady turnover of chains needs no more memory" {
+  var pool = Pool.new(4)
+  for _ in 0..100 { pool.release(pool.login()) }
+  expect pool.arena.chunks.size == 3 and pool.entries.size == 1
+}
+
+test "a pool knows its own chains" {
+  var ours = Pool.new(), theirs = Pool.new()
+  chain = ours.new_chain("ours")
+  expect ours.owns(chain) and not theirs.owns(chain)
+  ours.release(chain)
+}
