@@ -70,6 +70,45 @@ pub fn Pool.append_secret(edit self, edit chain: Chain, bytes: [u8]) {
   chain.size += bytes.size
 }
 
+// Marks a range as secret. The mark is on the bytes, so it holds in every chain that shares them.
+// It doesn't reach a copy that has already been made.
+pub fn Pool.mark_secret(edit self, chain: Chain, from: Size, to: Size) {
+  require @owns(chain), from <= to <= chain.size
+
+  @entries[chain.number].rope.mark(edit @arena, Span { start: from, end: to })
+}
+
+// Returns a new chain that shares a range of this one. No bytes are copied, and either chain can
+// outlive the other.
+pub fn Pool.slice(edit self, chain: Chain, from: Size, to: Size, label: Str) -> Chain {
+  require @owns(chain), from <= to <= chain.size
+
+  var sliced = @new_chain(label)
+  @entries.edit_two(sliced.number, chain.number, (target, source) => {
+    target.rope.append_shared(edit @arena, source.rope, Span { start: from, end: to })
+  })
+
+  sliced.size = to - from
+  sliced
+}
+
+// Removes a chain's first bytes, and wipes the secret ones that no other view covers.
+pub fn Pool.drop_front(edit self, edit chain: Chain, size: Size) {
+  require @owns(chain), size <= chain.size
+
+  @entries[chain.number].rope.drop_front(edit @arena, size)
+  chain.size -= size
+}
+
+// Keeps only a chain's first bytes. Of the rest, it wipes the secret ones that no other view
+// covers.
+pub fn Pool.truncate(edit self, edit chain: Chain, size: Size) {
+  require @owns(chain), size <= chain.size
+
+  @entries[chain.number].rope.truncate(edit @arena, size)
+  chain.size = size
+}
+
 // Lends a range's bytes to `visit`, secrets included, a view at a time and with no copy. It stops
 // if `visit` fails. A copy that `visit` makes is outside the pool, and won't be masked or wiped.
 pub fn Pool.expose<E>(self, chain: Chain, from: Size, to: Size, visit: fn([u8]) fails E) fails E {

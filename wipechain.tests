@@ -63,3 +63,42 @@ test "a pool knows its own chains" {
   expect ours.owns(chain) and not theirs.owns(chain)
   ours.release(chain)
 }
+
+test "a slice keeps just its own part of a secret alive" {
+  var pool = Pool.new(4)
+  login = pool.login()
+  middle = pool.slice(login, 5, 9, "middle")
+  pool.release(login)
+  expect pool.text(middle) == "nter" and pool.memory() == "pw=.|.nte|r.;."
+  pool.release(middle)
+  expect pool.memory() == "pw=.|....|..;."
+}
+
+test "trimming either end wipes what it cuts off" {
+  var pool = Pool.new(4), login = pool.login()
+  pool.drop_front(edit login, 5)
+  expect pool.memory() == "pw=.|.nte|r2;."
+  pool.truncate(edit login, 2)
+  expect pool.text(login) == "nt" and pool.memory() == "pw=.|.nt.|..;."
+  pool.release(login)
+}
+
+test "a mark that's made through a slice holds in the chain that it came from" {
+  var pool = Pool.new(8), message = pool.new_chain("message")
+  pool.append(edit message, "pin=1234;")
+  pin = pool.slice(message, 4, 8, "pin")
+  pool.mark_secret(pin, 0, 4)
+  pool.release(pin)
+  expect pool.text(message) == "pin=1234;"
+  pool.release(message)
+  expect pool.memory() == "pin=....|;......."
+}
+
+test "appending to a chain and to its slice doesn't mix them up" {
+  var pool = Pool.new(), login = pool.login(), twin = pool.slice(login, 0, login.size, "twin")
+  pool.append(edit twin, "twin")
+  pool.append(edit login, "login")
+  expect pool.text(twin) == "pw=hunter2;twin" and pool.text(login) == "pw=hunter2;login"
+  pool.release(twin)
+  pool.release(login)
+}

@@ -44,6 +44,11 @@ pub fn Arena.start_view(edit self) -> View {
   View { chunk: @open, slot: @chunks[@open].start_view() }
 }
 
+// Shrinks a view to the bytes between two offsets from its start.
+pub fn Arena.narrow(edit self, view: View, from: Size, to: Size) {
+  @chunks[view.chunk].narrow(view.slot, @span(view).part(from, to))
+}
+
 pub fn Arena.release(edit self, view: View) {
   @chunks[view.chunk].release(view.slot)
   if view.chunk != @open and @chunks[view.chunk].is_idle() { @idle.push(view.chunk) }

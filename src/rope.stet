@@ -38,6 +38,58 @@ pub fn Rope.append(edit self, edit arena: Arena, bytes: [u8], is_secret: Bool) {
   }
 }
 
+pub fn Rope.mark(self, edit arena: Arena, range: Span) {
+  indexes = @indexes_of(range)
+  for index in indexes.start..indexes.end {
+    part = @part_at(arena, index, range)
+    arena.chunks[@pieces[index].view.chunk].mark(part)
+  }
+}
+
+// Adds new views of a range of another rope.
+pub fn Rope.append_shared(edit self, edit arena: Arena, source: Rope, range: Span) {
+  indexes = source.indexes_of(range)
+  for index in indexes.start..indexes.end {
+    chunk = source.pieces[index].view.chunk
+    part = source.part_at(arena, index, range)
+    @push_back(View { chunk, slot: arena.chunks[chunk].share(part) }, part.size())
+  }
+}
+
+// Lets go of the first bytes.
+pub fn Rope.drop_front(edit self, edit arena: Arena, size: Size) {
+  if size == 0 { return }
+  cut = @pieces[0].start + size
+  while @pieces.first() is some(piece) and piece.end <= cut {
+    decreases @pieces.size
+
+    arena.release(piece.view)
+    @pieces.pop_front()
+  }
+
+  if edit @pieces.first() is some(piece) and piece.start < cut {
+    arena.narrow(piece.view, cut - piece.start, piece.end - piece.start)
+    piece.start = cut
+  }
+}
+
+// Lets go of all but the first bytes.
+pub fn Rope.truncate(edit self, edit arena: Arena, size: Size) {
+  if @pieces.is_empty() { return }
+  cut = @pieces[0].start + size
+  while @pieces.last() is some(piece) and piece.start >= cut {
+    decreases @pieces.size
+
+    arena.release(piece.view)
+    @pieces.pop_back()
+  }
+
+  if edit @pieces.last() is some(piece) and piece.end > cut {
+    arena.narrow(piece.view, 0, cut - piece.start)
+    piece.end = cut
+  }
+}
+
 // Lets go of every byte.
 pub fn Rope.clear(edit self, edit arena: Arena) {
   for piece in @pieces { arena.release(piece.view) }
