@@ -92,6 +92,32 @@ pub fn Pool.slice(edit self, chain: Chain, from: Size, to: Size, label: Str) -> 
   sliced
 }
 
+// Moves a chain's first bytes to a new chain, and returns that. No bytes are copied.
+pub fn Pool.split_front(edit self, edit chain: Chain, size: Size, label: Str) -> Chain {
+  require @owns(chain), size <= chain.size
+
+  var front = @new_chain(label)
+  @entries.edit_two(front.number, chain.number, (target, source) => {
+    source.rope.split_front(edit @arena, size, edit target.rope)
+  })
+
+  front.size = size
+  chain.size -= size
+  front
+}
+
+// Moves all of `tail` to the end of a chain. No bytes are copied.
+pub fn Pool.join(edit self, edit chain: Chain, take tail: Chain) {
+  require @owns(chain), @owns(tail)
+
+  @entries.edit_two(chain.number, tail.number, (target, source) => {
+    target.rope.join(edit source.rope)
+  })
+
+  chain.size += tail.size
+  @release(tail)
+}
+
 // Removes a chain's first bytes, and wipes the secret ones that no other view covers.
 pub fn Pool.drop_front(edit self, edit chain: Chain, size: Size) {
   require @owns(chain), size <= chain.size

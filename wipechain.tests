@@ -102,3 +102,32 @@ test "appending to a chain and to its slice doesn't mix them up" {
   pool.release(twin)
   pool.release(login)
 }
+
+test "a chain can be split anywhere, and joined again" {
+  var pool = Pool.new(each(1, 4, 16)), rest = pool.login()
+  at = each(0..=11)
+  var front = pool.split_front(edit rest, at, "front")
+  expect pool.text(front) == "pw=hunter2;"[..at] and pool.text(rest) == "pw=hunter2;"[at..]
+  pool.join(edit front, rest)
+  expect pool.text(front) == "pw=hunter2;"
+  pool.release(front)
+  expect pool.memory().replace("|", "").starts_with("pw=.......;")
+}
+
+test "each side of a split is wiped when it's released" {
+  var pool = Pool.new(12), rest = pool.login()
+  pool.release(pool.split_front(edit rest, 6, "front"))
+  expect pool.memory() == "pw=...ter2;."
+  pool.release(rest)
+  expect pool.memory() == "pw=.......;."
+}
+
+test "a chain that holds a secret twice keeps it until both are gone" {
+  var pool = Pool.new(12), login = pool.login()
+  again = pool.slice(login, 3, 10, "again")
+  pool.join(edit login, again)
+  pool.drop_front(edit login, 11)
+  expect pool.text(login) == "hunter2"
+  pool.release(login)
+  expect pool.memory() == "pw=.......;."
+}

@@ -44,6 +44,12 @@ pub fn Arena.start_view(edit self) -> View {
   View { chunk: @open, slot: @chunks[@open].start_view() }
 }
 
+// Cuts a view down to its first bytes, and returns a new view of the rest.
+pub fn Arena.split(edit self, view: View, size: Size) -> View {
+  at = @span(view).start + size
+  View { chunk: view.chunk, slot: @chunks[view.chunk].split(view.slot, at) }
+}
+
 // Shrinks a view to the bytes between two offsets from its start.
 pub fn Arena.narrow(edit self, view: View, from: Size, to: Size) {
   @chunks[view.chunk].narrow(view.slot, @span(view).part(from, to))

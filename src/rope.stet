@@ -56,6 +56,43 @@ pub fn Rope.append_shared(edit self, edit arena: Arena, source: Rope, range: Spa
   }
 }
 
+// Moves the first bytes to an empty rope. Only the side with fewer pieces is touched.
+pub fn Rope.split_front(edit self, edit arena: Arena, size: Size, edit front: Rope) {
+  if size == 0 { return }
+  count = @index_of(size - 1) + 1
+  others = @pieces.size - count
+  if count <= others {
+    for _ in 0..count { front.pieces.push_back(@pieces.remove(0)) }
+  } else {
+    swap(edit @pieces, edit front.pieces)
+    for _ in 0..others {
+      @pieces.push_front(front.pieces.remove(front.pieces.size - 1))
+    }
+  }
+
+  // The last piece that moved may reach past the cut.
+  excess = front.size() - size
+  if excess == 0 { return }
+  edit last = front.pieces[count - 1]
+  last.end -= excess
+  @push_front(arena.split(last.view, last.end - last.start), excess)
+}
+
+// Moves all of another rope to the end of this one. Only the side with fewer pieces is touched.
+pub fn Rope.join(edit self, edit tail: Rope) {
+  if tail.pieces.size > @pieces.size {
+    swap(edit @pieces, edit tail.pieces)
+    for index in reverse 0..tail.pieces.size {
+      piece = tail.pieces[index]
+      @push_front(piece.view, piece.end - piece.start)
+    }
+  } else {
+    for piece in tail.pieces { @push_back(piece.view, piece.end - piece.start) }
+  }
+
+  tail.pieces.clear()
+}
+
 // Lets go of the first bytes.
 pub fn Rope.drop_front(edit self, edit arena: Arena, size: Size) {
   if size == 0 { return }
@@ -111,6 +148,11 @@ fn Rope.grow(edit self, edit arena: Arena, size: Size, secrets: [Span]) -> (View
 fn Rope.push_back(edit self, view: View, size: Size) {
   start = @pieces.last()?.end else 0
   @pieces.push_back(Piece { start, end: start + size, view })
+}
+
+fn Rope.push_front(edit self, view: View, size: Size) {
+  end = @pieces.first()?.start else size
+  @pieces.push_front(Piece { start: end - size, end, view })
 }
 
 // Returns the index of the piece that holds the byte at an offset.
