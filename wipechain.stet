@@ -92,6 +92,29 @@ pub fn Pool.slice(edit self, chain: Chain, from: Size, to: Size, label: Str) -> 
   sliced
 }
 
+// Returns a new chain with its own copy of a range, in as few views as the chunk size allows. The
+// copy of a secret byte is secret.
+pub fn Pool.duplicate(edit self, chain: Chain, from: Size, to: Size, label: Str) -> Chain {
+  require @owns(chain), from <= to <= chain.size
+
+  var duplicate = @new_chain(label)
+  @entries.edit_two(duplicate.number, chain.number, (target, source) => {
+    target.rope.append_copy(edit @arena, source.rope, Span { start: from, end: to })
+  })
+
+  duplicate.size = to - from
+  duplicate
+}
+
+// Copies a chain into as few views as the chunk size allows, and lets go of the old ones. Secret
+// bytes stay secret, and the originals are wiped unless another chain holds them. Ordinary bytes
+// aren't wiped, so mark a secret before you compact it.
+pub fn Pool.compact(edit self, chain: Chain) {
+  require @owns(chain)
+
+  @entries[chain.number].rope.compact(edit @arena)
+}
+
 // Moves a chain's first bytes to a new chain, and returns that. No bytes are copied.
 pub fn Pool.split_front(edit self, edit chain: Chain, size: Size, label: Str) -> Chain {
   require @owns(chain), size <= chain.size

@@ -131,3 +131,33 @@ test "a chain that holds a secret twice keeps it until both are gone" {
   pool.release(login)
   expect pool.memory() == "pw=.......;."
 }
+
+test "a duplicate's secret is wiped too, and apart from the original" {
+  var pool = Pool.new(20)
+  login = pool.login()
+  duplicate = pool.duplicate(login, 1, 6, "duplicate")
+  expect pool.memory() == "pw=hunter2;w=hun...."
+  pool.release(login)
+  expect pool.memory() == "pw=.......;w=hun...."
+  pool.release(duplicate)
+  expect pool.memory() == "pw=.......;w=......."
+}
+
+test "compacting gathers a chain into one view, and wipes where its secret was" {
+  var pool = Pool.new(12), rest = pool.login(), parts = List<Text>()
+  front = pool.split_front(edit rest, 6, "front")
+  pool.join(edit rest, front)
+  pool.compact(rest)
+  pool.expose(rest, 0, rest.size, part => parts.push(part.utf8_lossy()))
+  expect parts == ["ter2;pw=hun"] and pool.memory() == "pw=.......;.|ter2;pw=hun."
+  pool.release(rest)
+  expect pool.memory() == "pw=.......;.|....;pw=...."
+}
+
+test "compacting a long chain reuses its chunks as it goes" {
+  var pool = Pool.new(4), chain = pool.new_chain("long")
+  pool.append_secret(edit chain, "0123456789".repeat(40))
+  pool.compact(chain)
+  expect pool.text(chain) == "0123456789".repeat(40) and pool.arena.chunks.size == 101
+  pool.release(chain)
+}

@@ -34,6 +34,12 @@ pub fn Arena.make_room(edit self, size: Size) -> ignorable Size {
   @chunks[@open].room()
 }
 
+// Opens another chunk if the next `size` bytes would otherwise be spread over more chunks than they
+// need.
+pub fn Arena.make_room_for_fewest_views(edit self, size: Size) {
+  if size > 0 { @make_room((size - 1) % @chunk_size + 1) }
+}
+
 // Whether a view ends where the next bytes will go.
 pub fn Arena.can_grow(self, view: View) -> Bool {
   view.chunk == @open and @chunks[@open].can_grow(view.slot)
@@ -42,6 +48,19 @@ pub fn Arena.can_grow(self, view: View) -> Bool {
 // Adds an empty view where the next bytes will go.
 pub fn Arena.start_view(edit self) -> View {
   View { chunk: @open, slot: @chunks[@open].start_view() }
+}
+
+// Copies bytes straight from one span to another, so that no secret passes through a buffer.
+pub fn Arena.copy_bytes(edit self, from_chunk: Size, from: Span, to_chunk: Size, to: Span) {
+  if from_chunk == to_chunk {
+    @chunks[to_chunk].copy_within(from, to)
+  } else {
+    @chunks.edit_two(
+      from_chunk,
+      to_chunk,
+      (source, target) => target.write(to, source.bytes_in(from)),
+    )
+  }
 }
 
 // Cuts a view down to its first bytes, and returns a new view of the rest.

@@ -60,6 +60,12 @@ pub fn Chunk.write(edit self, span: Span, bytes: [u8]) {
   @bytes[span.start..span.end].copy_from(bytes)
 }
 
+pub fn Chunk.copy_within(edit self, from: Span, to: Span) {
+  require from.size() == to.size()
+
+  @bytes.copy_items(from.start, to.start, to.size())
+}
+
 // Adds a view of bytes that another view covers.
 pub fn Chunk.share(edit self, span: Span) -> Slot {
   @marks.cover(span)

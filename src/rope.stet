@@ -56,6 +56,29 @@ pub fn Rope.append_shared(edit self, edit arena: Arena, source: Rope, range: Spa
   }
 }
 
+// Adds a copy of a range of another rope, with its marks.
+pub fn Rope.append_copy(edit self, edit arena: Arena, source: Rope, range: Span) {
+  arena.make_room_for_fewest_views(range.size())
+  indexes = source.indexes_of(range)
+  for index in indexes.start..indexes.end {
+    part = source.part_at(arena, index, range)
+    @copy_part(edit arena, source.pieces[index].view.chunk, part)
+  }
+}
+
+// Replaces the pieces with a copy of their bytes and marks. Each is released as soon as it has been
+// copied, so that its chunk can hold the later ones.
+pub fn Rope.compact(edit self, edit arena: Arena) {
+  arena.make_room_for_fewest_views(@size())
+  var packed = Rope.new()
+  for piece in @pieces {
+    packed.copy_part(edit arena, piece.view.chunk, arena.span(piece.view))
+    arena.release(piece.view)
+  }
+
+  swap(edit @pieces, edit packed.pieces)
+}
+
 // Moves the first bytes to an empty rope. Only the side with fewer pieces is touched.
 pub fn Rope.split_front(edit self, edit arena: Arena, size: Size, edit front: Rope) {
   if size == 0 { return }
@@ -131,6 +154,21 @@ pub fn Rope.truncate(edit self, edit arena: Arena, size: Size) {
 pub fn Rope.clear(edit self, edit arena: Arena) {
   for piece in @pieces { arena.release(piece.view) }
   @pieces.clear()
+}
+
+// Adds a copy of a span of a chunk, with its marks.
+fn Rope.copy_part(edit self, edit arena: Arena, chunk: Size, part: Span) {
+  var rest = part
+  while rest.size() > 0 {
+    decreases rest.size()
+
+    size = min(rest.size(), arena.make_room(1))
+    source = rest.part(0, size)
+    secrets = arena.chunks[chunk].secrets_in(source)
+    (view, added) = @grow(edit arena, size, secrets)
+    arena.copy_bytes(chunk, source, view.chunk, added)
+    rest = rest.part(size, rest.size())
+  }
 }
 
 // Adds bytes from the open chunk, which the caller has made room for and then has to write. Returns
