@@ -35,6 +35,8 @@ pub fn Pool.new(chunk_size: Size = default_chunk_size) -> Pool uses Random {
   Pool { id: Random.below(Int.max_value()), arena: Arena.new(chunk_size) }
 }
 
+pub fn Pool.chunk_size(self) -> Size { @arena.chunk_size }
+
 pub fn Pool.owns(self, chain: Chain) -> Bool { chain.pool_id == @id }
 
 // Returns an empty chain. The label names it in dumps and audits, so keep secrets out of it.
@@ -54,6 +56,22 @@ pub fn Pool.release(edit self, take chain: Chain) {
   @vacant.push(number)
 }
 
+// Calls `work` with a new chain, and releases it afterward, even if `work` fails.
+pub fn Pool.with_chain<T, E>(
+  edit self,
+  label: Str,
+  work: fn(edit Pool, edit Chain) -> T fails E,
+) -> T fails E {
+  var chain = @new_chain(label)
+  answer = work(edit self, edit chain) catch e {
+    @release(chain)
+    fail e
+  }
+
+  @release(chain)
+  answer
+}
+
 // Adds ordinary bytes to the end of a chain.
 pub fn Pool.append(edit self, edit chain: Chain, bytes: [u8]) {
   require @owns(chain)
@@ -68,6 +86,37 @@ pub fn Pool.append_secret(edit self, edit chain: Chain, bytes: [u8]) {
 
   @entries[chain.number].rope.append(edit @arena, bytes, is_secret: true)
   chain.size += bytes.size
+}
+
+// Lends `max_size` bytes at the end of a chain for `fill` to write, as from a socket. It returns
+// how many it wrote, and the chain grows by that many. If it fails, the chain is left as it was.
+// The bytes that it's lent may still hold the ordinary bytes of earlier messages.
+pub fn Pool.receive<E>(
+  edit self,
+  edit chain: Chain,
+  max_size: Size,
+  fill: fn(edit [u8]) -> Int fails E,
+) -> ignorable Size fails E {
+  require @owns(chain), 0 < max_size <= @chunk_size()
+
+  written = @entries[chain.number].rope.receive(edit @arena, max_size, is_secret: false, fill)
+  chain.size += written
+  written
+}
+
+// Like `receive`, for secret bytes, which then never have to be in a buffer of the caller's. The
+// lent bytes that the chain doesn't keep are wiped, even if `fill` fails.
+pub fn Pool.receive_secret<E>(
+  edit self,
+  edit chain: Chain,
+  max_size: Size,
+  fill: fn(edit [u8]) -> Int fails E,
+) -> ignorable Size fails E {
+  require @owns(chain), 0 < max_size <= @chunk_size()
+
+  written = @entries[chain.number].rope.receive(edit @arena, max_size, is_secret: true, fill)
+  chain.size += written
+  written
 }
 
 // Marks a range as secret. The mark is on the bytes, so it holds in every chain that shares them.
@@ -166,6 +215,14 @@ pub fn Pool.expose<E>(self, chain: Chain, from: Size, to: Size, visit: fn([u8]) 
   @entries[chain.number].rope.each_part(@arena, Span { start: from, end: to }, (view, part) => {
     visit(@arena.chunks[view.chunk].bytes_in(part))
   })
+}
+
+// Returns the offset of the first such byte at or after `from`. With this, a secret can be found
+// and marked where it arrived. Its time depends on the bytes, so don't check a password with it.
+pub fn Pool.find(self, chain: Chain, byte: u8, from: Size = 0) -> Size? {
+  require @owns(chain), from <= chain.size
+
+  @entries[chain.number].rope.find(@arena, byte, Span { start: from, end: chain.size })
 }
 
 fn Pool.add_entry(edit self) -> Size {

@@ -161,3 +161,66 @@ test "compacting a long chain reuses its chunks as it goes" {
   expect pool.text(chain) == "0123456789".repeat(40) and pool.arena.chunks.size == 101
   pool.release(chain)
 }
+
+data Dropped {}
+
+// Writes all of a text, and says that it wrote `kept` bytes.
+fn write_then_keep(edit room: [u8], text: Str, kept: Int) -> Int {
+  room[..text.size].copy_from(text)
+  kept
+}
+
+fn write_then_fail(edit room: [u8], text: Str) -> Int {
+  room[..text.size].copy_from(text)
+  fail Dropped {}
+}
+
+test "short reads fill a chunk with no gaps" {
+  var pool = Pool.new(12), chain = pool.new_chain("input")
+  expect pool.receive(edit chain, 8, room => write_then_keep(edit room, "pw=", 3)) == 3
+  expect pool.receive_secret(edit chain, 8, room => write_then_keep(edit room, "abc", 3)) == 3
+  expect pool.text(chain) == "pw=abc" and pool.memory() == "pw=abc......"
+  pool.release(chain)
+  expect pool.memory() == "pw=........."
+}
+
+test "what a secret read leaves past its count is wiped" {
+  var pool = Pool.new(8), chain = pool.new_chain("input")
+  kept = each(0..=7)
+  written = pool.receive_secret(edit chain, 8, room => write_then_keep(edit room, "hunter2", kept))
+  expect written == kept and pool.memory() == "hunter2"[..kept].pad_end(8, '.')
+  pool.release(chain)
+}
+
+test "a secret read that fails halfway is wiped, and leaves the chain as it was" {
+  var pool = Pool.new(16), login = pool.login()
+  expect pool.receive_secret(
+    edit login,
+    5,
+    room => write_then_fail(edit room, "1234"),
+  ) fails Dropped {}
+  expect pool.text(login) == "pw=hunter2;" and pool.memory() == "pw=hunter2;....."
+  pool.release(login)
+}
+
+test "with_chain wipes its chain whether or not the work fails" {
+  var pool = Pool.new(8)
+  should_fail = each(false, true)
+  size = pool.with_chain("work", (edit lent, edit chain) => {
+    lent.append_secret(edit chain, "hunter2")
+    if should_fail { fail Dropped {} }
+    Int(chain.size)
+  }) catch Dropped {} {
+    -1
+  }
+
+  expect size == (if should_fail { -1 } else { 7 }) and pool.memory() == "........"
+}
+
+test "a byte is found in any view" {
+  var pool = Pool.new(each(1, 4, 16))
+  login = pool.login()
+  expect pool.find(login, '=') == 2 and pool.find(login, ';', from: 10) == 10
+  expect pool.find(login, '=', from: 3) is none and pool.find(login, ';', from: 11) is none
+  pool.release(login)
+}

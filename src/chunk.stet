@@ -56,8 +56,19 @@ pub fn Chunk.grow(edit self, slot: Slot, size: Size, secrets: [Span]) -> Span {
   added
 }
 
+// Hands out the bytes from a position on again. No view may cover any of them.
+pub fn Chunk.rewind(edit self, at: Size) {
+  // A chunk that has lost its last view has already started over.
+  if not @is_idle() { @used = at }
+}
+
 pub fn Chunk.write(edit self, span: Span, bytes: [u8]) {
   @bytes[span.start..span.end].copy_from(bytes)
+}
+
+pub fn Chunk.write_with<E>(edit self, span: Span, fill: fn(edit [u8]) -> Int fails E) -> Int
+    fails E {
+  fill(edit @bytes[span.start..span.end])
 }
 
 pub fn Chunk.copy_within(edit self, from: Span, to: Span) {

@@ -25,6 +25,19 @@ pub fn Rope.each_part<E>(self, arena: Arena, range: Span, visit: fn(View, Span) 
   }
 }
 
+// Returns the offset of the first such byte in a range.
+pub fn Rope.find(self, arena: Arena, byte: u8, range: Span) -> Size? {
+  indexes = @indexes_of(range)
+  var offset = range.start
+  for index in indexes.start..indexes.end {
+    bytes = arena.chunks[@pieces[index].view.chunk].bytes_in(@part_at(arena, index, range))
+    if bytes.find(byte) is some(at) { return offset + at }
+    offset += bytes.size
+  }
+
+  none
+}
+
 pub fn Rope.append(edit self, edit arena: Arena, bytes: [u8], is_secret: Bool) {
   var rest = bytes
   while not rest.is_empty() {
@@ -36,6 +49,35 @@ pub fn Rope.append(edit self, edit arena: Arena, bytes: [u8], is_secret: Bool) {
     arena.chunks[view.chunk].write(added, rest[..size])
     rest = rest[size..]
   }
+}
+
+// Lends `max_size` bytes for `fill` to write, and keeps as many as it says that it wrote. All of
+// them belong to the rope while it runs, so whatever it leaves in the rest is wiped like any
+// secret.
+pub fn Rope.receive<E>(
+  edit self,
+  edit arena: Arena,
+  max_size: Size,
+  is_secret: Bool,
+  fill: fn(edit [u8]) -> Int fails E,
+) -> Size fails E {
+  require max_size > 0
+
+  arena.make_room(max_size)
+  whole = [Span { start: 0, end: max_size }]
+  (view, added) = @grow(edit arena, max_size, whole[..Int(is_secret)])
+  written = arena.chunks[view.chunk].write_with(added, fill) catch e {
+    @give_back(edit arena, view.chunk, added)
+    fail e
+  }
+
+  if not 0 <= written <= max_size {
+    @give_back(edit arena, view.chunk, added)
+    panic("fill returned a count that's outside the bytes it was lent")
+  }
+
+  @give_back(edit arena, view.chunk, added.part(written, max_size))
+  written
 }
 
 pub fn Rope.mark(self, edit arena: Arena, range: Span) {
@@ -181,6 +223,12 @@ fn Rope.grow(edit self, edit arena: Arena, size: Size, secrets: [Span]) -> (View
   edit last = @pieces[@pieces.size - 1]
   last.end += size
   (last.view, arena.chunks[last.view.chunk].grow(last.view.slot, size, secrets))
+}
+
+// Undoes the end of the last `grow`.
+fn Rope.give_back(edit self, edit arena: Arena, chunk: Size, unused: Span) {
+  @truncate(edit arena, @size() - unused.size())
+  arena.chunks[chunk].rewind(unused.start)
 }
 
 fn Rope.push_back(edit self, view: View, size: Size) {
