@@ -7,6 +7,7 @@
 pub module
 
 import ./src/arena { Arena }
+import ./src/hexdump
 import ./src/rope { Rope }
 import ./src/span { Span }
 
@@ -223,6 +224,33 @@ pub fn Pool.find(self, chain: Chain, byte: u8, from: Size = 0) -> Size? {
   require @owns(chain), from <= chain.size
 
   @entries[chain.number].rope.find(@arena, byte, Span { start: from, end: chain.size })
+}
+
+// Returns a chain as rows of hex and ASCII, with `**` and `*` in place of each secret byte.
+pub fn Pool.dump(self, chain: Chain) -> Text {
+  require @owns(chain)
+
+  entry = @entries[chain.number]
+  var cells = List<u8?>()
+  entry.rope.each_part(@arena, Span { start: 0, end: chain.size }, (view, part) => {
+    cells.append(@arena.chunks[view.chunk].masked(part))
+  })
+
+  var out = "chain {chain.number} ({entry.label}), {chain.size.with_noun("byte", "bytes")}\n"
+  hexdump.add_rows(edit out, cells)
+  out
+}
+
+// Returns all of the pool's memory in the same form, including the bytes that no view covers. Those
+// are zeros where a secret was, and otherwise the ordinary bytes of earlier messages.
+pub fn Pool.dump_memory(self) -> Text {
+  var out = ""
+  for index, chunk in @arena.chunks {
+    out.add("chunk {index}\n")
+    hexdump.add_rows(edit out, chunk.masked(Span { start: 0, end: @chunk_size() }))
+  }
+
+  out
 }
 
 fn Pool.add_entry(edit self) -> Size {

@@ -224,3 +224,44 @@ test "a byte is found in any view" {
   expect pool.find(login, '=', from: 3) is none and pool.find(login, ';', from: 11) is none
   pool.release(login)
 }
+
+test "a chain's dump masks its secret, whatever the chunk size" {
+  var pool = Pool.new(each(1, 5, 64)), login = pool.login()
+  pool.append(edit login, "user=ann\n")
+  expect pool.dump(login) == """
+    chain 0 (login), 20 bytes
+    00000000  70 77 3d ** ** ** ** ** ** ** 3b 75 73 65 72 3d  |pw=*******;user=|
+    00000010  61 6e 6e 0a                                      |ann.|
+
+    """
+
+  pool.release(login)
+}
+
+test "a dump of the memory masks a live secret, and shows zeros for a wiped one" {
+  var pool = Pool.new(8), login = pool.login()
+  pool.drop_front(edit login, 6)
+  expect pool.dump_memory() == """
+    chunk 0
+    00000000  70 77 3d 00 00 00 ** **                          |pw=...**|
+    chunk 1
+    00000000  ** ** 3b 00 00 00 00 00                          |**;.....|
+
+    """
+
+  pool.release(login)
+}
+
+fn dumps_of_secret(password: [u8]) -> Text {
+  var pool = Pool.new(4), chain = pool.new_chain("login")
+  pool.append(edit chain, "pw=")
+  pool.append_secret(edit chain, password)
+  pool.compact(chain)
+  dumps = pool.dump(chain) + pool.dump_memory()
+  pool.release(chain)
+  dumps
+}
+
+test "dumps are the same for any two secrets of one size" (password: List<u8>) {
+  expect dumps_of_secret(password) == dumps_of_secret(List.filled(password.size, u8('x')))
+}

@@ -39,6 +39,10 @@ pub fn Chunk.bytes_in(self, span: Span) -> [u8] {
 // Returns the secret parts of a span, as offsets from its start.
 pub fn Chunk.secrets_in(self, span: Span) -> List<Span> { @marks.within(span) }
 
+// Returns a span's bytes, with a none in place of each secret one. Dumps are made from this, so
+// they never have a secret to leak.
+pub fn Chunk.masked(self, span: Span) -> List<u8?> { @marks.masked(span, @bytes) }
+
 // Adds an empty view at the end of the used bytes, from where it can grow.
 pub fn Chunk.start_view(edit self) -> Slot { @add_view(Span { start: @used, end: @used }) }
 

@@ -30,6 +30,18 @@ pub fn Marks.within(self, span: Span) -> List<Span> {
   secrets
 }
 
+// Returns a span of the chunk's bytes, with a none in place of each secret one.
+pub fn Marks.masked(self, span: Span, bytes: [u8]) -> List<u8?> {
+  var cells = List<u8?>(), index = first_ending_after(@runs, span.start)
+  for at in span.start..span.end {
+    if index < @runs.size and @runs[index].end <= at { index += 1 }
+    is_secret = index < @runs.size and @runs[index].start <= at
+    cells.push(if is_secret { none } else { bytes[at] })
+  }
+
+  cells
+}
+
 // Marks new bytes, which come after all the other marks and have a single view.
 pub fn Marks.push(edit self, span: Span) {
   if span.size() == 0 { return }
