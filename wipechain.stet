@@ -7,9 +7,13 @@
 pub module
 
 import ./src/arena { Arena }
+import ./src/audit
 import ./src/hexdump
 import ./src/rope { Rope }
 import ./src/span { Span }
+
+pub type Audit = audit.Audit
+pub type LiveView = audit.LiveView
 
 pub const default_chunk_size = 4096
 
@@ -251,6 +255,34 @@ pub fn Pool.dump_memory(self) -> Text {
   }
 
   out
+}
+
+// Lists every surviving view, with its chain and how many secret bytes it holds.
+pub fn Pool.audit(self) -> Audit {
+  var views = List<LiveView>()
+  for number, entry in @entries {
+    var offset = 0
+    entry.rope.each_part(@arena, Span { start: 0, end: entry.rope.size() }, (view, part) => {
+      views.push(LiveView {
+        chain: number,
+        label: entry.label,
+        offset,
+        size: part.size(),
+        secret_bytes: @arena.chunks[view.chunk].secrets_in(part).sum(span => Int(span.size())),
+        chunk: view.chunk,
+        chunk_offset: part.start,
+      })
+
+      offset += part.size()
+    })
+  }
+
+  Audit {
+    views,
+    chains: @entries.size - @vacant.size,
+    chunks: @arena.chunks.size,
+    wiped_bytes: @arena.chunks.sum(chunk => chunk.wiped),
+  }
 }
 
 fn Pool.add_entry(edit self) -> Size {

@@ -265,3 +265,21 @@ fn dumps_of_secret(password: [u8]) -> Text {
 test "dumps are the same for any two secrets of one size" (password: List<u8>) {
   expect dumps_of_secret(password) == dumps_of_secret(List.filled(password.size, u8('x')))
 }
+
+test "an audit names the chain that keeps a secret alive" {
+  var pool = Pool.new(8), login = pool.login()
+  cached = pool.slice(login, 6, 11, "cached")
+  pool.truncate(edit login, 2)
+  audit = pool.audit()
+  expect audit.secret_views().map(view => view.label) == ["cached", "cached"]
+  expect "{audit}" == """
+    2 chains, 3 views, 2 chunks, 3 bytes wiped
+      chain 0 (login) 0..2 is chunk 0 0..2, 0 secret
+      chain 1 (cached) 0..2 is chunk 0 6..8, 2 secret
+      chain 1 (cached) 2..5 is chunk 1 0..3, 2 secret
+    """
+
+  pool.release(cached)
+  pool.release(login)
+  expect pool.audit() == Audit { views: [], chains: 0, chunks: 2, wiped_bytes: 7 }
+}
