@@ -67,6 +67,8 @@ pub fn Chunk.rewind(edit self, at: Size) {
 }
 
 pub fn Chunk.write(edit self, span: Span, bytes: [u8]) {
+  require bytes.size == span.size()
+
   @bytes[span.start..span.end].copy_from(bytes)
 }
 
