@@ -1,0 +1,291 @@
+// Runs generated steps on a pool and on a plain model, and checks every rule after each one.
+//
+// The model knows nothing of chunks, views or counts. Each byte that's ever written gets an id, and
+// a chain is a list of ids. The pool is only seen through its public calls.
+
+import random
+import wipechain { Chain, Pool }
+
+data Byte { value: u8, is_secret: Bool }
+
+type Model { bytes: List<Byte> = [], chains: List<List<Size>> = [] }
+
+fn Model.add(edit self, values: [u8], is_secret: Bool) -> List<Size> {
+  values.map(value => {
+    @bytes.push(Byte { value, is_secret })
+    Size(@bytes.size - 1)
+  })
+}
+
+fn Model.copy_of(edit self, ids: [Size]) -> List<Size> {
+  ids.flat_map(id => @add([@bytes[id].value], @bytes[id].is_secret))
+}
+
+fn Model.held(self) -> Set<Size> { Set.of(@chains.flatten()) }
+
+// Every secret byte that nobody holds should have been wiped once, and no other byte at all.
+fn Model.wiped_bytes(self) -> Int {
+  @bytes.count(byte => byte.is_secret) - @held().count(id => @bytes[id].is_secret)
+}
+
+// Each number picks a chain or a position, by its remainder.
+type Step =
+  | new_chain
+  | release(u8)
+  | append(u8, u8, Bool)
+  | receive(u8, u8, u8, Bool)
+  | failed_receive(u8, u8, Bool)
+  | mark(u8, u8, u8)
+  | slice(u8, u8, u8)
+  | duplicate(u8, u8, u8)
+  | split(u8, u8)
+  | join(u8, u8)
+  | drop_front(u8, u8)
+  | truncate(u8, u8)
+  | compact(u8)
+
+data Dropped {}
+
+// A pool and its model, with their chains in the same order.
+type Pair { pool: Pool, chains: List<Chain> = [], model: Model = Model {} }
+
+fn Pair.pick(self, number: u8) -> Size { Int(number) % @chains.size }
+
+fn Pair.position(self, index: Size, number: u8) -> Size { Int(number) % (@chains[index].size + 1) }
+
+fn Pair.range(self, index: Size, a: u8, b: u8) -> (Size, Size) {
+  (min(@position(index, a), @position(index, b)), max(@position(index, a), @position(index, b)))
+}
+
+// Returns bytes that are never zero, and differ from their neighbors.
+fn Pair.fresh_values(self, size: Size) -> List<u8> {
+  List.filled_by(size, at => u8(1 + (@model.bytes.size + at) % 255))
+}
+
+fn Pair.add_chain(edit self, take chain: Chain, take ids: List<Size>) {
+  @chains.push(chain)
+  @model.chains.push(ids)
+}
+
+fn Pair.apply(edit self, step: Step) {
+  if @chains.is_empty() { @add_chain(@pool.new_chain("first"), []) }
+  match step {
+    :new_chain => @add_chain(@pool.new_chain("new"), [])
+    :release(pick) => {
+      index = @pick(pick)
+      @pool.release(@chains.remove(index))
+      @model.chains.remove(index)
+    }
+    :append(pick, size, is_secret) => @append(@pick(pick), Int(size) % 24, is_secret)
+    :receive(pick, lent, kept, is_secret) => @receive(@pick(pick), lent, kept, is_secret)
+    :failed_receive(pick, lent, is_secret) => @receive(@pick(pick), lent, none, is_secret)
+    :mark(pick, a, b) => {
+      index = @pick(pick)
+      (from, to) = @range(index, a, b)
+      @pool.mark_secret(@chains[index], from, to)
+      for id in @model.chains[index][from..to] { @model.bytes[id].is_secret = true }
+    }
+    :slice(pick, a, b) => {
+      index = @pick(pick)
+      (from, to) = @range(index, a, b)
+      sliced = @pool.slice(@chains[index], from, to, "slice")
+      @add_chain(sliced, copy @model.chains[index][from..to])
+    }
+    :duplicate(pick, a, b) => {
+      index = @pick(pick)
+      (from, to) = @range(index, a, b)
+      ids = @model.copy_of(copy @model.chains[index][from..to])
+      duplicate = @pool.duplicate(@chains[index], from, to, "duplicate")
+      expect_fewest_views(@pool, duplicate)
+      @add_chain(duplicate, ids)
+    }
+    :split(pick, at) => {
+      index = @pick(pick)
+      size = @position(index, at)
+      ids = copy @model.chains[index][..size]
+      @model.chains[index].remove_range(0, size)
+      front = @pool.split_front(edit @chains[index], size, "front")
+      @add_chain(front, ids)
+    }
+    :join(pick, other) => if @chains.size > 1 {
+      tail_index = @pick(other)
+      tail = @chains.remove(tail_index)
+      ids = @model.chains.remove(tail_index)
+      index = @pick(pick)
+      @pool.join(edit @chains[index], tail)
+      @model.chains[index].append(ids)
+    }
+    :drop_front(pick, at) => {
+      index = @pick(pick)
+      size = @position(index, at)
+      @pool.drop_front(edit @chains[index], size)
+      @model.chains[index].remove_range(0, size)
+    }
+    :truncate(pick, at) => {
+      index = @pick(pick)
+      size = @position(index, at)
+      @pool.truncate(edit @chains[index], size)
+      @model.chains[index].truncate(size)
+    }
+    :compact(pick) => {
+      index = @pick(pick)
+      @pool.compact(@chains[index])
+      expect_fewest_views(@pool, @chains[index])
+      @model.chains[index] = @model.copy_of(copy @model.chains[index])
+    }
+  }
+}
+
+fn Pair.append(edit self, index: Size, size: Size, is_secret: Bool) {
+  values = @fresh_values(size)
+  if is_secret {
+    @pool.append_secret(edit @chains[index], values)
+  } else {
+    @pool.append(edit @chains[index], values)
+  }
+
+  ids = @model.add(values, is_secret)
+  @model.chains[index].append(ids)
+}
+
+// Writes every byte that's lent, and then keeps some of them, or fails if `kept` is none.
+fn Pair.receive(edit self, index: Size, lent: u8, kept: u8?, is_secret: Bool) {
+  values = @fresh_values(1 + Int(lent) % @pool.chunk_size())
+  count = kept.map(number => Int(number) % (values.size + 1))
+  written = {
+    if is_secret {
+      @pool.receive_secret(edit @chains[index], values.size, room => fill(edit room, values, count))
+    } else {
+      @pool.receive(edit @chains[index], values.size, room => fill(edit room, values, count))
+    }
+  } catch Dropped {} {
+    0
+  }
+
+  expect written == (count else 0)
+  ids = @model.add(values, is_secret)
+  @model.chains[index].extend(ids[..written])
+}
+
+fn fill(edit room: [u8], values: [u8], count: Int?) -> Int {
+  room.copy_from(values)
+  count else fail Dropped {}
+}
+
+fn expect_fewest_views(pool: Pool, chain: Chain) {
+  var views = 0
+  pool.expose(chain, 0, chain.size, _ => { views += 1 })
+  expect views == Int(chain.size).ceil_div(pool.chunk_size())
+}
+
+// Reads the hex columns of a dump, with a none for each masked byte.
+fn cells_of(dump: Str) -> List<u8?> {
+  var cells = List<u8?>()
+  for line in dump.lines().filter(line => not line.starts_with("ch")) {
+    for word in line[9..57].words() { cells.push(word.parse_digits(16).map(value => u8(value))) }
+  }
+
+  cells
+}
+
+fn masked(byte: Byte) -> u8? {
+  if byte.is_secret { none } else { byte.value }
+}
+
+// Each chain reads as it should, and its dump masks exactly its secret bytes.
+fn Pair.check_chains(self) {
+  for index, chain in @chains {
+    bytes = @model.chains[index].map(id => @model.bytes[id])
+    var values = List<u8>()
+    @pool.expose(chain, 0, chain.size, part => values.extend(part))
+    expect values == bytes.map(byte => byte.value)
+    expect cells_of(@pool.dump(chain)) == bytes.map(masked)
+    if values.last() is some(last) { expect @pool.find(chain, last) == values.find(last) }
+  }
+}
+
+// The audit's views make up exactly the live chains. Returns the id of the byte at each address
+// that they cover.
+fn Pair.check_audit(self) -> Map<Int, Size> {
+  audit = @pool.audit()
+  expect audit.chains == @chains.size and audit.wiped_bytes == @model.wiped_bytes()
+  expect audit.views.sum(view => Int(view.size)) == @model.chains.flatten().size
+  var addresses = Map<Int, Size>()
+  for index, chain in @chains {
+    var offset = 0
+    dump = @pool.dump(chain)
+    for view in audit.views.filter(view => dump.starts_with("chain {view.chain} ({view.label})")) {
+      expect view.offset == offset and view.size > 0
+      ids = @model.chains[index][offset..offset + view.size]
+      expect view.secret_bytes == ids.count(id => @model.bytes[id].is_secret)
+      for at, id in ids {
+        address = view.chunk * @pool.chunk_size() + view.chunk_offset + at
+        expect addresses.get_or_insert(address, id) == id
+      }
+
+      offset += view.size
+    }
+
+    expect offset == chain.size
+  }
+
+  expect addresses.size == @model.held().size
+  addresses
+}
+
+// The memory masks exactly the secrets that a view covers, and is zero where one was let go.
+fn Pair.check_memory(self, before: Map<Int, Size>, after: Map<Int, Size>) {
+  memory = cells_of(@pool.dump_memory())
+  for address, cell in memory {
+    if after.get(address) is some(id) {
+      expect cell == masked(@model.bytes[id])
+    } else if before.get(address) is some(id) and @model.bytes[id].is_secret {
+      expect cell == 0
+    } else {
+      expect cell is not none
+    }
+  }
+}
+
+fn run(chunk_size: Size, steps: [Step]) {
+  var pair = Pair { pool: Pool.new(chunk_size) }, before = Map<Int, Size>()
+  var done = 0
+  while done < steps.size or not pair.chains.is_empty() {
+    pair.apply(steps.get(done) else Step.release(0))
+    done += 1
+    pair.check_chains()
+    after = pair.check_audit()
+    pair.check_memory(before, after)
+    before = after
+  }
+
+  (take pair.chains).drop_empty()
+}
+
+test "a pool agrees with the model" (steps: List<Step>) { run(each(1, 3, 8, 64), steps) }
+
+// Generated lists are short, so this one goes on long enough for views to pile up and for chunks to
+// be reused many times.
+test "a pool agrees with the model over a long run" (seed: u64) {
+  var rng = random.new(seed)
+  run(each(5, 32), List.filled_by(120, _ => random_step(edit rng)))
+}
+
+fn random_step(edit rng: random.Rng) -> Step {
+  (a, b, c) = (u8(rng.below(256)), u8(rng.below(256)), u8(rng.below(256)))
+  is_secret = rng.below(2) == 0
+  match rng.below(16) {
+    0..=2 => :append(a, b, is_secret)
+    3 => :receive(a, b, c, is_secret)
+    4 => :failed_receive(a, b, is_secret)
+    5 => :mark(a, b, c)
+    6 | 7 => :slice(a, b, c)
+    8 => :duplicate(a, b, c)
+    9 => :split(a, b)
+    10 | 11 => :join(a, b)
+    12 => :drop_front(a, b)
+    13 => :truncate(a, b)
+    14 => :compact(a)
+    else => :release(a)
+  }
+}
