@@ -1,0 +1,50 @@
+// Takes a password from standard input through every operation. It stops at each stage until it's
+// sent a byte, so that test/memory.py can search its memory.
+
+import wipechain { Pool }
+
+const password_size = 64
+const chunk_size = 512
+
+fn read_password(edit room: [u8]) -> Int {
+  :ok(size) = Stdin.read_into(edit room) else panic("the script sends a password")
+  size
+}
+
+fn pause(stage: Str) {
+  Console.print(stage)
+  :ok(_) = Stdin.read(1) else panic("the script answers each stage")
+}
+
+fn use_password(edit pool: Pool) {
+  var message = pool.new_chain("message")
+  pool.append(edit message, "password=")
+  pool.receive_secret(edit message, password_size, room => read_password(edit room))
+
+  // This makes the pool's own lists grow and move while the password is in it.
+  for _ in 0..500 {
+    duplicate = pool.duplicate(message, 0, 9 + password_size, "duplicate")
+    pool.join(edit message, duplicate)
+  }
+
+  pool.compact(message)
+  _ = pool.dump(message) + pool.dump_memory()
+  last = pool.slice(message, message.size - password_size, message.size, "last")
+  pool.release(message)
+  pause("one view")
+  pool.release(last)
+}
+
+// The pool is freed straight after the wipe, which could let a compiler drop the wipe as unused.
+fn use_own_pool() {
+  var pool = Pool.new(chunk_size)
+  use_password(edit pool)
+}
+
+fn main() {
+  var pool = Pool.new(chunk_size)
+  use_password(edit pool)
+  pause("released")
+  use_own_pool()
+  pause("freed")
+}
