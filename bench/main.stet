@@ -98,28 +98,23 @@ fn time_hard_shapes() {
     for _ in 0..4 * mebibyte { pool.drop_front(edit chain, 2) }
   })
 
-  pool.append_secret(edit chain, List.filled(4096, u8('x')))
+  pool.append(edit chain, List.filled(4096, u8('x')))
   var views = pool.new_chain("views")
-  time("a million views of one secret chunk: slice and join", 1_000_000, "view", () => {
+  time("a million views of one chunk: slice and join", 1_000_000, "view", () => {
     for n in 0..1_000_000 {
       pool.join(edit views, pool.slice(chain, n % 4000, n % 4000 + 64, "view"))
     }
   })
 
+  time("a million views of one chunk: mark it", 1, "mark", () => pool.mark_secret(chain, 0, 4096))
   time(
-    "a million views of one secret chunk: mark it",
-    1,
-    "mark",
-    () => pool.mark_secret(chain, 0, 4096),
-  )
-  time(
-    "a million views of one secret chunk: mark them all",
+    "a million views of one chunk: mark them all",
     1_000_000,
     "view",
-    () => pool.mark_secret(views, 0, 64 * 1000),
+    () => pool.mark_secret(views, 0, views.size),
   )
   time(
-    "a million views of one secret chunk: let go",
+    "a million views of one chunk: let go",
     1_000_000,
     "view",
     () => pool.truncate(edit views, 0),

@@ -51,7 +51,9 @@ pub fn Marks.push(edit self, span: Span) {
 
 // Marks bytes that any of the chunk's views may already cover. At least one of them has to.
 pub fn Marks.mark(edit self, span: Span, views: [Span]) {
-  if span.size() == 0 { return }
+  // Counting looks at every view, so if each of many readers marked the same secret, it would take
+  // quadratic time.
+  if is_all_secret(@runs, span) { return }
   first = cut_at(edit @runs, span.start)
   last = cut_at(edit @runs, span.end)
   counted = count_views(span, views)
@@ -96,6 +98,16 @@ pub fn Marks.uncover(edit self, span: Span, edit bytes: [u8]) -> Int {
 }
 
 fn first_ending_after(runs: [Run], at: Size) -> Size { runs.partition_point(run => run.end <= at) }
+
+fn is_all_secret(runs: [Run], span: Span) -> Bool {
+  var reached = span.start
+  for index in first_ending_after(runs, span.start)..runs.size {
+    if reached >= span.end or runs[index].start > reached { break }
+    reached = runs[index].end
+  }
+
+  reached >= span.end
+}
 
 // Splits the run that crosses a position, if one does. Returns how many runs come before it.
 fn cut_at(edit runs: List<Run>, at: Size) -> Size {
