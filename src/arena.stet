@@ -40,27 +40,40 @@ pub fn Arena.make_room_for_fewest_views(edit self, size: Size) {
   if size > 0 { @make_room((size - 1) % @chunk_size + 1) }
 }
 
-// Whether a view ends where the next bytes will go.
-pub fn Arena.can_grow(self, view: View) -> Bool {
-  view.chunk == @open and @chunks[@open].can_grow(view.slot)
+// Adds bytes to the open chunk, which has to have room, and returns the view that covers them. Here
+// and in the next two methods, that's `last` if it ends just where they go.
+pub fn Arena.append(edit self, last: View?, bytes: [u8], is_secret: Bool) -> View {
+  slot = @chunks[@open].append(@open_slot(last), bytes, is_secret)
+  View { chunk: @open, slot }
 }
 
-// Adds an empty view where the next bytes will go.
-pub fn Arena.start_view(edit self) -> View {
-  View { chunk: @open, slot: @chunks[@open].start_view() }
-}
-
-// Copies bytes straight from one span to another, so that no secret passes through a buffer.
-pub fn Arena.copy_bytes(edit self, from_chunk: Size, from: Span, to_chunk: Size, to: Span) {
-  if from_chunk == to_chunk {
-    @chunks[to_chunk].copy_within(from, to)
+// Adds a copy of a span of any chunk. It goes straight there, so no secret passes through a buffer.
+pub fn Arena.append_copy(edit self, last: View?, chunk: Size, span: Span) -> View {
+  last_slot = @open_slot(last)
+  slot = if chunk == @open {
+    @chunks[@open].append_own(last_slot, span)
   } else {
-    @chunks.edit_two(
-      from_chunk,
-      to_chunk,
-      (source, target) => target.write(to, source.bytes_in(from)),
-    )
+    @chunks.edit_two(@open, chunk, (open, source) => open.append_from(last_slot, source, span))
   }
+
+  View { chunk: @open, slot }
+}
+
+// Adds the bytes that `fill` writes, and returns their view and their count, unless there are none.
+pub fn Arena.receive<E>(
+  edit self,
+  last: View?,
+  max_size: Size,
+  is_secret: Bool,
+  fill: fn(edit [u8]) -> Int fails E,
+) -> (View, Size)? fails E {
+  (slot, written) = try @chunks[@open].receive(@open_slot(last), max_size, is_secret, fill)
+  (View { chunk: @open, slot }, written)
+}
+
+// Adds a view of a span that another view covers.
+pub fn Arena.share(edit self, view: View, part: Span) -> View {
+  View { chunk: view.chunk, slot: @chunks[view.chunk].share(view.slot, part) }
 }
 
 // Cuts a view down to its first bytes, and returns a new view of the rest.
@@ -77,6 +90,11 @@ pub fn Arena.narrow(edit self, view: View, from: Size, to: Size) {
 pub fn Arena.release(edit self, view: View) {
   @chunks[view.chunk].release(view.slot)
   if view.chunk != @open and @chunks[view.chunk].is_idle() { @idle.push(view.chunk) }
+}
+
+// Returns a view's slot, if it's in the open chunk.
+fn Arena.open_slot(self, view: View?) -> Slot? {
+  if view is some(found) and found.chunk == @open { found.slot } else { none }
 }
 
 fn Arena.add_chunk(edit self) -> Size {

@@ -1,5 +1,5 @@
 // One block of the pool's memory, with its views and its secret marks. This is the only module that
-// holds message bytes.
+// holds message bytes, and it offers no way to write under a view or to copy without the marks.
 
 import ./marks { Marks }
 import ./span { Span }
@@ -13,8 +13,8 @@ pub unique type Chunk {
   bytes: List<u8>,
   // Bytes are handed out from the front, and none again until the chunk has no views. So a new
   // write never lands under a view.
-  pub readonly used: Size = 0,
-  // A vacant slot holds an empty span, which covers nothing.
+  used: Size = 0,
+  // A view is never empty, and a vacant slot holds an empty span.
   views: List<Span> = [],
   vacant: List<Slot> = [],
   marks: Marks,
@@ -43,61 +43,87 @@ pub fn Chunk.secrets_in(self, span: Span) -> List<Span> { @marks.within(span) }
 // they never have a secret to leak.
 pub fn Chunk.masked(self, span: Span) -> List<u8?> { @marks.masked(span, @bytes) }
 
-// Adds an empty view at the end of the used bytes, from where it can grow.
-pub fn Chunk.start_view(edit self) -> Slot { @add_view(Span { start: @used, end: @used }) }
+// Adds bytes, and returns the view that covers them. Here and in the next three methods, that's
+// `last` if it ends just where they go, and otherwise a new view.
+pub fn Chunk.append(edit self, last: Slot?, bytes: [u8], is_secret: Bool) -> Slot {
+  require 0 < bytes.size <= @room()
 
-pub fn Chunk.can_grow(self, slot: Slot) -> Bool { @views[slot].end == @used }
-
-// Extends a view over the next unused bytes, and returns them for the caller to write. `secrets`
-// are offsets into those, so a secret is marked before it arrives.
-pub fn Chunk.grow(edit self, slot: Slot, size: Size, secrets: [Span]) -> Span {
-  require @can_grow(slot), size <= @room()
-
-  added = Span { start: @used, end: @used + size }
-  for secret in secrets { @marks.push(added.part(secret.start, secret.end)) }
-  @views[slot].end = added.end
-  @used = added.end
-  added
+  start = @used
+  slot = @reserve_alike(last, bytes.size, is_secret)
+  @bytes[start..@used].copy_from(bytes)
+  slot
 }
 
-// Hands out the bytes from a position on again. No view may cover any of them.
-pub fn Chunk.rewind(edit self, at: Size) {
-  // A chunk that has lost its last view has already started over.
-  if not @is_idle() { @used = at }
+// Adds a copy of a span of another chunk, with its marks.
+pub fn Chunk.append_from(edit self, last: Slot?, source: Chunk, span: Span) -> Slot {
+  require 0 < span.size() <= @room(), span.end <= source.used
+
+  start = @used
+  slot = @reserve(last, span.size(), source.secrets_in(span))
+  @bytes[start..@used].copy_from(source.bytes_in(span))
+  slot
 }
 
-pub fn Chunk.write(edit self, span: Span, bytes: [u8]) {
-  require bytes.size == span.size()
+// Adds a copy of a span of this chunk, with its marks.
+pub fn Chunk.append_own(edit self, last: Slot?, span: Span) -> Slot {
+  require 0 < span.size() <= @room(), span.end <= @used
 
-  @bytes[span.start..span.end].copy_from(bytes)
+  start = @used
+  secrets = @secrets_in(span)
+  slot = @reserve(last, span.size(), secrets)
+  @bytes.copy_items(span.start, start, span.size())
+  slot
 }
 
-pub fn Chunk.write_with<E>(edit self, span: Span, fill: fn(edit [u8]) -> Int fails E) -> Int
-    fails E {
-  fill(edit @bytes[span.start..span.end])
+// Lends `max_size` bytes for `fill` to write, and keeps as many as it says that it wrote. Returns
+// their view and that count, unless it's zero. A view covers all the lent bytes while `fill` runs,
+// so whatever it leaves in the rest is wiped like any other secret.
+pub fn Chunk.receive<E>(
+  edit self,
+  last: Slot?,
+  max_size: Size,
+  is_secret: Bool,
+  fill: fn(edit [u8]) -> Int fails E,
+) -> (Slot, Size)? fails E {
+  require 0 < max_size <= @room()
+
+  start = @used
+  slot = @reserve_alike(last, max_size, is_secret)
+  written = fill(edit @bytes[start..start + max_size]) catch e {
+    @give_back(slot, start)
+    fail e
+  }
+
+  if not 0 <= written <= max_size {
+    @give_back(slot, start)
+    panic("fill returned a count that's outside the bytes it was lent")
+  }
+
+  @give_back(slot, start + written)
+  if written == 0 { none } else { (slot, written) }
 }
 
-pub fn Chunk.copy_within(edit self, from: Span, to: Span) {
-  require from.size() == to.size()
+// Adds a view of a part of another.
+pub fn Chunk.share(edit self, slot: Slot, part: Span) -> Slot {
+  require @views[slot].contains(part), part.size() > 0
 
-  @bytes.copy_items(from.start, to.start, to.size())
-}
-
-// Adds a view of bytes that another view covers.
-pub fn Chunk.share(edit self, span: Span) -> Slot {
-  @marks.cover(span)
-  @add_view(span)
+  @marks.cover(part)
+  add_view(edit @views, edit @vacant, part)
 }
 
 // Ends a view at a position, and returns a new view of the rest of it.
 pub fn Chunk.split(edit self, slot: Slot, at: Size) -> Slot {
+  require @views[slot].start < at < @views[slot].end
+
   view = @views[slot]
   @views[slot] = Span { start: view.start, end: at }
-  @add_view(Span { start: at, end: view.end })
+  add_view(edit @views, edit @vacant, Span { start: at, end: view.end })
 }
 
 // Shrinks a view to a part of itself, and wipes the secrets that this leaves uncovered.
 pub fn Chunk.narrow(edit self, slot: Slot, kept: Span) {
+  require @views[slot].contains(kept), kept.size() > 0
+
   view = @views[slot]
   @wiped += @marks.uncover(Span { start: view.start, end: kept.start }, edit @bytes)
   @wiped += @marks.uncover(Span { start: kept.end, end: view.end }, edit @bytes)
@@ -106,6 +132,8 @@ pub fn Chunk.narrow(edit self, slot: Slot, kept: Span) {
 
 // Removes a view, and wipes the secrets that this leaves uncovered.
 pub fn Chunk.release(edit self, slot: Slot) {
+  require @views[slot].size() > 0
+
   @wiped += @marks.uncover(@views[slot], edit @bytes)
   @views[slot] = Span { start: 0, end: 0 }
   @vacant.push(slot)
@@ -116,15 +144,51 @@ pub fn Chunk.release(edit self, slot: Slot) {
   }
 }
 
-// Marks bytes that a view covers as secret, for every view of them.
-pub fn Chunk.mark(edit self, span: Span) { @marks.mark(span, @views) }
+// Marks a part of a view as secret, for every view of those bytes.
+pub fn Chunk.mark(edit self, slot: Slot, part: Span) {
+  require @views[slot].contains(part)
 
-fn Chunk.add_view(edit self, span: Span) -> Slot {
-  if @vacant.pop() is some(slot) {
-    @views[slot] = span
+  @marks.mark(part, @views)
+}
+
+// Covers the next unused bytes with a view, and returns it. `secrets` are offsets into those bytes,
+// so a secret is marked before it arrives.
+fn Chunk.reserve(edit self, last: Slot?, size: Size, secrets: [Span]) -> Slot {
+  added = Span { start: @used, end: @used + size }
+  for secret in secrets { @marks.push(added.part(secret.start, secret.end)) }
+  @used = added.end
+  if last is some(slot) and @views[slot].start < @views[slot].end == added.start {
+    @views[slot].end = added.end
     return slot
   }
 
-  @views.push(span)
-  @views.size - 1
+  add_view(edit @views, edit @vacant, added)
+}
+
+// Like `reserve`, for bytes that are all secret or all ordinary.
+fn Chunk.reserve_alike(edit self, last: Slot?, size: Size, is_secret: Bool) -> Slot {
+  if is_secret {
+    @reserve(last, size, [Span { start: 0, end: size }])
+  } else {
+    @reserve(last, size, [])
+  }
+}
+
+// Undoes the last `reserve` from a position on, so that those bytes can be handed out again.
+fn Chunk.give_back(edit self, slot: Slot, from: Size) {
+  start = @views[slot].start
+  if start < from { @narrow(slot, Span { start, end: from }) } else { @release(slot) }
+
+  // A chunk that has lost its last view has already started over.
+  if not @is_idle() { @used = from }
+}
+
+fn add_view(edit views: List<Span>, edit vacant: List<Slot>, span: Span) -> Slot {
+  if vacant.pop() is some(slot) {
+    views[slot] = span
+    return slot
+  }
+
+  views.push(span)
+  views.size - 1
 }

@@ -3,9 +3,9 @@ fn span(start: Size, end: Size) -> Span { Span { start, end } }
 // Returns a chunk whose one view, in slot 0, holds "id=KEY;" with KEY marked.
 fn chunk_with_key() -> Chunk {
   var chunk = Chunk.new(8)
-  slot = chunk.start_view()
-  added = chunk.grow(slot, 7, [span(3, 6)])
-  chunk.write(added, "id=KEY;")
+  slot = chunk.append(none, "id=", is_secret: false)
+  _ = chunk.append(slot, "KEY", is_secret: true)
+  _ = chunk.append(slot, ";", is_secret: false)
   chunk
 }
 
@@ -20,7 +20,7 @@ test "a secret is wiped while the rest of its chunk is in use" {
 
 test "a shared secret lasts until its last view goes" {
   var chunk = chunk_with_key()
-  other = chunk.share(span(4, 7))
+  other = chunk.share(0, span(4, 7))
   chunk.release(0)
   expect contents(chunk) == "id=.EY;."
   chunk.release(other)
@@ -37,8 +37,8 @@ test "each half of a split view keeps its own part of a secret" {
 
 test "a late mark holds for a view that was made before it" {
   var chunk = chunk_with_key()
-  other = chunk.share(span(1, 3))
-  chunk.mark(span(0, 2))
+  other = chunk.share(0, span(1, 3))
+  chunk.mark(0, span(0, 2))
   chunk.release(0)
   expect contents(chunk) == ".d=...;." and chunk.secrets_in(span(1, 3)) == [span(0, 1)]
   chunk.release(other)
@@ -47,7 +47,6 @@ test "a late mark holds for a view that was made before it" {
 
 test "a view can't grow over bytes that were handed out" {
   var chunk = chunk_with_key()
-  expect chunk.can_grow(0)
   chunk.narrow(0, span(0, 6))
-  expect not chunk.can_grow(0)
+  expect chunk.append(0, "!", is_secret: false) == 1 and contents(chunk) == "id=KEY;!"
 }

@@ -44,16 +44,12 @@ pub fn Rope.append(edit self, edit arena: Arena, bytes: [u8], is_secret: Bool) {
     decreases rest.size
 
     size = min(rest.size, arena.make_room(1))
-    whole = [Span { start: 0, end: size }]
-    (view, added) = @grow(edit arena, size, whole[..Int(is_secret)])
-    arena.chunks[view.chunk].write(added, rest[..size])
+    @record(arena.append(@last_view(), rest[..size], is_secret), size)
     rest = rest[size..]
   }
 }
 
-// Lends `max_size` bytes for `fill` to write, and keeps as many as it says that it wrote. All of
-// them belong to the rope while it runs, so whatever it leaves in the rest is wiped like any
-// secret.
+// Adds the bytes that `fill` writes, and returns how many there are.
 pub fn Rope.receive<E>(
   edit self,
   edit arena: Arena,
@@ -61,30 +57,18 @@ pub fn Rope.receive<E>(
   is_secret: Bool,
   fill: fn(edit [u8]) -> Int fails E,
 ) -> Size fails E {
-  require max_size > 0
-
   arena.make_room(max_size)
-  whole = [Span { start: 0, end: max_size }]
-  (view, added) = @grow(edit arena, max_size, whole[..Int(is_secret)])
-  written = arena.chunks[view.chunk].write_with(added, fill) catch e {
-    @give_back(edit arena, view.chunk, added)
-    fail e
-  }
-
-  if not 0 <= written <= max_size {
-    @give_back(edit arena, view.chunk, added)
-    panic("fill returned a count that's outside the bytes it was lent")
-  }
-
-  @give_back(edit arena, view.chunk, added.part(written, max_size))
+  (view, written) = arena.receive(@last_view(), max_size, is_secret, fill) else return 0
+  @record(view, written)
   written
 }
 
 pub fn Rope.mark(self, edit arena: Arena, range: Span) {
   indexes = @indexes_of(range)
   for index in indexes.start..indexes.end {
+    view = @pieces[index].view
     part = @part_at(arena, index, range)
-    arena.chunks[@pieces[index].view.chunk].mark(part)
+    arena.chunks[view.chunk].mark(view.slot, part)
   }
 }
 
@@ -92,9 +76,8 @@ pub fn Rope.mark(self, edit arena: Arena, range: Span) {
 pub fn Rope.append_shared(edit self, edit arena: Arena, source: Rope, range: Span) {
   indexes = source.indexes_of(range)
   for index in indexes.start..indexes.end {
-    chunk = source.pieces[index].view.chunk
     part = source.part_at(arena, index, range)
-    @push_back(View { chunk, slot: arena.chunks[chunk].share(part) }, part.size())
+    @push_back(arena.share(source.pieces[index].view, part), part.size())
   }
 }
 
@@ -205,30 +188,20 @@ fn Rope.copy_part(edit self, edit arena: Arena, chunk: Size, part: Span) {
     decreases rest.size()
 
     size = min(rest.size(), arena.make_room(1))
-    source = rest.part(0, size)
-    secrets = arena.chunks[chunk].secrets_in(source)
-    (view, added) = @grow(edit arena, size, secrets)
-    arena.copy_bytes(chunk, source, view.chunk, added)
+    @record(arena.append_copy(@last_view(), chunk, rest.part(0, size)), size)
     rest = rest.part(size, rest.size())
   }
 }
 
-// Adds bytes from the open chunk, which the caller has made room for and then has to write. Returns
-// the view that covers them, and where they are in its chunk.
-fn Rope.grow(edit self, edit arena: Arena, size: Size, secrets: [Span]) -> (View, Span) {
-  if not (@pieces.last() is some(piece) and arena.can_grow(piece.view)) {
-    @push_back(arena.start_view(), 0)
+fn Rope.last_view(self) -> View? { @pieces.last()?.view }
+
+// Accounts for bytes that the arena has added, either to the last view or as a new one.
+fn Rope.record(edit self, view: View, size: Size) {
+  if edit @pieces.last() is some(piece) and piece.view == view {
+    piece.end += size
+  } else {
+    @push_back(view, size)
   }
-
-  edit last = @pieces[@pieces.size - 1]
-  last.end += size
-  (last.view, arena.chunks[last.view.chunk].grow(last.view.slot, size, secrets))
-}
-
-// Undoes the end of the last `grow`.
-fn Rope.give_back(edit self, edit arena: Arena, chunk: Size, unused: Span) {
-  @truncate(edit arena, @size() - unused.size())
-  arena.chunks[chunk].rewind(unused.start)
 }
 
 fn Rope.push_back(edit self, view: View, size: Size) {
