@@ -1,7 +1,7 @@
 // One block of the pool's memory, with its views and its secret marks. This is the only module that
 // holds message bytes, and it offers no way to write under a view or to copy without the marks.
 
-import ./marks { Marks }
+import ./marks { Marks, are_apart, covering }
 import ./span { Span }
 
 // Names one of a chunk's views.
@@ -21,6 +21,36 @@ pub unique type Chunk {
   // How many bytes have been wiped since the chunk was made.
   pub readonly wiped: Int = 0,
 }
+  claim @used <= @bytes.size and every view in @views { view.end <= @used }
+  claim are_vacant(@views, @vacant)
+  claim @views.count(view => view.start < view.end) + @vacant.size == @views.size
+
+  // A secret byte's count is the number of its views. So a byte with no view has no mark.
+  claim every at: Int {
+    @marks.count(at) == 0 or @marks.count(at) == covering(@views, at)
+  }
+
+  claim every pub method {
+    @bytes.size == old @bytes.size and every at in 0..@bytes.size {
+      // A secret byte that loses its last view is zero.
+      (if (old self).is_secret(at) and not @is_covered(at) { @bytes[at] == 0 })
+        // A byte that can still be read is unchanged, and keeps its mark.
+        and (if (old self).is_covered(at) and @is_covered(at) { @bytes[at] == (old @bytes)[at] })
+        and (if (old self).is_secret(at) and @is_covered(at) { @is_secret(at) })
+    }
+  }
+
+  // Unless it adds bytes, a call changes nothing but the secrets that it uncovers. So ordinary
+  // bytes aren't wiped, and wiped ones stay zero.
+  claim every pub method except [append, append_from, append_own, receive] {
+    every at in 0..@bytes.size {
+      @bytes[at] == (old @bytes)[at] or ((old self).is_secret(at) and not @is_covered(at))
+    }
+  }
+
+pub spec fn Chunk.is_secret(self, at: Int) -> Bool { @marks.count(at) > 0 }
+
+pub spec fn Chunk.is_covered(self, at: Int) -> Bool { covering(@views, at) > 0 }
 
 pub fn Chunk.new(size: Size) -> Chunk { Chunk { bytes: List.filled(size, 0), marks: Marks.new() } }
 
@@ -41,12 +71,24 @@ pub fn Chunk.secrets_in(self, span: Span) -> List<Span> { @marks.within(span) }
 
 // Returns a span's bytes, with a none in place of each secret one. Dumps are made from this, so
 // they never have a secret to leak.
-pub fn Chunk.masked(self, span: Span) -> List<u8?> { @marks.masked(span, @bytes) }
+pub fn Chunk.masked(self, span: Span) -> List<u8?> {
+  require span.end <= @bytes.size
+  claim result.size == span.size()
+  claim every at in span.start..span.end {
+    result[at - span.start] == if @is_secret(at) { none } else { some(@bytes[at]) }
+  }
+
+  @marks.masked(span, @bytes)
+}
 
 // Adds bytes, and returns the view that covers them. Here and in the next three methods, that's
 // `last` if it ends just where they go, and otherwise a new view.
 pub fn Chunk.append(edit self, last: Slot?, bytes: [u8], is_secret: Bool) -> Slot {
   require 0 < bytes.size <= @room()
+  claim @has_added(old self, bytes.size)
+  claim every at in old @used..@used {
+    @bytes[at] == bytes[at - old @used] and @is_secret(at) == is_secret
+  }
 
   start = @used
   slot = @reserve_alike(last, bytes.size, is_secret)
@@ -57,6 +99,7 @@ pub fn Chunk.append(edit self, last: Slot?, bytes: [u8], is_secret: Bool) -> Slo
 // Adds a copy of a span of another chunk, with its marks.
 pub fn Chunk.append_from(edit self, last: Slot?, source: Chunk, span: Span) -> Slot {
   require 0 < span.size() <= @room(), span.end <= source.used
+  claim @has_added(old self, span.size()) and @is_copy(old @used, source, span)
 
   start = @used
   slot = @reserve(last, span.size(), source.secrets_in(span))
@@ -67,6 +110,7 @@ pub fn Chunk.append_from(edit self, last: Slot?, source: Chunk, span: Span) -> S
 // Adds a copy of a span of this chunk, with its marks.
 pub fn Chunk.append_own(edit self, last: Slot?, span: Span) -> Slot {
   require 0 < span.size() <= @room(), span.end <= @used
+  claim @has_added(old self, span.size()) and @is_copy(old @used, old self, span)
 
   start = @used
   secrets = @secrets_in(span)
@@ -87,6 +131,15 @@ pub fn Chunk.receive<E>(
 ) -> (Slot, Size)? fails E {
   require 0 < max_size <= @room()
 
+  claim every at in 0..old @used {
+    @bytes[at] == (old @bytes)[at] and @is_covered(at) == (old self).is_covered(at)
+  }
+
+  // Each lent byte of a secret is either kept and marked, or wiped.
+  claim if is_secret {
+    every at in old @used..old @used + max_size { @is_secret(at) or @bytes[at] == 0 }
+  }
+
   start = @used
   slot = @reserve_alike(last, max_size, is_secret)
   written = fill(edit @bytes[start..start + max_size]) catch e {
@@ -106,23 +159,28 @@ pub fn Chunk.receive<E>(
 // Adds a view of a part of another.
 pub fn Chunk.share(edit self, slot: Slot, part: Span) -> Slot {
   require @views[slot].contains(part), part.size() > 0
+  claim every at: Int {
+    covering(@views, at) == covering(old @views, at) + Int(part.has(at))
+  }
 
   @marks.cover(part)
   add_view(edit @views, edit @vacant, part)
 }
 
 // Ends a view at a position, and returns a new view of the rest of it.
-pub fn Chunk.split(edit self, slot: Slot, at: Size) -> Slot {
-  require @views[slot].start < at < @views[slot].end
+pub fn Chunk.split(edit self, slot: Slot, cut: Size) -> Slot {
+  require @views[slot].start < cut < @views[slot].end
+  claim every at: Int { covering(@views, at) == covering(old @views, at) }
 
   view = @views[slot]
-  @views[slot] = Span { start: view.start, end: at }
-  add_view(edit @views, edit @vacant, Span { start: at, end: view.end })
+  @views[slot] = Span { start: view.start, end: cut }
+  add_view(edit @views, edit @vacant, Span { start: cut, end: view.end })
 }
 
 // Shrinks a view to a part of itself, and wipes the secrets that this leaves uncovered.
 pub fn Chunk.narrow(edit self, slot: Slot, kept: Span) {
   require @views[slot].contains(kept), kept.size() > 0
+  claim @views == (old @views).with_item_at(slot, kept) and @used == old @used
 
   view = @views[slot]
   @wiped += @marks.uncover(Span { start: view.start, end: kept.start }, edit @bytes)
@@ -133,6 +191,12 @@ pub fn Chunk.narrow(edit self, slot: Slot, kept: Span) {
 // Removes a view, and wipes the secrets that this leaves uncovered.
 pub fn Chunk.release(edit self, slot: Slot) {
   require @views[slot].size() > 0
+  claim every at: Int {
+    covering(@views, at) == covering(old @views, at) - Int((old @views)[slot].has(at))
+  }
+
+  claim @is_idle()
+    or (@views == (old @views).with_item_at(slot, Span { start: 0, end: 0 }) and @used == old @used)
 
   @wiped += @marks.uncover(@views[slot], edit @bytes)
   @views[slot] = Span { start: 0, end: 0 }
@@ -147,6 +211,8 @@ pub fn Chunk.release(edit self, slot: Slot) {
 // Marks a part of a view as secret, for every view of those bytes.
 pub fn Chunk.mark(edit self, slot: Slot, part: Span) {
   require @views[slot].contains(part)
+  claim @views == old @views
+  claim every at: Int { @is_secret(at) == (part.has(at) or (old self).is_secret(at)) }
 
   @marks.mark(part, @views)
 }
@@ -154,8 +220,31 @@ pub fn Chunk.mark(edit self, slot: Slot, part: Span) {
 // Covers the next unused bytes with a view, and returns it. `secrets` are offsets into those bytes,
 // so a secret is marked before it arrives.
 fn Chunk.reserve(edit self, last: Slot?, size: Size, secrets: [Span]) -> Slot {
+  proved require 0 < size <= @room()
+  proved require are_apart(secrets) and every secret in secrets { secret.end <= size }
+  claim @has_reserved(old self, size, result)
+  claim every at in old @used..@used { @is_secret(at) == (covering(secrets, at - old @used) > 0) }
+
   added = Span { start: @used, end: @used + size }
-  for secret in secrets { @marks.push(added.part(secret.start, secret.end)) }
+  prove every at: Int { at < @used or covering(@views, at) == 0 }
+  for index, secret in secrets {
+    invariant every at: Int {
+      @marks.count(at)
+        == if at < added.start {
+          (old @marks).count(at)
+        } else {
+          Int(covering(secrets[..index], at - added.start) > 0)
+        }
+    }
+
+    prove every at: Int {
+      at < added.start + secret.start or covering(secrets[..index], at - added.start) == 0
+    }
+
+    @marks.push(added.part(secret.start, secret.end))
+  }
+
+  prove every at: Int { at < added.end or covering(secrets, at - added.start) == 0 }
   @used = added.end
   if last is some(slot) and @views[slot].start < @views[slot].end == added.start {
     @views[slot].end = added.end
@@ -167,6 +256,10 @@ fn Chunk.reserve(edit self, last: Slot?, size: Size, secrets: [Span]) -> Slot {
 
 // Like `reserve`, for bytes that are all secret or all ordinary.
 fn Chunk.reserve_alike(edit self, last: Slot?, size: Size, is_secret: Bool) -> Slot {
+  proved require 0 < size <= @room()
+  claim @has_reserved(old self, size, result)
+  claim every at in old @used..@used { @is_secret(at) == is_secret }
+
   if is_secret {
     @reserve(last, size, [Span { start: 0, end: size }])
   } else {
@@ -176,6 +269,19 @@ fn Chunk.reserve_alike(edit self, last: Slot?, size: Size, is_secret: Bool) -> S
 
 // Undoes the last `reserve` from a position on, so that those bytes can be handed out again.
 fn Chunk.give_back(edit self, slot: Slot, from: Size) {
+  proved require @is_last_view(slot, from) and from <= @used
+  claim @bytes.size == old @bytes.size
+  claim every at in 0..@bytes.size {
+    if at < from {
+      @bytes[at] == (old @bytes)[at]
+        and @is_covered(at) == (old self).is_covered(at)
+        and @is_secret(at) == (old self).is_secret(at)
+    } else {
+      not @is_covered(at)
+        and @bytes[at] == if (old self).is_secret(at) { 0 } else { (old @bytes)[at] }
+    }
+  }
+
   start = @views[slot].start
   if start < from { @narrow(slot, Span { start, end: from }) } else { @release(slot) }
 
@@ -184,6 +290,20 @@ fn Chunk.give_back(edit self, slot: Slot, from: Size) {
 }
 
 fn add_view(edit views: List<Span>, edit vacant: List<Slot>, span: Span) -> Slot {
+  proved require are_vacant(views, vacant) and span.size() > 0
+  claim are_vacant(views, vacant) and result < views.size and views[result] == span
+  claim every slot in 0..views.size {
+    slot == result or (slot < (old views).size and views[slot] == (old views)[slot])
+  }
+
+  claim every at: Int {
+    covering(views, at) == covering(old views, at) + Int(span.has(at))
+  }
+
+  claim views.count(view => view.start < view.end)
+    == (old views).count(view => view.start < view.end) + 1
+  claim views.size - vacant.size == (old views).size - (old vacant).size + 1
+
   if vacant.pop() is some(slot) {
     views[slot] = span
     return slot
@@ -191,4 +311,50 @@ fn add_view(edit views: List<Span>, edit vacant: List<Slot>, span: Span) -> Slot
 
   views.push(span)
   views.size - 1
+}
+
+// The claims above are written in terms of these definitions, which are never compiled.
+
+// The listed slots are empty, and none is listed twice.
+spec fn are_vacant(views: [Span], vacant: [Slot]) -> Bool {
+  (every slot in vacant { slot < views.size and views[slot].start == views[slot].end })
+    and every j in 0..vacant.size {
+      every i in 0..j { vacant[i] != vacant[j] }
+    }
+}
+
+// The next `size` unused bytes are now covered, and every other byte is as it was.
+spec fn Chunk.has_added(self, before: Chunk, size: Int) -> Bool {
+  @used == before.used + size and @bytes.size == before.bytes.size and every at in 0..@bytes.size {
+    if before.used <= at < @used {
+      @is_covered(at) and not before.is_covered(at)
+    } else {
+      @bytes[at] == before.bytes[at]
+        and @is_covered(at) == before.is_covered(at)
+        and @is_secret(at) == before.is_secret(at)
+    }
+  }
+}
+
+spec fn Chunk.has_reserved(self, before: Chunk, size: Int, slot: Int) -> Bool {
+  @has_added(before, size) and @is_last_view(slot, before.used)
+}
+
+// This view, and no other, covers the used bytes from a position on.
+spec fn Chunk.is_last_view(self, slot: Int, from: Int) -> Bool {
+  0 <= slot < @views.size
+    and @views[slot].start <= from
+    and @views[slot].start < @views[slot].end == @used
+    and every other in 0..@views.size { other == slot or @views[other].end <= from }
+}
+
+// The bytes from `start` on have the values and the marks of a span of the source.
+spec fn Chunk.is_copy(self, start: Int, source: Chunk, span: Span) -> Bool {
+  span.end <= source.bytes.size
+    and 0 <= start
+    and start + span.size() <= @bytes.size
+    and every i in 0..span.size() {
+      @bytes[start + i] == source.bytes[span.start + i]
+        and @is_secret(start + i) == source.is_secret(span.start + i)
+    }
 }

@@ -4,6 +4,8 @@
 // comes and goes without any work here. Counts are kept for runs of bytes, so a long secret costs
 // no more to share than a short one.
 
+part proofs/runs
+
 import ./span { Span }
 
 // Secret bytes that are all covered by the same number of views.
@@ -12,18 +14,65 @@ data Run { start: Size, end: Size, views: Int }
 // Where the number of views goes up or down.
 data Edge { at: Size, change: Int }
 
-// The runs are in order, and don't overlap.
 pub type Marks { runs: List<Run> = [] }
+  claim in_order(@runs)
 
-pub fn Marks.new() -> Marks { Marks {} }
+// How many views cover a secret byte, or 0 for any other byte.
+pub spec fn Marks.count(self, at: Int) -> Int {
+  claim result >= 0
+
+  count_at(@runs, at)
+}
+
+pub fn Marks.new() -> Marks {
+  claim every at: Int { result.count(at) == 0 }
+
+  Marks {}
+}
 
 // Returns the secret parts of a span, in order, as offsets from its start.
 pub fn Marks.within(self, span: Span) -> List<Span> {
+  claim are_apart(result) and every secret in result { secret.end <= span.size() }
+  claim every at in span.start..span.end {
+    (covering(result, at - span.start) > 0) == (@count(at) > 0)
+  }
+
   var secrets = List<Span>()
-  for run in @runs[first_ending_after(@runs, span.start)..] {
-    start = max(run.start, span.start)
-    end = min(run.end, span.end)
-    if start >= end { break }
+  first = first_ending_after(@runs, span.start)
+  prove every at in span.start..span.end { count_at(@runs[..first], at) == 0 } by {
+    outside_runs(@runs[..first], at)
+  }
+
+  for index in first..@runs.size {
+    invariant are_apart(secrets) and every secret in secrets { secret.end <= span.size() }
+    invariant every secret in secrets {
+      index == @runs.size or span.start + secret.end <= @runs[index].start
+    }
+
+    invariant every at in span.start..span.end {
+      (covering(secrets, at - span.start) > 0) == (count_at(@runs[..index], at) > 0)
+    }
+
+    start = max(@runs[index].start, span.start)
+    end = min(@runs[index].end, span.end)
+    if start >= end {
+      prove every at in span.start..span.end {
+        count_at(@runs, at) == count_at(@runs[..index], at)
+      } by {
+        joined(@runs, index, at)
+        outside_runs(@runs[index..], at)
+      }
+
+      break
+    }
+
+    prove every at in span.start..span.end {
+      (count_at(@runs[..index + 1], at) > 0)
+        == (start <= at < end or count_at(@runs[..index], at) > 0)
+    } by {
+      one_more(@runs, index, at)
+    }
+
     secrets.push(Span { start: start - span.start, end: end - span.start })
   }
 
@@ -32,10 +81,27 @@ pub fn Marks.within(self, span: Span) -> List<Span> {
 
 // Returns a span of the chunk's bytes, with a none in place of each secret one.
 pub fn Marks.masked(self, span: Span, bytes: [u8]) -> List<u8?> {
+  require span.end <= bytes.size
+  claim result.size == span.size()
+  claim every at in span.start..span.end {
+    result[at - span.start] == if @count(at) > 0 { none } else { some(bytes[at]) }
+  }
+
   var cells = List<u8?>(), index = first_ending_after(@runs, span.start)
   for at in span.start..span.end {
+    invariant cells.size == at - span.start and 0 <= index <= @runs.size
+    invariant every i in 0..index { @runs[i].end <= at }
+    invariant index == @runs.size or @runs[index].end >= at
+    invariant every done in span.start..at {
+      cells[done - span.start] == if @count(done) > 0 { none } else { some(bytes[done]) }
+    }
+
     if index < @runs.size and @runs[index].end <= at { index += 1 }
     is_secret = index < @runs.size and @runs[index].start <= at
+    prove is_secret == (@count(at) > 0) by {
+      if is_secret { inside_run(@runs, index, at) } else { outside_runs(@runs, at) }
+    }
+
     cells.push(if is_secret { none } else { bytes[at] })
   }
 
@@ -44,31 +110,82 @@ pub fn Marks.masked(self, span: Span, bytes: [u8]) -> List<u8?> {
 
 // Marks new bytes, which come after all the other marks and have a single view.
 pub fn Marks.push(edit self, span: Span) {
+  proved require every at: Int { at < span.start or @count(at) == 0 }
+  claim every at: Int {
+    @count(at) == if span.has(at) { 1 } else { (old self).count(at) }
+  }
+
   if span.size() == 0 { return }
+  prove every i in 0..@runs.size { @runs[i].end <= span.start } by {
+    inside_run(@runs, i, @runs[i].end - 1)
+    prove @count(@runs[i].end - 1) > 0
+  }
+
   @runs.push(Run { start: span.start, end: span.end, views: 1 })
   merge_at(edit @runs, @runs.size - 1)
 }
 
 // Marks bytes that any of the chunk's views may already cover. At least one of them has to.
 pub fn Marks.mark(edit self, span: Span, views: [Span]) {
+  proved require every at in span.start..span.end { covering(views, at) > 0 }
+  proved require every at: Int { @count(at) == 0 or @count(at) == covering(views, at) }
+  claim every at: Int {
+    @count(at) == if span.has(at) { covering(views, at) } else { (old self).count(at) }
+  }
+
   // Counting looks at every view, so if each of many readers marked the same secret, it would take
   // quadratic time.
   if is_all_secret(@runs, span) { return }
-  first = cut_at(edit @runs, span.start)
-  last = cut_at(edit @runs, span.end)
+  (first, last) = cut_around(edit @runs, span)
   counted = count_views(span, views)
   end = first + counted.size
+  spec cut = @runs
+  spec middle = counted
   @runs.replace_range(first, last, counted)
+  prove every at: Int {
+    count_at(@runs, at) == if span.has(at) { covering(views, at) } else { count_at(cut, at) }
+  } by {
+    between_cuts(cut, span, first, last, at)
+    prove count_at(@runs, at)
+      == count_at(cut[..first], at) + count_at(middle, at) + count_at(cut[last..], at)
+  }
+
   merge_at(edit @runs, end)
   merge_at(edit @runs, first)
 }
 
 // Counts one more view of a span.
 pub fn Marks.cover(edit self, span: Span) {
+  claim every at: Int {
+    @count(at) == (old self).count(at) + Int(span.has(at) and (old self).count(at) > 0)
+  }
+
   if @runs.is_empty() { return }
-  first = cut_at(edit @runs, span.start)
-  last = cut_at(edit @runs, span.end)
-  for index in first..last { @runs[index].views += 1 }
+  (first, last) = cut_around(edit @runs, span)
+  spec cut = @runs
+  for index in first..last {
+    invariant @runs.size == cut.size
+    invariant every i in 0..cut.size {
+      @runs[i].start == cut[i].start
+        and @runs[i].end == cut[i].end
+        and @runs[i].views == cut[i].views + Int(first <= i < index)
+    }
+
+    @runs[index].views += 1
+  }
+
+  prove every at: Int {
+    count_at(@runs, at) == count_at(cut, at) + Int(span.has(at) and count_at(cut, at) > 0)
+  } by {
+    if cut.find_where(run => run.start <= at < run.end) is some(i) {
+      inside_run(cut, i, at)
+      inside_run(@runs, i, at)
+    } else {
+      outside_runs(cut, at)
+      outside_runs(@runs, at)
+    }
+  }
+
   merge_at(edit @runs, last)
   merge_at(edit @runs, first)
 }
@@ -76,52 +193,158 @@ pub fn Marks.cover(edit self, span: Span) {
 // Counts one view fewer of a span. The secret bytes that it was the last to cover are set to zero,
 // and lose their marks. Returns how many those were.
 pub fn Marks.uncover(edit self, span: Span, edit bytes: [u8]) -> Int {
+  claim every at: Int {
+    @count(at) == (old self).count(at) - Int(span.has(at) and (old self).count(at) > 0)
+  }
+
+  claim every at in 0..bytes.size {
+    bytes[at] == if span.has(at) and (old self).count(at) == 1 { 0 } else { (old bytes)[at] }
+  }
+
   if @runs.is_empty() { return 0 }
-  first = cut_at(edit @runs, span.start)
-  last = cut_at(edit @runs, span.end)
+  (first, last) = cut_around(edit @runs, span)
+  spec cut = @runs
+  prove every at: Int { at < span.start or count_at(cut[..first], at) == 0 } by {
+    between_cuts(cut, span, first, last, at)
+  }
+
   var kept = first, wiped = 0
   for index in first..last {
+    invariant first <= kept <= index and @runs.size == cut.size
+    invariant every i in index..cut.size { @runs[i] == cut[i] }
+    invariant in_order(@runs[..kept])
+    invariant every i in 0..kept { index == cut.size or @runs[i].end <= cut[index].start }
+    invariant every at: Int {
+      count_at(@runs[..kept], at)
+        == count_at(cut[..index], at) - Int(span.has(at) and count_at(cut[..index], at) > 0)
+    }
+
+    invariant every at in 0..bytes.size {
+      bytes[at]
+        == if span.has(at) and count_at(cut[..index], at) == 1 { 0 } else { (old bytes)[at] }
+    }
+
     run = @runs[index]
+    spec done = @runs[..kept]
+    prove span.start <= run.start and run.end <= span.end
+    prove every at: Int {
+      if run.start <= at < run.end {
+        count_at(cut[..index], at) == 0 and count_at(cut[..index + 1], at) == run.views
+      } else {
+        count_at(cut[..index + 1], at) == count_at(cut[..index], at)
+      }
+    } by {
+      one_more(cut, index, at)
+      if run.start <= at < run.end { inside_run(cut, index, at) }
+    }
+
     if run.views == 1 {
       bytes[run.start..run.end].fill(0)
       wiped += run.end - run.start
     } else {
       @runs[kept] = Run { ..run, views: run.views - 1 }
+      prove @runs[..kept] == done
+      prove every at: Int {
+        count_at(@runs[..kept + 1], at)
+          == count_at(done, at) + if run.start <= at < run.end { run.views - 1 } else { 0 }
+      } by {
+        one_more(@runs, kept, at)
+      }
+
       kept += 1
     }
   }
 
+  prove every at: Int {
+    count_at(cut, at) == count_at(cut[..last], at) + count_at(cut[last..], at)
+      and (at >= span.end or count_at(cut[last..], at) == 0)
+  } by {
+    joined(cut, last, at)
+    between_cuts(cut, span, first, last, at)
+  }
+
+  spec front = @runs[..kept]
   @runs.remove_range(kept, last)
+  prove @runs == front + cut[last..]
+  prove every at: Int {
+    count_at(@runs, at) == count_at(front, at) + count_at(cut[last..], at)
+  }
+
   merge_at(edit @runs, kept)
   merge_at(edit @runs, first)
   wiped
 }
 
-fn first_ending_after(runs: [Run], at: Size) -> Size { runs.partition_point(run => run.end <= at) }
+fn first_ending_after(runs: [Run], at: Size) -> Size {
+  proved require in_order(runs)
+  claim result <= runs.size and every i in 0..runs.size { (runs[i].end <= at) == (i < result) }
+
+  runs.partition_point(run => run.end <= at)
+}
 
 fn is_all_secret(runs: [Run], span: Span) -> Bool {
+  proved require in_order(runs)
+  claim if result {
+    every at in span.start..span.end { count_at(runs, at) > 0 }
+  }
+
+  claim if span.size() == 0 { result }
+
   var reached = span.start
   for index in first_ending_after(runs, span.start)..runs.size {
+    invariant reached >= span.start
+    invariant every at in span.start..reached { count_at(runs, at) > 0 }
+
     if reached >= span.end or runs[index].start > reached { break }
+    prove every at in reached..runs[index].end { count_at(runs, at) > 0 } by {
+      inside_run(runs, index, at)
+    }
+
     reached = runs[index].end
   }
 
   reached >= span.end
 }
 
+// Splits the runs that cross a span's ends. Returns the range of the runs that are then inside it.
+fn cut_around(edit runs: List<Run>, span: Span) -> (Size, Size) {
+  proved require in_order(runs)
+  claim in_order(runs) and every at: Int { count_at(runs, at) == count_at(old runs, at) }
+  claim result.0 <= result.1
+    and is_cut(runs, result.0, span.start)
+    and is_cut(runs, result.1, span.end)
+
+  first = cut_at(edit runs, span.start)
+  (first, cut_at(edit runs, span.end))
+}
+
 // Splits the run that crosses a position, if one does. Returns how many runs come before it.
-fn cut_at(edit runs: List<Run>, at: Size) -> Size {
-  index = first_ending_after(runs, at)
-  if index == runs.size or runs[index].start >= at { return index }
+fn cut_at(edit runs: List<Run>, position: Size) -> Size {
+  proved require in_order(runs)
+  claim in_order(runs) and every at: Int { count_at(runs, at) == count_at(old runs, at) }
+  claim is_cut(runs, result, position)
+  claim every index: Int {
+    every at: Int {
+      if at <= position and is_cut(old runs, index, at) {
+        index <= result and is_cut(runs, index, at)
+      }
+    }
+  }
+
+  index = first_ending_after(runs, position)
+  if index == runs.size or runs[index].start >= position { return index }
   run = runs[index]
-  runs[index].end = at
-  runs.insert(index + 1, Run { ..run, start: at })
+  runs[index].end = position
+  runs.insert(index + 1, Run { ..run, start: position })
   index + 1
 }
 
 // Merges a run into the one before it, if they touch and have the same count. Without this, views
 // that came and went would leave a secret in ever smaller runs.
 fn merge_at(edit runs: List<Run>, index: Size) {
+  proved require in_order(runs)
+  claim in_order(runs) and every at: Int { count_at(runs, at) == count_at(old runs, at) }
+
   if not 0 < index < runs.size { return }
   run = runs[index]
   if runs[index - 1].end == run.start and runs[index - 1].views == run.views {
@@ -132,17 +355,44 @@ fn merge_at(edit runs: List<Run>, index: Size) {
 
 // Divides a span into runs, by how many views cover each part of it.
 fn count_views(span: Span, views: [Span]) -> List<Run> {
+  proved require span.size() > 0 and every at in span.start..span.end { covering(views, at) > 0 }
+  claim in_order(result) and every run in result { span.start <= run.start and run.end <= span.end }
+  claim every at: Int {
+    count_at(result, at) == if span.has(at) { covering(views, at) } else { 0 }
+  }
+
   var count = 0, edges = List<Edge>()
-  for view in views {
+  for index, view in views {
+    invariant every edge in edges { span.start < edge.at < span.end }
+    invariant every at in span.start..span.end {
+      count + change_by(edges, at) == covering(views[..index], at)
+    }
+
     if view.has(span.start) { count += 1 }
     if span.start < view.start < span.end { edges.push(Edge { at: view.start, change: 1 }) }
     if span.start < view.end < span.end { edges.push(Edge { at: view.end, change: -1 }) }
   }
 
   edges.sort_by(edge => edge.at)
+  spec initial = count
+  prove every at in span.start..span.end { initial + change_by(edges, at) == covering(views, at) }
   var runs = List<Run>(), start = span.start
-  for edge in edges {
+  for index, edge in edges {
+    invariant span.start <= start < span.end
+    invariant count == initial + edges[..index].sum(each => each.change)
+    invariant every i in 0..index { edges[i].at <= start }
+    invariant every i in index..edges.size { start <= edges[i].at }
+    invariant in_order(runs) and every run in runs { span.start <= run.start and run.end <= start }
+    invariant every at: Int {
+      count_at(runs, at) == if span.start <= at < start { covering(views, at) } else { 0 }
+    }
+
     if edge.at > start {
+      prove every at in start..edge.at { covering(views, at) == count } by {
+        passed_edges(edges, index, at)
+      }
+
+      prove covering(views, start) == count
       runs.push(Run { start, end: edge.at, views: count })
       start = edge.at
     }
@@ -150,6 +400,48 @@ fn count_views(span: Span, views: [Span]) -> List<Run> {
     count += edge.change
   }
 
+  prove every at in start..span.end { covering(views, at) == count } by {
+    passed_edges(edges, edges.size, at)
+  }
+
+  prove covering(views, start) == count
   runs.push(Run { start, end: span.end, views: count })
   runs
+}
+
+// The claims above are written in terms of these definitions, which are never compiled.
+
+// How many of the views cover a byte.
+pub spec fn covering(views: [Span], at: Int) -> Int {
+  views.count(view => view.start <= at < view.end)
+}
+
+// Each span ends before any later one starts.
+pub spec fn are_apart(spans: [Span]) -> Bool {
+  every j in 0..spans.size {
+    every i in 0..j { spans[i].end <= spans[j].start }
+  }
+}
+
+spec fn count_at(runs: [Run], at: Int) -> Int {
+  runs.sum(run => if run.start <= at < run.end { run.views } else { 0 })
+}
+
+// Each run has some bytes and some views, and ends before any later one starts.
+spec fn in_order(runs: [Run]) -> Bool {
+  (every run in runs { run.start < run.end and run.views > 0 }) and every j in 0..runs.size {
+    every i in 0..j { runs[i].end <= runs[j].start }
+  }
+}
+
+// The runs before an index end by a position, and the others start from it.
+spec fn is_cut(runs: [Run], index: Int, at: Int) -> Bool {
+  0 <= index <= runs.size
+    and (every i in 0..index { runs[i].end <= at })
+    and every i in index..runs.size { at <= runs[i].start }
+}
+
+// The total change from the edges up to a position.
+spec fn change_by(edges: [Edge], at: Int) -> Int {
+  edges.sum(edge => if edge.at <= at { edge.change } else { 0 })
 }
