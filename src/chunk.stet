@@ -237,10 +237,6 @@ fn Chunk.reserve(edit self, last: Slot?, size: Size, secrets: [Span]) -> Slot {
         }
     }
 
-    prove every at: Int {
-      at < added.start + secret.start or covering(secrets[..index], at - added.start) == 0
-    }
-
     @marks.push(added.part(secret.start, secret.end))
   }
 

@@ -39,12 +39,8 @@ pub fn Marks.within(self, span: Span) -> List<Span> {
 
   var secrets = List<Span>()
   first = first_ending_after(@runs, span.start)
-  prove every at in span.start..span.end { count_at(@runs[..first], at) == 0 } by {
-    outside_runs(@runs[..first], at)
-  }
 
   for index in first..@runs.size {
-    invariant are_apart(secrets) and every secret in secrets { secret.end <= span.size() }
     invariant every secret in secrets {
       index == @runs.size or span.start + secret.end <= @runs[index].start
     }
@@ -60,17 +56,9 @@ pub fn Marks.within(self, span: Span) -> List<Span> {
         count_at(@runs, at) == count_at(@runs[..index], at)
       } by {
         joined(@runs, index, at)
-        outside_runs(@runs[index..], at)
       }
 
       break
-    }
-
-    prove every at in span.start..span.end {
-      (count_at(@runs[..index + 1], at) > 0)
-        == (start <= at < end or count_at(@runs[..index], at) > 0)
-    } by {
-      one_more(@runs, index, at)
     }
 
     secrets.push(Span { start: start - span.start, end: end - span.start })
@@ -89,7 +77,6 @@ pub fn Marks.masked(self, span: Span, bytes: [u8]) -> List<u8?> {
 
   var cells = List<u8?>(), index = first_ending_after(@runs, span.start)
   for at in span.start..span.end {
-    invariant cells.size == at - span.start and 0 <= index <= @runs.size
     invariant every i in 0..index { @runs[i].end <= at }
     invariant index == @runs.size or @runs[index].end >= at
     invariant every done in span.start..at {
@@ -98,9 +85,6 @@ pub fn Marks.masked(self, span: Span, bytes: [u8]) -> List<u8?> {
 
     if index < @runs.size and @runs[index].end <= at { index += 1 }
     is_secret = index < @runs.size and @runs[index].start <= at
-    prove is_secret == (@count(at) > 0) by {
-      if is_secret { inside_run(@runs, index, at) } else { outside_runs(@runs, at) }
-    }
 
     cells.push(if is_secret { none } else { bytes[at] })
   }
@@ -118,7 +102,6 @@ pub fn Marks.push(edit self, span: Span) {
   if span.size() == 0 { return }
   prove every i in 0..@runs.size { @runs[i].end <= span.start } by {
     inside_run(@runs, i, @runs[i].end - 1)
-    prove @count(@runs[i].end - 1) > 0
   }
 
   @runs.push(Run { start: span.start, end: span.end, views: 1 })
@@ -140,14 +123,11 @@ pub fn Marks.mark(edit self, span: Span, views: [Span]) {
   counted = count_views(span, views)
   end = first + counted.size
   spec cut = @runs
-  spec middle = counted
   @runs.replace_range(first, last, counted)
   prove every at: Int {
     count_at(@runs, at) == if span.has(at) { covering(views, at) } else { count_at(cut, at) }
   } by {
     between_cuts(cut, span, first, last, at)
-    prove count_at(@runs, at)
-      == count_at(cut[..first], at) + count_at(middle, at) + count_at(cut[last..], at)
   }
 
   merge_at(edit @runs, end)
@@ -164,7 +144,6 @@ pub fn Marks.cover(edit self, span: Span) {
   (first, last) = cut_around(edit @runs, span)
   spec cut = @runs
   for index in first..last {
-    invariant @runs.size == cut.size
     invariant every i in 0..cut.size {
       @runs[i].start == cut[i].start
         and @runs[i].end == cut[i].end
@@ -177,13 +156,7 @@ pub fn Marks.cover(edit self, span: Span) {
   prove every at: Int {
     count_at(@runs, at) == count_at(cut, at) + Int(span.has(at) and count_at(cut, at) > 0)
   } by {
-    if cut.find_where(run => run.start <= at < run.end) is some(i) {
-      inside_run(cut, i, at)
-      inside_run(@runs, i, at)
-    } else {
-      outside_runs(cut, at)
-      outside_runs(@runs, at)
-    }
+    if cut.find_where(run => run.start <= at < run.end) is some(i) { inside_run(cut, i, at) }
   }
 
   merge_at(edit @runs, last)
@@ -204,13 +177,11 @@ pub fn Marks.uncover(edit self, span: Span, edit bytes: [u8]) -> Int {
   if @runs.is_empty() { return 0 }
   (first, last) = cut_around(edit @runs, span)
   spec cut = @runs
-  prove every at: Int { at < span.start or count_at(cut[..first], at) == 0 } by {
-    between_cuts(cut, span, first, last, at)
-  }
+  prove every at: Int { at < span.start or count_at(cut[..first], at) == 0 }
 
   var kept = first, wiped = 0
   for index in first..last {
-    invariant first <= kept <= index and @runs.size == cut.size
+    // The runs before `kept` are the finished form of those that were before `index`.
     invariant every i in index..cut.size { @runs[i] == cut[i] }
     invariant in_order(@runs[..kept])
     invariant every i in 0..kept { index == cut.size or @runs[i].end <= cut[index].start }
@@ -226,24 +197,12 @@ pub fn Marks.uncover(edit self, span: Span, edit bytes: [u8]) -> Int {
 
     run = @runs[index]
     spec done = @runs[..kept]
-    prove span.start <= run.start and run.end <= span.end
-    prove every at: Int {
-      if run.start <= at < run.end {
-        count_at(cut[..index], at) == 0 and count_at(cut[..index + 1], at) == run.views
-      } else {
-        count_at(cut[..index + 1], at) == count_at(cut[..index], at)
-      }
-    } by {
-      one_more(cut, index, at)
-      if run.start <= at < run.end { inside_run(cut, index, at) }
-    }
 
     if run.views == 1 {
       bytes[run.start..run.end].fill(0)
       wiped += run.end - run.start
     } else {
       @runs[kept] = Run { ..run, views: run.views - 1 }
-      prove @runs[..kept] == done
       prove every at: Int {
         count_at(@runs[..kept + 1], at)
           == count_at(done, at) + if run.start <= at < run.end { run.views - 1 } else { 0 }
@@ -258,17 +217,11 @@ pub fn Marks.uncover(edit self, span: Span, edit bytes: [u8]) -> Int {
   prove every at: Int {
     count_at(cut, at) == count_at(cut[..last], at) + count_at(cut[last..], at)
       and (at >= span.end or count_at(cut[last..], at) == 0)
-  } by {
-    joined(cut, last, at)
-    between_cuts(cut, span, first, last, at)
   }
 
   spec front = @runs[..kept]
   @runs.remove_range(kept, last)
   prove @runs == front + cut[last..]
-  prove every at: Int {
-    count_at(@runs, at) == count_at(front, at) + count_at(cut[last..], at)
-  }
 
   merge_at(edit @runs, kept)
   merge_at(edit @runs, first)
@@ -292,13 +245,9 @@ fn is_all_secret(runs: [Run], span: Span) -> Bool {
 
   var reached = span.start
   for index in first_ending_after(runs, span.start)..runs.size {
-    invariant reached >= span.start
     invariant every at in span.start..reached { count_at(runs, at) > 0 }
 
     if reached >= span.end or runs[index].start > reached { break }
-    prove every at in reached..runs[index].end { count_at(runs, at) > 0 } by {
-      inside_run(runs, index, at)
-    }
 
     reached = runs[index].end
   }
@@ -375,13 +324,12 @@ fn count_views(span: Span, views: [Span]) -> List<Run> {
 
   edges.sort_by(edge => edge.at)
   spec initial = count
-  prove every at in span.start..span.end { initial + change_by(edges, at) == covering(views, at) }
   var runs = List<Run>(), start = span.start
   for index, edge in edges {
+    // The runs reach as far as `start`, and `count` views cover the bytes from there to this edge.
     invariant span.start <= start < span.end
     invariant count == initial + edges[..index].sum(each => each.change)
     invariant every i in 0..index { edges[i].at <= start }
-    invariant every i in index..edges.size { start <= edges[i].at }
     invariant in_order(runs) and every run in runs { span.start <= run.start and run.end <= start }
     invariant every at: Int {
       count_at(runs, at) == if span.start <= at < start { covering(views, at) } else { 0 }

@@ -2,29 +2,20 @@
 
 part of marks
 
-// A byte that's in no run has no count.
-proof fn outside_runs(runs: [Run], at: Int) {
-  require every run in runs { not run.start <= at < run.end }
-  claim count_at(runs, at) == 0
-}
-
 // A byte that's in a run has that run's count, and nothing from the runs on either side.
 proof fn inside_run(runs: [Run], index: Int, at: Int) {
   require in_order(runs), 0 <= index < runs.size, runs[index].start <= at < runs[index].end
   claim count_at(runs, at) == runs[index].views
   claim count_at(runs[..index], at) == 0 and count_at(runs[index + 1..], at) == 0
-
-  outside_runs(runs[..index], at)
-  outside_runs(runs[index + 1..], at)
-  joined(runs, index, at)
-  joined(runs[index..], 1, at)
 }
 
+// A count is the sum of the counts on each side of an index.
 proof fn joined(runs: [Run], index: Int, at: Int) {
   require 0 <= index <= runs.size
   claim count_at(runs, at) == count_at(runs[..index], at) + count_at(runs[index..], at)
 }
 
+// Each further run adds its own count.
 proof fn one_more(runs: [Run], index: Int, at: Int) {
   require 0 <= index < runs.size
   claim count_at(runs[..index + 1], at)
@@ -43,17 +34,11 @@ proof fn between_cuts(runs: [Run], span: Span, first: Int, last: Int, at: Int) {
   claim if at >= span.start { count_at(runs[..first], at) == 0 }
   claim if at < span.end { count_at(runs[last..], at) == 0 }
   claim if not span.has(at) { count_at(runs[first..last], at) == 0 }
-
-  if at >= span.start { outside_runs(runs[..first], at) }
-  if at < span.end { outside_runs(runs[last..], at) }
-  if not span.has(at) { outside_runs(runs[first..last], at) }
 }
 
+// In sorted edges, the change up to a position is that of the edges which have been passed.
 proof fn passed_edges(edges: [Edge], index: Int, at: Int) {
   require 0 <= index <= edges.size
   require every i in 0..edges.size { (edges[i].at <= at) == (i < index) }
   claim change_by(edges, at) == edges[..index].sum(each => each.change)
-
-  prove change_by(edges[..index], at) == edges[..index].sum(each => each.change)
-  prove change_by(edges[index..], at) == 0
 }
