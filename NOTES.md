@@ -13,3 +13,9 @@
 6. Ordinary bytes are never wiped.
 
 ## Other rules
+- A mark can't be removed. It ends when its byte is wiped.
+- Sizes, positions and labels aren't secret: dumps and audits show them.
+- A released chain's ordinary bytes stay in the pool until they're overwritten. `dump_memory` shows them, and a later `fill` may be lent them.
+- `compact` always copies, even a chain that's already in one view, so the chain stops sharing bytes with its slices.
+- A pool has no limit on its size, and keeps its chunks until it's dropped.
+- A pool has one owner. Tasks can share it through a port (tests/tasks.tests), but then `fill` and `visit` can't wait.
