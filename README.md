@@ -49,7 +49,7 @@ A chain is a sequence of *views*, and a view is a run of bytes in one of the poo
 
 ## What's proved
 
-These hold for every call on a chunk (src/chunk.stet), which is the only code that holds message bytes. They cover the calls that return.
+Every write to the pool's memory is a call on one of its chunks (src/chunk.stet). These hold for each such call that doesn't panic.
 
 - A secret byte is zero as soon as its last view is gone, and stays zero until its place is handed out again.
 - A byte that a view still covers never changes, and never loses its mark.

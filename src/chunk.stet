@@ -131,8 +131,10 @@ pub fn Chunk.receive<E>(
 ) -> (Slot, Size)? fails E {
   require 0 < max_size <= @room()
 
-  claim every at in 0..old @used {
-    @bytes[at] == (old @bytes)[at] and @is_covered(at) == (old self).is_covered(at)
+  // Nothing changes outside the bytes that are lent.
+  claim every at in 0..@bytes.size {
+    old @used <= at < old @used + max_size
+      or (@bytes[at] == (old @bytes)[at] and @is_covered(at) == (old self).is_covered(at))
   }
 
   // Each lent byte of a secret is either kept and marked, or wiped.
