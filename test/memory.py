@@ -43,7 +43,7 @@ if not os.path.exists("/proc/self/mem"):
 
 with tempfile.TemporaryDirectory() as folder:
     program = f"{folder}/hold_password"
-    subprocess.run(["stet", "build", "test/programs/hold_password.stet", "-o", program], check=True)
+    subprocess.run(["stet", "build", "tests/programs/hold_password.stet", "-o", program], check=True)
     with subprocess.Popen([program], stdin=subprocess.PIPE, stdout=subprocess.PIPE) as child:
         for last_stage in ["released", "freed"]:
             password = os.urandom(PASSWORD_SIZE)

@@ -24,7 +24,7 @@ refused use-after-move '  pool.release(chain)' '  pool.release(chain)'
 refused use-after-move '  pool.release(chain)' '  Console.print(pool.dump(chain))'
 refused unmet-trait '  var second = copy pool' '  second.release(chain)'
 
-stet build test/programs/misuse.stet -o "$work/misuse"
+stet build tests/programs/misuse.stet -o "$work/misuse"
 "$work/misuse" no-mistake
 
 # Expects a mistake to end the program with a panic that has these words, and not the password.
