@@ -45,7 +45,7 @@ A chain is a sequence of *views*, and a view is a run of bytes in one of the poo
 
 - **A copy that was made before the mark.** Mark a secret before you duplicate or compact it. If you can't tell where it is, or a read may stop partway through it, receive the whole message as secret.
 - **Bytes outside the pool,** such as your own argument to `append_secret`, or a copy that you make in `expose`. `receive_secret` avoids the first.
-- **A chain that's lost to a panic.** Put `must wipe memory` at the top of your program's main file, so that a pool is zeroed when it's freed.
+- **A chain that's lost to a panic.** Put `must wipe memory` at the top of your program's main file, so that a pool is zeroed when it's freed, as it is when a panic ends the `tasks.isolated` call that owns it. A build with `--dev` doesn't do this, and a panic that ends the whole program leaves its memory to the system.
 
 ## What's proved
 

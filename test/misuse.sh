@@ -10,7 +10,7 @@ trap 'rm -r "$work"' EXIT
 refused() {
   error=$1
   shift
-  printf '%s\n' 'import wipechain { Pool }' 'fn main() {' '  var pool = Pool.new()' \
+  printf '%s\n' 'import wipechain' 'fn main() {' '  var pool = wipechain.Pool.new()' \
     '  chain = pool.new_chain("test")' "$@" '}' > "$work/main.stet"
   if stet build "$work/main.stet" --dev -o "$work/main" > "$work/output" 2>&1; then
     echo "this compiled: $*"
@@ -23,23 +23,55 @@ refused not-finished '  Console.print(pool.dump(chain))'
 refused use-after-move '  pool.release(chain)' '  pool.release(chain)'
 refused use-after-move '  pool.release(chain)' '  Console.print(pool.dump(chain))'
 refused unmet-trait '  var second = copy pool' '  second.release(chain)'
+refused not-yours '  wipechain.Chain { size, .. } = take chain' '  Console.print("{size}")'
+refused private-field '  var longer = chain' '  longer.size = 9' '  pool.release(longer)'
 
 stet build tests/programs/misuse.stet -o "$work/misuse"
-"$work/misuse" no-mistake
 
-# Expects a mistake to end the program with a panic that has these words, and not the password.
+returns() {
+  "$work/misuse" "$@" 2> "$work/output" || { echo "this failed: $*"; cat "$work/output"; exit 1; }
+}
+
+# Expects the call itself to panic, with these words, and not the password.
 panics() {
-  if "$work/misuse" "$1" 2> "$work/output"; then
-    echo "this didn't panic: $1"
+  words=$1
+  shift
+  if "$work/misuse" "$@" 2> "$work/output" || grep -q "the call returned" "$work/output"; then
+    echo "this didn't panic: $*"
     exit 1
   fi
-  if ! grep -q "$2" "$work/output" || grep -q hunter2 "$work/output"; then
+  if ! grep -q "$words" "$work/output" || grep -q hunter2 "$work/output"; then
+    echo "this had the wrong panic: $*"
     cat "$work/output"
     exit 1
   fi
 }
 
-for mistake in foreign-read foreign-append foreign-release foreign-join; do panics $mistake owns; done
-for mistake in past-the-end backward; do panics $mistake chain.size; done
-panics over-a-chunk chunk_size
-for mistake in count-too-high count-negative; do panics $mistake "fill returned a count"; done
+range_calls="mark_secret slice duplicate expose"
+position_calls="split_front drop_front truncate find"
+receive_calls="receive receive_secret"
+other_calls="release with_chain append append_secret compact join join-as-tail dump"
+
+for call in $range_calls $position_calls $receive_calls $other_calls; do
+  returns $call ours 7 7
+  panics owns $call theirs 7 7
+done
+
+for call in $range_calls $position_calls; do
+  returns $call ours 0 0
+  returns $call ours 0 7
+  panics chain.size $call ours 0 8
+  panics chain.size $call ours 8 8
+  panics Size $call ours -1 -1
+done
+
+for call in $range_calls; do panics chain.size $call ours 7 2; done
+
+for call in $receive_calls; do
+  returns $call ours 16 16
+  returns $call ours 1 0
+  panics chunk_size $call ours 17 0
+  panics chunk_size $call ours 0 0
+  panics "fill returned a count" $call ours 4 5
+  panics "fill returned a count" $call ours 4 -1
+done

@@ -2,19 +2,9 @@
 // sent a byte, so that test/memory.py can search its memory.
 
 import wipechain { Pool }
+import ./stages { password_size, pause, read_password }
 
-const password_size = 64
 const chunk_size = 512
-
-fn read_password(edit room: [u8]) -> Int {
-  :ok(size) = Stdin.read_into(edit room) else panic("the script sends a password")
-  size
-}
-
-fn pause(stage: Str) {
-  Console.print(stage)
-  :ok(_) = Stdin.read(1) else panic("the script answers each stage")
-}
 
 fn use_password(edit pool: Pool) {
   var message = pool.new_chain("message")
