@@ -48,9 +48,23 @@ pub unique type Chunk {
     }
   }
 
+  // Unless it adds or marks bytes, a call makes no byte secret.
+  claim every pub method except [append, append_from, append_own, receive, mark] {
+    every at: Int { (old self).is_secret(at) or not @is_secret(at) }
+  }
+
 pub spec fn Chunk.is_secret(self, at: Int) -> Bool { @marks.count(at) > 0 }
 
 pub spec fn Chunk.is_covered(self, at: Int) -> Bool { covering(@views, at) > 0 }
+
+// The bytes that a slot's view covers, or none if it has no view.
+pub spec fn Chunk.view(self, slot: Int) -> Span? {
+  if 0 <= slot < @views.size and @views[slot].start < @views[slot].end {
+    @views[slot]
+  } else {
+    none
+  }
+}
 
 pub fn Chunk.new(size: Size) -> Chunk { Chunk { bytes: List.filled(size, 0), marks: Marks.new() } }
 
@@ -85,7 +99,7 @@ pub fn Chunk.masked(self, span: Span) -> List<u8?> {
 // `last` if it ends just where they go, and otherwise a new view.
 pub fn Chunk.append(edit self, last: Slot?, bytes: [u8], is_secret: Bool) -> Slot {
   require 0 < bytes.size <= @room()
-  claim @has_added(old self, bytes.size)
+  claim @has_added(old self, bytes.size) and @has_grown(old self, last, result, bytes.size)
   claim every at in old @used..@used {
     @bytes[at] == bytes[at - old @used] and @is_secret(at) == is_secret
   }
@@ -100,6 +114,7 @@ pub fn Chunk.append(edit self, last: Slot?, bytes: [u8], is_secret: Bool) -> Slo
 pub fn Chunk.append_from(edit self, last: Slot?, source: Chunk, span: Span) -> Slot {
   require 0 < span.size() <= @room(), span.end <= source.used
   claim @has_added(old self, span.size()) and @is_copy(old @used, source, span)
+  claim @has_grown(old self, last, result, span.size())
 
   start = @used
   slot = @reserve(last, span.size(), source.secrets_in(span))
@@ -111,6 +126,7 @@ pub fn Chunk.append_from(edit self, last: Slot?, source: Chunk, span: Span) -> S
 pub fn Chunk.append_own(edit self, last: Slot?, span: Span) -> Slot {
   require 0 < span.size() <= @room(), span.end <= @used
   claim @has_added(old self, span.size()) and @is_copy(old @used, old self, span)
+  claim @has_grown(old self, last, result, span.size())
 
   start = @used
   secrets = @secrets_in(span)
@@ -142,6 +158,16 @@ pub fn Chunk.receive<E>(
     every at in old @used..old @used + max_size { @is_secret(at) or @bytes[at] == 0 }
   }
 
+  // The bytes that are kept go in the view that's returned, and have the mark that was asked for.
+  // No other byte gains or loses a view or a mark.
+  claim if succeeds and result is some((slot, kept)) {
+    0 < kept <= max_size
+      and @has_grown(old self, last, slot, kept)
+      and @has_kept(old self, kept, is_secret)
+  } else {
+    @has_kept(old self, 0, is_secret) and every slot: Int { @view(slot) == (old self).view(slot) }
+  }
+
   start = @used
   slot = @reserve_alike(last, max_size, is_secret)
   written = fill(edit @bytes[start..start + max_size]) catch e {
@@ -161,6 +187,7 @@ pub fn Chunk.receive<E>(
 // Adds a view of a part of another.
 pub fn Chunk.share(edit self, slot: Slot, part: Span) -> Slot {
   require @views[slot].contains(part), part.size() > 0
+  claim (old self).view(result) is none and @has_set_view(old self, result, part)
   claim every at: Int {
     covering(@views, at) == covering(old @views, at) + Int(part.has(at))
   }
@@ -173,6 +200,12 @@ pub fn Chunk.share(edit self, slot: Slot, part: Span) -> Slot {
 pub fn Chunk.split(edit self, slot: Slot, cut: Size) -> Slot {
   require @views[slot].start < cut < @views[slot].end
   claim every at: Int { covering(@views, at) == covering(old @views, at) }
+  claim (old self).view(result) is none
+    and @view(result) == Span { ..(old @views)[slot], start: cut }
+  claim @view(slot) == Span { ..(old @views)[slot], end: cut }
+  claim every other: Int {
+    other == slot or other == result or @view(other) == (old self).view(other)
+  }
 
   view = @views[slot]
   @views[slot] = Span { start: view.start, end: cut }
@@ -183,6 +216,7 @@ pub fn Chunk.split(edit self, slot: Slot, cut: Size) -> Slot {
 pub fn Chunk.narrow(edit self, slot: Slot, kept: Span) {
   require @views[slot].contains(kept), kept.size() > 0
   claim @views == (old @views).with_item_at(slot, kept) and @used == old @used
+  claim @has_set_view(old self, slot, kept)
 
   view = @views[slot]
   @wiped += @marks.uncover(Span { start: view.start, end: kept.start }, edit @bytes)
@@ -193,6 +227,7 @@ pub fn Chunk.narrow(edit self, slot: Slot, kept: Span) {
 // Removes a view, and wipes the secrets that this leaves uncovered.
 pub fn Chunk.release(edit self, slot: Slot) {
   require @views[slot].size() > 0
+  claim @has_set_view(old self, slot, none)
   claim every at: Int {
     covering(@views, at) == covering(old @views, at) - Int((old @views)[slot].has(at))
   }
@@ -224,7 +259,7 @@ pub fn Chunk.mark(edit self, slot: Slot, part: Span) {
 fn Chunk.reserve(edit self, last: Slot?, size: Size, secrets: [Span]) -> Slot {
   proved require 0 < size <= @room()
   proved require are_apart(secrets) and every secret in secrets { secret.end <= size }
-  claim @has_reserved(old self, size, result)
+  claim @has_reserved(old self, size, result) and @has_grown(old self, last, result, size)
   claim every at in old @used..@used { @is_secret(at) == (covering(secrets, at - old @used) > 0) }
 
   added = Span { start: @used, end: @used + size }
@@ -255,7 +290,7 @@ fn Chunk.reserve(edit self, last: Slot?, size: Size, secrets: [Span]) -> Slot {
 // Like `reserve`, for bytes that are all secret or all ordinary.
 fn Chunk.reserve_alike(edit self, last: Slot?, size: Size, is_secret: Bool) -> Slot {
   proved require 0 < size <= @room()
-  claim @has_reserved(old self, size, result)
+  claim @has_reserved(old self, size, result) and @has_grown(old self, last, result, size)
   claim every at in old @used..@used { @is_secret(at) == is_secret }
 
   if is_secret {
@@ -269,6 +304,12 @@ fn Chunk.reserve_alike(edit self, last: Slot?, size: Size, is_secret: Bool) -> S
 fn Chunk.give_back(edit self, slot: Slot, from: Size) {
   proved require @is_last_view(slot, from) and from <= @used
   claim @bytes.size == old @bytes.size
+  claim if (old @views)[slot].start < from {
+    @has_set_view(old self, slot, Span { ..(old @views)[slot], end: from })
+  } else {
+    @has_set_view(old self, slot, none)
+  }
+
   claim every at in 0..@bytes.size {
     if at < from {
       @bytes[at] == (old @bytes)[at]
@@ -332,6 +373,36 @@ spec fn Chunk.has_added(self, before: Chunk, size: Int) -> Bool {
         and @is_secret(at) == before.is_secret(at)
     }
   }
+}
+
+// The next `size` unused bytes are now covered, and marked as asked. No other byte gains or loses
+// a view or a mark.
+spec fn Chunk.has_kept(self, before: Chunk, size: Int, is_secret: Bool) -> Bool {
+  every at in 0..@bytes.size {
+    if before.used <= at < before.used + size {
+      @is_covered(at) and not before.is_covered(at) and @is_secret(at) == is_secret
+    } else {
+      @is_covered(at) == before.is_covered(at) and @is_secret(at) == before.is_secret(at)
+    }
+  }
+}
+
+// This slot has this view, and the others are as they were.
+spec fn Chunk.has_set_view(self, before: Chunk, slot: Int, view: Span?) -> Bool {
+  @view(slot) == view and every other: Int { other == slot or @view(other) == before.view(other) }
+}
+
+// This view has gained just the next `size` unused bytes, and the others are as they were. It's
+// either new, or it's `last`, which ended where those bytes start.
+spec fn Chunk.has_grown(self, before: Chunk, last: Slot?, slot: Slot, size: Int) -> Bool {
+  @view(slot) is some(grown)
+    and @has_set_view(before, slot, grown)
+    and grown.end == before.used + size
+    and if before.view(slot) is some(was) {
+      last == slot and was.start == grown.start and was.end == before.used
+    } else {
+      grown.start == before.used
+    }
 }
 
 spec fn Chunk.has_reserved(self, before: Chunk, size: Int, slot: Int) -> Bool {
