@@ -1,6 +1,7 @@
 // Keeps the chunks, and decides where new bytes go.
 
 import ./chunk { Chunk, Slot }
+import ./places { Byte, Place, bytes_of, places_between, places_in }
 import ./span { Span }
 
 pub type ChunkSize = Size where it > 0
@@ -11,12 +12,14 @@ pub data View { chunk: Size, slot: Slot }
 // idle once it has no views, and is then reused before a new one is made.
 pub type Arena {
   pub readonly chunk_size: ChunkSize,
-  pub chunks: List<Chunk>,
+  pub readonly chunks: List<Chunk>,
   open: Size = 0,
   idle: List<Size> = [],
 }
 
 pub fn Arena.new(chunk_size: ChunkSize) -> Arena {
+  claim every view: View { result.span_of(view) is none }
+
   Arena { chunk_size, chunks: [Chunk.new(chunk_size)] }
 }
 
@@ -25,6 +28,7 @@ pub fn Arena.span(self, view: View) -> Span { @chunks[view.chunk].span(view.slot
 // Makes sure that the open chunk has room for this many bytes, and returns the room that it has.
 pub fn Arena.make_room(edit self, size: Size) -> ignorable Size {
   require size <= @chunk_size
+  claim @is_like(old self)
 
   // A chunk with no views is all room, so the one that's closed here still has a view to release.
   if @chunks[@open].room() < size {
@@ -37,18 +41,26 @@ pub fn Arena.make_room(edit self, size: Size) -> ignorable Size {
 // Opens another chunk if the next `size` bytes would otherwise be spread over more chunks than they
 // need.
 pub fn Arena.make_room_for_fewest_views(edit self, size: Size) {
+  claim @is_like(old self)
+
   if size > 0 { @make_room((size - 1) % @chunk_size + 1) }
 }
 
 // Adds bytes to the open chunk, which has to have room, and returns the view that covers them. Here
 // and in the next two methods, that's `last` if it ends just where they go.
 pub fn Arena.append(edit self, last: View?, bytes: [u8], is_secret: Bool) -> View {
+  claim @has_grown(old self, last, result, bytes.size) and @has_only_added(old self)
+  claim @bytes_at(@last_places(result, bytes.size)) == bytes_of(bytes, is_secret)
+
   slot = @chunks[@open].append(@open_slot(last), bytes, is_secret)
   View { chunk: @open, slot }
 }
 
 // Adds a copy of a span of any chunk. It goes straight there, so no secret passes through a buffer.
 pub fn Arena.append_copy(edit self, last: View?, chunk: Size, span: Span) -> View {
+  claim @has_grown(old self, last, result, span.size()) and @has_only_added(old self)
+  claim @bytes_at(@last_places(result, span.size())) == (old self).bytes_at(places_in(chunk, span))
+
   last_slot = @open_slot(last)
   slot = if chunk == @open {
     @chunks[@open].append_own(last_slot, span)
@@ -67,29 +79,68 @@ pub fn Arena.receive<E>(
   is_secret: Bool,
   fill: fn(edit [u8]) -> Int fails E,
 ) -> (View, Size)? fails E {
+  claim @has_only_received(old self, is_secret)
+  claim if succeeds and result is some((view, kept)) {
+    @has_grown(old self, last, view, kept)
+      and every place in @last_places(view, kept) { @byte(place).is_secret == is_secret }
+  } else {
+    @has_same_views(old self)
+  }
+
   (slot, written) = try @chunks[@open].receive(@open_slot(last), max_size, is_secret, fill)
   (View { chunk: @open, slot }, written)
 }
 
 // Adds a view of a span that another view covers.
 pub fn Arena.share(edit self, view: View, part: Span) -> View {
+  claim (old self).span_of(result) is none and result.chunk == view.chunk
+  claim @has_set_view(old self, result, part) and @has_same_bytes(old self)
+
   View { chunk: view.chunk, slot: @chunks[view.chunk].share(view.slot, part) }
 }
 
 // Cuts a view down to its first bytes, and returns a new view of the rest.
 pub fn Arena.split(edit self, view: View, size: Size) -> View {
+  claim (old self).span_of(result) is none and result.chunk == view.chunk
+  claim (old self).span_of(view) is some(whole)
+    and @span_of(view) is some(front)
+    and front.start == whole.start
+    and front.size() == size
+    and @span_of(result) is some(rest)
+    and rest.start == front.end
+    and rest.end == whole.end
+  claim every other: View {
+    other == view or other == result or @span_of(other) == (old self).span_of(other)
+  }
+
+  claim @has_same_bytes(old self)
+
   at = @span(view).start + size
   View { chunk: view.chunk, slot: @chunks[view.chunk].split(view.slot, at) }
 }
 
 // Shrinks a view to the bytes between two offsets from its start.
 pub fn Arena.narrow(edit self, view: View, from: Size, to: Size) {
+  claim (old self).span_of(view) is some(whole)
+    and from <= to <= whole.size()
+    and @has_set_view(old self, view, whole.part(from, to))
+  claim @has_only_let_go(old self)
+
   @chunks[view.chunk].narrow(view.slot, @span(view).part(from, to))
 }
 
 pub fn Arena.release(edit self, view: View) {
+  claim @has_set_view(old self, view, none) and @has_only_let_go(old self)
+
   @chunks[view.chunk].release(view.slot)
   if view.chunk != @open and @chunks[view.chunk].is_idle() { @idle.push(view.chunk) }
+}
+
+// Marks a span that a view covers, for every view of those bytes.
+pub fn Arena.mark(edit self, view: View, part: Span) {
+  claim @has_same_views(old self) and @has_marked(old self, places_in(view.chunk, part))
+
+  @chunks[view.chunk].mark(view.slot, part)
 }
 
 // Returns a view's slot, if it's in the open chunk.
@@ -98,6 +149,110 @@ fn Arena.open_slot(self, view: View?) -> Slot? {
 }
 
 fn Arena.add_chunk(edit self) -> Size {
+  claim @is_like(old self)
+
   @chunks.push(Chunk.new(@chunk_size))
   @chunks.size - 1
+}
+
+// The claims above are written in terms of these definitions, which are never compiled.
+
+// The span of its chunk that a view covers, or none if there's no such view.
+pub spec fn Arena.span_of(self, view: View) -> Span? {
+  if view.chunk < @chunks.size { @chunks[view.chunk].view(view.slot) } else { none }
+}
+
+// A chunk that hasn't been made yet counts as all zeros, as it will be when it's made.
+pub spec fn Arena.byte(self, place: Place) -> Byte {
+  if 0 <= place.chunk < @chunks.size {
+    @chunks[place.chunk].byte(place.at)
+  } else {
+    Byte { value: 0, is_secret: false }
+  }
+}
+
+pub spec fn Arena.bytes_at(self, places: [Place]) -> [Byte] { places.map(place => @byte(place)) }
+
+pub spec fn Arena.is_covered(self, place: Place) -> Bool {
+  0 <= place.chunk < @chunks.size and @chunks[place.chunk].is_covered(place.at)
+}
+
+// The places of a view's last `size` bytes.
+pub spec fn Arena.last_places(self, view: View, size: Int) -> [Place] {
+  span = @span_of(view) else return []
+  places_between(view.chunk, span.end - size, span.end)
+}
+
+pub spec fn Arena.has_same_views(self, before: Arena) -> Bool {
+  every view: View { @span_of(view) == before.span_of(view) }
+}
+
+// This view has this span, and the others are as they were.
+pub spec fn Arena.has_set_view(self, before: Arena, view: View, span: Span?) -> Bool {
+  @span_of(view) == span
+    and every other: View { other == view or @span_of(other) == before.span_of(other) }
+}
+
+// This view is new or is `last`, and has `size` more bytes at its end. The others are as they were.
+pub spec fn Arena.has_grown(self, before: Arena, last: View?, view: View, size: Int) -> Bool {
+  size > 0
+    and @span_of(view) is some(grown)
+    and @has_set_view(before, view, grown)
+    and if before.span_of(view) is some(was) {
+      last == view and grown.start == was.start and grown.end == was.end + size
+    } else {
+      grown.end == grown.start + size
+    }
+}
+
+pub spec fn Arena.has_same_bytes(self, before: Arena) -> Bool {
+  every place: Place { @byte(place) == before.byte(place) }
+}
+
+// Nothing differs but which chunk is open.
+spec fn Arena.is_like(self, before: Arena) -> Bool {
+  @has_same_views(before)
+    and @has_same_bytes(before)
+    and every place: Place { @is_covered(place) == before.is_covered(place) }
+}
+
+// No place has been uncovered, and only those that have gained a view have changed.
+pub spec fn Arena.has_only_added(self, before: Arena) -> Bool {
+  every place: Place {
+    if before.is_covered(place) == @is_covered(place) {
+      @byte(place) == before.byte(place)
+    } else {
+      @is_covered(place)
+    }
+  }
+}
+
+// The places that were covered are as they were. If a secret arrived, none of it is left uncovered.
+pub spec fn Arena.has_only_received(self, before: Arena, is_secret: Bool) -> Bool {
+  every place: Place {
+    if before.is_covered(place) {
+      @is_covered(place) and @byte(place) == before.byte(place)
+    } else if is_secret and not @is_covered(place) {
+      @byte(place) == before.byte(place) or @byte(place).value == 0
+    }
+  }
+}
+
+// No place has gained its first view, and only the secrets that have lost their last have changed.
+pub spec fn Arena.has_only_let_go(self, before: Arena) -> Bool {
+  every place: Place {
+    if @is_covered(place) {
+      before.is_covered(place) and @byte(place) == before.byte(place)
+    } else {
+      @byte(place) == before.byte(place).let_go()
+    }
+  }
+}
+
+// These places are now secret, and nothing else has changed in any byte.
+pub spec fn Arena.has_marked(self, before: Arena, places: [Place]) -> Bool {
+  every place: Place {
+    @byte(place).value == before.byte(place).value
+      and @byte(place).is_secret == (before.byte(place).is_secret or places.has(place))
+  }
 }

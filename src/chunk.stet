@@ -2,6 +2,7 @@
 // holds message bytes, and it offers no way to write under a view or to copy without the marks.
 
 import ./marks { Marks, are_apart, covering }
+import ./places { Byte }
 import ./span { Span }
 
 // Names one of a chunk's views.
@@ -56,6 +57,10 @@ pub unique type Chunk {
 pub spec fn Chunk.is_secret(self, at: Int) -> Bool { @marks.count(at) > 0 }
 
 pub spec fn Chunk.is_covered(self, at: Int) -> Bool { covering(@views, at) > 0 }
+
+pub spec fn Chunk.byte(self, at: Int) -> Byte {
+  Byte { value: if 0 <= at < @bytes.size { @bytes[at] } else { 0 }, is_secret: @is_secret(at) }
+}
 
 // The bytes that a slot's view covers, or none if it has no view.
 pub spec fn Chunk.view(self, slot: Int) -> Span? {

@@ -66,9 +66,7 @@ pub fn Rope.receive<E>(
 pub fn Rope.mark(self, edit arena: Arena, range: Span) {
   indexes = @indexes_of(range)
   for index in indexes.start..indexes.end {
-    view = @pieces[index].view
-    part = @part_at(arena, index, range)
-    arena.chunks[view.chunk].mark(view.slot, part)
+    arena.mark(@pieces[index].view, @part_at(arena, index, range))
   }
 }
 
