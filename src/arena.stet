@@ -162,6 +162,20 @@ pub spec fn Arena.span_of(self, view: View) -> Span? {
   if view.chunk < @chunks.size { @chunks[view.chunk].view(view.slot) } else { none }
 }
 
+// A view, with the positions that it covers in its chunk.
+pub spec data Extent { view: View, start: Int, end: Int }
+
+pub spec fn Extent.has(self, place: Place) -> Bool {
+  place.chunk == @view.chunk and @start <= place.at < @end
+}
+
+// This is 1 if the chunks have just such a view, and otherwise 0.
+pub spec fn Arena.count(self, extent: Extent) -> Int {
+  Int(@span_of(extent.view) is some(span) and span.start == extent.start and span.end == extent.end)
+}
+
+pub spec fn Arena.start_of(self, view: View) -> Size { @span_of(view)?.start else 0 }
+
 // A chunk that hasn't been made yet counts as all zeros, as it will be when it's made.
 pub spec fn Arena.byte(self, place: Place) -> Byte {
   if 0 <= place.chunk < @chunks.size {

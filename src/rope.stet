@@ -1,18 +1,46 @@
 // The contents of one chain: a sequence of views, which is searched by offset in logarithmic time.
 
-import ./arena { Arena, View }
+part proofs/pieces
+
+import ./arena { Arena, Extent, View }
+import ./places { Place, places_between, places_in }
 import ./span { Span }
 
 // A view, and where it stands in its rope. The first piece can start at any number, so that the
 // others needn't be renumbered when the front changes.
-data Piece { start: Int, end: Int, view: View }
+data Piece {
+  start: Int,
+  end: Int,
+  view: View,
+  // Where the view starts in its chunk. With this, claims can compare a rope with the chunks.
+  chunk_offset: ProofOnly<Size>,
+}
 
-// Each piece starts where the one before it ends, and none is empty.
 pub type Rope { pieces: Deque<Piece> }
+  claim are_adjacent(@pieces.items())
+
+// Where each of the rope's bytes is, in order.
+pub spec fn Rope.places(self) -> [Place] {
+  claim result.size == offset_of(@pieces.items(), @pieces.size) by {
+    size_before(@pieces.items(), @pieces.size)
+  }
+
+  places_of(@pieces.items())
+}
+
+// How many of the rope's pieces are just such a view.
+pub spec fn Rope.count(self, extent: Extent) -> Int { count_of(@pieces.items(), extent) }
+
+// Each piece is one of the arena's views, and no two are the same one.
+pub spec fn Rope.is_in(self, arena: Arena) -> Bool {
+  every extent: Extent { @count(extent) <= arena.count(extent) }
+}
 
 pub fn Rope.new() -> Rope { Rope { pieces: Deque() } }
 
 pub fn Rope.size(self) -> Size {
+  claim result == @places().size
+
   if @pieces.is_empty() { 0 } else { @pieces[@pieces.size - 1].end - @pieces[0].start }
 }
 
@@ -44,7 +72,8 @@ pub fn Rope.append(edit self, edit arena: Arena, bytes: [u8], is_secret: Bool) {
     decreases rest.size
 
     size = min(rest.size, arena.make_room(1))
-    @record(arena.append(@last_view(), rest[..size], is_secret), size)
+    view = arena.append(@last_view(), rest[..size], is_secret)
+    @record(arena, view, size)
     rest = rest[size..]
   }
 }
@@ -59,13 +88,24 @@ pub fn Rope.receive<E>(
 ) -> Size fails E {
   arena.make_room(max_size)
   (view, written) = arena.receive(@last_view(), max_size, is_secret, fill) else return 0
-  @record(view, written)
+  @record(arena, view, written)
   written
 }
 
 pub fn Rope.mark(self, edit arena: Arena, range: Span) {
+  require range.end <= @size()
+  claim arena.has_same_views(old arena)
+  claim if @is_in(old arena) {
+    arena.has_marked(old arena, @places()[range.start..range.end])
+  }
+
   indexes = @indexes_of(range)
   for index in indexes.start..indexes.end {
+    invariant arena.has_same_views(old arena)
+    invariant if @is_in(old arena) {
+      arena.has_marked(old arena, @places()[range.start..@reached(index, range)])
+    }
+
     arena.mark(@pieces[index].view, @part_at(arena, index, range))
   }
 }
@@ -75,7 +115,7 @@ pub fn Rope.append_shared(edit self, edit arena: Arena, source: Rope, range: Spa
   indexes = source.indexes_of(range)
   for index in indexes.start..indexes.end {
     part = source.part_at(arena, index, range)
-    @push_back(arena.share(source.pieces[index].view, part), part.size())
+    @push_back(arena.share(source.pieces[index].view, part), part.size(), proof_only(part.start))
   }
 }
 
@@ -104,6 +144,8 @@ pub fn Rope.compact(edit self, edit arena: Arena) {
 
 // Moves the first bytes to an empty rope. Only the side with fewer pieces is touched.
 pub fn Rope.split_front(edit self, edit arena: Arena, size: Size, edit front: Rope) {
+  require size <= @size(), front.pieces.is_empty()
+
   if size == 0 { return }
   count = @index_of(size - 1) + 1
   others = @pieces.size - count
@@ -121,7 +163,8 @@ pub fn Rope.split_front(edit self, edit arena: Arena, size: Size, edit front: Ro
   if excess == 0 { return }
   edit last = front.pieces[count - 1]
   last.end -= excess
-  @push_front(arena.split(last.view, last.end - last.start), excess)
+  rest = arena.split(last.view, last.end - last.start)
+  @push_front(rest, excess, proof_only(arena.start_of(rest)))
 }
 
 // Moves all of another rope to the end of this one. Only the side with fewer pieces is touched.
@@ -130,10 +173,12 @@ pub fn Rope.join(edit self, edit tail: Rope) {
     swap(edit @pieces, edit tail.pieces)
     for index in reverse 0..tail.pieces.size {
       piece = tail.pieces[index]
-      @push_front(piece.view, piece.end - piece.start)
+      @push_front(piece.view, piece.end - piece.start, piece.chunk_offset)
     }
   } else {
-    for piece in tail.pieces { @push_back(piece.view, piece.end - piece.start) }
+    for piece in tail.pieces {
+      @push_back(piece.view, piece.end - piece.start, piece.chunk_offset)
+    }
   }
 
   tail.pieces.clear()
@@ -141,6 +186,8 @@ pub fn Rope.join(edit self, edit tail: Rope) {
 
 // Lets go of the first bytes.
 pub fn Rope.drop_front(edit self, edit arena: Arena, size: Size) {
+  require size <= @size()
+
   if size == 0 { return }
   cut = @pieces[0].start + size
   while @pieces.first() is some(piece) and piece.end <= cut {
@@ -153,11 +200,14 @@ pub fn Rope.drop_front(edit self, edit arena: Arena, size: Size) {
   if edit @pieces.first() is some(piece) and piece.start < cut {
     arena.narrow(piece.view, cut - piece.start, piece.end - piece.start)
     piece.start = cut
+    piece.chunk_offset = proof_only(arena.start_of(piece.view))
   }
 }
 
 // Lets go of all but the first bytes.
 pub fn Rope.truncate(edit self, edit arena: Arena, size: Size) {
+  require size <= @size()
+
   if @pieces.is_empty() { return }
   cut = @pieces[0].start + size
   while @pieces.last() is some(piece) and piece.start >= cut {
@@ -186,7 +236,8 @@ fn Rope.copy_part(edit self, edit arena: Arena, chunk: Size, part: Span) {
     decreases rest.size()
 
     size = min(rest.size(), arena.make_room(1))
-    @record(arena.append_copy(@last_view(), chunk, rest.part(0, size)), size)
+    view = arena.append_copy(@last_view(), chunk, rest.part(0, size))
+    @record(arena, view, size)
     rest = rest.part(size, rest.size())
   }
 }
@@ -194,30 +245,41 @@ fn Rope.copy_part(edit self, edit arena: Arena, chunk: Size, part: Span) {
 fn Rope.last_view(self) -> View? { @pieces.last()?.view }
 
 // Accounts for bytes that the arena has added, either to the last view or as a new one.
-fn Rope.record(edit self, view: View, size: Size) {
+fn Rope.record(edit self, arena: Arena, view: View, size: Size) {
+  proved require size > 0
+
   if edit @pieces.last() is some(piece) and piece.view == view {
     piece.end += size
   } else {
-    @push_back(view, size)
+    @push_back(view, size, proof_only(arena.start_of(view)))
   }
 }
 
-fn Rope.push_back(edit self, view: View, size: Size) {
+fn Rope.push_back(edit self, view: View, size: Size, chunk_offset: ProofOnly<Size>) {
+  proved require size > 0
+
   start = @pieces.last()?.end else 0
-  @pieces.push_back(Piece { start, end: start + size, view })
+  @pieces.push_back(Piece { start, end: start + size, view, chunk_offset })
 }
 
-fn Rope.push_front(edit self, view: View, size: Size) {
+fn Rope.push_front(edit self, view: View, size: Size, chunk_offset: ProofOnly<Size>) {
+  proved require size > 0
+
   end = @pieces.first()?.start else size
-  @pieces.push_front(Piece { start: end - size, end, view })
+  @pieces.push_front(Piece { start: end - size, end, view, chunk_offset })
 }
 
 // Returns the index of the piece that holds the byte at an offset.
 fn Rope.index_of(self, offset: Size) -> Size {
+  claim result < @pieces.size and offset_of(@pieces.items(), result) <= offset
+  claim if offset < @places().size { offset < offset_of(@pieces.items(), result + 1) }
+
   at = @pieces[0].start + offset
   var low = 0, high = @pieces.size - 1
   while low < high {
     decreases high - low
+    invariant 0 <= low <= high < @pieces.size and @pieces[low].start <= at
+    invariant high == @pieces.size - 1 or at < @pieces[high].end
 
     middle = low + (high - low) / 2
     if @pieces[middle].end <= at { low = middle + 1 } else { high = middle }
@@ -228,14 +290,56 @@ fn Rope.index_of(self, offset: Size) -> Size {
 
 // Returns the indexes of the pieces that a range touches.
 fn Rope.indexes_of(self, range: Span) -> Span {
+  claim result.end <= @pieces.size and @reached(result.start, range) == range.start
+  claim if range.end <= @places().size { @reached(result.end, range) == range.end }
+
   if range.size() == 0 { return Span { start: 0, end: 0 } }
   Span { start: @index_of(range.start), end: @index_of(range.end - 1) + 1 }
 }
 
 // Returns the span of a piece's chunk that's in a range of the rope.
 fn Rope.part_at(self, arena: Arena, index: Size, range: Span) -> Span {
+  claim if @is_in(arena) and range.end <= @places().size {
+    places_in(@pieces[index].view.chunk, result)
+      == @places()[@reached(index, range)..@reached(index + 1, range)]
+  }
+
   piece = @pieces[index]
+  proof places_around(@pieces.items(), index)
+  prove @count(piece.extent()) > 0
   offset = piece.start - @pieces[0].start
   span = arena.span(piece.view)
   span.part(max(range.start - offset, 0), min(range.end - offset, span.size()))
+}
+
+// The claims above are written in terms of these definitions, which are never compiled.
+
+spec fn Piece.extent(self) -> Extent {
+  Extent { view: @view, start: @chunk_offset, end: @chunk_offset + @end - @start }
+}
+
+spec fn Piece.places(self) -> [Place] {
+  places_between(@view.chunk, @extent().start, @extent().end)
+}
+
+spec fn places_of(pieces: [Piece]) -> [Place] { pieces.flat_map(piece => piece.places()) }
+
+spec fn count_of(pieces: [Piece], extent: Extent) -> Int {
+  pieces.count(piece => piece.extent() == extent)
+}
+
+// Each piece starts where the one before it ends, and none is empty.
+spec fn are_adjacent(pieces: [Piece]) -> Bool {
+  (every piece in pieces { piece.start < piece.end })
+    and every i in 1..pieces.size { pieces[i - 1].end == pieces[i].start }
+}
+
+// How many bytes come before a piece, by the pieces' numbering.
+spec fn offset_of(pieces: [Piece], index: Int) -> Int {
+  if 0 < index <= pieces.size { pieces[index - 1].end - pieces[0].start } else { 0 }
+}
+
+// How far a walk over a range has got when it comes to a piece.
+spec fn Rope.reached(self, index: Int, range: Span) -> Int {
+  min(max(offset_of(@pieces.items(), index), range.start), range.end)
 }
