@@ -169,6 +169,8 @@ pub spec fn Extent.has(self, place: Place) -> Bool {
   place.chunk == @view.chunk and @start <= place.at < @end
 }
 
+pub spec fn Extent.places(self) -> [Place] { places_between(@view.chunk, @start, @end) }
+
 // This is 1 if the chunks have just such a view, and otherwise 0.
 pub spec fn Arena.count(self, extent: Extent) -> Int {
   Int(@span_of(extent.view) is some(span) and span.start == extent.start and span.end == extent.end)

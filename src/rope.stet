@@ -36,6 +36,13 @@ pub spec fn Rope.is_in(self, arena: Arena) -> Bool {
   every extent: Extent { @count(extent) <= arena.count(extent) }
 }
 
+// The arena has gained and lost exactly the views that the rope has.
+pub spec fn Rope.is_in_step(self, arena: Arena, before: Rope, arena_before: Arena) -> Bool {
+  every extent: Extent {
+    @count(extent) - before.count(extent) == arena.count(extent) - arena_before.count(extent)
+  }
+}
+
 pub fn Rope.new() -> Rope { Rope { pieces: Deque() } }
 
 pub fn Rope.size(self) -> Size {
@@ -187,46 +194,112 @@ pub fn Rope.join(edit self, edit tail: Rope) {
 // Lets go of the first bytes.
 pub fn Rope.drop_front(edit self, edit arena: Arena, size: Size) {
   require size <= @size()
+  claim arena.has_only_let_go(old arena)
+  claim if (old self).is_in(old arena) {
+    @is_in_step(arena, old self, old arena) and @places() == (old self).places()[size..]
+  }
 
   if size == 0 { return }
   cut = @pieces[0].start + size
   while @pieces.first() is some(piece) and piece.end <= cut {
     decreases @pieces.size
+    invariant arena.has_only_let_go(old arena)
+    invariant if (old self).is_in(old arena) { @is_in_step(arena, old self, old arena) }
+    invariant @pieces.size <= old @pieces.size
+      and @pieces.items() == (old @pieces).items()[old @pieces.size - @pieces.size..]
+    invariant offset_of((old @pieces).items(), old @pieces.size - @pieces.size) <= size
 
+    prove @count(piece.extent()) > 0
     arena.release(piece.view)
     @pieces.pop_front()
   }
 
-  if edit @pieces.first() is some(piece) and piece.start < cut {
-    arena.narrow(piece.view, cut - piece.start, piece.end - piece.start)
-    piece.start = cut
-    piece.chunk_offset = proof_only(arena.start_of(piece.view))
+  proof cut_at((old @pieces).items(), old @pieces.size - @pieces.size)
+  if @pieces.first() is some(piece) and piece.start < cut {
+    @trim_first(edit arena, cut - piece.start)
   }
 }
 
 // Lets go of all but the first bytes.
 pub fn Rope.truncate(edit self, edit arena: Arena, size: Size) {
   require size <= @size()
+  claim arena.has_only_let_go(old arena)
+  claim if (old self).is_in(old arena) {
+    @is_in_step(arena, old self, old arena) and @places() == (old self).places()[..size]
+  }
 
   if @pieces.is_empty() { return }
   cut = @pieces[0].start + size
   while @pieces.last() is some(piece) and piece.start >= cut {
     decreases @pieces.size
+    invariant arena.has_only_let_go(old arena)
+    invariant if (old self).is_in(old arena) { @is_in_step(arena, old self, old arena) }
+    invariant @pieces.size <= old @pieces.size
+      and @pieces.items() == (old @pieces).items()[..@pieces.size]
+    invariant offset_of((old @pieces).items(), @pieces.size) >= size
 
+    prove @count(piece.extent()) > 0
     arena.release(piece.view)
     @pieces.pop_back()
   }
 
-  if edit @pieces.last() is some(piece) and piece.end > cut {
-    arena.narrow(piece.view, 0, cut - piece.start)
-    piece.end = cut
-  }
+  proof cut_at((old @pieces).items(), @pieces.size)
+  if @pieces.last() is some(piece) and piece.end > cut { @trim_last(edit arena, piece.end - cut) }
 }
 
 // Lets go of every byte.
 pub fn Rope.clear(edit self, edit arena: Arena) {
-  for piece in @pieces { arena.release(piece.view) }
+  claim arena.has_only_let_go(old arena) and @places().is_empty()
+  claim if (old self).is_in(old arena) { @is_in_step(arena, old self, old arena) }
+
+  for index, piece in @pieces {
+    invariant arena.has_only_let_go(old arena)
+    invariant if @is_in(old arena) {
+      every extent: Extent {
+        arena.count(extent)
+          == (old arena).count(extent) - count_of(@pieces.items()[..index], extent)
+      }
+    }
+
+    prove @count(piece.extent()) > 0
+    arena.release(piece.view)
+  }
+
   @pieces.clear()
+}
+
+// Lets go of some bytes at the start of the first piece, but not of all that it has.
+fn Rope.trim_first(edit self, edit arena: Arena, size: Size) {
+  claim arena.has_only_let_go(old arena)
+  claim if (old self).is_in(old arena) {
+    @is_in_step(arena, old self, old arena) and @places() == (old self).places()[size..]
+  }
+
+  edit piece = @pieces[0]
+  prove (old self).count(piece.extent()) > 0
+  arena.narrow(piece.view, size, piece.end - piece.start)
+  piece.start += size
+  piece.chunk_offset = proof_only(arena.start_of(piece.view))
+  prove @pieces.items() == (old @pieces).items().with_item_at(0, @pieces[0])
+  proof replaced((old @pieces).items(), 0, @pieces[0])
+}
+
+// The same, at the end of the last piece.
+fn Rope.trim_last(edit self, edit arena: Arena, size: Size) {
+  spec places = (old self).places()
+
+  claim arena.has_only_let_go(old arena)
+  claim if (old self).is_in(old arena) {
+    @is_in_step(arena, old self, old arena) and @places() == places[..places.size - size]
+  }
+
+  edit piece = @pieces[@pieces.size - 1]
+  prove (old self).count(piece.extent()) > 0
+  piece.end -= size
+  arena.narrow(piece.view, 0, piece.end - piece.start)
+  spec last = @pieces.size - 1
+  prove @pieces.items() == (old @pieces).items().with_item_at(last, @pieces[last])
+  proof replaced((old @pieces).items(), last, @pieces[last])
 }
 
 // Adds a copy of a span of a chunk, with its marks.
@@ -318,9 +391,7 @@ spec fn Piece.extent(self) -> Extent {
   Extent { view: @view, start: @chunk_offset, end: @chunk_offset + @end - @start }
 }
 
-spec fn Piece.places(self) -> [Place] {
-  places_between(@view.chunk, @extent().start, @extent().end)
-}
+spec fn Piece.places(self) -> [Place] { @extent().places() }
 
 spec fn places_of(pieces: [Piece]) -> [Place] { pieces.flat_map(piece => piece.places()) }
 

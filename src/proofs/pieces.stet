@@ -19,3 +19,34 @@ proof fn places_around(pieces: [Piece], index: Int) {
 
   size_before(pieces, index)
 }
+
+// Cutting the pieces at an index cuts their places at its offset.
+proof fn cut_at(pieces: [Piece], index: Int) {
+  spec offset = offset_of(pieces, index)
+
+  require are_adjacent(pieces), 0 <= index <= pieces.size
+
+  claim 0 <= offset <= places_of(pieces).size
+  claim places_of(pieces[..index]) == places_of(pieces)[..offset]
+  claim places_of(pieces[index..]) == places_of(pieces)[offset..]
+
+  size_before(pieces, index)
+}
+
+// Replacing a piece replaces just its own places and its own view.
+proof fn replaced(pieces: [Piece], index: Int, piece: Piece) {
+  spec changed = pieces.with_item_at(index, piece)
+  spec front = places_of(pieces[..index])
+  spec back = places_of(pieces[index + 1..])
+
+  require 0 <= index < pieces.size
+
+  claim places_of(pieces) == front + pieces[index].places() + back
+  claim places_of(changed) == front + piece.places() + back
+  claim every extent: Extent {
+    count_of(changed, extent)
+      == count_of(pieces, extent)
+        - Int(extent == pieces[index].extent())
+        + Int(extent == piece.extent())
+  }
+}
