@@ -117,10 +117,20 @@ pub fn Rope.mark(self, edit arena: Arena, range: Span) {
   }
 }
 
-// Adds new views of a range of another rope.
+// Gives an empty rope new views of a range of another.
 pub fn Rope.append_shared(edit self, edit arena: Arena, source: Rope, range: Span) {
+  require @pieces.is_empty(), range.end <= source.size()
+  claim arena.has_same_bytes(old arena) and @is_in_step(arena, old self, old arena)
+  claim if source.is_in(old arena) { @places() == source.places()[range.start..range.end] }
+
   indexes = source.indexes_of(range)
   for index in indexes.start..indexes.end {
+    invariant arena.has_same_bytes(old arena) and @is_in_step(arena, old self, old arena)
+    invariant if source.is_in(old arena) {
+      @places() == source.places()[range.start..source.reached(index, range)]
+    }
+
+    prove if source.is_in(old arena) { source.is_in(arena) }
     part = source.part_at(arena, index, range)
     @push_back(arena.share(source.pieces[index].view, part), part.size(), proof_only(part.start))
   }
@@ -149,41 +159,73 @@ pub fn Rope.compact(edit self, edit arena: Arena) {
   swap(edit @pieces, edit packed.pieces)
 }
 
-// Moves the first bytes to an empty rope. Only the side with fewer pieces is touched.
+// Moves the first bytes to an empty rope.
 pub fn Rope.split_front(edit self, edit arena: Arena, size: Size, edit front: Rope) {
   require size <= @size(), front.pieces.is_empty()
+  claim arena.has_same_bytes(old arena)
+  claim if (old self).is_in(old arena) {
+    front.places() == (old self).places()[..size] and @places() == (old self).places()[size..]
+  }
+
+  claim if (old self).is_in(old arena) {
+    every extent: Extent {
+      front.count(extent) + @count(extent) - (old self).count(extent)
+        == arena.count(extent) - (old arena).count(extent)
+    }
+  }
 
   if size == 0 { return }
   count = @index_of(size - 1) + 1
-  others = @pieces.size - count
-  if count <= others {
-    for _ in 0..count { front.pieces.push_back(@pieces.remove(0)) }
-  } else {
-    swap(edit @pieces, edit front.pieces)
-    for _ in 0..others {
-      @pieces.push_front(front.pieces.remove(front.pieces.size - 1))
-    }
-  }
+  @move_front(count, edit front)
+  proof cut_at((old @pieces).items(), count)
 
   // The last piece that moved may reach past the cut.
   excess = front.size() - size
   if excess == 0 { return }
+  spec moved = front.pieces.items()
   edit last = front.pieces[count - 1]
+  prove (old self).count(last.extent()) > 0
   last.end -= excess
   rest = arena.split(last.view, last.end - last.start)
+  prove front.pieces.items() == moved.with_item_at(count - 1, front.pieces[count - 1])
+  proof replaced(moved, count - 1, front.pieces[count - 1])
+  prove moved[count - 1].places()
+    == front.pieces[count - 1].places() + places_between(
+      rest.chunk,
+      front.pieces[count - 1].extent().end,
+      moved[count - 1].extent().end,
+    )
+  prove front.places() == places_of(moved)[..size]
+  prove front.places() == (old self).places()[..size]
   @push_front(rest, excess, proof_only(arena.start_of(rest)))
 }
 
 // Moves all of another rope to the end of this one. Only the side with fewer pieces is touched.
 pub fn Rope.join(edit self, edit tail: Rope) {
+  claim @places() == (old self).places() + (old tail).places() and tail.places().is_empty()
+  claim every extent: Extent {
+    @count(extent) == (old self).count(extent) + (old tail).count(extent)
+      and tail.count(extent) == 0
+  }
+
   if tail.pieces.size > @pieces.size {
     swap(edit @pieces, edit tail.pieces)
     for index in reverse 0..tail.pieces.size {
+      invariant @places() == places_of(tail.pieces.items()[index..]) + (old tail).places()
+      invariant every extent: Extent {
+        @count(extent) == count_of(tail.pieces.items()[index..], extent) + (old tail).count(extent)
+      }
+
       piece = tail.pieces[index]
       @push_front(piece.view, piece.end - piece.start, piece.chunk_offset)
     }
   } else {
-    for piece in tail.pieces {
+    for index, piece in tail.pieces {
+      invariant @places() == (old self).places() + places_of(tail.pieces.items()[..index])
+      invariant every extent: Extent {
+        @count(extent) == (old self).count(extent) + count_of(tail.pieces.items()[..index], extent)
+      }
+
       @push_back(piece.view, piece.end - piece.start, piece.chunk_offset)
     }
   }
@@ -268,6 +310,33 @@ pub fn Rope.clear(edit self, edit arena: Arena) {
   @pieces.clear()
 }
 
+// Moves the first pieces to an empty rope. Only the side with fewer pieces is touched.
+fn Rope.move_front(edit self, count: Size, edit front: Rope) {
+  spec all = (old @pieces).items()
+
+  proved require count <= @pieces.size and front.pieces.is_empty()
+  claim front.pieces.items() == all[..count] and @pieces.items() == all[count..]
+  claim every extent: Extent {
+    front.count(extent) + @count(extent) == (old self).count(extent)
+  }
+
+  others = @pieces.size - count
+  if count <= others {
+    for _ in 0..count {
+      invariant front.pieces.items() + @pieces.items() == all
+
+      front.pieces.push_back(@pieces.remove(0))
+    }
+  } else {
+    swap(edit @pieces, edit front.pieces)
+    for _ in 0..others {
+      invariant front.pieces.items() + @pieces.items() == all
+
+      @pieces.push_front(front.pieces.remove(front.pieces.size - 1))
+    }
+  }
+}
+
 // Lets go of some bytes at the start of the first piece, but not of all that it has.
 fn Rope.trim_first(edit self, edit arena: Arena, size: Size) {
   claim arena.has_only_let_go(old arena)
@@ -329,14 +398,26 @@ fn Rope.record(edit self, arena: Arena, view: View, size: Size) {
 }
 
 fn Rope.push_back(edit self, view: View, size: Size, chunk_offset: ProofOnly<Size>) {
+  spec added = Extent { view, start: chunk_offset, end: chunk_offset + size }
+
   proved require size > 0
+  claim @places() == (old self).places() + added.places()
+  claim every extent: Extent {
+    @count(extent) == (old self).count(extent) + Int(extent == added)
+  }
 
   start = @pieces.last()?.end else 0
   @pieces.push_back(Piece { start, end: start + size, view, chunk_offset })
 }
 
 fn Rope.push_front(edit self, view: View, size: Size, chunk_offset: ProofOnly<Size>) {
+  spec added = Extent { view, start: chunk_offset, end: chunk_offset + size }
+
   proved require size > 0
+  claim @places() == added.places() + (old self).places()
+  claim every extent: Extent {
+    @count(extent) == (old self).count(extent) + Int(extent == added)
+  }
 
   end = @pieces.first()?.start else size
   @pieces.push_front(Piece { start: end - size, end, view, chunk_offset })
