@@ -193,6 +193,10 @@ pub spec fn Arena.is_covered(self, place: Place) -> Bool {
   0 <= place.chunk < @chunks.size and @chunks[place.chunk].is_covered(place.at)
 }
 
+pub spec fn Arena.covers(self, places: [Place]) -> Bool {
+  every place in places { @is_covered(place) }
+}
+
 // The places of a view's last `size` bytes.
 pub spec fn Arena.last_places(self, view: View, size: Int) -> [Place] {
   span = @span_of(view) else return []
@@ -209,11 +213,13 @@ pub spec fn Arena.has_set_view(self, before: Arena, view: View, span: Span?) -> 
     and every other: View { other == view or @span_of(other) == before.span_of(other) }
 }
 
-// This view is new or is `last`, and has `size` more bytes at its end. The others are as they were.
+// This view is new or is `last`, and has `size` fresh bytes at its end. The others are as they
+// were.
 pub spec fn Arena.has_grown(self, before: Arena, last: View?, view: View, size: Int) -> Bool {
   size > 0
     and @span_of(view) is some(grown)
     and @has_set_view(before, view, grown)
+    and (every place in @last_places(view, size) { not before.is_covered(place) })
     and if before.span_of(view) is some(was) {
       last == view and grown.start == was.start and grown.end == was.end + size
     } else {
@@ -270,5 +276,24 @@ pub spec fn Arena.has_marked(self, before: Arena, places: [Place]) -> Bool {
   every place: Place {
     @byte(place).value == before.byte(place).value
       and @byte(place).is_secret == (before.byte(place).is_secret or places.has(place))
+  }
+}
+
+// A place is covered just if it's in one of the views.
+pub proof fn covered_by_extent(arena: Arena, place: Place) {
+  claim every extent: Extent {
+    if arena.count(extent) > 0 and extent.has(place) { arena.is_covered(place) }
+  }
+
+  claim if arena.is_covered(place) {
+    any extent: Extent { arena.count(extent) > 0 and extent.has(place) }
+  }
+
+  if arena.is_covered(place) {
+    view = View { chunk: place.chunk, slot: arena.chunks[place.chunk].slot_over(place.at) }
+    if arena.span_of(view) is some(span) {
+      extent = Extent { view, start: span.start, end: span.end }
+      prove arena.count(extent) > 0 and extent.has(place)
+    }
   }
 }

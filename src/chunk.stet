@@ -71,6 +71,13 @@ pub spec fn Chunk.view(self, slot: Int) -> Span? {
   }
 }
 
+// The slot of a view that covers a byte, if there's one.
+pub spec fn Chunk.slot_over(self, at: Int) -> Slot {
+  claim if @is_covered(at) { @view(result) is some(span) and span.start <= at < span.end }
+
+  @views.find_where(view => view.start <= at < view.end) else 0
+}
+
 pub fn Chunk.new(size: Size) -> Chunk { Chunk { bytes: List.filled(size, 0), marks: Marks.new() } }
 
 pub fn Chunk.room(self) -> Size { @bytes.size - @used }

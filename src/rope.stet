@@ -2,8 +2,8 @@
 
 part proofs/pieces
 
-import ./arena { Arena, Extent, View }
-import ./places { Place, places_between, places_in }
+import ./arena { Arena, Extent, View, covered_by_extent }
+import ./places { Byte, Place, bytes_of, places_between, places_in }
 import ./span { Span }
 
 // A view, and where it stands in its rope. The first piece can start at any number, so that the
@@ -43,6 +43,22 @@ pub spec fn Rope.is_in_step(self, arena: Arena, before: Rope, arena_before: Aren
   }
 }
 
+// The rope has its old places and then `size` that were free, and the arena is in step with it.
+pub spec fn Rope.has_grown(
+  self,
+  arena: Arena,
+  before: Rope,
+  arena_before: Arena,
+  size: Int,
+) -> Bool {
+  @is_in_step(arena, before, arena_before)
+    and @places().size == before.places().size + size
+    and before.places().is_prefix_of(@places())
+    and every place in @places()[before.places().size..] { not arena_before.is_covered(place) }
+}
+
+pub spec fn Rope.bytes(self, arena: Arena) -> [Byte] { arena.bytes_at(@places()) }
+
 pub fn Rope.new() -> Rope { Rope { pieces: Deque() } }
 
 pub fn Rope.size(self) -> Size {
@@ -74,13 +90,24 @@ pub fn Rope.find(self, arena: Arena, byte: u8, range: Span) -> Size? {
 }
 
 pub fn Rope.append(edit self, edit arena: Arena, bytes: [u8], is_secret: Bool) {
+  claim arena.has_only_added(old arena)
+  claim if (old self).is_in(old arena) {
+    @has_grown(arena, old self, old arena, bytes.size)
+      and @bytes(arena) == (old self).bytes(old arena) + bytes_of(bytes, is_secret)
+  }
+
   var rest = bytes
   while not rest.is_empty() {
-    decreases rest.size
+    spec done = bytes.size - rest.size
 
-    size = min(rest.size, arena.make_room(1))
-    view = arena.append(@last_view(), rest[..size], is_secret)
-    @record(arena, view, size)
+    decreases rest.size
+    invariant rest.size <= bytes.size and rest == bytes[done..] and arena.has_only_added(old arena)
+    invariant if (old self).is_in(old arena) {
+      @has_grown(arena, old self, old arena, done)
+        and @bytes(arena) == (old self).bytes(old arena) + bytes_of(bytes[..done], is_secret)
+    }
+
+    size = @append_some(edit arena, rest, is_secret)
     rest = rest[size..]
   }
 }
@@ -93,6 +120,16 @@ pub fn Rope.receive<E>(
   is_secret: Bool,
   fill: fn(edit [u8]) -> Int fails E,
 ) -> Size fails E {
+  spec kept = if succeeds { result } else { 0 }
+
+  claim arena.has_only_received(old arena, is_secret)
+  claim if (old self).is_in(old arena) {
+    @has_grown(arena, old self, old arena, kept)
+      and every place in @places()[(old self).places().size..] {
+        arena.byte(place).is_secret == is_secret
+      }
+  }
+
   arena.make_room(max_size)
   (view, written) = arena.receive(@last_view(), max_size, is_secret, fill) else return 0
   @record(arena, view, written)
@@ -371,6 +408,22 @@ fn Rope.trim_last(edit self, edit arena: Arena, size: Size) {
   proof replaced((old @pieces).items(), last, @pieces[last])
 }
 
+// Adds as many of the bytes as fit in one chunk, and returns how many that is.
+fn Rope.append_some(edit self, edit arena: Arena, bytes: [u8], is_secret: Bool) -> Size {
+  claim 0 < result <= bytes.size and arena.has_only_added(old arena)
+  claim if (old self).is_in(old arena) {
+    @has_grown(arena, old self, old arena, result)
+      and @bytes(arena) == (old self).bytes(old arena) + bytes_of(bytes[..result], is_secret)
+  }
+
+  proof is_covered(self, arena)
+  size = min(bytes.size, arena.make_room(1))
+  view = arena.append(@last_view(), bytes[..size], is_secret)
+  prove if @is_in(old arena) { @bytes(arena) == @bytes(old arena) }
+  @record(arena, view, size)
+  size
+}
+
 // Adds a copy of a span of a chunk, with its marks.
 fn Rope.copy_part(edit self, edit arena: Arena, chunk: Size, part: Span) {
   var rest = part
@@ -389,9 +442,19 @@ fn Rope.last_view(self) -> View? { @pieces.last()?.view }
 // Accounts for bytes that the arena has added, either to the last view or as a new one.
 fn Rope.record(edit self, arena: Arena, view: View, size: Size) {
   proved require size > 0
+  claim every before: Arena {
+    if (old self).is_in(before) and arena.has_grown(before, (old self).last_view(), view, size) {
+      @is_in_step(arena, old self, before)
+        and @places() == (old self).places() + arena.last_places(view, size)
+    }
+  }
 
+  spec last = @pieces.size - 1
+  prove last < 0 or @count(@pieces[last].extent()) > 0
   if edit @pieces.last() is some(piece) and piece.view == view {
     piece.end += size
+    prove @pieces.items() == (old @pieces).items().with_item_at(last, @pieces[last])
+    proof replaced((old @pieces).items(), last, @pieces[last])
   } else {
     @push_back(view, size, proof_only(arena.start_of(view)))
   }

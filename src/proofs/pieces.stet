@@ -50,3 +50,29 @@ proof fn replaced(pieces: [Piece], index: Int, piece: Piece) {
         + Int(extent == piece.extent())
   }
 }
+
+// A rope has a place just if it's in one of its views.
+pub proof fn held_by_extent(rope: Rope, place: Place) {
+  claim every extent: Extent {
+    if rope.count(extent) > 0 and extent.has(place) { rope.places().has(place) }
+  }
+
+  claim if rope.places().has(place) {
+    any extent: Extent { rope.count(extent) > 0 and extent.has(place) }
+  }
+
+  if rope.pieces.items().first_where(piece => piece.places().has(place)) is some(piece) {
+    prove rope.count(piece.extent()) > 0 and piece.extent().has(place)
+  }
+}
+
+pub proof fn is_covered(rope: Rope, arena: Arena) {
+  claim if rope.is_in(arena) { arena.covers(rope.places()) }
+
+  prove every place in rope.places() {
+    if rope.is_in(arena) { arena.is_covered(place) }
+  } by {
+    held_by_extent(rope, place)
+    covered_by_extent(arena, place)
+  }
+}
