@@ -131,6 +131,9 @@ pub fn Arena.narrow(edit self, view: View, from: Size, to: Size) {
 
 pub fn Arena.release(edit self, view: View) {
   claim @has_set_view(old self, view, none) and @has_only_let_go(old self)
+  claim every place: Place {
+    @is_covered(place) == (old self).is_covered(place) or (old self).extent_of(view).has(place)
+  }
 
   @chunks[view.chunk].release(view.slot)
   if view.chunk != @open and @chunks[view.chunk].is_idle() { @idle.push(view.chunk) }
@@ -174,6 +177,10 @@ pub spec fn Extent.places(self) -> [Place] { places_between(@view.chunk, @start,
 // This is 1 if the chunks have just such a view, and otherwise 0.
 pub spec fn Arena.count(self, extent: Extent) -> Int {
   Int(@span_of(extent.view) is some(span) and span.start == extent.start and span.end == extent.end)
+}
+
+pub spec fn Arena.extent_of(self, view: View) -> Extent {
+  Extent { view, start: @start_of(view), end: @span_of(view)?.end else 0 }
 }
 
 pub spec fn Arena.start_of(self, view: View) -> Size { @span_of(view)?.start else 0 }
@@ -268,6 +275,20 @@ pub spec fn Arena.has_only_let_go(self, before: Arena) -> Bool {
     } else {
       @byte(place) == before.byte(place).let_go()
     }
+  }
+}
+
+// Each byte that has no view is zero if it was secret, and otherwise is as it was.
+pub spec fn Arena.has_wiped(self, before: Arena) -> Bool {
+  every place: Place {
+    @is_covered(place) or @byte(place) == before.byte(place).let_go()
+  }
+}
+
+// The bytes of this view are as they were.
+pub spec fn Arena.has_spared(self, before: Arena, extent: Extent) -> Bool {
+  every place: Place {
+    if extent.has(place) { @byte(place) == before.byte(place) }
   }
 }
 

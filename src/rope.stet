@@ -173,11 +173,33 @@ pub fn Rope.append_shared(edit self, edit arena: Arena, source: Rope, range: Spa
   }
 }
 
-// Adds a copy of a range of another rope, with its marks.
+// Gives an empty rope a copy of a range of another, with its marks.
 pub fn Rope.append_copy(edit self, edit arena: Arena, source: Rope, range: Span) {
+  require @pieces.is_empty(), range.end <= source.size()
+  claim arena.has_only_added(old arena)
+  claim if source.is_in(old arena) {
+    @has_grown(arena, old self, old arena, range.size())
+      and @bytes(arena) == (old arena).bytes_at(source.places()[range.start..range.end])
+  }
+
+  proof is_covered(source, arena)
   arena.make_room_for_fewest_views(range.size())
   indexes = source.indexes_of(range)
   for index in indexes.start..indexes.end {
+    spec reached = source.reached(index, range)
+
+    invariant arena.has_only_added(old arena)
+    invariant if source.is_in(old arena) {
+      @has_grown(arena, old self, old arena, reached - range.start)
+        and @bytes(arena) == (old arena).bytes_at(source.places()[range.start..reached])
+    }
+
+    spec next = source.places()[source.reached(index, range)..source.reached(index + 1, range)]
+    prove if source.is_in(old arena) { source.is_in(arena) and @is_in(arena) }
+    prove if source.is_in(old arena) {
+      arena.covers(next) and arena.bytes_at(next) == (old arena).bytes_at(next)
+    }
+
     part = source.part_at(arena, index, range)
     @copy_part(edit arena, source.pieces[index].view.chunk, part)
   }
@@ -186,11 +208,68 @@ pub fn Rope.append_copy(edit self, edit arena: Arena, source: Rope, range: Span)
 // Replaces the pieces with a copy of their bytes and marks. Each is released as soon as it has been
 // copied, so that its chunk can hold the later ones.
 pub fn Rope.compact(edit self, edit arena: Arena) {
+  spec is_sound = (old self).is_in(old arena)
+
+  claim if is_sound {
+    @is_in_step(arena, old self, old arena) and arena.has_wiped(old arena)
+  }
+
+  claim if is_sound { @bytes(arena) == (old self).bytes(old arena) }
+
+  // It may reuse its own places, but no other view's.
+  claim if is_sound {
+    every extent: Extent {
+      if (old arena).count(extent) > (old self).count(extent) {
+        arena.has_spared(old arena, extent)
+      }
+    }
+  }
+
   arena.make_room_for_fewest_views(@size())
   var packed = Rope.new()
-  for piece in @pieces {
-    packed.copy_part(edit arena, piece.view.chunk, arena.span(piece.view))
-    arena.release(piece.view)
+  for index, piece in @pieces {
+    spec done = @pieces.items()[..index]
+
+    invariant if is_sound { arena.has_wiped(old arena) }
+    invariant if is_sound { packed.bytes(arena) == (old arena).bytes_at(places_of(done)) }
+    invariant if is_sound {
+      every extent: Extent {
+        packed.count(extent) - count_of(done, extent)
+          == arena.count(extent) - (old arena).count(extent)
+      }
+    }
+
+    invariant if is_sound {
+      every extent: Extent {
+        if (old arena).count(extent) > count_of(done, extent) {
+          arena.has_spared(old arena, extent)
+        }
+      }
+    }
+
+    spec before = arena
+    spec gone = piece.extent()
+    prove @count(gone) > count_of(@pieces.items()[..index], gone)
+    prove if is_sound {
+      arena.count(gone) > packed.count(gone) and arena.extent_of(piece.view) == gone
+    }
+
+    prove if is_sound { packed.is_in(arena) and arena.has_spared(old arena, gone) }
+    prove if is_sound {
+      arena.bytes_at(gone.places()) == (old arena).bytes_at(gone.places())
+    }
+
+    packed.absorb(edit arena, piece.view)
+    prove every extent: Extent {
+      every place: Place {
+        if is_sound and before.count(extent) > 0 and arena.count(extent) > 0 and extent.has(place) {
+          arena.byte(place) == before.byte(place)
+        }
+      }
+    } by {
+      covered_by_extent(before, place)
+      covered_by_extent(arena, place)
+    }
   }
 
   swap(edit @pieces, edit packed.pieces)
@@ -426,15 +505,100 @@ fn Rope.append_some(edit self, edit arena: Arena, bytes: [u8], is_secret: Bool) 
 
 // Adds a copy of a span of a chunk, with its marks.
 fn Rope.copy_part(edit self, edit arena: Arena, chunk: Size, part: Span) {
+  spec source = places_in(chunk, part)
+  spec is_sound = (old self).is_in(old arena) and (old arena).covers(source)
+
+  claim arena.has_only_added(old arena)
+  claim if is_sound {
+    @has_grown(arena, old self, old arena, part.size())
+      and @bytes(arena) == (old self).bytes(old arena) + (old arena).bytes_at(source)
+  }
+
   var rest = part
   while rest.size() > 0 {
-    decreases rest.size()
+    spec done = rest.start - part.start
 
-    size = min(rest.size(), arena.make_room(1))
-    view = arena.append_copy(@last_view(), chunk, rest.part(0, size))
-    @record(arena, view, size)
+    decreases rest.size()
+    invariant part.start <= rest.start and rest.end == part.end and arena.has_only_added(old arena)
+    invariant if is_sound {
+      @has_grown(arena, old self, old arena, done)
+        and @bytes(arena) == (old self).bytes(old arena) + (old arena).bytes_at(source)[..done]
+    }
+
+    prove places_in(chunk, rest) == source[rest.start - part.start..]
+    prove if is_sound {
+      @is_in(arena)
+        and arena.bytes_at(places_in(chunk, rest))
+          == (old arena).bytes_at(source)[rest.start - part.start..]
+    }
+
+    size = @copy_some(edit arena, chunk, rest)
     rest = rest.part(size, rest.size())
   }
+}
+
+// Copies as much of a span as fits in one chunk, and returns how many bytes that is.
+fn Rope.copy_some(edit self, edit arena: Arena, chunk: Size, part: Span) -> Size {
+  claim 0 < result <= part.size() and arena.has_only_added(old arena)
+  claim if (old self).is_in(old arena) {
+    @has_grown(arena, old self, old arena, result)
+      and @bytes(arena)
+        == (old self).bytes(old arena) + (old arena).bytes_at(places_in(chunk, part))[..result]
+  }
+
+  proof is_covered(self, arena)
+  size = min(part.size(), arena.make_room(1))
+  prove arena.bytes_at(places_in(chunk, part.part(0, size)))
+    == (old arena).bytes_at(places_in(chunk, part))[..size]
+  view = arena.append_copy(@last_view(), chunk, part.part(0, size))
+  prove if @is_in(old arena) { @bytes(arena) == @bytes(old arena) }
+  @record(arena, view, size)
+  size
+}
+
+// Adds a copy of a view that isn't this rope's, and releases that view.
+fn Rope.absorb(edit self, edit arena: Arena, view: View) {
+  spec gone = (old arena).extent_of(view)
+  spec is_sound = (old self).is_in(old arena) and (old arena).count(gone) > (old self).count(gone)
+
+  claim if is_sound {
+    @bytes(arena) == (old self).bytes(old arena) + (old arena).bytes_at(gone.places())
+  }
+
+  claim if is_sound {
+    every extent: Extent {
+      @count(extent) - (old self).count(extent)
+        == arena.count(extent) - (old arena).count(extent) + Int(extent == gone)
+    }
+  }
+
+  claim if is_sound { arena.has_wiped(old arena) }
+  claim if is_sound {
+    every place: Place {
+      if (old arena).is_covered(place) {
+        if arena.is_covered(place) {
+          arena.byte(place) == (old arena).byte(place)
+        } else {
+          gone.has(place)
+        }
+      }
+    }
+  }
+
+  prove every place: Place {
+    if is_sound and gone.has(place) { arena.is_covered(place) }
+  } by {
+    covered_by_extent(arena, place)
+  }
+
+  @copy_part(edit arena, view.chunk, arena.span(view))
+  spec copied = arena
+  prove if is_sound { @is_in_step(arena, old self, old arena) }
+  prove if is_sound { arena.count(gone) == 1 and @count(gone) == 0 }
+  arena.release(view)
+  prove if is_sound { @is_in(arena) }
+  proof is_covered(self, arena)
+  prove if is_sound { @bytes(arena) == @bytes(copied) }
 }
 
 fn Rope.last_view(self) -> View? { @pieces.last()?.view }
