@@ -6,9 +6,12 @@
 
 pub module
 
-import ./src/arena { Arena }
+part src/proofs/chains
+
+import ./src/arena { Arena, Extent }
 import ./src/audit
 import ./src/hexdump
+import ./src/places { Byte, Place, bytes_of }
 import ./src/rope { Rope }
 import ./src/span { Span }
 
@@ -31,6 +34,32 @@ pub unique type Pool {
   arena: Arena,
   entries: List<Entry> = [],
   vacant: List<Size> = [],
+}
+  // The chunks count exactly the chains' views, and each of those is in just one chain.
+  claim every extent: Extent {
+    @entries.sum(entry => entry.rope.count(extent)) == @arena.count(extent)
+  }
+
+  // After a call, a byte that no chain holds is zero if it was secret, and otherwise is as it was.
+  // A receive also lends bytes that it may not keep, and `with_chain` only makes other calls.
+  claim every pub method except [receive, receive_secret, with_chain] {
+    every place: Place {
+      @is_held(place) or @byte(place) == (old self).byte(place).let_go()
+    }
+  }
+
+spec fn Pool.byte(self, place: Place) -> Byte { @arena.byte(place) }
+
+// Whether any chain can read a place. Only such a place can be marked.
+spec fn Pool.is_held(self, place: Place) -> Bool {
+  claim result == @arena.is_covered(place) by {
+    chains_are_sound(self)
+    covered_is_held(self, place)
+  }
+
+  claim result or not @byte(place).is_secret by { covered_is_held(self, place) }
+
+  any entry in @entries { entry.rope.places().has(place) }
 }
 
 // Returns a pool that takes its memory in chunks of this many bytes, as it needs them.
@@ -103,6 +132,7 @@ pub fn Pool.receive<E>(
   fill: fn(edit [u8]) -> Int fails E,
 ) -> ignorable Size fails E {
   require @owns(chain), 0 < max_size <= @chunk_size()
+  claim @arena.has_only_received(old @arena, is_secret: false)
 
   written = @entries[chain.number].rope.receive(edit @arena, max_size, is_secret: false, fill)
   chain.size += written
@@ -118,6 +148,7 @@ pub fn Pool.receive_secret<E>(
   fill: fn(edit [u8]) -> Int fails E,
 ) -> ignorable Size fails E {
   require @owns(chain), 0 < max_size <= @chunk_size()
+  claim @arena.has_only_received(old @arena, is_secret: true)
 
   written = @entries[chain.number].rope.receive(edit @arena, max_size, is_secret: true, fill)
   chain.size += written

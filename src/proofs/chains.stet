@@ -1,0 +1,30 @@
+// Lemmas about a pool's chains.
+
+part of wipechain
+
+// Each chain's views are among the arena's, so its places are covered.
+proof fn chains_are_sound(pool: Pool) {
+  claim every entry in pool.entries { entry.rope.is_in(pool.arena) }
+  claim every entry in pool.entries { pool.arena.covers(entry.rope.places()) }
+
+  prove every entry in pool.entries { entry.rope.is_in(pool.arena) }
+  prove every entry in pool.entries { pool.arena.covers(entry.rope.places()) } by {
+    rope.is_covered(entry.rope, pool.arena)
+  }
+}
+
+// A view that the chunks count belongs to some chain.
+proof fn covered_is_held(pool: Pool, place: Place) {
+  claim if pool.arena.is_covered(place) {
+    any entry in pool.entries { entry.rope.places().has(place) }
+  }
+
+  arena.covered_by_extent(pool.arena, place)
+  prove every entry in pool.entries {
+    every extent: Extent {
+      if entry.rope.count(extent) > 0 and extent.has(place) { entry.rope.places().has(place) }
+    }
+  } by {
+    rope.held_by_extent(entry.rope, place)
+  }
+}
