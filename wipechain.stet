@@ -25,7 +25,7 @@ pub const default_chunk_size = 4096
 pub unique type Chain { pool_id: Int, number: Size, pub readonly size: Size } must finish
 
 // What the pool keeps for each chain. It's here and not in the Chain, so that an audit can see it.
-type Entry { label: Text, rope: Rope }
+type Entry { label: Text, rope: Rope, is_live: Bool = false }
 
 // Owns the memory of its chains, and reuses it.
 pub unique type Pool {
@@ -40,6 +40,19 @@ pub unique type Pool {
     @entries.sum(entry => entry.rope.count(extent)) == @arena.count(extent)
   }
 
+  // A released chain holds nothing, and only such a chain's number is handed out again.
+  claim every entry in @entries { entry.is_live or entry.rope.places().is_empty() }
+  claim are_vacant(@entries, @vacant)
+  claim @entries.count(entry => entry.is_live) + @vacant.size == @entries.size
+
+  // A byte that a chain still holds keeps its value and its mark. A compaction may reuse the places
+  // that it has let go of, so its own claims say this of each chain's bytes.
+  claim every pub method except [compact, mark_secret, with_chain] {
+    every place: Place {
+      if (old self).is_held(place) and @is_held(place) { @byte(place) == (old self).byte(place) }
+    }
+  }
+
   // After a call, a byte that no chain holds is zero if it was secret, and otherwise is as it was.
   // A receive also lends bytes that it may not keep, and `with_chain` only makes other calls.
   claim every pub method except [receive, receive_secret, with_chain] {
@@ -47,20 +60,6 @@ pub unique type Pool {
       @is_held(place) or @byte(place) == (old self).byte(place).let_go()
     }
   }
-
-spec fn Pool.byte(self, place: Place) -> Byte { @arena.byte(place) }
-
-// Whether any chain can read a place. Only such a place can be marked.
-spec fn Pool.is_held(self, place: Place) -> Bool {
-  claim result == @arena.is_covered(place) by {
-    chains_are_sound(self)
-    covered_is_held(self, place)
-  }
-
-  claim result or not @byte(place).is_secret by { covered_is_held(self, place) }
-
-  any entry in @entries { entry.rope.places().has(place) }
-}
 
 // Returns a pool that takes its memory in chunks of this many bytes, as it needs them.
 pub fn Pool.new(chunk_size: Size = default_chunk_size) -> Pool uses Random {
@@ -71,22 +70,32 @@ pub fn Pool.new(chunk_size: Size = default_chunk_size) -> Pool uses Random {
 
 pub fn Pool.chunk_size(self) -> Size { @arena.chunk_size }
 
-pub fn Pool.owns(self, chain: Chain) -> Bool { chain.pool_id == @id }
+pub fn Pool.owns(self, chain: Chain) -> Bool {
+  chain.pool_id == @id and @entries.get(chain.number) is some(entry) and entry.is_live
+}
 
 // Returns an empty chain. The label names it in dumps and audits, so keep secrets out of it.
 pub fn Pool.new_chain(edit self, label: Str) -> Chain {
-  number = @vacant.pop() else { @add_entry() }
+  claim @is_new(old self, result) and result.size == 0
+  claim @arena.has_same_bytes(old @arena)
+  claim @has_changed_only(old self, [result.number])
+
+  number = @vacant.pop() else { add_entry(edit @entries) }
   @entries[number].label.add(label)
+  @entries[number].is_live = true
   Chain { pool_id: @id, number, size: 0 }
 }
 
 // Ends a chain, and wipes each of its secret bytes that no other chain holds.
 pub fn Pool.release(edit self, take chain: Chain) {
   require @owns(chain)
+  claim not @owns(chain) and @places(chain).is_empty()
+  claim @has_changed_only(old self, [chain.number])
 
   Chain { number, .. } = take chain
   @entries[number].rope.clear(edit @arena)
   @entries[number].label.clear()
+  @entries[number].is_live = false
   @vacant.push(number)
 }
 
@@ -109,6 +118,9 @@ pub fn Pool.with_chain<T, E>(
 // Adds ordinary bytes to the end of a chain.
 pub fn Pool.append(edit self, edit chain: Chain, bytes: [u8]) {
   require @owns(chain)
+  claim @bytes(chain) == (old self).bytes(chain) + bytes_of(bytes, is_secret: false)
+  claim @has_grown(old self, chain, old chain, bytes.size)
+  claim @has_changed_only(old self, [chain.number])
 
   @entries[chain.number].rope.append(edit @arena, bytes, is_secret: false)
   chain.size += bytes.size
@@ -117,6 +129,9 @@ pub fn Pool.append(edit self, edit chain: Chain, bytes: [u8]) {
 // Adds secret bytes to the end of a chain. The pool can't wipe the caller's own copy.
 pub fn Pool.append_secret(edit self, edit chain: Chain, bytes: [u8]) {
   require @owns(chain)
+  claim @bytes(chain) == (old self).bytes(chain) + bytes_of(bytes, is_secret: true)
+  claim @has_grown(old self, chain, old chain, bytes.size)
+  claim @has_changed_only(old self, [chain.number])
 
   @entries[chain.number].rope.append(edit @arena, bytes, is_secret: true)
   chain.size += bytes.size
@@ -132,7 +147,9 @@ pub fn Pool.receive<E>(
   fill: fn(edit [u8]) -> Int fails E,
 ) -> ignorable Size fails E {
   require @owns(chain), 0 < max_size <= @chunk_size()
-  claim @arena.has_only_received(old @arena, is_secret: false)
+  claim @has_grown(old self, chain, old chain, if succeeds { result } else { 0 })
+  claim every byte in @bytes(chain)[(old self).places(chain).size..] { not byte.is_secret }
+  claim @has_changed_only(old self, [chain.number])
 
   written = @entries[chain.number].rope.receive(edit @arena, max_size, is_secret: false, fill)
   chain.size += written
@@ -148,7 +165,14 @@ pub fn Pool.receive_secret<E>(
   fill: fn(edit [u8]) -> Int fails E,
 ) -> ignorable Size fails E {
   require @owns(chain), 0 < max_size <= @chunk_size()
-  claim @arena.has_only_received(old @arena, is_secret: true)
+  claim @has_grown(old self, chain, old chain, if succeeds { result } else { 0 })
+  claim every byte in @bytes(chain)[(old self).places(chain).size..] { byte.is_secret }
+  claim @has_changed_only(old self, [chain.number])
+
+  // Nothing that `fill` wrote is left outside the chain.
+  claim every place: Place {
+    @is_held(place) or @byte(place) == (old self).byte(place) or @byte(place).value == 0
+  }
 
   written = @entries[chain.number].rope.receive(edit @arena, max_size, is_secret: true, fill)
   chain.size += written
@@ -159,6 +183,8 @@ pub fn Pool.receive_secret<E>(
 // It doesn't reach a copy that has already been made.
 pub fn Pool.mark_secret(edit self, chain: Chain, from: Size, to: Size) {
   require @owns(chain), from <= to <= chain.size
+  claim @arena.has_marked(old @arena, @places(chain)[from..to])
+  claim identical(@entries, old @entries)
 
   @entries[chain.number].rope.mark(edit @arena, Span { start: from, end: to })
 }
@@ -167,8 +193,12 @@ pub fn Pool.mark_secret(edit self, chain: Chain, from: Size, to: Size) {
 // outlive the other.
 pub fn Pool.slice(edit self, chain: Chain, from: Size, to: Size, label: Str) -> Chain {
   require @owns(chain), from <= to <= chain.size
+  claim @is_new(old self, result) and @places(result) == (old self).places(chain)[from..to]
+  claim @arena.has_same_bytes(old @arena)
+  claim @has_changed_only(old self, [result.number])
 
   var sliced = @new_chain(label)
+  proof chains_are_sound(self)
   @entries.edit_two(sliced.number, chain.number, (target, source) => {
     target.rope.append_shared(edit @arena, source.rope, Span { start: from, end: to })
   })
@@ -181,8 +211,12 @@ pub fn Pool.slice(edit self, chain: Chain, from: Size, to: Size, label: Str) -> 
 // copy of a secret byte is secret.
 pub fn Pool.duplicate(edit self, chain: Chain, from: Size, to: Size, label: Str) -> Chain {
   require @owns(chain), from <= to <= chain.size
+  claim @is_new(old self, result) and @bytes(result) == (old self).bytes(chain)[from..to]
+  claim every place in @places(result) { not (old self).is_held(place) }
+  claim @has_changed_only(old self, [result.number])
 
   var duplicate = @new_chain(label)
+  proof chains_are_sound(self)
   @entries.edit_two(duplicate.number, chain.number, (target, source) => {
     target.rope.append_copy(edit @arena, source.rope, Span { start: from, end: to })
   })
@@ -196,15 +230,24 @@ pub fn Pool.duplicate(edit self, chain: Chain, from: Size, to: Size, label: Str)
 // aren't wiped, so mark a secret before you compact it.
 pub fn Pool.compact(edit self, chain: Chain) {
   require @owns(chain)
+  claim @owns(chain) and @bytes(chain) == (old self).bytes(chain)
+  claim @has_changed_only(old self, [chain.number])
 
   @entries[chain.number].rope.compact(edit @arena)
+  proof others_are_spared(old self, chain.number, @arena)
 }
 
 // Moves a chain's first bytes to a new chain, and returns that. No bytes are copied.
 pub fn Pool.split_front(edit self, edit chain: Chain, size: Size, label: Str) -> Chain {
   require @owns(chain), size <= chain.size
+  claim @is_new(old self, result) and @places(result) == (old self).places(chain)[..size]
+  claim @is_resized(chain, old chain, old chain.size - size)
+    and @places(chain) == (old self).places(chain)[size..]
+  claim @arena.has_same_bytes(old @arena)
+  claim @has_changed_only(old self, [chain.number, result.number])
 
   var front = @new_chain(label)
+  proof chains_are_sound(self)
   @entries.edit_two(front.number, chain.number, (target, source) => {
     source.rope.split_front(edit @arena, size, edit target.rope)
   })
@@ -217,6 +260,10 @@ pub fn Pool.split_front(edit self, edit chain: Chain, size: Size, label: Str) ->
 // Moves all of `tail` to the end of a chain. No bytes are copied.
 pub fn Pool.join(edit self, edit chain: Chain, take tail: Chain) {
   require @owns(chain), @owns(tail)
+  claim @places(chain) == (old self).places(chain) + (old self).places(tail)
+  claim @is_resized(chain, old chain, old chain.size + tail.size) and not @owns(tail)
+  claim @arena.has_same_bytes(old @arena)
+  claim @has_changed_only(old self, [chain.number, tail.number])
 
   @entries.edit_two(chain.number, tail.number, (target, source) => {
     target.rope.join(edit source.rope)
@@ -229,6 +276,9 @@ pub fn Pool.join(edit self, edit chain: Chain, take tail: Chain) {
 // Removes a chain's first bytes, and wipes the secret ones that no other view covers.
 pub fn Pool.drop_front(edit self, edit chain: Chain, size: Size) {
   require @owns(chain), size <= chain.size
+  claim @places(chain) == (old self).places(chain)[size..]
+  claim @is_resized(chain, old chain, old chain.size - size)
+  claim @has_changed_only(old self, [chain.number])
 
   @entries[chain.number].rope.drop_front(edit @arena, size)
   chain.size -= size
@@ -238,6 +288,9 @@ pub fn Pool.drop_front(edit self, edit chain: Chain, size: Size) {
 // covers.
 pub fn Pool.truncate(edit self, edit chain: Chain, size: Size) {
   require @owns(chain), size <= chain.size
+  claim @places(chain) == (old self).places(chain)[..size]
+  claim @is_resized(chain, old chain, size)
+  claim @has_changed_only(old self, [chain.number])
 
   @entries[chain.number].rope.truncate(edit @arena, size)
   chain.size = size
@@ -316,7 +369,76 @@ pub fn Pool.audit(self) -> Audit {
   }
 }
 
-fn Pool.add_entry(edit self) -> Size {
-  @entries.push(Entry { label: "", rope: Rope.new() })
-  @entries.size - 1
+fn add_entry(edit entries: List<Entry>) -> Size {
+  entries.push(Entry { label: "", rope: Rope.new() })
+  entries.size - 1
+}
+
+// The claims above are written in terms of these definitions, which are never compiled.
+
+spec fn Pool.byte(self, place: Place) -> Byte { @arena.byte(place) }
+
+// Whether any chain can read a place. Only such a place can be marked.
+spec fn Pool.is_held(self, place: Place) -> Bool {
+  claim result == @arena.is_covered(place) by {
+    chains_are_sound(self)
+    covered_is_held(self, place)
+  }
+
+  claim result or not @byte(place).is_secret by { covered_is_held(self, place) }
+
+  any entry in @entries { entry.rope.places().has(place) }
+}
+
+// Where each of a chain's bytes is, in order.
+spec fn Pool.places(self, chain: Chain) -> [Place] { @places_of(chain.number) }
+
+spec fn Pool.places_of(self, number: Size) -> [Place] {
+  claim @arena.covers(result) by { chains_are_sound(self) }
+
+  if number < @entries.size { @entries[number].rope.places() } else { [] }
+}
+
+// A chain's bytes, with their marks.
+spec fn Pool.bytes(self, chain: Chain) -> [Byte] { @arena.bytes_at(@places(chain)) }
+
+spec fn Pool.is_live(self, number: Size) -> Bool {
+  number < @entries.size and @entries[number].is_live
+}
+
+// Every other chain is as it was, with the same bytes and marks in the same places.
+spec fn Pool.has_changed_only(self, before: Pool, numbers: [Size]) -> Bool {
+  every number: Size {
+    numbers.has(number)
+      or (@is_live(number) == before.is_live(number)
+        and @places_of(number) == before.places_of(number)
+        and every place in before.places_of(number) { @byte(place) == before.byte(place) })
+  }
+}
+
+// A chain has a number that no other had, and knows its own size.
+spec fn Pool.is_new(self, before: Pool, chain: Chain) -> Bool {
+  @owns(chain) and not before.is_live(chain.number) and chain.size == @places(chain).size
+}
+
+// It's still the same chain of this pool, and says that it has this size.
+spec fn Pool.is_resized(self, chain: Chain, was: Chain, size: Int) -> Bool {
+  @owns(chain) and chain.number == was.number and chain.size == size
+}
+
+// A chain has its old places, and then `size` more that no chain held.
+spec fn Pool.has_grown(self, before: Pool, chain: Chain, was: Chain, size: Int) -> Bool {
+  kept = before.places(chain)
+  @is_resized(chain, was, was.size + size)
+    and @places(chain).size == kept.size + size
+    and kept.is_prefix_of(@places(chain))
+    and every place in @places(chain)[kept.size..] { not before.is_held(place) }
+}
+
+// The listed chains have been released, and none is listed twice.
+spec fn are_vacant(entries: [Entry], vacant: [Size]) -> Bool {
+  (every number in vacant { number < entries.size and not entries[number].is_live })
+    and every j in 0..vacant.size {
+      every i in 0..j { vacant[i] != vacant[j] }
+    }
 }

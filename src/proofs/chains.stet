@@ -28,3 +28,26 @@ proof fn covered_is_held(pool: Pool, place: Place) {
     rope.held_by_extent(entry.rope, place)
   }
 }
+
+// A change that spares every view but one chain's spares the bytes of all the other chains.
+proof fn others_are_spared(pool: Pool, number: Size, changed: Arena) {
+  require number < pool.entries.size
+  require every extent: Extent {
+    if pool.arena.count(extent) > pool.entries[number].rope.count(extent) {
+      changed.has_spared(pool.arena, extent)
+    }
+  }
+
+  claim every other in 0..pool.entries.size {
+    every place in pool.entries[other].rope.places() {
+      other == number or changed.byte(place) == pool.byte(place)
+    }
+  } by {
+    rope.held_by_extent(pool.entries[other].rope, place)
+    prove every extent: Extent {
+      other == number
+        or pool.entries[other].rope.count(extent) + pool.entries[number].rope.count(extent)
+          <= pool.arena.count(extent)
+    }
+  }
+}
