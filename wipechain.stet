@@ -10,8 +10,9 @@ part src/proofs/chains
 
 import ./src/arena { Arena, Extent }
 import ./src/audit
+import ./src/chunk { Chunk }
 import ./src/hexdump
-import ./src/places { Byte, Place, bytes_of }
+import ./src/places { Byte, Place, bytes_of, places_between, without_secrets }
 import ./src/rope { Rope }
 import ./src/span { Span }
 
@@ -317,25 +318,30 @@ pub fn Pool.find(self, chain: Chain, byte: u8, from: Size = 0) -> Size? {
 // Returns a chain as rows of hex and ASCII, with `**` and `*` in place of each secret byte.
 pub fn Pool.dump(self, chain: Chain) -> Text {
   require @owns(chain)
+  claim before hexdump.add_rows(_, cells) { cells == without_secrets(@bytes(chain)) }
+  claim never uses Chunk.bytes_in
 
   entry = @entries[chain.number]
-  var cells = List<u8?>()
-  entry.rope.each_part(@arena, Span { start: 0, end: chain.size }, (view, part) => {
-    cells.append(@arena.chunks[view.chunk].masked(part))
-  })
-
   var out = "chain {chain.number} ({entry.label}), {chain.size.with_noun("byte", "bytes")}\n"
-  hexdump.add_rows(edit out, cells)
+  hexdump.add_rows(edit out, entry.rope.masked(@arena))
   out
 }
 
 // Returns all of the pool's memory in the same form, including the bytes that no view covers. Those
 // are zeros where a secret was, and otherwise the ordinary bytes of earlier messages.
 pub fn Pool.dump_memory(self) -> Text {
+  claim before hexdump.add_rows(_, cells) {
+    any index in 0..@arena.chunks.size {
+      cells == without_secrets(@arena.bytes_at(places_between(index, 0, @arena.chunk_size)))
+    }
+  }
+
+  claim never uses Chunk.bytes_in
+
   var out = ""
-  for index, chunk in @arena.chunks {
+  for index in 0..@arena.chunks.size {
     out.add("chunk {index}\n")
-    hexdump.add_rows(edit out, chunk.masked(Span { start: 0, end: @chunk_size() }))
+    hexdump.add_rows(edit out, @arena.masked(index, Span { start: 0, end: @chunk_size() }))
   }
 
   out
@@ -343,22 +349,16 @@ pub fn Pool.dump_memory(self) -> Text {
 
 // Lists every surviving view, with its chain and how many secret bytes it holds.
 pub fn Pool.audit(self) -> Audit {
+  claim audit.holdings_in(result.views) == @holdings_before(@entries.size)
+  claim result.chains == @entries.count(entry => entry.is_live)
+  claim never uses Chunk.bytes_in
+
+  proof chains_are_sound(self)
   var views = List<LiveView>()
   for number, entry in @entries {
-    var offset = 0
-    entry.rope.each_part(@arena, Span { start: 0, end: entry.rope.size() }, (view, part) => {
-      views.push(LiveView {
-        chain: number,
-        label: entry.label,
-        offset,
-        size: part.size(),
-        secret_bytes: @arena.chunks[view.chunk].secrets_in(part).sum(span => Int(span.size())),
-        chunk: view.chunk,
-        chunk_offset: part.start,
-      })
+    invariant audit.holdings_in(views) == @holdings_before(number)
 
-      offset += part.size()
-    })
+    entry.rope.list_views(@arena, number, entry.label, edit views)
   }
 
   Audit {
@@ -404,6 +404,12 @@ spec fn Pool.bytes(self, chain: Chain) -> [Byte] { @arena.bytes_at(@places(chain
 
 spec fn Pool.is_live(self, number: Size) -> Bool {
   number < @entries.size and @entries[number].is_live
+}
+
+// The views of the chains before a number, in order.
+spec fn Pool.holdings_before(self, number: Int) -> [audit.Holding] {
+  if not 0 < number <= @entries.size { return [] }
+  @holdings_before(number - 1) + @entries[number - 1].rope.holdings(number - 1)
 }
 
 // Every other chain is as it was, with the same bytes and marks in the same places.

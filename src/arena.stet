@@ -1,7 +1,7 @@
 // Keeps the chunks, and decides where new bytes go.
 
 import ./chunk { Chunk, Slot }
-import ./places { Byte, Place, bytes_of, places_between, places_in }
+import ./places { Byte, Place, bytes_of, places_between, places_in, without_secrets }
 import ./span { Span }
 
 pub type ChunkSize = Size where it > 0
@@ -24,6 +24,13 @@ pub fn Arena.new(chunk_size: ChunkSize) -> Arena {
 }
 
 pub fn Arena.span(self, view: View) -> Span { @chunks[view.chunk].span(view.slot) }
+
+// Returns a span of a chunk, with a none in place of each secret byte.
+pub fn Arena.masked(self, chunk: Size, span: Span) -> List<u8?> {
+  claim result == without_secrets(@bytes_at(places_in(chunk, span)))
+
+  @chunks[chunk].masked(span)
+}
 
 // Makes sure that the open chunk has room for this many bytes, and returns the room that it has.
 pub fn Arena.make_room(edit self, size: Size) -> ignorable Size {

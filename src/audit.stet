@@ -22,6 +22,18 @@ pub data LiveView {
   chunk_offset: Size,
 }
 
+// That a chain has a view of a span of a chunk. The claims about an audit use this.
+pub spec data Holding { chain: Int, chunk: Int, start: Int, end: Int }
+
+pub spec fn holdings_in(views: [LiveView]) -> [Holding] {
+  views.map(view => Holding {
+    chain: view.chain,
+    chunk: view.chunk,
+    start: view.chunk_offset,
+    end: view.chunk_offset + view.size,
+  })
+}
+
 // Returns the views that are keeping a secret from being wiped.
 pub fn Audit.secret_views(self) -> List<LiveView> { @views.filter(view => view.secret_bytes > 0) }
 

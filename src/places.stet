@@ -32,3 +32,8 @@ pub spec fn bytes_of(values: [u8], is_secret: Bool) -> [Byte] {
 pub spec fn Byte.let_go(self) -> Byte {
   if @is_secret { Byte { value: 0, is_secret: false } } else { self }
 }
+
+// What a dump may show of some bytes.
+pub spec fn without_secrets(bytes: [Byte]) -> [u8?] {
+  bytes.map(byte => if byte.is_secret { none } else { some(byte.value) })
+}

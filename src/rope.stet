@@ -3,7 +3,8 @@
 part proofs/pieces
 
 import ./arena { Arena, Extent, View, covered_by_extent }
-import ./places { Byte, Place, bytes_of, places_between, places_in }
+import ./audit { Holding, LiveView, holdings_in }
+import ./places { Byte, Place, bytes_of, places_between, places_in, without_secrets }
 import ./span { Span }
 
 // A view, and where it stands in its rope. The first piece can start at any number, so that the
@@ -59,6 +60,16 @@ pub spec fn Rope.has_grown(
 
 pub spec fn Rope.bytes(self, arena: Arena) -> [Byte] { arena.bytes_at(@places()) }
 
+// The rope's views, as those of the chain with this number.
+pub spec fn Rope.holdings(self, chain: Int) -> [Holding] {
+  @pieces.items().map(piece => Holding {
+    chain,
+    chunk: piece.view.chunk,
+    start: piece.extent().start,
+    end: piece.extent().end,
+  })
+}
+
 pub fn Rope.new() -> Rope { Rope { pieces: Deque() } }
 
 pub fn Rope.size(self) -> Size {
@@ -73,6 +84,48 @@ pub fn Rope.each_part<E>(self, arena: Arena, range: Span, visit: fn(View, Span) 
   indexes = @indexes_of(range)
   for index in indexes.start..indexes.end {
     visit(@pieces[index].view, @part_at(arena, index, range))
+  }
+}
+
+// Returns the rope's bytes, with a none in place of each secret one.
+pub fn Rope.masked(self, arena: Arena) -> List<u8?> {
+  claim if @is_in(arena) { result == without_secrets(@bytes(arena)) }
+
+  var cells = List<u8?>()
+  for index, piece in @pieces {
+    invariant if @is_in(arena) {
+      cells == without_secrets(arena.bytes_at(places_of(@pieces.items()[..index])))
+    }
+
+    prove @count(piece.extent()) > 0
+    cells.append(arena.masked(piece.view.chunk, arena.span(piece.view)))
+  }
+
+  cells
+}
+
+// Adds a line of an audit for each view.
+pub fn Rope.list_views(self, arena: Arena, chain: Size, label: Str, edit views: List<LiveView>) {
+  claim if @is_in(arena) {
+    holdings_in(views) == holdings_in(old views) + @holdings(chain)
+  }
+
+  for index, piece in @pieces {
+    invariant if @is_in(arena) {
+      holdings_in(views) == holdings_in(old views) + @holdings(chain)[..index]
+    }
+
+    prove @count(piece.extent()) > 0
+    span = arena.span(piece.view)
+    views.push(LiveView {
+      chain,
+      label,
+      offset: piece.start - @pieces[0].start,
+      size: span.size(),
+      secret_bytes: arena.chunks[piece.view.chunk].secrets_in(span).sum(part => Int(part.size())),
+      chunk: piece.view.chunk,
+      chunk_offset: span.start,
+    })
   }
 }
 
