@@ -225,6 +225,46 @@ test "a byte is found in any view" {
   pool.release(login)
 }
 
+// Returns "r2;pw=hunter2", from a chain that has been trimmed at both ends and added to in front.
+fn Pool.patchwork(edit self) -> Chain {
+  var login = @login(), chain = @slice(login, 6, 11, "patchwork")
+  @join(edit chain, login)
+  @drop_front(edit chain, 2)
+  @truncate(edit chain, 13)
+  chain
+}
+
+test "each range of a patched chain is exposed, and searched, as plain text would be" {
+  var pool = Pool.new(each(1, 3, 16))
+  chain = pool.patchwork()
+  text = "r2;pw=hunter2"
+  for from in 0..=text.size {
+    for to in from..=text.size {
+      var bytes = List<u8>()
+      pool.expose(chain, from, to, part => bytes.extend(part))
+      expect bytes == text[from..to].bytes
+    }
+
+    for byte in "r2;pw=huntex".bytes {
+      expect pool.find(chain, byte, from) == text[from..].bytes.find(byte).map(at => from + at)
+    }
+  }
+
+  pool.release(chain)
+}
+
+test "expose shows nothing more once visit has failed" {
+  var pool = Pool.new(4), visits = 0
+  login = pool.login()
+  pool.expose(login, 0, login.size, _ => {
+    visits += 1
+    fail Dropped {}
+  }) catch Dropped {} {}
+
+  expect visits == 1
+  pool.release(login)
+}
+
 test "a chain's dump masks its secret, whatever the chunk size" {
   var pool = Pool.new(each(1, 5, 64)), login = pool.login()
   pool.append(edit login, "user=ann\n")
