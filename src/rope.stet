@@ -1,4 +1,7 @@
 // The contents of one chain: a sequence of views, which is searched by offset in logarithmic time.
+//
+// Most claims here are about a rope that `is_in` its arena. A pool proves that all of its ropes
+// are.
 
 part proofs/pieces
 
@@ -19,56 +22,6 @@ data Piece {
 
 pub type Rope { pieces: Deque<Piece> }
   claim are_adjacent(@pieces.items())
-
-// Where each of the rope's bytes is, in order.
-pub spec fn Rope.places(self) -> [Place] {
-  claim result.size == offset_of(@pieces.items(), @pieces.size) by {
-    size_before(@pieces.items(), @pieces.size)
-  }
-
-  places_of(@pieces.items())
-}
-
-// How many of the rope's pieces are just such a view.
-pub spec fn Rope.count(self, extent: Extent) -> Int { count_of(@pieces.items(), extent) }
-
-// Each piece is one of the arena's views, and no two are the same one.
-pub spec fn Rope.is_in(self, arena: Arena) -> Bool {
-  every extent: Extent { @count(extent) <= arena.count(extent) }
-}
-
-// The arena has gained and lost exactly the views that the rope has.
-pub spec fn Rope.is_in_step(self, arena: Arena, before: Rope, arena_before: Arena) -> Bool {
-  every extent: Extent {
-    @count(extent) - before.count(extent) == arena.count(extent) - arena_before.count(extent)
-  }
-}
-
-// The rope has its old places and then `size` that were free, and the arena is in step with it.
-pub spec fn Rope.has_grown(
-  self,
-  arena: Arena,
-  before: Rope,
-  arena_before: Arena,
-  size: Int,
-) -> Bool {
-  @is_in_step(arena, before, arena_before)
-    and @places().size == before.places().size + size
-    and before.places().is_prefix_of(@places())
-    and every place in @places()[before.places().size..] { not arena_before.is_covered(place) }
-}
-
-pub spec fn Rope.bytes(self, arena: Arena) -> [Byte] { arena.bytes_at(@places()) }
-
-// The rope's views, as those of the chain with this number.
-pub spec fn Rope.holdings(self, chain: Int) -> [Holding] {
-  @pieces.items().map(piece => Holding {
-    chain,
-    chunk: piece.view.chunk,
-    start: piece.extent().start,
-    end: piece.extent().end,
-  })
-}
 
 pub fn Rope.new() -> Rope { Rope { pieces: Deque() } }
 
@@ -235,7 +188,7 @@ pub fn Rope.append_copy(edit self, edit arena: Arena, source: Rope, range: Span)
       and @bytes(arena) == (old arena).bytes_at(source.places()[range.start..range.end])
   }
 
-  proof is_covered(source, arena)
+  proof places_are_covered(source, arena)
   arena.make_room_for_fewest_views(range.size())
   indexes = source.indexes_of(range)
   for index in indexes.start..indexes.end {
@@ -548,7 +501,7 @@ fn Rope.append_some(edit self, edit arena: Arena, bytes: [u8], is_secret: Bool) 
       and @bytes(arena) == (old self).bytes(old arena) + bytes_of(bytes[..result], is_secret)
   }
 
-  proof is_covered(self, arena)
+  proof places_are_covered(self, arena)
   size = min(bytes.size, arena.make_room(1))
   view = arena.append(@last_view(), bytes[..size], is_secret)
   prove if @is_in(old arena) { @bytes(arena) == @bytes(old arena) }
@@ -599,7 +552,7 @@ fn Rope.copy_some(edit self, edit arena: Arena, chunk: Size, part: Span) -> Size
         == (old self).bytes(old arena) + (old arena).bytes_at(places_in(chunk, part))[..result]
   }
 
-  proof is_covered(self, arena)
+  proof places_are_covered(self, arena)
   size = min(part.size(), arena.make_room(1))
   prove arena.bytes_at(places_in(chunk, part.part(0, size)))
     == (old arena).bytes_at(places_in(chunk, part))[..size]
@@ -650,7 +603,7 @@ fn Rope.absorb(edit self, edit arena: Arena, view: View) {
   prove if is_sound { arena.count(gone) == 1 and @count(gone) == 0 }
   arena.release(view)
   prove if is_sound { @is_in(arena) }
-  proof is_covered(self, arena)
+  proof places_are_covered(self, arena)
   prove if is_sound { @bytes(arena) == @bytes(copied) }
 }
 
@@ -747,6 +700,56 @@ fn Rope.part_at(self, arena: Arena, index: Size, range: Span) -> Span {
 }
 
 // The claims above are written in terms of these definitions, which are never compiled.
+
+// Where each of the rope's bytes is, in order.
+pub spec fn Rope.places(self) -> [Place] {
+  claim result.size == offset_of(@pieces.items(), @pieces.size) by {
+    size_before(@pieces.items(), @pieces.size)
+  }
+
+  places_of(@pieces.items())
+}
+
+// How many of the rope's pieces are just such a view.
+pub spec fn Rope.count(self, extent: Extent) -> Int { count_of(@pieces.items(), extent) }
+
+// Each piece is one of the arena's views, and no two are the same one.
+pub spec fn Rope.is_in(self, arena: Arena) -> Bool {
+  every extent: Extent { @count(extent) <= arena.count(extent) }
+}
+
+// The arena has gained and lost exactly the views that the rope has.
+pub spec fn Rope.is_in_step(self, arena: Arena, before: Rope, arena_before: Arena) -> Bool {
+  every extent: Extent {
+    @count(extent) - before.count(extent) == arena.count(extent) - arena_before.count(extent)
+  }
+}
+
+// The rope has its old places and then `size` that were free, and the arena is in step with it.
+pub spec fn Rope.has_grown(
+  self,
+  arena: Arena,
+  before: Rope,
+  arena_before: Arena,
+  size: Int,
+) -> Bool {
+  @is_in_step(arena, before, arena_before)
+    and @places().size == before.places().size + size
+    and before.places().is_prefix_of(@places())
+    and every place in @places()[before.places().size..] { not arena_before.is_covered(place) }
+}
+
+pub spec fn Rope.bytes(self, arena: Arena) -> [Byte] { arena.bytes_at(@places()) }
+
+// The rope's views, as those of the chain with this number.
+pub spec fn Rope.holdings(self, chain: Int) -> [Holding] {
+  @pieces.items().map(piece => Holding {
+    chain,
+    chunk: piece.view.chunk,
+    start: piece.extent().start,
+    end: piece.extent().end,
+  })
+}
 
 spec fn Piece.extent(self) -> Extent {
   Extent { view: @view, start: @chunk_offset, end: @chunk_offset + @end - @start }

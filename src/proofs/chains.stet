@@ -9,7 +9,7 @@ proof fn chains_are_sound(pool: Pool) {
 
   prove every entry in pool.entries { entry.rope.is_in(pool.arena) }
   prove every entry in pool.entries { pool.arena.covers(entry.rope.places()) } by {
-    rope.is_covered(entry.rope, pool.arena)
+    rope.places_are_covered(entry.rope, pool.arena)
   }
 }
 

@@ -66,7 +66,7 @@ pub proof fn held_by_extent(rope: Rope, place: Place) {
   }
 }
 
-pub proof fn is_covered(rope: Rope, arena: Arena) {
+pub proof fn places_are_covered(rope: Rope, arena: Arena) {
   claim if rope.is_in(arena) { arena.covers(rope.places()) }
 
   prove every place in rope.places() {
