@@ -356,8 +356,6 @@ pub fn Pool.audit(self) -> Audit {
   proof chains_are_sound(self)
   var views = List<LiveView>()
   for number, entry in @entries {
-    invariant audit.holdings_in(views) == @holdings_before(number)
-
     entry.rope.list_views(@arena, number, entry.label, edit views)
   }
 

@@ -151,7 +151,6 @@ pub fn Rope.mark(self, edit arena: Arena, range: Span) {
 
   indexes = @indexes_of(range)
   for index in indexes.start..indexes.end {
-    invariant arena.has_same_views(old arena)
     invariant if @is_in(old arena) {
       arena.has_marked(old arena, @places()[range.start..@reached(index, range)])
     }
@@ -168,7 +167,6 @@ pub fn Rope.append_shared(edit self, edit arena: Arena, source: Rope, range: Spa
 
   indexes = source.indexes_of(range)
   for index in indexes.start..indexes.end {
-    invariant arena.has_same_bytes(old arena) and @is_in_step(arena, old self, old arena)
     invariant if source.is_in(old arena) {
       @places() == source.places()[range.start..source.reached(index, range)]
     }
@@ -236,6 +234,7 @@ pub fn Rope.compact(edit self, edit arena: Arena) {
   for index, piece in @pieces {
     spec done = @pieces.items()[..index]
 
+    // The pieces that are done have been copied and released, and no other view has been touched.
     invariant if is_sound { arena.has_wiped(old arena) }
     invariant if is_sound { packed.bytes(arena) == (old arena).bytes_at(places_of(done)) }
     invariant if is_sound {
@@ -253,6 +252,7 @@ pub fn Rope.compact(edit self, edit arena: Arena) {
       }
     }
 
+    // This piece's view is still there, with the bytes that it had at the start.
     spec before = arena
     spec gone = piece.extent()
     prove @count(gone) > count_of(@pieces.items()[..index], gone)
@@ -266,6 +266,8 @@ pub fn Rope.compact(edit self, edit arena: Arena) {
     }
 
     packed.absorb(edit arena, piece.view)
+
+    // A view that's still there has kept its places covered, so nothing has written to them.
     prove every extent: Extent {
       every place: Place {
         if is_sound and before.count(extent) > 0 and arena.count(extent) > 0 and extent.has(place) {
@@ -309,14 +311,14 @@ pub fn Rope.split_front(edit self, edit arena: Arena, size: Size, edit front: Ro
   prove (old self).count(last.extent()) > 0
   last.end -= excess
   rest = arena.split(last.view, last.end - last.start)
-  prove front.pieces.items() == moved.with_item_at(count - 1, front.pieces[count - 1])
-  proof replaced(moved, count - 1, front.pieces[count - 1])
-  prove moved[count - 1].places()
-    == front.pieces[count - 1].places() + places_between(
-      rest.chunk,
-      front.pieces[count - 1].extent().end,
-      moved[count - 1].extent().end,
-    )
+
+  // That piece's places are divided between its two views.
+  spec kept = front.pieces[count - 1]
+  spec whole = moved[count - 1]
+  prove front.pieces.items() == moved.with_item_at(count - 1, kept)
+  proof replaced(moved, count - 1, kept)
+  prove whole.places()
+    == kept.places() + places_between(rest.chunk, kept.extent().end, whole.extent().end)
   prove front.places() == places_of(moved)[..size]
   prove front.places() == (old self).places()[..size]
   @push_front(rest, excess, proof_only(arena.start_of(rest)))
@@ -367,7 +369,6 @@ pub fn Rope.drop_front(edit self, edit arena: Arena, size: Size) {
   cut = @pieces[0].start + size
   while @pieces.first() is some(piece) and piece.end <= cut {
     decreases @pieces.size
-    invariant arena.has_only_let_go(old arena)
     invariant if (old self).is_in(old arena) { @is_in_step(arena, old self, old arena) }
     invariant @pieces.size <= old @pieces.size
       and @pieces.items() == (old @pieces).items()[old @pieces.size - @pieces.size..]
@@ -378,7 +379,6 @@ pub fn Rope.drop_front(edit self, edit arena: Arena, size: Size) {
     @pieces.pop_front()
   }
 
-  proof cut_at((old @pieces).items(), old @pieces.size - @pieces.size)
   if @pieces.first() is some(piece) and piece.start < cut {
     @trim_first(edit arena, cut - piece.start)
   }
@@ -396,7 +396,6 @@ pub fn Rope.truncate(edit self, edit arena: Arena, size: Size) {
   cut = @pieces[0].start + size
   while @pieces.last() is some(piece) and piece.start >= cut {
     decreases @pieces.size
-    invariant arena.has_only_let_go(old arena)
     invariant if (old self).is_in(old arena) { @is_in_step(arena, old self, old arena) }
     invariant @pieces.size <= old @pieces.size
       and @pieces.items() == (old @pieces).items()[..@pieces.size]
@@ -417,7 +416,6 @@ pub fn Rope.clear(edit self, edit arena: Arena) {
   claim if (old self).is_in(old arena) { @is_in_step(arena, old self, old arena) }
 
   for index, piece in @pieces {
-    invariant arena.has_only_let_go(old arena)
     invariant if @is_in(old arena) {
       every extent: Extent {
         arena.count(extent)
@@ -452,8 +450,6 @@ fn Rope.move_front(edit self, count: Size, edit front: Rope) {
   } else {
     swap(edit @pieces, edit front.pieces)
     for _ in 0..others {
-      invariant front.pieces.items() + @pieces.items() == all
-
       @pieces.push_front(front.pieces.remove(front.pieces.size - 1))
     }
   }
@@ -531,7 +527,6 @@ fn Rope.copy_part(edit self, edit arena: Arena, chunk: Size, part: Span) {
         and @bytes(arena) == (old self).bytes(old arena) + (old arena).bytes_at(source)[..done]
     }
 
-    prove places_in(chunk, rest) == source[rest.start - part.start..]
     prove if is_sound {
       @is_in(arena)
         and arena.bytes_at(places_in(chunk, rest))
@@ -593,8 +588,6 @@ fn Rope.absorb(edit self, edit arena: Arena, view: View) {
 
   prove every place: Place {
     if is_sound and gone.has(place) { arena.is_covered(place) }
-  } by {
-    covered_by_extent(arena, place)
   }
 
   @copy_part(edit arena, view.chunk, arena.span(view))
@@ -665,6 +658,8 @@ fn Rope.index_of(self, offset: Size) -> Size {
   var low = 0, high = @pieces.size - 1
   while low < high {
     decreases high - low
+
+    // The byte is in one of the pieces from `low` to `high`, unless it's past the rope's end.
     invariant 0 <= low <= high < @pieces.size and @pieces[low].start <= at
     invariant high == @pieces.size - 1 or at < @pieces[high].end
 
@@ -693,7 +688,7 @@ fn Rope.part_at(self, arena: Arena, index: Size, range: Span) -> Span {
 
   piece = @pieces[index]
   proof places_around(@pieces.items(), index)
-  prove @count(piece.extent()) > 0
+  prove @count(piece.extent()) > 0  // So the arena has the span that the piece remembers.
   offset = piece.start - @pieces[0].start
   span = arena.span(piece.view)
   span.part(max(range.start - offset, 0), min(range.end - offset, span.size()))

@@ -16,8 +16,6 @@ proof fn places_around(pieces: [Piece], index: Int) {
   claim places_of(pieces)
     == places_of(pieces[..index]) + pieces[index].places() + places_of(pieces[index + 1..])
   claim places_of(pieces[..index]).size == offset_of(pieces, index)
-
-  size_before(pieces, index)
 }
 
 // Cutting the pieces at an index cuts their places at its offset.
@@ -29,8 +27,6 @@ proof fn cut_at(pieces: [Piece], index: Int) {
   claim 0 <= offset <= places_of(pieces).size
   claim places_of(pieces[..index]) == places_of(pieces)[..offset]
   claim places_of(pieces[index..]) == places_of(pieces)[offset..]
-
-  size_before(pieces, index)
 }
 
 // Replacing a piece replaces just its own places and its own view.
@@ -66,6 +62,7 @@ pub proof fn held_by_extent(rope: Rope, place: Place) {
   }
 }
 
+// A rope's places are covered, so adding bytes or releasing other views leaves them alone.
 pub proof fn places_are_covered(rope: Rope, arena: Arena) {
   claim if rope.is_in(arena) { arena.covers(rope.places()) }
 
@@ -73,6 +70,5 @@ pub proof fn places_are_covered(rope: Rope, arena: Arena) {
     if rope.is_in(arena) { arena.is_covered(place) }
   } by {
     held_by_extent(rope, place)
-    covered_by_extent(arena, place)
   }
 }
