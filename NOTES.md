@@ -11,11 +11,13 @@
 4. A dump never reveals a marked byte.
 5. The audit lists every surviving view, and nothing else.
 6. Ordinary bytes are never wiped.
+7. The views that the chunks count are exactly those of the live chains.
 
 ## Other rules
 - A mark can't be removed. It ends when its byte is wiped.
 - Sizes, positions and labels aren't secret: dumps and audits show them.
 - A released chain's ordinary bytes stay in the pool until they're overwritten. `dump_memory` shows them, and a later `fill` may be lent them.
+- All the bytes that `receive_secret` lends count as secret, so those that the chain doesn't keep are wiped, even if `fill` never wrote them.
 - `compact` always copies, even a chain that's already in one view, so the chain stops sharing bytes with its slices.
 - A pool has no limit on its size, and keeps its chunks until it's dropped.
 - A pool has one owner. Tasks can share it through a port (tests/tasks.tests), but then `fill` and `visit` can't wait.

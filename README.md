@@ -45,24 +45,43 @@ A chain is a sequence of *views*, and a view is a run of bytes in one of the poo
 
 - **A copy that was made before the mark.** Mark a secret before you duplicate or compact it. If you can't tell where it is, or a read may stop partway through it, receive the whole message as secret.
 - **Bytes outside the pool,** such as your own argument to `append_secret`, or a copy that you make in `expose`. `receive_secret` avoids the first.
+- **A chain whose pool is dropped first.** It can no longer be released, so keep a pool until its chains are gone.
 - **A chain that's lost to a panic.** Put `must wipe memory` at the top of your program's main file, so that a pool is zeroed when it's freed, as it is when a panic ends the `tasks.isolated` call that owns it. A build with `--dev` doesn't do this, and a panic that ends the whole program leaves its memory to the system.
 
 ## What's proved
 
-Every write to the pool's memory is a call on one of its chunks (src/chunk.stet). These hold for each such call that doesn't panic.
+These hold for every call on a pool that returns or fails, whatever calls came before it. The claims are in wipechain.stet.
 
-- A secret byte is zero as soon as its last view is gone, and stays zero until its place is handed out again.
-- A byte that a view still covers never changes, and never loses its mark.
-- A copy has exactly the bytes and the marks of its source.
-- Letting go of a view changes no ordinary byte.
-- The list of bytes that a dump is made from has a blank in place of each secret one.
-- Each byte that's lent to `receive_secret` ends up marked or zero, even if `fill` fails. This is proved for a `fill` that has no other effects.
+- **Nothing lingers.** A secret byte that no chain holds is zero by the end of the call that let go of it. It stays zero until its place is used again, or lent to a `fill`.
+- **No view is lost.** The views that the chunks count are exactly those of the live chains, and a released chain has none.
+- **Wiping does no harm.** No call changes a byte of a chain that it wasn't given, and only `mark_secret` changes such a chain's marks. Letting go of an ordinary byte doesn't change it.
+- **A mark lands on its range.** `mark_secret` marks just those bytes, in every chain that shares them.
+- **Marks follow the bytes.** After an append, a slice, a split, a join, a trim, a duplicate or a compaction, each chain has exactly the bytes and the marks that it should. A slice shares its bytes, and a duplicate doesn't.
+- **A secret read leaves nothing outside its chain.** The bytes that `receive_secret` keeps are marked. Every other byte of the pool is unchanged or zero, even if `fill` fails. `receive` marks nothing, and if either fails, the chain is as it was.
+- **Dumps aren't given secrets.** The rows of both dumps are made from a list that has a blank in place of each secret byte.
+- **The audit is complete.** It lists each live view once, with the right chain number, chunk, position in that chunk and size. It lists nothing else, and counts the live chains correctly.
+
+The proofs stop here:
+
+- They're about the source and the pool's own memory, and not the machine code, its registers or its stack.
+- They say nothing of a call that panics or never ends, or of what the pool holds afterward.
+- They cover a `fill` or a `work` with no other effects, and those in this project's programs, one of which reads standard input. Your program's `stet release` proves again that no view is lost, with your own closures. That takes about half a minute the first time.
 
 ## What's only tested or checked
 
-- That each call on a chain picks the right views, and releases every one that it's done with, is only tested. So are the text of dumps and the audit. tests/model.tests runs generated steps against a plain model, and checks every chain and every byte of the pool after each.
-- That the wipe survives optimization is tested by test/memory.py, which searches a running program's whole memory for a password.
-- A range outside its chain, a chain from another pool and an impossible count from `fill` are checked at run time, and panic.
+tests/model.tests runs generated steps against a plain model, and checks every chain and every byte of the pool after each. It and wipechain.tests are all that cover these:
+
+- A valid call returns, and doesn't panic.
+- `expose` and `find` read the right bytes, and `with_chain` releases its chain.
+- A receive keeps what `fill` wrote, and as many bytes as it said.
+- A duplicate or a compaction has as few views as possible, a compaction stops sharing its bytes, and chunks are reused.
+- The text of dumps and audits is right, and so are an audit's labels, its offsets in a chain and its counts of secret and wiped bytes.
+
+Scripts test the rest on built programs:
+
+- test/memory.py searches a running program's whole memory for a password. It shows that the wipe survives optimization, and that `must wipe memory` clears a chain that's lost to a panic, inside `fill` or between calls.
+- A range outside its chain, a chain from another pool and an impossible count from `fill` are checked at run time, and panic. test/misuse.sh tries each on every call that it applies to. Pools are told apart by their random ids.
+- test/misuse.sh also shows that a program doesn't compile if it drops a chain, uses one after its release, takes one apart or sets its size.
 
 ## Speed
 
