@@ -20,3 +20,59 @@ test "an empty chain stays small, though it follows a long one" {
     for session in take sessions { pool.release(session) }
   })
 }
+
+// What can happen to a chain with many views before it's released.
+type Change = slice | duplicate | compact | split_front | join | drop_front | truncate
+
+// The number picks a position in the chain, from its start to its end.
+fn apply(edit pool: Pool, edit chain: Chain, change: Change, number: u8) {
+  at = chain.size * Int(number) / 255
+  match change {
+    :slice => pool.release(pool.slice(chain, 0, at, "slice"))
+    :duplicate => pool.release(pool.duplicate(chain, 0, at, "duplicate"))
+    :compact => pool.compact(chain)
+    :split_front => pool.release(pool.split_front(edit chain, at, "front"))
+    :join => {
+      front = pool.split_front(edit chain, at, "front")
+      pool.join(edit chain, front)
+    }
+    :drop_front => pool.drop_front(edit chain, at)
+    :truncate => pool.truncate(edit chain, at)
+  }
+}
+
+// Returns a chain of 512 views, which are either of one chunk or each of its own.
+fn many_views(edit pool: Pool, in_one_chunk: Bool) -> Chain {
+  var chain = pool.new_chain("message")
+  if in_one_chunk {
+    pool.append(edit chain, "x")
+    for _ in 0..9 {
+      again = pool.slice(chain, 0, chain.size, "again")
+      pool.join(edit chain, again)
+    }
+  } else {
+    pool.append(edit chain, List.filled(512 * pool.chunk_size(), u8('x')))
+  }
+
+  chain
+}
+
+test "a new chain doesn't inherit the room for a released one's views" (
+  changes: [(Change, u8); 2],
+  in_one_chunk: Bool,
+) {
+  expect_to_fit_in_a_mebibyte(() => {
+    var pool = Pool.new(8), sessions = List<Chain>()
+    for _ in 0..80 {
+      var message = many_views(edit pool, in_one_chunk)
+      for (change, number) in changes { apply(edit pool, edit message, change, number) }
+      pool.release(message)
+
+      var session = pool.new_chain("session")
+      pool.append(edit session, "user=ann")
+      sessions.push(session)
+    }
+
+    for session in take sessions { pool.release(session) }
+  })
+}
