@@ -8,6 +8,10 @@ import ./span { Span }
 // Names one of a chunk's views.
 pub type Slot = Size
 
+// An idle chunk keeps the room for this many views, so that reusing it for a small message doesn't
+// allocate. If it kept more, its next user would hold on to that for as long as it lived.
+const max_spare_slots = 64
+
 // The chunk is unique because a copy would hold secrets that nothing wipes. For the same reason,
 // `bytes` never changes size: a list that grows leaves its old contents in freed memory.
 pub unique type Chunk {
@@ -251,8 +255,14 @@ pub fn Chunk.release(edit self, slot: Slot) {
   @views[slot] = Span { start: 0, end: 0 }
   @vacant.push(slot)
   if @vacant.size == @views.size {
-    @views.clear()
-    @vacant.clear()
+    if @views.size > max_spare_slots {
+      @views = []
+      @vacant = []
+    } else {
+      @views.clear()
+      @vacant.clear()
+    }
+
     @used = 0
   }
 }

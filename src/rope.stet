@@ -427,7 +427,8 @@ pub fn Rope.clear(edit self, edit arena: Arena) {
     arena.release(piece.view)
   }
 
-  @pieces.clear()
+  // A deque that's only cleared keeps its capacity, which the next chain here would inherit.
+  @pieces = Deque()
 }
 
 // Moves the first pieces to an empty rope. Only the side with fewer pieces is touched.
