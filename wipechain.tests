@@ -217,6 +217,17 @@ test "with_chain wipes its chain whether or not the work fails" {
   expect size == (if should_fail { -1 } else { 7 }) and pool.memory() == "........"
 }
 
+test "with_chain's work can return a chain, which keeps just its own bytes" {
+  var pool = Pool.new(8)
+  start = pool.with_chain("work", (edit lent, edit chain) => {
+    lent.append_secret(edit chain, "hunter2")
+    lent.slice(chain, 0, 3, "start")
+  })
+
+  expect pool.text(start) == "hun" and pool.memory() == "hun....." and pool.audit().chains == 1
+  pool.release(start)
+}
+
 test "a byte is found in any view" {
   var pool = Pool.new(each(1, 4, 16))
   login = pool.login()
