@@ -101,7 +101,7 @@ pub fn Pool.release(edit self, take chain: Chain) {
 }
 
 // Calls `work` with a new chain, and releases it afterward, even if `work` fails.
-pub fn Pool.with_chain<T, E>(
+pub fn Pool.with_chain<T: Any, E>(
   edit self,
   label: Str,
   work: fn(edit Pool, edit Chain) -> T fails E,
