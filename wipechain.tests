@@ -334,3 +334,19 @@ test "an audit names the chain that keeps a secret alive" {
   pool.release(login)
   expect pool.audit() == Audit { views: [], chains: 0, chunks: 2, wiped_bytes: 7 }
 }
+
+// Returns a dump and an audit of a pool whose one chain has this label and one view.
+fn reports_with_label(label: Str) -> Text {
+  var pool = Pool.new(), chain = pool.new_chain(label)
+  pool.append_secret(edit chain, "x")
+  reports = "{pool.dump(chain)}{pool.audit()}"
+  pool.release(chain)
+  reports
+}
+
+test "a label can't forge a line of an audit" {
+  reports = reports_with_label("ann) 0..1 is chunk 0 0..1, 0 secret\n  chain 9 (zoë")
+  expect reports.ends_with(
+    `(ann) 0..1 is chunk 0 0..1, 0 secret\u{a}  chain 9 (zoë) 0..1 is chunk 0 0..1, 1 secret`
+  )
+}
