@@ -350,3 +350,8 @@ test "a label can't forge a line of an audit" {
     `(ann) 0..1 is chunk 0 0..1, 0 secret\u{a}  chain 9 (zoë) 0..1 is chunk 0 0..1, 1 secret`
   )
 }
+
+test "no label adds a line to a report, or controls a terminal" (label: Text) {
+  controls = reports_with_label(label).chars.filter(c => c.is_unsafe_to_print())
+  expect controls == ['\n', '\n', '\n']
+}
