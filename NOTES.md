@@ -15,7 +15,7 @@
 
 ## Other rules
 - A mark can't be removed. It ends when its byte is wiped.
-- Sizes, positions and labels aren't secret: dumps and audits show them.
+- Sizes, positions and labels aren't secret: dumps and audits show them. Their text escapes a label's control characters, as in `\u{a}`.
 - A released chain's ordinary bytes stay in the pool until they're overwritten. `dump_memory` shows them, and a later `fill` may be lent them.
 - All the bytes that `receive_secret` lends count as secret, so those that the chain doesn't keep are wiped, even if `fill` never wrote them.
 - `compact` always copies, even a chain that's already in one view, so the chain stops sharing bytes with its slices.

@@ -322,7 +322,8 @@ pub fn Pool.dump(self, chain: Chain) -> Text {
   claim never uses Chunk.bytes_in
 
   entry = @entries[chain.number]
-  var out = "chain {chain.number} ({entry.label}), {chain.size.with_noun("byte", "bytes")}\n"
+  label = audit.printable(entry.label)
+  var out = "chain {chain.number} ({label}), {chain.size.with_noun("byte", "bytes")}\n"
   hexdump.add_rows(edit out, entry.rope.masked(@arena))
   out
 }

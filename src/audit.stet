@@ -1,5 +1,7 @@
 // What an audit reports. It holds positions and counts, and none of a message's bytes.
 
+import error
+
 pub data Audit {
   // Every surviving view, by its chain's number and then in the chain's order.
   views: List<LiveView>,
@@ -49,8 +51,11 @@ pub Audit is Shown {
 
 pub LiveView is Shown {
   fn text(self) -> Text {
-    in_chain = "chain {@chain} ({@label}) {@offset}..{@offset + @size}"
+    in_chain = "chain {@chain} ({printable(@label)}) {@offset}..{@offset + @size}"
     in_chunk = "chunk {@chunk} {@chunk_offset}..{@chunk_offset + @size}"
     "{in_chain} is {in_chunk}, {@secret_bytes} secret"
   }
 }
+
+// Escapes a label's control characters, so that a name from outside can't forge a line of a report.
+pub fn printable(label: Str) -> Text { error.printable(label, Size.max_items()) }
