@@ -20,6 +20,10 @@ data Piece {
   chunk_offset: ProofOnly<Size>,
 }
 
+// How many bytes one pass of a loop has added. This is a type and not a claim, so that a program
+// which imports the package can see that the loop ends.
+type Progress = Size where it > 0
+
 pub type Rope { pieces: Deque<Piece> }
   claim are_adjacent(@pieces.items())
 
@@ -491,8 +495,8 @@ fn Rope.trim_last(edit self, edit arena: Arena, size: Size) {
 }
 
 // Adds as many of the bytes as fit in one chunk, and returns how many that is.
-fn Rope.append_some(edit self, edit arena: Arena, bytes: [u8], is_secret: Bool) -> Size {
-  claim 0 < result <= bytes.size and arena.has_only_added(old arena)
+fn Rope.append_some(edit self, edit arena: Arena, bytes: [u8], is_secret: Bool) -> Progress {
+  claim result <= bytes.size and arena.has_only_added(old arena)
   claim if (old self).is_in(old arena) {
     @has_grown(arena, old self, old arena, result)
       and @bytes(arena) == (old self).bytes(old arena) + bytes_of(bytes[..result], is_secret)
@@ -540,8 +544,8 @@ fn Rope.copy_part(edit self, edit arena: Arena, chunk: Size, part: Span) {
 }
 
 // Copies as much of a span as fits in one chunk, and returns how many bytes that is.
-fn Rope.copy_some(edit self, edit arena: Arena, chunk: Size, part: Span) -> Size {
-  claim 0 < result <= part.size() and arena.has_only_added(old arena)
+fn Rope.copy_some(edit self, edit arena: Arena, chunk: Size, part: Span) -> Progress {
+  claim result <= part.size() and arena.has_only_added(old arena)
   claim if (old self).is_in(old arena) {
     @has_grown(arena, old self, old arena, result)
       and @bytes(arena)
