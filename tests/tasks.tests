@@ -1,8 +1,9 @@
 // A pool has one owner. Tasks share it through a port, and each keeps its own chains.
 
 import clock { Timer }
+import sim
 import tasks
-import wipechain { Chain, Pool }
+import wipechain { Audit, Chain, Pool }
 
 port Buffers {
   open(password: Str) -> Chain
@@ -44,4 +45,16 @@ test "tasks that share a pool each read their own secrets, and leave none behind
   expect texts == ["first0second0", "first1second1", "first2second2"]
   rows = Buffers.pool.dump_memory().lines().filter(line => not line.starts_with("chunk"))
   expect rows.all(row => row.contains(" 00".repeat(16)))
+}
+
+test "a task that panics leaves no secret in a pool that outlives it"
+    with Buffers = SharedPool { pool: Pool.new(16) } {
+  sim.allow_panics(1)
+  expect tasks.isolated(() => {
+    chain = Buffers.open("hunter2")
+    if Timer.sleep(1ms) is :woke { panic("a bug in a session") }
+    Buffers.close(chain)
+  }) fails _
+
+  expect Buffers.pool.audit() == Audit { views: [], chains: 0, chunks: 1, wiped_bytes: 7 }
 }
