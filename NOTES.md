@@ -20,4 +20,4 @@
 - All the bytes that `receive_secret` lends count as secret, so those that the chain doesn't keep are wiped, even if `fill` never wrote them.
 - `compact` always copies, even a chain that's already in one view, so the chain stops sharing bytes with its slices.
 - A pool has no limit on its size, and keeps its chunks until it's dropped.
-- A pool has one owner. Tasks can share it through a port (tests/tasks.tests), but then `fill` and `visit` can't wait.
+- A pool has one owner. Tasks can share it through a port (tests/tasks.tests), but then `fill` and `visit` can't wait, and a panic during a change to the pool, as from a bad range, ends the whole program.
