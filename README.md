@@ -58,6 +58,7 @@ These hold for every call on a pool that returns or fails, whatever calls came b
 - **Wiping does no harm.** No call changes a byte of a chain that it wasn't given, and only `mark_secret` changes such a chain's marks. Letting go of an ordinary byte doesn't change it.
 - **A mark lands on its range.** `mark_secret` marks just those bytes, in every chain that shares them.
 - **Marks follow the bytes.** After an append, a slice, a split, a join, a trim, a duplicate or a compaction, each chain has exactly the bytes and the marks that it should. A slice shares its bytes, and a duplicate doesn't.
+- **A read stays where it lands.** A receive changes no byte outside one run of `max_size`, and what the chain gains is the start of that run.
 - **A secret read leaves nothing outside its chain.** The bytes that `receive_secret` keeps are marked. Every other byte of the pool is unchanged or zero, even if `fill` fails. `receive` marks nothing, and if either fails, the chain is as it was.
 - **Dumps aren't given secrets.** The rows of both dumps are made from a list that has a blank in place of each secret byte.
 - **The audit is complete.** It lists each live view once, with the right chain number, chunk, position in that chunk and size. It lists nothing else, and counts the live chains correctly.
@@ -66,6 +67,7 @@ The proofs stop here:
 
 - They're about the source and the pool's own memory, and not the machine code, its registers or its stack.
 - They say nothing of a call that panics or never ends, or of what the pool holds afterward.
+- `with_chain` is only proved to lose no view. The rest is proved of the calls that it and `work` make.
 - They cover a `fill` or a `work` with no other effects, and those in this project's programs, one of which reads standard input. Your program's `stet release` proves again that no view is lost, with your own closures. That takes about half a minute the first time.
 
 ## What's only tested or checked

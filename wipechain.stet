@@ -12,7 +12,7 @@ import ./src/arena { Arena, Extent }
 import ./src/audit
 import ./src/chunk { Chunk }
 import ./src/hexdump
-import ./src/places { Byte, Place, bytes_of, places_between, without_secrets }
+import ./src/places { Byte, Place, bytes_of, places_between, places_from, without_secrets }
 import ./src/rope { Rope }
 import ./src/span { Span }
 
@@ -149,6 +149,7 @@ pub fn Pool.receive<E>(
 ) -> ignorable Size fails E {
   require @owns(chain), 0 < max_size <= @chunk_size()
   claim @has_grown(old self, chain, old chain, if succeeds { result } else { 0 })
+  claim @has_lent(old self, chain, max_size, if succeeds { result } else { 0 })
   claim every byte in @bytes(chain)[(old self).places(chain).size..] { not byte.is_secret }
   claim @has_changed_only(old self, [chain.number])
 
@@ -167,6 +168,7 @@ pub fn Pool.receive_secret<E>(
 ) -> ignorable Size fails E {
   require @owns(chain), 0 < max_size <= @chunk_size()
   claim @has_grown(old self, chain, old chain, if succeeds { result } else { 0 })
+  claim @has_lent(old self, chain, max_size, if succeeds { result } else { 0 })
   claim every byte in @bytes(chain)[(old self).places(chain).size..] { byte.is_secret }
   claim @has_changed_only(old self, [chain.number])
 
@@ -438,6 +440,15 @@ spec fn Pool.has_grown(self, before: Pool, chain: Chain, was: Chain, size: Int) 
     and @places(chain).size == kept.size + size
     and kept.is_prefix_of(@places(chain))
     and every place in @places(chain)[kept.size..] { not before.is_held(place) }
+}
+
+// No byte has changed outside one run of `max_size` places, and a chain has gained the first of
+// those. So the bytes that arrived have no copy elsewhere, which a later mark would miss.
+spec fn Pool.has_lent(self, before: Pool, chain: Chain, max_size: Int, kept: Int) -> Bool {
+  kept <= max_size and any start: Place {
+    @arena.has_only_written(before.arena, start, max_size)
+      and @places(chain) == before.places(chain) + places_from(start, kept)
+  }
 }
 
 // The listed chains have been released, and none is listed twice.

@@ -1,7 +1,7 @@
 // Keeps the chunks, and decides where new bytes go.
 
 import ./chunk { Chunk, Slot }
-import ./places { Byte, Place, bytes_of, places_between, places_in, without_secrets }
+import ./places { Byte, Place, bytes_of, places_between, places_from, places_in, without_secrets }
 import ./span { Span }
 
 pub type ChunkSize = Size where it > 0
@@ -87,8 +87,11 @@ pub fn Arena.receive<E>(
   fill: fn(edit [u8]) -> Int fails E,
 ) -> (View, Size)? fails E {
   claim @has_only_received(old self, is_secret)
+  claim @has_only_written(old self, (old self).next_place(), max_size)
   claim if succeeds and result is some((view, kept)) {
     @has_grown(old self, last, view, kept)
+      and kept <= max_size
+      and @last_places(view, kept) == places_from((old self).next_place(), kept)
       and every place in @last_places(view, kept) { @byte(place).is_secret == is_secret }
   } else {
     @has_same_views(old self)
@@ -211,6 +214,11 @@ pub spec fn Arena.covers(self, places: [Place]) -> Bool {
   every place in places { @is_covered(place) }
 }
 
+// Where the next byte will go.
+pub spec fn Arena.next_place(self) -> Place {
+  Place { chunk: @open, at: if @open < @chunks.size { @chunks[@open].next_at() } else { 0 } }
+}
+
 // The places of a view's last `size` bytes.
 pub spec fn Arena.last_places(self, view: View, size: Int) -> [Place] {
   span = @span_of(view) else return []
@@ -271,6 +279,14 @@ pub spec fn Arena.has_only_received(self, before: Arena, is_secret: Bool) -> Boo
     } else if is_secret and not @is_covered(place) {
       @byte(place) == before.byte(place) or @byte(place).value == 0
     }
+  }
+}
+
+// Every byte is as it was, apart from `size` of them in a row.
+pub spec fn Arena.has_only_written(self, before: Arena, start: Place, size: Int) -> Bool {
+  every place: Place {
+    (place.chunk == start.chunk and start.at <= place.at < start.at + size)
+      or @byte(place) == before.byte(place)
   }
 }
 

@@ -66,6 +66,9 @@ pub spec fn Chunk.byte(self, at: Int) -> Byte {
   Byte { value: if 0 <= at < @bytes.size { @bytes[at] } else { 0 }, is_secret: @is_secret(at) }
 }
 
+// Where the next byte will go.
+pub spec fn Chunk.next_at(self) -> Int { @used }
+
 // The bytes that a slot's view covers, or none if it has no view.
 pub spec fn Chunk.view(self, slot: Int) -> Span? {
   if 0 <= slot < @views.size and @views[slot].start < @views[slot].end {

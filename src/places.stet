@@ -23,6 +23,10 @@ pub spec fn places_in(chunk: Int, span: Span) -> [Place] {
   places_between(chunk, span.start, span.end)
 }
 
+pub spec fn places_from(start: Place, size: Int) -> [Place] {
+  places_between(start.chunk, start.at, start.at + size)
+}
+
 // These values, all secret or all ordinary.
 pub spec fn bytes_of(values: [u8], is_secret: Bool) -> [Byte] {
   values.map(value => Byte { value, is_secret })

@@ -7,7 +7,7 @@ part proofs/pieces
 
 import ./arena { Arena, Extent, View, covered_by_extent }
 import ./audit { Holding, LiveView, holdings_in }
-import ./places { Byte, Place, bytes_of, places_between, places_in, without_secrets }
+import ./places { Byte, Place, bytes_of, places_between, places_from, places_in, without_secrets }
 import ./span { Span }
 
 // A view, and where it stands in its rope. The first piece can start at any number, so that the
@@ -138,6 +138,14 @@ pub fn Rope.receive<E>(
       and every place in @places()[(old self).places().size..] {
         arena.byte(place).is_secret == is_secret
       }
+  }
+
+  claim kept <= max_size
+  claim if (old self).is_in(old arena) {
+    any start: Place {
+      arena.has_only_written(old arena, start, max_size)
+        and @places() == (old self).places() + places_from(start, kept)
+    }
   }
 
   arena.make_room(max_size)
