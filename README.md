@@ -41,6 +41,8 @@ A chain is a sequence of *views*, and a view is a run of bytes in one of the poo
 | `dump(chain)`, `dump_memory()` | Return a hex dump, with `**` for each secret byte |
 | `audit()` | Lists each surviving view, with its chain's label and how many secret bytes it holds |
 
+Keep a receive's `max_size` to half a chunk or less. It's lent that many bytes of one chunk, so if it asks for a whole one, even a read of one byte takes a new chunk.
+
 ## What it can't wipe
 
 - **A copy that was made before the mark.** Mark a secret before you duplicate or compact it. If you can't tell where it is, or a read may stop partway through it, receive the whole message as secret.
@@ -83,7 +85,7 @@ tests/model.tests runs generated steps against a plain model, and checks every c
 Scripts test the rest on built programs:
 
 - test/memory.py searches a running program's whole memory for a password. It shows that the wipe survives optimization, and that `must wipe memory` clears a chain that's lost to a panic, inside `fill` or between calls.
-- A range outside its chain, a chain from another pool and an impossible count from `fill` are checked at run time, and panic. test/misuse.sh tries each on every call that it applies to. Pools are told apart by their random ids.
+- A range outside its chain, a chain from another pool, a `max_size` of 0 or more than a chunk, and an impossible count from `fill` are checked at run time, and panic. test/misuse.sh tries each on every call that it applies to. Pools are told apart by their random ids.
 - test/misuse.sh also shows that a program doesn't compile if it drops a chain, uses one after its release, takes one apart or sets its size.
 
 ## Speed

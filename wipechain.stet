@@ -141,6 +141,9 @@ pub fn Pool.append_secret(edit self, edit chain: Chain, bytes: [u8]) {
 // Lends `max_size` bytes at the end of a chain for `fill` to write, as from a socket. It returns
 // how many it wrote, and the chain grows by that many. If it fails, the chain is left as it was.
 // The bytes that it's lent may still hold the ordinary bytes of earlier messages.
+//
+// Those bytes are all in one chunk, so a chunk that has less room is left part empty. Keep
+// `max_size` to half a chunk, or a peer that sends a byte at a time can cost a chunk for each.
 pub fn Pool.receive<E>(
   edit self,
   edit chain: Chain,

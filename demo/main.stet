@@ -4,6 +4,9 @@ import wipechain { Chain, Pool }
 
 const request = "LOGIN ann:hunter2;lang=en"
 
+// This is half a chunk. A read that's lent a whole one takes a new chunk, however little arrives.
+const max_request_size = 32
+
 data Malformed {}
 
 // Stands in for a read from a socket.
@@ -19,7 +22,7 @@ fn find_password(pool: Pool, message: Chain) -> (Size, Size)? {
 }
 
 fn handle_login(edit pool: Pool, edit message: Chain) {
-  pool.receive(edit message, pool.chunk_size(), room => read_request(edit room))
+  pool.receive(edit message, max_request_size, room => read_request(edit room))
   (start, end) = find_password(pool, message) else {
     // The password could be anywhere in a request that can't be read.
     pool.mark_secret(message, 0, message.size)
@@ -48,7 +51,7 @@ fn handle_login(edit pool: Pool, edit message: Chain) {
 fn show(title: Str, details: Str) { Console.print("{title}:\n{details}") }
 
 fn main() {
-  var pool = Pool.new(chunk_size: 48)
+  var pool = Pool.new(chunk_size: 2 * max_request_size)
   pool.with_chain("request", (edit lent, edit message) => handle_login(edit lent, edit message))
   Console.print("At the end: {pool.audit()}")
 }

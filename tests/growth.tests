@@ -76,3 +76,19 @@ test "a new chain doesn't inherit the room for a released one's views" (
     for session in take sessions { pool.release(session) }
   })
 }
+
+type ReadSize = Int where 0 <= it <= 8
+
+test "reads that are lent half a chunk fill at least half of each" (reads: List<(ReadSize, Bool)>) {
+  var pool = Pool.new(16), chain = pool.new_chain("input")
+  for (size, is_secret) in reads {
+    if is_secret {
+      pool.receive_secret(edit chain, 8, _ => size)
+    } else {
+      pool.receive(edit chain, 8, _ => size)
+    }
+  }
+
+  expect pool.audit().chunks <= chain.size / 8 + 1
+  pool.release(chain)
+}
