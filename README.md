@@ -45,9 +45,9 @@ Keep a receive's `max_size` to half a chunk or less. It's lent that many bytes o
 
 ## What it can't wipe
 
-- **A copy that was made before the mark.** Mark a secret before you duplicate or compact it. If you can't tell where it is, or a read may stop partway through it, receive the whole message as secret.
+- **A copy that was made before the mark.** Mark a secret before you duplicate or compact it, or its old bytes stay in the pool, where `dump_memory` shows them. So do the bytes that a plain `receive` wrote and didn't keep. If you can't tell where it is, or a read may stop partway through it, receive the whole message as secret.
 - **Bytes outside the pool,** such as your own argument to `append_secret`, or a copy that you make in `expose`. `receive_secret` avoids the first.
-- **A chain whose pool is dropped first.** It can no longer be released, so keep a pool until its chains are gone.
+- **A chain whose pool is dropped first.** It can no longer be released, so keep a pool until its chains are gone. `must wipe memory`, below, clears it too.
 - **A chain that's lost to a panic.** Put `must wipe memory` at the top of your program's main file, so that a pool is zeroed when it's freed, as it is when a panic ends the `tasks.isolated` call that owns it. A build with `--dev` doesn't do this, and a panic that ends the whole program leaves its memory to the system.
 - **A lost chain whose pool lives on.** If tasks share a pool and one panics, its chains can never be released, and `must wipe memory` doesn't help. So keep the chains beside the pool, and give each task a value whose `cleanup` releases its chain, as tests/tasks.tests does.
 
@@ -82,15 +82,20 @@ tests/model.tests runs generated steps against a plain model, and checks every c
 - A duplicate or a compaction has as few views as possible, a compaction stops sharing its bytes, and chunks are reused.
 - The text of dumps and audits is right, and so are an audit's labels, its offsets in a chain and its counts of secret and wiped bytes.
 
+tests/growth.tests checks that a released chain leaves no room for its views behind, and that short reads share chunks.
+
 Scripts test the rest on built programs:
 
 - test/memory.py searches a running program's whole memory for a password. It shows that the wipe survives optimization, and that `must wipe memory` clears a chain that's lost to a panic, inside `fill` or between calls.
 - A range outside its chain, a chain from another pool, a `max_size` of 0 or more than a chunk, and an impossible count from `fill` are checked at run time, and panic. test/misuse.sh tries each on every call that it applies to. Pools are told apart by their random ids.
+- test/install.sh adds the package to a new program, checks that each of its loops is known to end there, and runs the example above.
 - test/misuse.sh also shows that a program doesn't compile if it drops a chain, uses one after its release, takes one apart or sets its size.
 
 ## Speed
 
-A position is found in logarithmic time, and a split or a join only touches the side with fewer views. Only secret bytes have counts. Marking ordinary bytes looks at every view of their chunk. These times are from bench/main.stet, on one core of a small cloud machine.
+A position is found in logarithmic time, and a split or a join only touches the side with fewer views. Only secret bytes have counts. Marking ordinary bytes looks at every view of their chunk, and sharing or wiping a secret can move the counts of all the later ones there. So keep chunks to about 64 KiB if they hold many small messages. 100,000 of those, each with a secret, take 0.03 s to build and release in order with the default chunks, and 4 s with chunks of 16 MiB.
+
+These times are from bench/main.stet, on one core of a small cloud machine.
 
 | | Ordinary | Secret |
 |-|-:|-:|
