@@ -12,7 +12,7 @@ import ./src/arena { Arena, Extent }
 import ./src/audit
 import ./src/chunk { Chunk }
 import ./src/hexdump
-import ./src/places { Byte, Place, bytes_of, places_between, places_from, without_secrets }
+import ./src/places { Byte, Place, bytes_of, cells_of, places_between, places_from }
 import ./src/rope { Rope }
 import ./src/span { Span }
 
@@ -119,22 +119,22 @@ pub fn Pool.with_chain<T: Any, E>(
 // Adds ordinary bytes to the end of a chain.
 pub fn Pool.append(edit self, edit chain: Chain, bytes: [u8]) {
   require @owns(chain)
-  claim @bytes(chain) == (old self).bytes(chain) + bytes_of(bytes, is_secret: false)
+  claim @bytes(chain) == (old self).bytes(chain) + bytes_of(bytes, :ordinary)
   claim @has_grown(old self, chain, old chain, bytes.size)
   claim @has_changed_only(old self, [chain.number])
 
-  @entries[chain.number].rope.append(edit @arena, bytes, is_secret: false)
+  @entries[chain.number].rope.append(edit @arena, bytes, :ordinary)
   chain.size += bytes.size
 }
 
 // Adds secret bytes to the end of a chain. The pool can't wipe the caller's own copy.
 pub fn Pool.append_secret(edit self, edit chain: Chain, bytes: [u8]) {
   require @owns(chain)
-  claim @bytes(chain) == (old self).bytes(chain) + bytes_of(bytes, is_secret: true)
+  claim @bytes(chain) == (old self).bytes(chain) + bytes_of(bytes, :secret)
   claim @has_grown(old self, chain, old chain, bytes.size)
   claim @has_changed_only(old self, [chain.number])
 
-  @entries[chain.number].rope.append(edit @arena, bytes, is_secret: true)
+  @entries[chain.number].rope.append(edit @arena, bytes, :secret)
   chain.size += bytes.size
 }
 
@@ -153,10 +153,10 @@ pub fn Pool.receive<E>(
   require @owns(chain), 0 < max_size <= @chunk_size()
   claim @has_grown(old self, chain, old chain, if succeeds { result } else { 0 })
   claim @has_lent(old self, chain, max_size, if succeeds { result } else { 0 })
-  claim every byte in @bytes(chain)[(old self).places(chain).size..] { not byte.is_secret }
+  claim every byte in @bytes(chain)[(old self).places(chain).size..] { byte.kind == :ordinary }
   claim @has_changed_only(old self, [chain.number])
 
-  written = @entries[chain.number].rope.receive(edit @arena, max_size, is_secret: false, fill)
+  written = @entries[chain.number].rope.receive(edit @arena, max_size, :ordinary, fill)
   chain.size += written
   written
 }
@@ -172,7 +172,7 @@ pub fn Pool.receive_secret<E>(
   require @owns(chain), 0 < max_size <= @chunk_size()
   claim @has_grown(old self, chain, old chain, if succeeds { result } else { 0 })
   claim @has_lent(old self, chain, max_size, if succeeds { result } else { 0 })
-  claim every byte in @bytes(chain)[(old self).places(chain).size..] { byte.is_secret }
+  claim every byte in @bytes(chain)[(old self).places(chain).size..] { byte.kind == :secret }
   claim @has_changed_only(old self, [chain.number])
 
   // Nothing that `fill` wrote is left outside the chain.
@@ -180,7 +180,7 @@ pub fn Pool.receive_secret<E>(
     @is_held(place) or @byte(place) == (old self).byte(place) or @byte(place).value == 0
   }
 
-  written = @entries[chain.number].rope.receive(edit @arena, max_size, is_secret: true, fill)
+  written = @entries[chain.number].rope.receive(edit @arena, max_size, :secret, fill)
   chain.size += written
   written
 }
@@ -323,7 +323,7 @@ pub fn Pool.find(self, chain: Chain, byte: u8, from: Size = 0) -> Size? {
 // Returns a chain as rows of hex and ASCII, with `**` and `*` in place of each secret byte.
 pub fn Pool.dump(self, chain: Chain) -> Text {
   require @owns(chain)
-  claim before hexdump.add_rows(_, cells) { cells == without_secrets(@bytes(chain)) }
+  claim before hexdump.add_rows(_, cells) { cells == cells_of(@bytes(chain)) }
   claim never uses Chunk.bytes_in
 
   entry = @entries[chain.number]
@@ -338,7 +338,7 @@ pub fn Pool.dump(self, chain: Chain) -> Text {
 pub fn Pool.dump_memory(self) -> Text {
   claim before hexdump.add_rows(_, cells) {
     any index in 0..@arena.chunks.size {
-      cells == without_secrets(@arena.bytes_at(places_between(index, 0, @arena.chunk_size)))
+      cells == cells_of(@arena.bytes_at(places_between(index, 0, @arena.chunk_size)))
     }
   }
 
@@ -389,7 +389,7 @@ spec fn Pool.is_held(self, place: Place) -> Bool {
     covered_is_held(self, place)
   }
 
-  claim result or not @byte(place).is_secret by { covered_is_held(self, place) }
+  claim result or @byte(place).kind == :ordinary by { covered_is_held(self, place) }
 
   any entry in @entries { entry.rope.places().has(place) }
 }

@@ -1,7 +1,8 @@
 // Keeps the chunks, and decides where new bytes go.
 
 import ./chunk { Chunk, Slot }
-import ./places { Byte, Place, bytes_of, places_between, places_from, places_in, without_secrets }
+import ./kind { Cell, Kind }
+import ./places { Byte, Place, bytes_of, cells_of, places_between, places_from, places_in }
 import ./span { Span }
 
 pub type ChunkSize = Size where it > 0
@@ -25,9 +26,9 @@ pub fn Arena.new(chunk_size: ChunkSize) -> Arena {
 
 pub fn Arena.span(self, view: View) -> Span { @chunks[view.chunk].span(view.slot) }
 
-// Returns a span of a chunk, with a none in place of each secret byte.
-pub fn Arena.masked(self, chunk: Size, span: Span) -> List<u8?> {
-  claim result == without_secrets(@bytes_at(places_in(chunk, span)))
+// Returns what a dump may show of a span of a chunk.
+pub fn Arena.masked(self, chunk: Size, span: Span) -> List<Cell> {
+  claim result == cells_of(@bytes_at(places_in(chunk, span)))
 
   @chunks[chunk].masked(span)
 }
@@ -55,11 +56,11 @@ pub fn Arena.make_room_for_fewest_views(edit self, size: Size) {
 
 // Adds bytes to the open chunk, which has to have room, and returns the view that covers them. Here
 // and in the next two methods, that's `last` if it ends just where they go.
-pub fn Arena.append(edit self, last: View?, bytes: [u8], is_secret: Bool) -> View {
+pub fn Arena.append(edit self, last: View?, bytes: [u8], kind: Kind) -> View {
   claim @has_grown(old self, last, result, bytes.size) and @has_only_added(old self)
-  claim @bytes_at(@last_places(result, bytes.size)) == bytes_of(bytes, is_secret)
+  claim @bytes_at(@last_places(result, bytes.size)) == bytes_of(bytes, kind)
 
-  slot = @chunks[@open].append(@open_slot(last), bytes, is_secret)
+  slot = @chunks[@open].append(@open_slot(last), bytes, kind)
   View { chunk: @open, slot }
 }
 
@@ -83,21 +84,21 @@ pub fn Arena.receive<E>(
   edit self,
   last: View?,
   max_size: Size,
-  is_secret: Bool,
+  kind: Kind,
   fill: fn(edit [u8]) -> Int fails E,
 ) -> (View, Size)? fails E {
-  claim @has_only_received(old self, is_secret)
+  claim @has_only_received(old self, kind)
   claim @has_only_written(old self, (old self).next_place(), max_size)
   claim if succeeds and result is some((view, kept)) {
     @has_grown(old self, last, view, kept)
       and kept <= max_size
       and @last_places(view, kept) == places_from((old self).next_place(), kept)
-      and every place in @last_places(view, kept) { @byte(place).is_secret == is_secret }
+      and every place in @last_places(view, kept) { @byte(place).kind == kind }
   } else {
     @has_same_views(old self)
   }
 
-  (slot, written) = try @chunks[@open].receive(@open_slot(last), max_size, is_secret, fill)
+  (slot, written) = try @chunks[@open].receive(@open_slot(last), max_size, kind, fill)
   (View { chunk: @open, slot }, written)
 }
 
@@ -200,7 +201,7 @@ pub spec fn Arena.byte(self, place: Place) -> Byte {
   if 0 <= place.chunk < @chunks.size {
     @chunks[place.chunk].byte(place.at)
   } else {
-    Byte { value: 0, is_secret: false }
+    Byte { value: 0, kind: :ordinary }
   }
 }
 
@@ -272,11 +273,11 @@ pub spec fn Arena.has_only_added(self, before: Arena) -> Bool {
 }
 
 // The places that were covered are as they were. If a secret arrived, none of it is left uncovered.
-pub spec fn Arena.has_only_received(self, before: Arena, is_secret: Bool) -> Bool {
+pub spec fn Arena.has_only_received(self, before: Arena, kind: Kind) -> Bool {
   every place: Place {
     if before.is_covered(place) {
       @is_covered(place) and @byte(place) == before.byte(place)
-    } else if is_secret and not @is_covered(place) {
+    } else if kind != :ordinary and not @is_covered(place) {
       @byte(place) == before.byte(place) or @byte(place).value == 0
     }
   }
@@ -319,7 +320,7 @@ pub spec fn Arena.has_spared(self, before: Arena, extent: Extent) -> Bool {
 pub spec fn Arena.has_marked(self, before: Arena, places: [Place]) -> Bool {
   every place: Place {
     @byte(place).value == before.byte(place).value
-      and @byte(place).is_secret == (before.byte(place).is_secret or places.has(place))
+      and @byte(place).kind == if places.has(place) { :secret } else { before.byte(place).kind }
   }
 }
 

@@ -1,6 +1,7 @@
 // One block of the pool's memory, with its views and its secret marks. This is the only module that
 // holds message bytes, and it offers no way to write under a view or to copy without the marks.
 
+import ./kind { Cell, Kind }
 import ./marks { Marks, are_apart, covering }
 import ./places { Byte }
 import ./span { Span }
@@ -38,10 +39,10 @@ pub unique type Chunk {
   claim every pub method {
     @bytes.size == old @bytes.size and every at in 0..@bytes.size {
       // A secret byte that loses its last view is zero.
-      (if (old self).is_secret(at) and not @is_covered(at) { @bytes[at] == 0 })
+      (if (old self).is_protected(at) and not @is_covered(at) { @bytes[at] == 0 })
         // A byte that can still be read is unchanged, and keeps its mark.
         and (if (old self).is_covered(at) and @is_covered(at) { @bytes[at] == (old @bytes)[at] })
-        and (if (old self).is_secret(at) and @is_covered(at) { @is_secret(at) })
+        and (if (old self).kind(at) == :secret and @is_covered(at) { @kind(at) == :secret })
     }
   }
 
@@ -49,21 +50,26 @@ pub unique type Chunk {
   // bytes aren't wiped, and wiped ones stay zero.
   claim every pub method except [append, append_from, append_own, receive] {
     every at in 0..@bytes.size {
-      @bytes[at] == (old @bytes)[at] or ((old self).is_secret(at) and not @is_covered(at))
+      @bytes[at] == (old @bytes)[at] or ((old self).is_protected(at) and not @is_covered(at))
     }
   }
 
   // Unless it adds or marks bytes, a call makes no byte secret.
   claim every pub method except [append, append_from, append_own, receive, mark] {
-    every at: Int { (old self).is_secret(at) or not @is_secret(at) }
+    every at: Int { @kind(at) == (old self).kind(at) or @kind(at) == :ordinary }
   }
 
-pub spec fn Chunk.is_secret(self, at: Int) -> Bool { @marks.count(at) > 0 }
+pub spec fn Chunk.kind(self, at: Int) -> Kind {
+  if @marks.count(at) > 0 { :secret } else { :ordinary }
+}
+
+// Whether a byte has to be masked, and wiped when its last view goes.
+pub spec fn Chunk.is_protected(self, at: Int) -> Bool { @kind(at) != :ordinary }
 
 pub spec fn Chunk.is_covered(self, at: Int) -> Bool { covering(@views, at) > 0 }
 
 pub spec fn Chunk.byte(self, at: Int) -> Byte {
-  Byte { value: if 0 <= at < @bytes.size { @bytes[at] } else { 0 }, is_secret: @is_secret(at) }
+  Byte { value: if 0 <= at < @bytes.size { @bytes[at] } else { 0 }, kind: @kind(at) }
 }
 
 // Where the next byte will go.
@@ -102,29 +108,32 @@ pub fn Chunk.bytes_in(self, span: Span) -> [u8] {
 // Returns the secret parts of a span, as offsets from its start.
 pub fn Chunk.secrets_in(self, span: Span) -> List<Span> { @marks.within(span) }
 
-// Returns a span's bytes, with a none in place of each secret one. Dumps are made from this, so
-// they never have a secret to leak.
-pub fn Chunk.masked(self, span: Span) -> List<u8?> {
+// Returns a cell for each byte of a span. Dumps are made from this, so they never have a secret to
+// leak.
+pub fn Chunk.masked(self, span: Span) -> List<Cell> {
   require span.end <= @bytes.size
   claim result.size == span.size()
-  claim every at in span.start..span.end {
-    result[at - span.start] == if @is_secret(at) { none } else { some(@bytes[at]) }
+  claim every i in 0..span.size() { result[i] == @byte(span.start + i).cell() }
+
+  // The masks go in first. A value that was copied and then masked could stay in freed memory.
+  var cells = List.filled(span.size(), Cell.ordinary(0))
+  @marks.mask(span, :secret, edit cells)
+  for i, byte in @bytes[span.start..span.end] {
+    if cells[i] is :ordinary(_) { cells[i] = :ordinary(byte) }
   }
 
-  @marks.masked(span, @bytes)
+  cells
 }
 
 // Adds bytes, and returns the view that covers them. Here and in the next three methods, that's
 // `last` if it ends just where they go, and otherwise a new view.
-pub fn Chunk.append(edit self, last: Slot?, bytes: [u8], is_secret: Bool) -> Slot {
+pub fn Chunk.append(edit self, last: Slot?, bytes: [u8], kind: Kind) -> Slot {
   require 0 < bytes.size <= @room()
   claim @has_added(old self, bytes.size) and @has_grown(old self, last, result, bytes.size)
-  claim every at in old @used..@used {
-    @bytes[at] == bytes[at - old @used] and @is_secret(at) == is_secret
-  }
+  claim every at in old @used..@used { @bytes[at] == bytes[at - old @used] and @kind(at) == kind }
 
   start = @used
-  slot = @reserve_alike(last, bytes.size, is_secret)
+  slot = @reserve_alike(last, bytes.size, kind)
   @bytes[start..@used].copy_from(bytes)
   slot
 }
@@ -161,7 +170,7 @@ pub fn Chunk.receive<E>(
   edit self,
   last: Slot?,
   max_size: Size,
-  is_secret: Bool,
+  kind: Kind,
   fill: fn(edit [u8]) -> Int fails E,
 ) -> (Slot, Size)? fails E {
   require 0 < max_size <= @room()
@@ -173,8 +182,8 @@ pub fn Chunk.receive<E>(
   }
 
   // Each lent byte of a secret is either kept and marked, or wiped.
-  claim if is_secret {
-    every at in old @used..old @used + max_size { @is_secret(at) or @bytes[at] == 0 }
+  claim if kind != :ordinary {
+    every at in old @used..old @used + max_size { @is_protected(at) or @bytes[at] == 0 }
   }
 
   // The bytes that are kept go in the view that's returned, and have the mark that was asked for.
@@ -182,13 +191,13 @@ pub fn Chunk.receive<E>(
   claim if succeeds and result is some((slot, kept)) {
     0 < kept <= max_size
       and @has_grown(old self, last, slot, kept)
-      and @has_kept(old self, kept, is_secret)
+      and @has_kept(old self, kept, kind)
   } else {
-    @has_kept(old self, 0, is_secret) and every slot: Int { @view(slot) == (old self).view(slot) }
+    @has_kept(old self, 0, kind) and every slot: Int { @view(slot) == (old self).view(slot) }
   }
 
   start = @used
-  slot = @reserve_alike(last, max_size, is_secret)
+  slot = @reserve_alike(last, max_size, kind)
   written = fill(edit @bytes[start..start + max_size]) catch e {
     @give_back(slot, start)
     fail e
@@ -274,7 +283,9 @@ pub fn Chunk.release(edit self, slot: Slot) {
 pub fn Chunk.mark(edit self, slot: Slot, part: Span) {
   require @views[slot].contains(part)
   claim @views == old @views
-  claim every at: Int { @is_secret(at) == (part.has(at) or (old self).is_secret(at)) }
+  claim every at: Int {
+    @kind(at) == if part.has(at) { :secret } else { (old self).kind(at) }
+  }
 
   @marks.mark(part, @views)
 }
@@ -285,7 +296,9 @@ fn Chunk.reserve(edit self, last: Slot?, size: Size, secrets: [Span]) -> Slot {
   proved require 0 < size <= @room()
   proved require are_apart(secrets) and every secret in secrets { secret.end <= size }
   claim @has_reserved(old self, size, result) and @has_grown(old self, last, result, size)
-  claim every at in old @used..@used { @is_secret(at) == (covering(secrets, at - old @used) > 0) }
+  claim every at in old @used..@used {
+    @kind(at) == if covering(secrets, at - old @used) > 0 { :secret } else { :ordinary }
+  }
 
   added = Span { start: @used, end: @used + size }
   prove every at: Int { at < @used or covering(@views, at) == 0 }
@@ -312,16 +325,15 @@ fn Chunk.reserve(edit self, last: Slot?, size: Size, secrets: [Span]) -> Slot {
   add_view(edit @views, edit @vacant, added)
 }
 
-// Like `reserve`, for bytes that are all secret or all ordinary.
-fn Chunk.reserve_alike(edit self, last: Slot?, size: Size, is_secret: Bool) -> Slot {
+// Like `reserve`, for bytes that are all of one kind.
+fn Chunk.reserve_alike(edit self, last: Slot?, size: Size, kind: Kind) -> Slot {
   proved require 0 < size <= @room()
   claim @has_reserved(old self, size, result) and @has_grown(old self, last, result, size)
-  claim every at in old @used..@used { @is_secret(at) == is_secret }
+  claim every at in old @used..@used { @kind(at) == kind }
 
-  if is_secret {
-    @reserve(last, size, [Span { start: 0, end: size }])
-  } else {
-    @reserve(last, size, [])
+  match kind {
+    :ordinary => @reserve(last, size, [])
+    :secret => @reserve(last, size, [Span { start: 0, end: size }])
   }
 }
 
@@ -339,10 +351,10 @@ fn Chunk.give_back(edit self, slot: Slot, from: Size) {
     if at < from {
       @bytes[at] == (old @bytes)[at]
         and @is_covered(at) == (old self).is_covered(at)
-        and @is_secret(at) == (old self).is_secret(at)
+        and @kind(at) == (old self).kind(at)
     } else {
       not @is_covered(at)
-        and @bytes[at] == if (old self).is_secret(at) { 0 } else { (old @bytes)[at] }
+        and @bytes[at] == if (old self).is_protected(at) { 0 } else { (old @bytes)[at] }
     }
   }
 
@@ -395,19 +407,19 @@ spec fn Chunk.has_added(self, before: Chunk, size: Int) -> Bool {
     } else {
       @bytes[at] == before.bytes[at]
         and @is_covered(at) == before.is_covered(at)
-        and @is_secret(at) == before.is_secret(at)
+        and @kind(at) == before.kind(at)
     }
   }
 }
 
 // The next `size` unused bytes are now covered, and marked as asked. No other byte gains or loses
 // a view or a mark.
-spec fn Chunk.has_kept(self, before: Chunk, size: Int, is_secret: Bool) -> Bool {
+spec fn Chunk.has_kept(self, before: Chunk, size: Int, kind: Kind) -> Bool {
   every at in 0..@bytes.size {
     if before.used <= at < before.used + size {
-      @is_covered(at) and not before.is_covered(at) and @is_secret(at) == is_secret
+      @is_covered(at) and not before.is_covered(at) and @kind(at) == kind
     } else {
-      @is_covered(at) == before.is_covered(at) and @is_secret(at) == before.is_secret(at)
+      @is_covered(at) == before.is_covered(at) and @kind(at) == before.kind(at)
     }
   }
 }
@@ -449,6 +461,6 @@ spec fn Chunk.is_copy(self, start: Int, source: Chunk, span: Span) -> Bool {
     and start + span.size() <= @bytes.size
     and every i in 0..span.size() {
       @bytes[start + i] == source.bytes[span.start + i]
-        and @is_secret(start + i) == source.is_secret(span.start + i)
+        and @kind(start + i) == source.kind(span.start + i)
     }
 }

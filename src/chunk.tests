@@ -3,9 +3,9 @@ fn span(start: Size, end: Size) -> Span { Span { start, end } }
 // Returns a chunk whose one view, in slot 0, holds "id=KEY;" with KEY marked.
 fn chunk_with_key() -> Chunk {
   var chunk = Chunk.new(8)
-  slot = chunk.append(none, "id=", is_secret: false)
-  _ = chunk.append(slot, "KEY", is_secret: true)
-  _ = chunk.append(slot, ";", is_secret: false)
+  slot = chunk.append(none, "id=", :ordinary)
+  _ = chunk.append(slot, "KEY", :secret)
+  _ = chunk.append(slot, ";", :ordinary)
   chunk
 }
 
@@ -48,5 +48,5 @@ test "a late mark holds for a view that was made before it" {
 test "a view can't grow over bytes that were handed out" {
   var chunk = chunk_with_key()
   chunk.narrow(0, span(0, 6))
-  expect chunk.append(0, "!", is_secret: false) == 1 and contents(chunk) == "id=KEY;!"
+  expect chunk.append(0, "!", :ordinary) == 1 and contents(chunk) == "id=KEY;!"
 }

@@ -1,14 +1,18 @@
-// Lays bytes out as rows of hex and ASCII. It's never given a secret byte, only a none in its
-// place.
+// Lays bytes out as rows of hex and ASCII. It's never given the value of a byte that it masks.
+
+import ./kind { Cell }
 
 const row_size = 16
 
-pub fn add_rows(edit out: Text, cells: [u8?]) {
+pub fn add_rows(edit out: Text, cells: [Cell]) {
   for offset in 0..cells.size by row_size {
     row = cells[offset..].first_items(row_size)
     out.add("{offset.hex(8)} ")
     for cell in row {
-      if cell is some(byte) { out.add(" {Int(byte).hex(2)}") } else { out.add(" **") }
+      match cell {
+        :ordinary(byte) => out.add(" {Int(byte).hex(2)}")
+        :secret => out.add(" **")
+      }
     }
 
     out.add("   ".repeat(row_size - row.size))
@@ -18,7 +22,9 @@ pub fn add_rows(edit out: Text, cells: [u8?]) {
   }
 }
 
-fn shown(cell: u8?) -> Char {
-  byte = cell else return '*'
-  if ' ' <= byte <= '~' { Char(byte) } else { '.' }
+fn shown(cell: Cell) -> Char {
+  match cell {
+    :ordinary(byte) => if ' ' <= byte <= '~' { Char(byte) } else { '.' }
+    :secret => '*'
+  }
 }

@@ -6,6 +6,7 @@
 
 part proofs/runs
 
+import ./kind { Cell }
 import ./span { Span }
 
 // Secret bytes that are all covered by the same number of views.
@@ -67,29 +68,21 @@ pub fn Marks.within(self, span: Span) -> List<Span> {
   secrets
 }
 
-// Returns a span of the chunk's bytes, with a none in place of each secret one.
-pub fn Marks.masked(self, span: Span, bytes: [u8]) -> List<u8?> {
-  require span.end <= bytes.size
-  claim result.size == span.size()
-  claim every at in span.start..span.end {
-    result[at - span.start] == if @count(at) > 0 { none } else { some(bytes[at]) }
+// Puts a mask in the cell of each marked byte of a span.
+pub fn Marks.mask(self, span: Span, mask: Cell, edit cells: [Cell]) {
+  proved require cells.size == span.size()
+  claim every i in 0..cells.size {
+    cells[i] == if @count(span.start + i) > 0 { mask } else { (old cells)[i] }
   }
 
-  var cells = List<u8?>(), index = first_ending_after(@runs, span.start)
-  for at in span.start..span.end {
-    invariant every i in 0..index { @runs[i].end <= at }
-    invariant index == @runs.size or @runs[index].end >= at
-    invariant every done in span.start..at {
-      cells[done - span.start] == if @count(done) > 0 { none } else { some(bytes[done]) }
+  parts = @within(span)
+  for index, part in parts {
+    invariant every i in 0..cells.size {
+      cells[i] == if covering(parts[..index], i) > 0 { mask } else { (old cells)[i] }
     }
 
-    if index < @runs.size and @runs[index].end <= at { index += 1 }
-    is_secret = index < @runs.size and @runs[index].start <= at
-
-    cells.push(if is_secret { none } else { bytes[at] })
+    cells[part.start..part.end].fill(mask)
   }
-
-  cells
 }
 
 // Marks new bytes, which come after all the other marks and have a single view.

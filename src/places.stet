@@ -1,12 +1,13 @@
 // The words in which claims describe the pool's memory. None of this is ever compiled.
 
+import ./kind { Cell, Kind }
 import ./span { Span }
 
 // Where a byte is in the pool.
 pub spec data Place { chunk: Int, at: Int }
 
 // What a place holds.
-pub spec data Byte { value: u8, is_secret: Bool }
+pub spec data Byte { value: u8, kind: Kind }
 
 // The places between two positions in a chunk, in order.
 pub spec fn places_between(chunk: Int, start: Int, end: Int) -> [Place] {
@@ -27,17 +28,22 @@ pub spec fn places_from(start: Place, size: Int) -> [Place] {
   places_between(start.chunk, start.at, start.at + size)
 }
 
-// These values, all secret or all ordinary.
-pub spec fn bytes_of(values: [u8], is_secret: Bool) -> [Byte] {
-  values.map(value => Byte { value, is_secret })
+// These values, all of one kind.
+pub spec fn bytes_of(values: [u8], kind: Kind) -> [Byte] {
+  values.map(value => Byte { value, kind })
 }
 
 // What a byte has to become when its last view goes.
 pub spec fn Byte.let_go(self) -> Byte {
-  if @is_secret { Byte { value: 0, is_secret: false } } else { self }
+  if @kind == :ordinary { self } else { Byte { value: 0, kind: :ordinary } }
 }
 
-// What a dump may show of some bytes.
-pub spec fn without_secrets(bytes: [Byte]) -> [u8?] {
-  bytes.map(byte => if byte.is_secret { none } else { some(byte.value) })
+// What a dump may show of a byte.
+pub spec fn Byte.cell(self) -> Cell {
+  match @kind {
+    :ordinary => :ordinary(@value)
+    :secret => :secret
+  }
 }
+
+pub spec fn cells_of(bytes: [Byte]) -> [Cell] { bytes.map(byte => byte.cell()) }

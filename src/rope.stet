@@ -7,7 +7,8 @@ part proofs/pieces
 
 import ./arena { Arena, Extent, View, covered_by_extent }
 import ./audit { Holding, LiveView, holdings_in }
-import ./places { Byte, Place, bytes_of, places_between, places_from, places_in, without_secrets }
+import ./kind { Cell, Kind }
+import ./places { Byte, Place, bytes_of, cells_of, places_between, places_from, places_in }
 import ./span { Span }
 
 // A view, and where it stands in its rope. The first piece can start at any number, so that the
@@ -44,14 +45,14 @@ pub fn Rope.each_part<E>(self, arena: Arena, range: Span, visit: fn(View, Span) 
   }
 }
 
-// Returns the rope's bytes, with a none in place of each secret one.
-pub fn Rope.masked(self, arena: Arena) -> List<u8?> {
-  claim if @is_in(arena) { result == without_secrets(@bytes(arena)) }
+// Returns what a dump may show of the rope's bytes.
+pub fn Rope.masked(self, arena: Arena) -> List<Cell> {
+  claim if @is_in(arena) { result == cells_of(@bytes(arena)) }
 
-  var cells = List<u8?>()
+  var cells = List<Cell>()
   for index, piece in @pieces {
     invariant if @is_in(arena) {
-      cells == without_secrets(arena.bytes_at(places_of(@pieces.items()[..index])))
+      cells == cells_of(arena.bytes_at(places_of(@pieces.items()[..index])))
     }
 
     prove @count(piece.extent()) > 0
@@ -99,11 +100,11 @@ pub fn Rope.find(self, arena: Arena, byte: u8, range: Span) -> Size? {
   none
 }
 
-pub fn Rope.append(edit self, edit arena: Arena, bytes: [u8], is_secret: Bool) {
+pub fn Rope.append(edit self, edit arena: Arena, bytes: [u8], kind: Kind) {
   claim arena.has_only_added(old arena)
   claim if (old self).is_in(old arena) {
     @has_grown(arena, old self, old arena, bytes.size)
-      and @bytes(arena) == (old self).bytes(old arena) + bytes_of(bytes, is_secret)
+      and @bytes(arena) == (old self).bytes(old arena) + bytes_of(bytes, kind)
   }
 
   var rest = bytes
@@ -114,10 +115,10 @@ pub fn Rope.append(edit self, edit arena: Arena, bytes: [u8], is_secret: Bool) {
     invariant rest.size <= bytes.size and rest == bytes[done..] and arena.has_only_added(old arena)
     invariant if (old self).is_in(old arena) {
       @has_grown(arena, old self, old arena, done)
-        and @bytes(arena) == (old self).bytes(old arena) + bytes_of(bytes[..done], is_secret)
+        and @bytes(arena) == (old self).bytes(old arena) + bytes_of(bytes[..done], kind)
     }
 
-    size = @append_some(edit arena, rest, is_secret)
+    size = @append_some(edit arena, rest, kind)
     rest = rest[size..]
   }
 }
@@ -127,17 +128,15 @@ pub fn Rope.receive<E>(
   edit self,
   edit arena: Arena,
   max_size: Size,
-  is_secret: Bool,
+  kind: Kind,
   fill: fn(edit [u8]) -> Int fails E,
 ) -> Size fails E {
   spec kept = if succeeds { result } else { 0 }
 
-  claim arena.has_only_received(old arena, is_secret)
+  claim arena.has_only_received(old arena, kind)
   claim if (old self).is_in(old arena) {
     @has_grown(arena, old self, old arena, kept)
-      and every place in @places()[(old self).places().size..] {
-        arena.byte(place).is_secret == is_secret
-      }
+      and every place in @places()[(old self).places().size..] { arena.byte(place).kind == kind }
   }
 
   claim kept <= max_size
@@ -149,7 +148,7 @@ pub fn Rope.receive<E>(
   }
 
   arena.make_room(max_size)
-  (view, written) = arena.receive(@last_view(), max_size, is_secret, fill) else return 0
+  (view, written) = arena.receive(@last_view(), max_size, kind, fill) else return 0
   @record(arena, view, written)
   written
 }
@@ -503,16 +502,16 @@ fn Rope.trim_last(edit self, edit arena: Arena, size: Size) {
 }
 
 // Adds as many of the bytes as fit in one chunk, and returns how many that is.
-fn Rope.append_some(edit self, edit arena: Arena, bytes: [u8], is_secret: Bool) -> Progress {
+fn Rope.append_some(edit self, edit arena: Arena, bytes: [u8], kind: Kind) -> Progress {
   claim result <= bytes.size and arena.has_only_added(old arena)
   claim if (old self).is_in(old arena) {
     @has_grown(arena, old self, old arena, result)
-      and @bytes(arena) == (old self).bytes(old arena) + bytes_of(bytes[..result], is_secret)
+      and @bytes(arena) == (old self).bytes(old arena) + bytes_of(bytes[..result], kind)
   }
 
   proof places_are_covered(self, arena)
   size = min(bytes.size, arena.make_room(1))
-  view = arena.append(@last_view(), bytes[..size], is_secret)
+  view = arena.append(@last_view(), bytes[..size], kind)
   prove if @is_in(old arena) { @bytes(arena) == @bytes(old arena) }
   @record(arena, view, size)
   size
