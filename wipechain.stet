@@ -1,5 +1,6 @@
-// Pooled buffer chains that know which of their bytes are secret, and set each of those to zero as
-// soon as no chain holds it.
+// Pooled buffer chains that know which of their bytes are *protected*, and set each of those to
+// zero as soon as no chain holds it. A byte is protected if it's secret, or if it's unvetted, which
+// means that nobody has yet said whether it's secret.
 //
 // Ranges run from `from` up to, but not including, `to`. A range that's outside its chain is the
 // caller's mistake and panics, so compare a length from outside with `chain.size` first.
@@ -46,7 +47,7 @@ pub unique type Pool {
   claim are_vacant(@entries, @vacant)
   claim @entries.count(entry => entry.is_live) + @vacant.size == @entries.size
 
-  // A byte that a chain still holds keeps its value and its mark. A compaction may reuse the places
+  // A byte that a chain still holds keeps its value and its kind. A compaction may reuse the places
   // that it has let go of, so its own claims say this of each chain's bytes.
   claim every pub method except [compact, mark_secret, with_chain] {
     every place: Place {
@@ -54,8 +55,8 @@ pub unique type Pool {
     }
   }
 
-  // After a call, a byte that no chain holds is zero if it was secret, and otherwise is as it was.
-  // A receive also lends bytes that it may not keep, and `with_chain` only makes other calls.
+  // After a call, a byte that no chain holds is zero if it was protected, and otherwise is as it
+  // was. A receive also lends bytes that it may not keep, and `with_chain` only makes other calls.
   claim every pub method except [receive, receive_secret, with_chain] {
     every place: Place {
       @is_held(place) or @byte(place) == (old self).byte(place).let_go()
@@ -87,7 +88,7 @@ pub fn Pool.new_chain(edit self, label: Str) -> Chain {
   Chain { pool_id: @id, number, size: 0 }
 }
 
-// Ends a chain, and wipes each of its secret bytes that no other chain holds.
+// Ends a chain, and wipes each of its protected bytes that no other chain holds.
 pub fn Pool.release(edit self, take chain: Chain) {
   require @owns(chain)
   claim not @owns(chain) and @places(chain).is_empty()
@@ -135,6 +136,18 @@ pub fn Pool.append_secret(edit self, edit chain: Chain, bytes: [u8]) {
   claim @has_changed_only(old self, [chain.number])
 
   @entries[chain.number].rope.append(edit @arena, bytes, :secret)
+  chain.size += bytes.size
+}
+
+// Adds bytes that may hold a secret that hasn't been found yet. They're masked and wiped as secret
+// ones are. The pool can't wipe the caller's own copy.
+pub fn Pool.append_unvetted(edit self, edit chain: Chain, bytes: [u8]) {
+  require @owns(chain)
+  claim @bytes(chain) == (old self).bytes(chain) + bytes_of(bytes, :unvetted)
+  claim @has_grown(old self, chain, old chain, bytes.size)
+  claim @has_changed_only(old self, [chain.number])
+
+  @entries[chain.number].rope.append(edit @arena, bytes, :unvetted)
   chain.size += bytes.size
 }
 
@@ -214,7 +227,7 @@ pub fn Pool.slice(edit self, chain: Chain, from: Size, to: Size, label: Str) -> 
 }
 
 // Returns a new chain with its own copy of a range, in as few views as the chunk size allows. The
-// copy of a secret byte is secret.
+// copy of a byte has the same kind.
 pub fn Pool.duplicate(edit self, chain: Chain, from: Size, to: Size, label: Str) -> Chain {
   require @owns(chain), from <= to <= chain.size
   claim @is_new(old self, result) and @bytes(result) == (old self).bytes(chain)[from..to]
@@ -231,9 +244,9 @@ pub fn Pool.duplicate(edit self, chain: Chain, from: Size, to: Size, label: Str)
   duplicate
 }
 
-// Copies a chain into as few views as the chunk size allows, and lets go of the old ones. Secret
-// bytes stay secret, and the originals are wiped unless another chain holds them. Ordinary bytes
-// aren't wiped, so mark a secret before you compact it.
+// Copies a chain into as few views as the chunk size allows, and lets go of the old ones. Each byte
+// keeps its kind, and the protected originals are wiped unless another chain holds them. Ordinary
+// bytes aren't wiped, so mark a secret among them before you compact it.
 pub fn Pool.compact(edit self, chain: Chain) {
   require @owns(chain)
   claim @owns(chain) and @bytes(chain) == (old self).bytes(chain)
@@ -279,7 +292,7 @@ pub fn Pool.join(edit self, edit chain: Chain, take tail: Chain) {
   @release(tail)
 }
 
-// Removes a chain's first bytes, and wipes the secret ones that no other view covers.
+// Removes a chain's first bytes, and wipes the protected ones that no other view covers.
 pub fn Pool.drop_front(edit self, edit chain: Chain, size: Size) {
   require @owns(chain), size <= chain.size
   claim @places(chain) == (old self).places(chain)[size..]
@@ -290,7 +303,7 @@ pub fn Pool.drop_front(edit self, edit chain: Chain, size: Size) {
   chain.size -= size
 }
 
-// Keeps only a chain's first bytes. Of the rest, it wipes the secret ones that no other view
+// Keeps only a chain's first bytes. Of the rest, it wipes the protected ones that no other view
 // covers.
 pub fn Pool.truncate(edit self, edit chain: Chain, size: Size) {
   require @owns(chain), size <= chain.size
@@ -320,7 +333,8 @@ pub fn Pool.find(self, chain: Chain, byte: u8, from: Size = 0) -> Size? {
   @entries[chain.number].rope.find(@arena, byte, Span { start: from, end: chain.size })
 }
 
-// Returns a chain as rows of hex and ASCII, with `**` and `*` in place of each secret byte.
+// Returns a chain as rows of hex and ASCII, with `**` and `*` in place of each secret byte, and
+// `??` and `?` in place of each unvetted one.
 pub fn Pool.dump(self, chain: Chain) -> Text {
   require @owns(chain)
   claim before hexdump.add_rows(_, cells) { cells == cells_of(@bytes(chain)) }
@@ -334,7 +348,7 @@ pub fn Pool.dump(self, chain: Chain) -> Text {
 }
 
 // Returns all of the pool's memory in the same form, including the bytes that no view covers. Those
-// are zeros where a secret was, and otherwise the ordinary bytes of earlier messages.
+// are zeros where a protected byte was, and otherwise the ordinary bytes of earlier messages.
 pub fn Pool.dump_memory(self) -> Text {
   claim before hexdump.add_rows(_, cells) {
     any index in 0..@arena.chunks.size {

@@ -355,3 +355,58 @@ test "no label adds a line to a report, or controls a terminal" (label: Text) {
   controls = reports_with_label(label).chars.filter(c => c.is_unsafe_to_print())
   expect controls == ['\n', '\n', '\n']
 }
+
+fn Pool.unvetted(edit self, text: Str) -> Chain {
+  var chain = @new_chain("request")
+  @append_unvetted(edit chain, text)
+  chain
+}
+
+// Returns the text column of a chain's dump.
+fn Pool.shown(self, chain: Chain) -> Text {
+  @dump(chain).lines()[1..].map(row => row[60..row.size - 1]).join("")
+}
+
+fn Pool.wiped(self) -> Int { @audit().wiped_bytes }
+
+test "an unvetted byte can be read and found, and both dumps mask it" {
+  var pool = Pool.new(8), chain = pool.unvetted("ab")
+  pool.append(edit chain, "c")
+  pool.append_secret(edit chain, "d")
+  expect pool.text(chain) == "abcd" and pool.find(chain, 'b') == 1
+  expect pool.dump(chain) + pool.dump_memory() == """
+    chain 0 (request), 4 bytes
+    00000000  ?? ?? 63 **                                      |??c*|
+    chunk 0
+    00000000  ?? ?? 63 ** 00 00 00 00                          |??c*....|
+
+    """
+
+  pool.release(chain)
+  expect pool.memory() == "..c....." and pool.wiped() == 3
+}
+
+test "a mark makes unvetted bytes secret, and each is wiped once" {
+  var pool = Pool.new(8)
+  chain = pool.unvetted("abcdef")
+  middle = pool.slice(chain, 1, 4, "middle")
+  pool.mark_secret(chain, 2, 5)
+  expect pool.shown(chain) == "??***?" and pool.shown(middle) == "?**"
+  pool.release(chain)
+  expect pool.memory() == ".bcd...." and pool.wiped() == 3
+  pool.release(middle)
+  expect pool.memory() == "........" and pool.wiped() == 6
+}
+
+fn dumps_of_unvetted(request: [u8]) -> Text {
+  var pool = Pool.new(4), chain = pool.new_chain("request")
+  pool.append_unvetted(edit chain, request)
+  pool.compact(chain)
+  dumps = pool.dump(chain) + pool.dump_memory()
+  pool.release(chain)
+  dumps + pool.dump_memory()
+}
+
+test "dumps are the same for any two unvetted requests of one size" (request: List<u8>) {
+  expect dumps_of_unvetted(request) == dumps_of_unvetted(List.filled(request.size, u8('x')))
+}

@@ -291,7 +291,8 @@ pub spec fn Arena.has_only_written(self, before: Arena, start: Place, size: Int)
   }
 }
 
-// No place has gained its first view, and only the secrets that have lost their last have changed.
+// No place has gained its first view, and only the protected bytes that have lost their last have
+// changed.
 pub spec fn Arena.has_only_let_go(self, before: Arena) -> Bool {
   every place: Place {
     if @is_covered(place) {
@@ -302,7 +303,7 @@ pub spec fn Arena.has_only_let_go(self, before: Arena) -> Bool {
   }
 }
 
-// Each byte that has no view is zero if it was secret, and otherwise is as it was.
+// Each byte that has no view is zero if it was protected, and otherwise is as it was.
 pub spec fn Arena.has_wiped(self, before: Arena) -> Bool {
   every place: Place {
     @is_covered(place) or @byte(place) == before.byte(place).let_go()

@@ -1,8 +1,8 @@
-// One block of the pool's memory, with its views and its secret marks. This is the only module that
+// One block of the pool's memory, with its views and its marks. This is the only module that
 // holds message bytes, and it offers no way to write under a view or to copy without the marks.
 
 import ./kind { Cell, Kind }
-import ./marks { Marks, are_apart, covering }
+import ./marks { Marks, are_parts, covering }
 import ./places { Byte }
 import ./span { Span }
 
@@ -23,7 +23,8 @@ pub unique type Chunk {
   // A view is never empty, and a vacant slot holds an empty span.
   views: List<Span> = [],
   vacant: List<Slot> = [],
-  marks: Marks,
+  secret: Marks,
+  unvetted: Marks,
   // How many bytes have been wiped since the chunk was made.
   pub readonly wiped: Int = 0,
 }
@@ -31,36 +32,50 @@ pub unique type Chunk {
   claim are_vacant(@views, @vacant)
   claim @views.count(view => view.start < view.end) + @vacant.size == @views.size
 
-  // A secret byte's count is the number of its views. So a byte with no view has no mark.
+  // A marked byte's count is the number of its views. So a byte with no view has no mark.
   claim every at: Int {
-    @marks.count(at) == 0 or @marks.count(at) == covering(@views, at)
+    @secret.count(at) == 0 or @secret.count(at) == covering(@views, at)
   }
+  claim every at: Int {
+    @unvetted.count(at) == 0 or @unvetted.count(at) == covering(@views, at)
+  }
+
+  // A byte has one kind, so it's never counted as wiped twice.
+  claim every at: Int { @secret.count(at) == 0 or @unvetted.count(at) == 0 }
 
   claim every pub method {
     @bytes.size == old @bytes.size and every at in 0..@bytes.size {
-      // A secret byte that loses its last view is zero.
+      // A protected byte that loses its last view is zero.
       (if (old self).is_protected(at) and not @is_covered(at) { @bytes[at] == 0 })
-        // A byte that can still be read is unchanged, and keeps its mark.
+        // A byte that can still be read is unchanged, and a secret one stays secret.
         and (if (old self).is_covered(at) and @is_covered(at) { @bytes[at] == (old @bytes)[at] })
         and (if (old self).kind(at) == :secret and @is_covered(at) { @kind(at) == :secret })
     }
   }
 
-  // Unless it adds bytes, a call changes nothing but the secrets that it uncovers. So ordinary
-  // bytes aren't wiped, and wiped ones stay zero.
+  // Unless it adds bytes, a call changes nothing but the protected ones that it uncovers. So
+  // ordinary bytes aren't wiped, and wiped ones stay zero.
   claim every pub method except [append, append_from, append_own, receive] {
     every at in 0..@bytes.size {
       @bytes[at] == (old @bytes)[at] or ((old self).is_protected(at) and not @is_covered(at))
     }
   }
 
-  // Unless it adds or marks bytes, a call makes no byte secret.
+  // Unless it adds or marks bytes, a call changes no byte's kind while it has a view.
   claim every pub method except [append, append_from, append_own, receive, mark] {
-    every at: Int { @kind(at) == (old self).kind(at) or @kind(at) == :ordinary }
+    every at: Int {
+      @kind(at) == if @is_covered(at) { (old self).kind(at) } else { :ordinary }
+    }
   }
 
 pub spec fn Chunk.kind(self, at: Int) -> Kind {
-  if @marks.count(at) > 0 { :secret } else { :ordinary }
+  if @secret.count(at) > 0 {
+    :secret
+  } else if @unvetted.count(at) > 0 {
+    :unvetted
+  } else {
+    :ordinary
+  }
 }
 
 // Whether a byte has to be masked, and wiped when its last view goes.
@@ -91,7 +106,9 @@ pub spec fn Chunk.slot_over(self, at: Int) -> Slot {
   @views.find_where(view => view.start <= at < view.end) else 0
 }
 
-pub fn Chunk.new(size: Size) -> Chunk { Chunk { bytes: List.filled(size, 0), marks: Marks.new() } }
+pub fn Chunk.new(size: Size) -> Chunk {
+  Chunk { bytes: List.filled(size, 0), secret: Marks.new(), unvetted: Marks.new() }
+}
 
 pub fn Chunk.room(self) -> Size { @bytes.size - @used }
 
@@ -106,10 +123,13 @@ pub fn Chunk.bytes_in(self, span: Span) -> [u8] {
 }
 
 // Returns the secret parts of a span, as offsets from its start.
-pub fn Chunk.secrets_in(self, span: Span) -> List<Span> { @marks.within(span) }
+pub fn Chunk.secrets_in(self, span: Span) -> List<Span> { @secret.within(span) }
 
-// Returns a cell for each byte of a span. Dumps are made from this, so they never have a secret to
-// leak.
+// The same, for the unvetted parts.
+pub fn Chunk.unvetted_in(self, span: Span) -> List<Span> { @unvetted.within(span) }
+
+// Returns a cell for each byte of a span. Dumps are made from this, so they never have a protected
+// byte to leak.
 pub fn Chunk.masked(self, span: Span) -> List<Cell> {
   require span.end <= @bytes.size
   claim result.size == span.size()
@@ -117,7 +137,8 @@ pub fn Chunk.masked(self, span: Span) -> List<Cell> {
 
   // The masks go in first. A value that was copied and then masked could stay in freed memory.
   var cells = List.filled(span.size(), Cell.ordinary(0))
-  @marks.mask(span, :secret, edit cells)
+  @secret.mask(span, :secret, edit cells)
+  @unvetted.mask(span, :unvetted, edit cells)
   for i, byte in @bytes[span.start..span.end] {
     if cells[i] is :ordinary(_) { cells[i] = :ordinary(byte) }
   }
@@ -145,7 +166,7 @@ pub fn Chunk.append_from(edit self, last: Slot?, source: Chunk, span: Span) -> S
   claim @has_grown(old self, last, result, span.size())
 
   start = @used
-  slot = @reserve(last, span.size(), source.secrets_in(span))
+  slot = @reserve(last, span.size(), source.secrets_in(span), source.unvetted_in(span))
   @bytes[start..@used].copy_from(source.bytes_in(span))
   slot
 }
@@ -157,8 +178,8 @@ pub fn Chunk.append_own(edit self, last: Slot?, span: Span) -> Slot {
   claim @has_grown(old self, last, result, span.size())
 
   start = @used
-  secrets = @secrets_in(span)
-  slot = @reserve(last, span.size(), secrets)
+  (secrets, unvetted) = (@secrets_in(span), @unvetted_in(span))
+  slot = @reserve(last, span.size(), secrets, unvetted)
   @bytes.copy_items(span.start, start, span.size())
   slot
 }
@@ -220,7 +241,8 @@ pub fn Chunk.share(edit self, slot: Slot, part: Span) -> Slot {
     covering(@views, at) == covering(old @views, at) + Int(part.has(at))
   }
 
-  @marks.cover(part)
+  @secret.cover(part)
+  @unvetted.cover(part)
   add_view(edit @views, edit @vacant, part)
 }
 
@@ -240,19 +262,20 @@ pub fn Chunk.split(edit self, slot: Slot, cut: Size) -> Slot {
   add_view(edit @views, edit @vacant, Span { start: cut, end: view.end })
 }
 
-// Shrinks a view to a part of itself, and wipes the secrets that this leaves uncovered.
+// Shrinks a view to a part of itself, and wipes the protected bytes that this leaves uncovered.
 pub fn Chunk.narrow(edit self, slot: Slot, kept: Span) {
   require @views[slot].contains(kept), kept.size() > 0
   claim @views == (old @views).with_item_at(slot, kept) and @used == old @used
   claim @has_set_view(old self, slot, kept)
 
   view = @views[slot]
-  @wiped += @marks.uncover(Span { start: view.start, end: kept.start }, edit @bytes)
-  @wiped += @marks.uncover(Span { start: kept.end, end: view.end }, edit @bytes)
+  (front, back) = (Span { ..view, end: kept.start }, Span { ..view, start: kept.end })
+  @wiped += @secret.uncover(front, edit @bytes) + @unvetted.uncover(front, edit @bytes)
+  @wiped += @secret.uncover(back, edit @bytes) + @unvetted.uncover(back, edit @bytes)
   @views[slot] = kept
 }
 
-// Removes a view, and wipes the secrets that this leaves uncovered.
+// Removes a view, and wipes the protected bytes that this leaves uncovered.
 pub fn Chunk.release(edit self, slot: Slot) {
   require @views[slot].size() > 0
   claim @has_set_view(old self, slot, none)
@@ -263,7 +286,8 @@ pub fn Chunk.release(edit self, slot: Slot) {
   claim @is_idle()
     or (@views == (old @views).with_item_at(slot, Span { start: 0, end: 0 }) and @used == old @used)
 
-  @wiped += @marks.uncover(@views[slot], edit @bytes)
+  @wiped += @secret.uncover(@views[slot], edit @bytes)
+  @wiped += @unvetted.uncover(@views[slot], edit @bytes)
   @views[slot] = Span { start: 0, end: 0 }
   @vacant.push(slot)
   if @vacant.size == @views.size {
@@ -287,35 +311,26 @@ pub fn Chunk.mark(edit self, slot: Slot, part: Span) {
     @kind(at) == if part.has(at) { :secret } else { (old self).kind(at) }
   }
 
-  @marks.mark(part, @views)
+  @secret.mark(part, @views)
+  @unvetted.unmark(part)
 }
 
-// Covers the next unused bytes with a view, and returns it. `secrets` are offsets into those bytes,
-// so a secret is marked before it arrives.
-fn Chunk.reserve(edit self, last: Slot?, size: Size, secrets: [Span]) -> Slot {
+// Covers the next unused bytes with a view, and returns it. `secrets` and `unvetted` are offsets
+// into those bytes, so a byte is marked before it arrives.
+fn Chunk.reserve(edit self, last: Slot?, size: Size, secrets: [Span], unvetted: [Span]) -> Slot {
   proved require 0 < size <= @room()
-  proved require are_apart(secrets) and every secret in secrets { secret.end <= size }
+  proved require are_parts(secrets, size) and are_parts(unvetted, size)
+  proved require every at in 0..size { covering(secrets, at) == 0 or covering(unvetted, at) == 0 }
   claim @has_reserved(old self, size, result) and @has_grown(old self, last, result, size)
   claim every at in old @used..@used {
-    @kind(at) == if covering(secrets, at - old @used) > 0 { :secret } else { :ordinary }
+    (@kind(at) == :secret) == (covering(secrets, at - old @used) > 0)
+      and (@kind(at) == :unvetted) == (covering(unvetted, at - old @used) > 0)
   }
 
   added = Span { start: @used, end: @used + size }
   prove every at: Int { at < @used or covering(@views, at) == 0 }
-  for index, secret in secrets {
-    invariant every at: Int {
-      @marks.count(at)
-        == if at < added.start {
-          (old @marks).count(at)
-        } else {
-          Int(covering(secrets[..index], at - added.start) > 0)
-        }
-    }
-
-    @marks.push(added.part(secret.start, secret.end))
-  }
-
-  prove every at: Int { at < added.end or covering(secrets, at - added.start) == 0 }
+  @secret.push_parts(added, secrets)
+  @unvetted.push_parts(added, unvetted)
   @used = added.end
   if last is some(slot) and @views[slot].start < @views[slot].end == added.start {
     @views[slot].end = added.end
@@ -332,8 +347,9 @@ fn Chunk.reserve_alike(edit self, last: Slot?, size: Size, kind: Kind) -> Slot {
   claim every at in old @used..@used { @kind(at) == kind }
 
   match kind {
-    :ordinary => @reserve(last, size, [])
-    :secret => @reserve(last, size, [Span { start: 0, end: size }])
+    :ordinary => @reserve(last, size, [], [])
+    :unvetted => @reserve(last, size, [], [Span { start: 0, end: size }])
+    :secret => @reserve(last, size, [Span { start: 0, end: size }], [])
   }
 }
 

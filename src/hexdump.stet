@@ -11,6 +11,7 @@ pub fn add_rows(edit out: Text, cells: [Cell]) {
     for cell in row {
       match cell {
         :ordinary(byte) => out.add(" {Int(byte).hex(2)}")
+        :unvetted => out.add(" ??")
         :secret => out.add(" **")
       }
     }
@@ -25,6 +26,7 @@ pub fn add_rows(edit out: Text, cells: [Cell]) {
 fn shown(cell: Cell) -> Char {
   match cell {
     :ordinary(byte) => if ' ' <= byte <= '~' { Char(byte) } else { '.' }
+    :unvetted => '?'
     :secret => '*'
   }
 }

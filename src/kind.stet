@@ -1,5 +1,6 @@
-// How the pool treats a byte.
-pub type Kind = ordinary | secret
+// How the pool treats a byte. Unvetted and secret bytes are *protected*: dumps mask them, and
+// they're wiped when their last view goes. A byte's *mark* says which of those two it is.
+pub type Kind = ordinary | unvetted | secret
 
 // What a dump is told about a byte. Only an ordinary one comes with its value.
-pub type Cell = ordinary(u8) | secret
+pub type Cell = ordinary(u8) | unvetted | secret

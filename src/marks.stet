@@ -1,6 +1,6 @@
-// Tracks which bytes of one chunk are secret, and how many views cover each of them.
+// Tracks which bytes of one chunk have one kind of mark, and how many views cover each of them.
 //
-// Only secret bytes have a count, so a chunk with no secrets has an empty list, and a view of it
+// Only marked bytes have a count, so a chunk of ordinary bytes has an empty list, and a view of it
 // comes and goes without any work here. Counts are kept for runs of bytes, so a long secret costs
 // no more to share than a short one.
 
@@ -9,7 +9,7 @@ part proofs/runs
 import ./kind { Cell }
 import ./span { Span }
 
-// Secret bytes that are all covered by the same number of views.
+// Marked bytes that are all covered by the same number of views.
 data Run { start: Size, end: Size, views: Int }
 
 // Where the number of views goes up or down.
@@ -18,7 +18,7 @@ data Edge { at: Size, change: Int }
 pub type Marks { runs: List<Run> = [] }
   claim in_order(@runs)
 
-// How many views cover a secret byte, or 0 for any other byte.
+// How many views cover a marked byte, or 0 for any other byte.
 pub spec fn Marks.count(self, at: Int) -> Int {
   claim result >= 0
 
@@ -31,23 +31,23 @@ pub fn Marks.new() -> Marks {
   Marks {}
 }
 
-// Returns the secret parts of a span, in order, as offsets from its start.
+// Returns the marked parts of a span, in order, as offsets from its start.
 pub fn Marks.within(self, span: Span) -> List<Span> {
-  claim are_apart(result) and every secret in result { secret.end <= span.size() }
+  claim are_parts(result, span.size())
   claim every at in span.start..span.end {
     (covering(result, at - span.start) > 0) == (@count(at) > 0)
   }
 
-  var secrets = List<Span>()
+  var parts = List<Span>()
   first = first_ending_after(@runs, span.start)
 
   for index in first..@runs.size {
-    invariant every secret in secrets {
-      index == @runs.size or span.start + secret.end <= @runs[index].start
+    invariant every part in parts {
+      index == @runs.size or span.start + part.end <= @runs[index].start
     }
 
     invariant every at in span.start..span.end {
-      (covering(secrets, at - span.start) > 0) == (count_at(@runs[..index], at) > 0)
+      (covering(parts, at - span.start) > 0) == (count_at(@runs[..index], at) > 0)
     }
 
     start = max(@runs[index].start, span.start)
@@ -62,10 +62,10 @@ pub fn Marks.within(self, span: Span) -> List<Span> {
       break
     }
 
-    secrets.push(Span { start: start - span.start, end: end - span.start })
+    parts.push(Span { start: start - span.start, end: end - span.start })
   }
 
-  secrets
+  parts
 }
 
 // Puts a mask in the cell of each marked byte of a span.
@@ -101,6 +101,31 @@ pub fn Marks.push(edit self, span: Span) {
   merge_at(edit @runs, @runs.size - 1)
 }
 
+// Marks parts of a span of new bytes, which are given as offsets from its start.
+pub fn Marks.push_parts(edit self, span: Span, parts: [Span]) {
+  proved require every at: Int { at < span.start or @count(at) == 0 }
+  proved require are_parts(parts, span.size())
+  claim every at: Int {
+    @count(at)
+      == if span.has(at) { Int(covering(parts, at - span.start) > 0) } else { (old self).count(at) }
+  }
+
+  for index, part in parts {
+    invariant every at: Int {
+      @count(at)
+        == if at < span.start {
+          (old self).count(at)
+        } else {
+          Int(covering(parts[..index], at - span.start) > 0)
+        }
+    }
+
+    @push(span.part(part.start, part.end))
+  }
+
+  prove every at: Int { at < span.end or covering(parts, at - span.start) == 0 }
+}
+
 // Marks bytes that any of the chunk's views may already cover. At least one of them has to.
 pub fn Marks.mark(edit self, span: Span, views: [Span]) {
   proved require every at in span.start..span.end { covering(views, at) > 0 }
@@ -111,7 +136,7 @@ pub fn Marks.mark(edit self, span: Span, views: [Span]) {
 
   // Counting looks at every view, so if each of many readers marked the same secret, it would take
   // quadratic time.
-  if is_all_secret(@runs, span) { return }
+  if is_all_marked(@runs, span) { return }
   (first, last) = cut_around(edit @runs, span)
   counted = count_views(span, views)
   end = first + counted.size
@@ -125,6 +150,17 @@ pub fn Marks.mark(edit self, span: Span, views: [Span]) {
 
   merge_at(edit @runs, end)
   merge_at(edit @runs, first)
+}
+
+// Takes the marks off a span, and leaves its bytes as they are.
+pub fn Marks.unmark(edit self, span: Span) {
+  claim every at: Int {
+    @count(at) == if span.has(at) { 0 } else { (old self).count(at) }
+  }
+
+  if @runs.is_empty() or span.size() == 0 { return }
+  (first, last) = cut_around(edit @runs, span)
+  @runs.remove_range(first, last)
 }
 
 // Counts one more view of a span.
@@ -156,7 +192,7 @@ pub fn Marks.cover(edit self, span: Span) {
   merge_at(edit @runs, first)
 }
 
-// Counts one view fewer of a span. The secret bytes that it was the last to cover are set to zero,
+// Counts one view fewer of a span. The marked bytes that it was the last to cover are set to zero,
 // and lose their marks. Returns how many those were.
 pub fn Marks.uncover(edit self, span: Span, edit bytes: [u8]) -> Int {
   claim every at: Int {
@@ -228,7 +264,7 @@ fn first_ending_after(runs: [Run], at: Size) -> Size {
   runs.partition_point(run => run.end <= at)
 }
 
-fn is_all_secret(runs: [Run], span: Span) -> Bool {
+fn is_all_marked(runs: [Run], span: Span) -> Bool {
   proved require in_order(runs)
   claim if result {
     every at in span.start..span.end { count_at(runs, at) > 0 }
@@ -357,9 +393,9 @@ pub spec fn covering(views: [Span], at: Int) -> Int {
   views.count(view => view.start <= at < view.end)
 }
 
-// Each span ends before any later one starts.
-pub spec fn are_apart(spans: [Span]) -> Bool {
-  every j in 0..spans.size {
+// Each span ends by this size, and before any later one starts.
+pub spec fn are_parts(spans: [Span], size: Int) -> Bool {
+  (every span in spans { span.end <= size }) and every j in 0..spans.size {
     every i in 0..j { spans[i].end <= spans[j].start }
   }
 }

@@ -42,6 +42,7 @@ pub spec fn Byte.let_go(self) -> Byte {
 pub spec fn Byte.cell(self) -> Cell {
   match @kind {
     :ordinary => :ordinary(@value)
+    :unvetted => :unvetted
     :secret => :secret
   }
 }

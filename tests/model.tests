@@ -6,33 +6,37 @@
 import random
 import wipechain { Chain, Pool }
 
-data Byte { value: u8, is_secret: Bool }
+type Kind = ordinary | unvetted | secret
+
+data Byte { value: u8, kind: Kind }
+
+fn Byte.is_protected(self) -> Bool { @kind != :ordinary }
 
 type Model { bytes: List<Byte> = [], chains: List<List<Size>> = [] }
 
-fn Model.add(edit self, values: [u8], is_secret: Bool) -> List<Size> {
+fn Model.add(edit self, values: [u8], kind: Kind) -> List<Size> {
   values.map(value => {
-    @bytes.push(Byte { value, is_secret })
+    @bytes.push(Byte { value, kind })
     Size(@bytes.size - 1)
   })
 }
 
 fn Model.copy_of(edit self, ids: [Size]) -> List<Size> {
-  ids.flat_map(id => @add([@bytes[id].value], @bytes[id].is_secret))
+  ids.flat_map(id => @add([@bytes[id].value], @bytes[id].kind))
 }
 
 fn Model.held(self) -> Set<Size> { Set.of(@chains.flatten()) }
 
-// Every secret byte that nobody holds should have been wiped once, and no other byte at all.
+// Every protected byte that nobody holds should have been wiped once, and no other byte at all.
 fn Model.wiped_bytes(self) -> Int {
-  @bytes.count(byte => byte.is_secret) - @held().count(id => @bytes[id].is_secret)
+  @bytes.count(byte => byte.is_protected()) - @held().count(id => @bytes[id].is_protected())
 }
 
 // Each number picks a chain or a position, by its remainder.
 type Step =
   | new_chain
   | release(u8)
-  | append(u8, u8, Bool)
+  | append(u8, u8, Kind)
   | receive(u8, u8, u8, Bool)
   | failed_receive(u8, u8, Bool)
   | mark(u8, u8, u8)
@@ -76,14 +80,14 @@ fn Pair.apply(edit self, step: Step) {
       @pool.release(@chains.remove(index))
       @model.chains.remove(index)
     }
-    :append(pick, size, is_secret) => @append(@pick(pick), Int(size) % 24, is_secret)
+    :append(pick, size, kind) => @append(@pick(pick), Int(size) % 24, kind)
     :receive(pick, lent, kept, is_secret) => @receive(@pick(pick), lent, kept, is_secret)
     :failed_receive(pick, lent, is_secret) => @receive(@pick(pick), lent, none, is_secret)
     :mark(pick, a, b) => {
       index = @pick(pick)
       (from, to) = @range(index, a, b)
       @pool.mark_secret(@chains[index], from, to)
-      for id in @model.chains[index][from..to] { @model.bytes[id].is_secret = true }
+      for id in @model.chains[index][from..to] { @model.bytes[id].kind = :secret }
     }
     :slice(pick, a, b) => {
       index = @pick(pick)
@@ -136,15 +140,15 @@ fn Pair.apply(edit self, step: Step) {
   }
 }
 
-fn Pair.append(edit self, index: Size, size: Size, is_secret: Bool) {
+fn Pair.append(edit self, index: Size, size: Size, kind: Kind) {
   values = @fresh_values(size)
-  if is_secret {
-    @pool.append_secret(edit @chains[index], values)
-  } else {
-    @pool.append(edit @chains[index], values)
+  match kind {
+    :ordinary => @pool.append(edit @chains[index], values)
+    :unvetted => @pool.append_unvetted(edit @chains[index], values)
+    :secret => @pool.append_secret(edit @chains[index], values)
   }
 
-  ids = @model.add(values, is_secret)
+  ids = @model.add(values, kind)
   @model.chains[index].append(ids)
 }
 
@@ -163,7 +167,7 @@ fn Pair.receive(edit self, index: Size, lent: u8, kept: u8?, is_secret: Bool) {
   }
 
   expect written == (count else 0)
-  ids = @model.add(values, is_secret)
+  ids = @model.add(values, if is_secret { :secret } else { :ordinary })
   @model.chains[index].extend(ids[..written])
 }
 
@@ -178,21 +182,33 @@ fn expect_fewest_views(pool: Pool, chain: Chain) {
   expect views == Int(chain.size).ceil_div(pool.chunk_size())
 }
 
-// Reads the hex columns of a dump, with a none for each masked byte.
-fn cells_of(dump: Str) -> List<u8?> {
-  var cells = List<u8?>()
+// What a dump's hex column has for one byte.
+type Cell = shown(u8) | question_marks | stars
+
+fn cells_of(dump: Str) -> List<Cell> {
+  var cells = List<Cell>()
   for line in dump.lines().filter(line => not line.starts_with("ch")) {
-    for word in line[9..57].words() { cells.push(word.parse_digits(16).map(value => u8(value))) }
+    for word in line[9..57].words() {
+      cells.push(match word {
+        "??" => :question_marks
+        "**" => :stars
+        else => :shown(u8(word.parse_digits(16) else panic("a cell is a mask or hex")))
+      })
+    }
   }
 
   cells
 }
 
-fn masked(byte: Byte) -> u8? {
-  if byte.is_secret { none } else { byte.value }
+fn masked(byte: Byte) -> Cell {
+  match byte.kind {
+    :ordinary => :shown(byte.value)
+    :unvetted => :question_marks
+    :secret => :stars
+  }
 }
 
-// Each chain reads as it should, and its dump masks exactly its secret bytes.
+// Each chain reads as it should, and its dump masks exactly its protected bytes.
 fn Pair.check_chains(self) {
   for index, chain in @chains {
     bytes = @model.chains[index].map(id => @model.bytes[id])
@@ -217,7 +233,7 @@ fn Pair.check_audit(self) -> Map<Int, Size> {
     for view in audit.views.filter(view => dump.starts_with("chain {view.chain} ({view.label})")) {
       expect view.offset == offset and view.size > 0
       ids = @model.chains[index][offset..offset + view.size]
-      expect view.secret_bytes == ids.count(id => @model.bytes[id].is_secret)
+      expect view.secret_bytes == ids.count(id => @model.bytes[id].kind == :secret)
       for at, id in ids {
         address = view.chunk * @pool.chunk_size() + view.chunk_offset + at
         expect addresses.get_or_insert(address, id) == id
@@ -233,16 +249,16 @@ fn Pair.check_audit(self) -> Map<Int, Size> {
   addresses
 }
 
-// The memory masks exactly the secrets that a view covers, and is zero where one was let go.
+// The memory masks just the protected bytes that a view covers, and is zero where one was let go.
 fn Pair.check_memory(self, before: Map<Int, Size>, after: Map<Int, Size>) {
   memory = cells_of(@pool.dump_memory())
   for address, cell in memory {
     if after.get(address) is some(id) {
       expect cell == masked(@model.bytes[id])
-    } else if before.get(address) is some(id) and @model.bytes[id].is_secret {
-      expect cell == 0
+    } else if before.get(address) is some(id) and @model.bytes[id].is_protected() {
+      expect cell == :shown(0)
     } else {
-      expect cell is not none
+      expect cell is :shown(_)
     }
   }
 }
@@ -274,8 +290,9 @@ test "a pool agrees with the model over a long run" (seed: u64) {
 fn random_step(edit rng: random.Rng) -> Step {
   (a, b, c) = (u8(rng.below(256)), u8(rng.below(256)), u8(rng.below(256)))
   is_secret = rng.below(2) == 0
+  kind = Kind.all[rng.below(3)]
   match rng.below(16) {
-    0..=2 => :append(a, b, is_secret)
+    0..=2 => :append(a, b, kind)
     3 => :receive(a, b, c, is_secret)
     4 => :failed_receive(a, b, is_secret)
     5 => :mark(a, b, c)
