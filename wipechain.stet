@@ -367,7 +367,7 @@ pub fn Pool.dump_memory(self) -> Text {
   out
 }
 
-// Lists every surviving view, with its chain and how many secret bytes it holds.
+// Lists every surviving view, with its chain and how many secret and unvetted bytes it holds.
 pub fn Pool.audit(self) -> Audit {
   claim audit.holdings_in(result.views) == @holdings_before(@entries.size)
   claim result.chains == @entries.count(entry => entry.is_live)

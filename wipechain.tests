@@ -410,3 +410,34 @@ fn dumps_of_unvetted(request: [u8]) -> Text {
 test "dumps are the same for any two unvetted requests of one size" (request: List<u8>) {
   expect dumps_of_unvetted(request) == dumps_of_unvetted(List.filled(request.size, u8('x')))
 }
+
+test "an audit counts unvetted bytes apart, and only names them where there are some" {
+  var pool = Pool.new(3), chain = pool.unvetted("abcdefghi")
+  pool.append(edit chain, "j")
+  pool.mark_secret(chain, 5, 9)
+  audit = pool.audit()
+  expect audit.secret_views().map(view => view.offset) == [0, 3, 6]
+  expect "{audit}" == """
+    1 chain, 4 views, 4 chunks, 0 bytes wiped
+      chain 0 (request) 0..3 is chunk 0 0..3, 0 secret, 3 unvetted
+      chain 0 (request) 3..6 is chunk 1 0..3, 1 secret, 2 unvetted
+      chain 0 (request) 6..9 is chunk 2 0..3, 3 secret
+      chain 0 (request) 9..10 is chunk 3 0..1, 0 secret
+    """
+
+  pool.release(chain)
+}
+
+test "a LiveView can be built with no count of unvetted bytes" {
+  view = LiveView {
+    chain: 0,
+    label: "a",
+    offset: 0,
+    size: 2,
+    secret_bytes: 1,
+    chunk: 0,
+    chunk_offset: 0,
+  }
+
+  expect "{view}" == "chain 0 (a) 0..2 is chunk 0 0..2, 1 secret"
+}

@@ -22,6 +22,8 @@ pub data LiveView {
   secret_bytes: Size,
   chunk: Size,
   chunk_offset: Size,
+  // These aren't among the secret bytes.
+  unvetted_bytes: Size = 0,
 }
 
 // That a chain has a view of a span of a chunk. The claims about an audit use this.
@@ -36,8 +38,10 @@ pub spec fn holdings_in(views: [LiveView]) -> [Holding] {
   })
 }
 
-// Returns the views that are keeping a secret from being wiped.
-pub fn Audit.secret_views(self) -> List<LiveView> { @views.filter(view => view.secret_bytes > 0) }
+// Returns the views that are keeping a secret from being wiped. An unvetted byte may be one.
+pub fn Audit.secret_views(self) -> List<LiveView> {
+  @views.filter(view => view.secret_bytes > 0 or view.unvetted_bytes > 0)
+}
 
 pub Audit is Shown {
   fn text(self) -> Text {
@@ -53,7 +57,9 @@ pub LiveView is Shown {
   fn text(self) -> Text {
     in_chain = "chain {@chain} ({printable(@label)}) {@offset}..{@offset + @size}"
     in_chunk = "chunk {@chunk} {@chunk_offset}..{@chunk_offset + @size}"
-    "{in_chain} is {in_chunk}, {@secret_bytes} secret"
+    var out = "{in_chain} is {in_chunk}, {@secret_bytes} secret"
+    if @unvetted_bytes > 0 { out.add(", {@unvetted_bytes} unvetted") }
+    out
   }
 }
 

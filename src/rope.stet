@@ -75,12 +75,14 @@ pub fn Rope.list_views(self, arena: Arena, chain: Size, label: Str, edit views: 
 
     prove @count(piece.extent()) > 0
     span = arena.span(piece.view)
+    chunk = arena.chunks[piece.view.chunk]
     views.push(LiveView {
       chain,
       label,
       offset: piece.start - @pieces[0].start,
       size: span.size(),
-      secret_bytes: arena.chunks[piece.view.chunk].secrets_in(span).sum(part => Int(part.size())),
+      secret_bytes: chunk.secrets_in(span).sum(part => Int(part.size())),
+      unvetted_bytes: chunk.unvetted_in(span).sum(part => Int(part.size())),
       chunk: piece.view.chunk,
       chunk_offset: span.start,
     })

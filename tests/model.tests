@@ -224,6 +224,7 @@ fn Pair.check_chains(self) {
 // that they cover.
 fn Pair.check_audit(self) -> Map<Int, Size> {
   audit = @pool.audit()
+  keepers = audit.secret_views()
   expect audit.chains == @chains.size and audit.wiped_bytes == @model.wiped_bytes()
   expect audit.views.sum(view => Int(view.size)) == @model.chains.flatten().size
   var addresses = Map<Int, Size>()
@@ -234,6 +235,8 @@ fn Pair.check_audit(self) -> Map<Int, Size> {
       expect view.offset == offset and view.size > 0
       ids = @model.chains[index][offset..offset + view.size]
       expect view.secret_bytes == ids.count(id => @model.bytes[id].kind == :secret)
+      expect view.unvetted_bytes == ids.count(id => @model.bytes[id].kind == :unvetted)
+      expect keepers.has(view) == ids.any(id => @model.bytes[id].is_protected())
       for at, id in ids {
         address = view.chunk * @pool.chunk_size() + view.chunk_offset + at
         expect addresses.get_or_insert(address, id) == id
