@@ -49,9 +49,25 @@ pub unique type Pool {
 
   // A byte that a chain still holds keeps its value and its kind. A compaction may reuse the places
   // that it has let go of, so its own claims say this of each chain's bytes.
-  claim every pub method except [compact, mark_secret, with_chain] {
+  claim every pub method except [compact, mark_secret, vet, with_chain] {
     every place: Place {
       if (old self).is_held(place) and @is_held(place) { @byte(place) == (old self).byte(place) }
+    }
+  }
+
+  // No call lets a dump show a secret that a chain still holds.
+  claim every pub method except [compact, with_chain] {
+    every place: Place {
+      if (old self).byte(place).kind == :secret and @is_held(place) { @byte(place).kind == :secret }
+    }
+  }
+
+  // Only vetting lets a dump show an unvetted byte that a chain still holds.
+  claim every pub method except [compact, vet, with_chain] {
+    every place: Place {
+      if (old self).byte(place).kind == :unvetted and @is_held(place) {
+        @byte(place).kind != :ordinary
+      }
     }
   }
 
@@ -140,7 +156,7 @@ pub fn Pool.append_secret(edit self, edit chain: Chain, bytes: [u8]) {
 }
 
 // Adds bytes that may hold a secret that hasn't been found yet. They're masked and wiped as secret
-// ones are. The pool can't wipe the caller's own copy.
+// ones are, until they're vetted. The pool can't wipe the caller's own copy.
 pub fn Pool.append_unvetted(edit self, edit chain: Chain, bytes: [u8]) {
   require @owns(chain)
   claim @bytes(chain) == (old self).bytes(chain) + bytes_of(bytes, :unvetted)
@@ -206,6 +222,17 @@ pub fn Pool.mark_secret(edit self, chain: Chain, from: Size, to: Size) {
   claim identical(@entries, old @entries)
 
   @entries[chain.number].rope.mark(edit @arena, Span { start: from, end: to })
+}
+
+// Makes a range's unvetted bytes ordinary, in every chain that shares them, so dumps show them and
+// they're no longer wiped. Its secret bytes stay secret, so mark those first. It doesn't reach a
+// copy that has already been made.
+pub fn Pool.vet(edit self, chain: Chain, from: Size, to: Size) {
+  require @owns(chain), from <= to <= chain.size
+  claim @arena.has_vetted(old @arena, @places(chain)[from..to])
+  claim identical(@entries, old @entries)
+
+  @entries[chain.number].rope.vet(edit @arena, Span { start: from, end: to })
 }
 
 // Returns a new chain that shares a range of this one. No bytes are copied, and either chain can

@@ -441,3 +441,99 @@ test "a LiveView can be built with no count of unvetted bytes" {
 
   expect "{view}" == "chain 0 (a) 0..2 is chunk 0 0..2, 1 secret"
 }
+
+test "a request can be compacted before its password is found" {
+  var pool = Pool.new(64), request = pool.unvetted("LOGIN ann:hun")
+  pool.append_unvetted(edit request, "ter2;lang=en")
+  expect pool.dump(request).count(" ??") == 25
+  pool.compact(request)
+  expect pool.wiped() == 25
+  pool.mark_secret(request, 10, 17)
+  pool.vet(request, 0, 25)
+  expect pool.shown(request) == "LOGIN ann:*******;lang=en"
+  pool.release(request)
+  expect pool.wiped() == 32
+  expect pool.memory() == (".".repeat(25) + "LOGIN ann:.......;lang=en").pad_end(64, '.')
+}
+
+test "vetting one request leaves the start of the next protected" {
+  var pool = Pool.new(64), rest = pool.unvetted("PING;LOGIN bob:swo")
+  ping = pool.split_front(edit rest, 5, "ping")
+  pool.vet(ping, 0, 5)
+  expect pool.shown(ping) == "PING;" and pool.shown(rest) == "?".repeat(13)
+  pool.release(ping)
+  pool.release(rest)
+  expect pool.wiped() == 13 and pool.memory() == "PING;".pad_end(64, '.')
+}
+
+test "vetting reaches a slice, and not an earlier copy" {
+  var pool = Pool.new(64)
+  chain = pool.unvetted("abcdef")
+  sliced = pool.slice(chain, 2, 6, "slice")
+  duplicate = pool.duplicate(chain, 0, 6, "duplicate")
+  pool.mark_secret(chain, 3, 4)
+  pool.vet(chain, 0, 5)
+  expect pool.shown(chain) == "abc*e?" and pool.shown(sliced) == "c*e?"
+  expect pool.shown(duplicate) == "??????"
+
+  audit = pool.audit()
+  expect audit.secret_views() == audit.views
+  expect "{audit}" == """
+    3 chains, 3 views, 1 chunk, 0 bytes wiped
+      chain 0 (request) 0..6 is chunk 0 0..6, 1 secret, 1 unvetted
+      chain 1 (slice) 0..4 is chunk 0 2..6, 1 secret, 1 unvetted
+      chain 2 (duplicate) 0..6 is chunk 0 6..12, 0 secret, 6 unvetted
+    """
+
+  pool.release(chain)
+  expect pool.wiped() == 0
+  pool.release(sliced)
+  expect pool.wiped() == 2
+  pool.release(duplicate)
+  expect pool.wiped() == 8
+}
+
+test "a compaction keeps all three kinds, and vetting changes only the unvetted" {
+  var pool = Pool.new(4), chain = pool.new_chain("mixed")
+  pool.append(edit chain, "ab")
+  pool.append_secret(edit chain, "cd")
+  pool.append_unvetted(edit chain, "ef")
+  pool.compact(chain)
+  expect pool.shown(chain) == "ab**??" and pool.wiped() == 4
+  pool.vet(chain, 3, 3)
+  expect pool.shown(chain) == "ab**??" and pool.wiped() == 4
+  for _ in 0..2 {
+    pool.vet(chain, 0, 6)
+    expect pool.shown(chain) == "ab**ef" and not "{pool.audit()}".contains("unvetted")
+  }
+
+  pool.mark_secret(chain, 4, 5)
+  expect pool.shown(chain) == "ab***f" and pool.text(chain) == "abcdef"
+  pool.release(chain)
+  expect pool.wiped() == 7
+}
+
+test "a vetted byte can still be marked, and then lasts as long as its slice" {
+  var pool = Pool.new(64)
+  chain = pool.unvetted("abcd")
+  sliced = pool.slice(chain, 1, 3, "slice")
+  pool.vet(chain, 0, 4)
+  expect pool.shown(sliced) == "bc"
+  pool.mark_secret(chain, 0, 4)
+  pool.release(chain)
+  expect pool.wiped() == 2 and pool.shown(sliced) == "**" and pool.text(sliced) == "bc"
+  pool.release(sliced)
+  expect pool.wiped() == 4
+}
+
+test "vetting a compacted chain leaves its old bytes unvetted in a slice" {
+  var pool = Pool.new(12)
+  chain = pool.unvetted("abcd")
+  sliced = pool.slice(chain, 1, 3, "slice")
+  pool.compact(chain)
+  pool.vet(chain, 0, 4)
+  expect pool.shown(chain) == "abcd" and pool.shown(sliced) == "??"
+  pool.release(sliced)
+  pool.release(chain)
+  expect pool.memory() == "....abcd...."
+}

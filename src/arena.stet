@@ -157,6 +157,13 @@ pub fn Arena.mark(edit self, view: View, part: Span) {
   @chunks[view.chunk].mark(view.slot, part)
 }
 
+// Vets a span that a view covers, for every view of those bytes.
+pub fn Arena.vet(edit self, view: View, part: Span) {
+  claim @has_same_views(old self) and @has_vetted(old self, places_in(view.chunk, part))
+
+  @chunks[view.chunk].vet(view.slot, part)
+}
+
 // Returns a view's slot, if it's in the open chunk.
 fn Arena.open_slot(self, view: View?) -> Slot? {
   if view is some(found) and found.chunk == @open { found.slot } else { none }
@@ -322,6 +329,15 @@ pub spec fn Arena.has_marked(self, before: Arena, places: [Place]) -> Bool {
   every place: Place {
     @byte(place).value == before.byte(place).value
       and @byte(place).kind == if places.has(place) { :secret } else { before.byte(place).kind }
+  }
+}
+
+// The unvetted ones of these places are now ordinary, and nothing else has changed in any byte.
+pub spec fn Arena.has_vetted(self, before: Arena, places: [Place]) -> Bool {
+  every place: Place {
+    was = before.byte(place)
+    @byte(place).value == was.value
+      and @byte(place).kind == if places.has(place) { was.kind.vetted() } else { was.kind }
   }
 }
 

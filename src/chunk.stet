@@ -61,8 +61,8 @@ pub unique type Chunk {
     }
   }
 
-  // Unless it adds or marks bytes, a call changes no byte's kind while it has a view.
-  claim every pub method except [append, append_from, append_own, receive, mark] {
+  // Unless it adds, marks or vets bytes, a call changes no byte's kind while it has a view.
+  claim every pub method except [append, append_from, append_own, receive, mark, vet] {
     every at: Int {
       @kind(at) == if @is_covered(at) { (old self).kind(at) } else { :ordinary }
     }
@@ -312,6 +312,17 @@ pub fn Chunk.mark(edit self, slot: Slot, part: Span) {
   }
 
   @secret.mark(part, @views)
+  @unvetted.unmark(part)
+}
+
+// Makes the unvetted bytes in a part of a view ordinary, for every view of those bytes.
+pub fn Chunk.vet(edit self, slot: Slot, part: Span) {
+  require @views[slot].contains(part)
+  claim @views == old @views
+  claim every at: Int {
+    @kind(at) == if part.has(at) { (old self).kind(at).vetted() } else { (old self).kind(at) }
+  }
+
   @unvetted.unmark(part)
 }
 

@@ -2,5 +2,10 @@
 // they're wiped when their last view goes. A byte's *mark* says which of those two it is.
 pub type Kind = ordinary | unvetted | secret
 
+// What vetting leaves a byte as.
+pub spec fn Kind.vetted(self) -> Kind {
+  if self == :secret { :secret } else { :ordinary }
+}
+
 // What a dump is told about a byte. Only an ordinary one comes with its value.
 pub type Cell = ordinary(u8) | unvetted | secret

@@ -172,6 +172,23 @@ pub fn Rope.mark(self, edit arena: Arena, range: Span) {
   }
 }
 
+pub fn Rope.vet(self, edit arena: Arena, range: Span) {
+  require range.end <= @size()
+  claim arena.has_same_views(old arena)
+  claim if @is_in(old arena) {
+    arena.has_vetted(old arena, @places()[range.start..range.end])
+  }
+
+  indexes = @indexes_of(range)
+  for index in indexes.start..indexes.end {
+    invariant if @is_in(old arena) {
+      arena.has_vetted(old arena, @places()[range.start..@reached(index, range)])
+    }
+
+    arena.vet(@pieces[index].view, @part_at(arena, index, range))
+  }
+}
+
 // Gives an empty rope new views of a range of another.
 pub fn Rope.append_shared(edit self, edit arena: Arena, source: Rope, range: Span) {
   require @pieces.is_empty(), range.end <= source.size()

@@ -47,10 +47,10 @@ panics() {
   fi
 }
 
-range_calls="mark_secret slice duplicate expose"
+range_calls="mark_secret vet slice duplicate expose"
 position_calls="split_front drop_front truncate find"
 receive_calls="receive receive_secret"
-other_calls="release with_chain append append_secret compact join join-as-tail dump"
+other_calls="release with_chain append append_secret append_unvetted compact join join-as-tail dump"
 
 for call in $range_calls $position_calls $receive_calls $other_calls; do
   returns $call ours 7 7

@@ -40,6 +40,7 @@ type Step =
   | receive(u8, u8, u8, Bool)
   | failed_receive(u8, u8, Bool)
   | mark(u8, u8, u8)
+  | vet(u8, u8, u8)
   | slice(u8, u8, u8)
   | duplicate(u8, u8, u8)
   | split(u8, u8)
@@ -88,6 +89,14 @@ fn Pair.apply(edit self, step: Step) {
       (from, to) = @range(index, a, b)
       @pool.mark_secret(@chains[index], from, to)
       for id in @model.chains[index][from..to] { @model.bytes[id].kind = :secret }
+    }
+    :vet(pick, a, b) => {
+      index = @pick(pick)
+      (from, to) = @range(index, a, b)
+      @pool.vet(@chains[index], from, to)
+      for id in @model.chains[index][from..to] {
+        if @model.bytes[id].kind == :unvetted { @model.bytes[id].kind = :ordinary }
+      }
     }
     :slice(pick, a, b) => {
       index = @pick(pick)
@@ -294,7 +303,7 @@ fn random_step(edit rng: random.Rng) -> Step {
   (a, b, c) = (u8(rng.below(256)), u8(rng.below(256)), u8(rng.below(256)))
   is_secret = rng.below(2) == 0
   kind = Kind.all[rng.below(3)]
-  match rng.below(16) {
+  match rng.below(17) {
     0..=2 => :append(a, b, kind)
     3 => :receive(a, b, c, is_secret)
     4 => :failed_receive(a, b, is_secret)
@@ -306,6 +315,7 @@ fn random_step(edit rng: random.Rng) -> Step {
     12 => :drop_front(a, b)
     13 => :truncate(a, b)
     14 => :compact(a)
+    15 => :vet(a, b, c)
     else => :release(a)
   }
 }

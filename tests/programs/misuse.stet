@@ -16,9 +16,11 @@ fn call(edit pool: Pool, name: Str, edit chain: Chain, first: Int, second: Int) 
     "with_chain" => pool.with_chain("lent", (edit _, edit lent) => swap(edit lent, edit chain))
     "append" => pool.append(edit chain, "x")
     "append_secret" => pool.append_secret(edit chain, "hunter2")
+    "append_unvetted" => pool.append_unvetted(edit chain, "hunter2")
     "receive" => pool.receive(edit chain, first, _ => second)
     "receive_secret" => pool.receive_secret(edit chain, first, _ => second)
     "mark_secret" => pool.mark_secret(chain, first, second)
+    "vet" => pool.vet(chain, first, second)
     "slice" => pool.release(pool.slice(chain, first, second, "slice"))
     "duplicate" => pool.release(pool.duplicate(chain, first, second, "duplicate"))
     "compact" => pool.compact(chain)
