@@ -73,7 +73,7 @@ pub unique type Pool {
 
   // After a call, a byte that no chain holds is zero if it was protected, and otherwise is as it
   // was. A receive also lends bytes that it may not keep, and `with_chain` only makes other calls.
-  claim every pub method except [receive, receive_secret, with_chain] {
+  claim every pub method except [receive, receive_secret, receive_unvetted, with_chain] {
     every place: Place {
       @is_held(place) or @byte(place) == (old self).byte(place).let_go()
     }
@@ -173,6 +173,7 @@ pub fn Pool.append_unvetted(edit self, edit chain: Chain, bytes: [u8]) {
 //
 // Those bytes are all in one chunk, so a chunk that has less room is left part empty. Keep
 // `max_size` to half a chunk, or a peer that sends a byte at a time can cost a chunk for each.
+// `receive_unvetted` has no such cost.
 pub fn Pool.receive<E>(
   edit self,
   edit chain: Chain,
@@ -185,7 +186,7 @@ pub fn Pool.receive<E>(
   claim every byte in @bytes(chain)[(old self).places(chain).size..] { byte.kind == :ordinary }
   claim @has_changed_only(old self, [chain.number])
 
-  written = @entries[chain.number].rope.receive(edit @arena, max_size, :ordinary, fill)
+  written = @entries[chain.number].rope.receive(edit @arena, max_size, max_size, :ordinary, fill)
   chain.size += written
   written
 }
@@ -209,7 +210,33 @@ pub fn Pool.receive_secret<E>(
     @is_held(place) or @byte(place) == (old self).byte(place) or @byte(place).value == 0
   }
 
-  written = @entries[chain.number].rope.receive(edit @arena, max_size, :secret, fill)
+  written = @entries[chain.number].rope.receive(edit @arena, max_size, max_size, :secret, fill)
+  chain.size += written
+  written
+}
+
+// Like `receive_secret`, for unvetted bytes, but it lends all the room that's left in the chunk
+// being filled, up to `max_size`. It moves to another chunk only if less than `min_size` is left,
+// so a stream's short reads share chunks. For a datagram, give the same number for both.
+pub fn Pool.receive_unvetted<E>(
+  edit self,
+  edit chain: Chain,
+  max_size: Size,
+  min_size: Size = 1,
+  fill: fn(edit [u8]) -> Int fails E,
+) -> ignorable Size fails E {
+  require @owns(chain), 0 < min_size <= max_size, min_size <= @chunk_size()
+  claim @has_grown(old self, chain, old chain, if succeeds { result } else { 0 })
+  claim @has_lent(old self, chain, max_size, if succeeds { result } else { 0 })
+  claim every byte in @bytes(chain)[(old self).places(chain).size..] { byte.kind == :unvetted }
+  claim @has_changed_only(old self, [chain.number])
+
+  // Nothing that `fill` wrote is left outside the chain.
+  claim every place: Place {
+    @is_held(place) or @byte(place) == (old self).byte(place) or @byte(place).value == 0
+  }
+
+  written = @entries[chain.number].rope.receive(edit @arena, min_size, max_size, :unvetted, fill)
   chain.size += written
   written
 }

@@ -537,3 +537,27 @@ test "vetting a compacted chain leaves its old bytes unvetted in a slice" {
   pool.release(chain)
   expect pool.memory() == "....abcd...."
 }
+
+test "an unvetted read is lent the rest of its chunk, and what it doesn't keep is wiped" {
+  var pool = Pool.new(16), chain = pool.new_chain("input"), lent = List<Int>()
+  pool.receive_unvetted(edit chain, 100, room => {
+    lent.push(room.size)
+    write_then_keep(edit room, "0123456789abcdef", 10)
+  })
+
+  expect pool.memory() == "0123456789......" and pool.wiped() == 6
+  expect pool.receive_unvetted(edit chain, 100, room => {
+    lent.push(room.size)
+    write_then_fail(edit room, "uvwxyz")
+  }) fails Dropped {}
+
+  expect chain.size == 10 and pool.memory() == "0123456789......" and pool.wiped() == 12
+  pool.receive_unvetted(edit chain, 8, min_size: 8, room => {
+    lent.push(room.size)
+    write_then_keep(edit room, "datagram", 8)
+  })
+
+  expect lent == [16, 6, 8] and pool.memory() == "0123456789......|datagram........"
+  expect pool.shown(chain) == "?".repeat(18)
+  pool.release(chain)
+}

@@ -279,7 +279,7 @@ pub spec fn Arena.has_only_added(self, before: Arena) -> Bool {
   }
 }
 
-// The places that were covered are as they were. If a secret arrived, none of it is left uncovered.
+// The places that were covered are as they were. No protected byte that arrived is left uncovered.
 pub spec fn Arena.has_only_received(self, before: Arena, kind: Kind) -> Bool {
   every place: Place {
     if before.is_covered(place) {

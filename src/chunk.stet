@@ -186,7 +186,7 @@ pub fn Chunk.append_own(edit self, last: Slot?, span: Span) -> Slot {
 
 // Lends `max_size` bytes for `fill` to write, and keeps as many as it says that it wrote. Returns
 // their view and that count, unless it's zero. A view covers all the lent bytes while `fill` runs,
-// so whatever it leaves in the rest is wiped like any other secret.
+// so whatever it leaves in the rest is wiped like any other protected byte.
 pub fn Chunk.receive<E>(
   edit self,
   last: Slot?,
@@ -202,7 +202,7 @@ pub fn Chunk.receive<E>(
       or (@bytes[at] == (old @bytes)[at] and @is_covered(at) == (old self).is_covered(at))
   }
 
-  // Each lent byte of a secret is either kept and marked, or wiped.
+  // Unless they're ordinary, the lent bytes are each either kept and marked, or wiped.
   claim if kind != :ordinary {
     every at in old @used..old @used + max_size { @is_protected(at) or @bytes[at] == 0 }
   }

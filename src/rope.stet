@@ -125,10 +125,12 @@ pub fn Rope.append(edit self, edit arena: Arena, bytes: [u8], kind: Kind) {
   }
 }
 
-// Adds the bytes that `fill` writes, and returns how many there are.
+// Adds the bytes that `fill` writes, and returns how many there are. It's lent as much as it can be
+// of one chunk, between the two sizes.
 pub fn Rope.receive<E>(
   edit self,
   edit arena: Arena,
+  min_size: Size,
   max_size: Size,
   kind: Kind,
   fill: fn(edit [u8]) -> Int fails E,
@@ -149,8 +151,8 @@ pub fn Rope.receive<E>(
     }
   }
 
-  arena.make_room(max_size)
-  (view, written) = arena.receive(@last_view(), max_size, kind, fill) else return 0
+  lent = min(max_size, arena.make_room(min_size))
+  (view, written) = arena.receive(@last_view(), lent, kind, fill) else return 0
   @record(arena, view, written)
   written
 }

@@ -52,7 +52,7 @@ position_calls="split_front drop_front truncate find"
 receive_calls="receive receive_secret"
 other_calls="release with_chain append append_secret append_unvetted compact join join-as-tail dump"
 
-for call in $range_calls $position_calls $receive_calls $other_calls; do
+for call in $range_calls $position_calls $receive_calls receive_unvetted $other_calls; do
   returns $call ours 7 7
   panics owns $call theirs 7 7
 done
@@ -75,3 +75,17 @@ for call in $receive_calls; do
   panics "fill returned a count" $call ours 4 5
   panics "fill returned a count" $call ours 4 -1
 done
+
+# The chain leaves 9 bytes of its chunk.
+returns receive_unvetted ours 100 9
+returns receive_unvetted ours 1 0
+panics min_size receive_unvetted ours 0 0
+panics "fill returned a count" receive_unvetted ours 100 10
+panics "fill returned a count" receive_unvetted ours 4 5
+panics "fill returned a count" receive_unvetted ours 4 -1
+
+returns receive-between ours 1 1
+returns receive-between ours 16 100
+panics min_size receive-between ours 0 8
+panics max_size receive-between ours 9 8
+panics chunk_size receive-between ours 17 100

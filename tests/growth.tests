@@ -92,3 +92,36 @@ test "reads that are lent half a chunk fill at least half of each" (reads: List<
   expect pool.audit().chunks <= chain.size / 8 + 1
   pool.release(chain)
 }
+
+test "unvetted reads of one byte fill each chunk, though each asks for a whole one" {
+  var pool = Pool.new(4096), chain = pool.new_chain("input")
+  for _ in 0..100_000 { pool.receive_unvetted(edit chain, 4096, _ => 1) }
+  audit = pool.audit()
+  expect chain.size == 100_000 and audit.chunks == 25 and audit.views.size == 25
+  pool.release(chain)
+}
+
+type Least = Int where 1 <= it <= 8
+
+test "an unvetted read is lent what's left of its chunk, unless that's less than its least" (
+  reads: List<(Least, ReadSize, ReadSize)>,
+) {
+  var pool = Pool.new(8), chain = pool.new_chain("input"), chunks = 1, left = 8
+  for (least, extra, arrived) in reads {
+    if left < least {
+      chunks += 1
+      left = 8
+    }
+
+    var lent = 0
+    kept = pool.receive_unvetted(edit chain, least + extra, min_size: least, room => {
+      lent = room.size
+      min(arrived, lent)
+    })
+
+    expect lent == min(left, least + extra) and pool.audit().chunks == chunks
+    left -= kept
+  }
+
+  pool.release(chain)
+}

@@ -37,8 +37,8 @@ type Step =
   | new_chain
   | release(u8)
   | append(u8, u8, Kind)
-  | receive(u8, u8, u8, Bool)
-  | failed_receive(u8, u8, Bool)
+  | receive(u8, u8, u8, u8, Kind)
+  | failed_receive(u8, u8, u8, Kind)
   | mark(u8, u8, u8)
   | vet(u8, u8, u8)
   | slice(u8, u8, u8)
@@ -82,8 +82,8 @@ fn Pair.apply(edit self, step: Step) {
       @model.chains.remove(index)
     }
     :append(pick, size, kind) => @append(@pick(pick), Int(size) % 24, kind)
-    :receive(pick, lent, kept, is_secret) => @receive(@pick(pick), lent, kept, is_secret)
-    :failed_receive(pick, lent, is_secret) => @receive(@pick(pick), lent, none, is_secret)
+    :receive(pick, size, extra, kept, kind) => @receive(@pick(pick), size, extra, kept, kind)
+    :failed_receive(pick, size, extra, kind) => @receive(@pick(pick), size, extra, none, kind)
     :mark(pick, a, b) => {
       index = @pick(pick)
       (from, to) = @range(index, a, b)
@@ -161,28 +161,35 @@ fn Pair.append(edit self, index: Size, size: Size, kind: Kind) {
   @model.chains[index].append(ids)
 }
 
-// Writes every byte that's lent, and then keeps some of them, or fails if `kept` is none.
-fn Pair.receive(edit self, index: Size, lent: u8, kept: u8?, is_secret: Bool) {
-  values = @fresh_values(1 + Int(lent) % @pool.chunk_size())
-  count = kept.map(number => Int(number) % (values.size + 1))
+// Writes every byte that's lent, and then keeps some of them, or fails if `kept` is none. Only an
+// unvetted receive may be lent extra bytes.
+fn Pair.receive(edit self, index: Size, size: u8, extra: u8, kept: u8?, kind: Kind) {
+  least = 1 + Int(size) % @pool.chunk_size()
+  most = least + if kind == :unvetted { Int(extra) % (2 * @pool.chunk_size()) } else { 0 }
+  var values = @fresh_values(most)
+  edit chain = @chains[index]
   written = {
-    if is_secret {
-      @pool.receive_secret(edit @chains[index], values.size, room => fill(edit room, values, count))
-    } else {
-      @pool.receive(edit @chains[index], values.size, room => fill(edit room, values, count))
+    match kind {
+      :ordinary => @pool.receive(edit chain, most, room => fill(edit room, edit values, kept))
+      :secret => @pool.receive_secret(edit chain, most, room => fill(edit room, edit values, kept))
+      :unvetted => @pool.receive_unvetted(edit chain, most, least, room => {
+        fill(edit room, edit values, kept)
+      })
     }
   } catch Dropped {} {
     0
   }
 
-  expect written == (count else 0)
-  ids = @model.add(values, if is_secret { :secret } else { :ordinary })
+  expect values.size >= least and written == Int(kept else 0) % (values.size + 1)
+  ids = @model.add(values, kind)
   @model.chains[index].extend(ids[..written])
 }
 
-fn fill(edit room: [u8], values: [u8], count: Int?) -> Int {
+// Cuts the values down to those that fit, and writes them.
+fn fill(edit room: [u8], edit values: List<u8>, kept: u8?) -> Int {
+  values.truncate(room.size)
   room.copy_from(values)
-  count else fail Dropped {}
+  Int(kept else fail Dropped {}) % (room.size + 1)
 }
 
 fn expect_fewest_views(pool: Pool, chain: Chain) {
@@ -233,9 +240,10 @@ fn Pair.check_chains(self) {
 // that they cover.
 fn Pair.check_audit(self) -> Map<Int, Size> {
   audit = @pool.audit()
-  keepers = audit.secret_views()
   expect audit.chains == @chains.size and audit.wiped_bytes == @model.wiped_bytes()
   expect audit.views.sum(view => Int(view.size)) == @model.chains.flatten().size
+  expect audit.secret_views()
+    == audit.views.filter(view => view.secret_bytes + view.unvetted_bytes > 0)
   var addresses = Map<Int, Size>()
   for index, chain in @chains {
     var offset = 0
@@ -245,7 +253,6 @@ fn Pair.check_audit(self) -> Map<Int, Size> {
       ids = @model.chains[index][offset..offset + view.size]
       expect view.secret_bytes == ids.count(id => @model.bytes[id].kind == :secret)
       expect view.unvetted_bytes == ids.count(id => @model.bytes[id].kind == :unvetted)
-      expect keepers.has(view) == ids.any(id => @model.bytes[id].is_protected())
       for at, id in ids {
         address = view.chunk * @pool.chunk_size() + view.chunk_offset + at
         expect addresses.get_or_insert(address, id) == id
@@ -301,12 +308,11 @@ test "a pool agrees with the model over a long run" (seed: u64) {
 
 fn random_step(edit rng: random.Rng) -> Step {
   (a, b, c) = (u8(rng.below(256)), u8(rng.below(256)), u8(rng.below(256)))
-  is_secret = rng.below(2) == 0
   kind = Kind.all[rng.below(3)]
   match rng.below(17) {
     0..=2 => :append(a, b, kind)
-    3 => :receive(a, b, c, is_secret)
-    4 => :failed_receive(a, b, is_secret)
+    3 => :receive(a, b, c, u8(rng.below(256)), kind)
+    4 => :failed_receive(a, b, c, kind)
     5 => :mark(a, b, c)
     6 | 7 => :slice(a, b, c)
     8 => :duplicate(a, b, c)

@@ -1,6 +1,7 @@
 // Makes one call on a pool with chunks of 16 bytes, for test/misuse.sh. Its arguments are the call,
-// whose chain of 7 bytes to pass, and two numbers. Those are a range, or for a receive, what's lent
-// and what `fill` returns. A call that takes one number gets the second.
+// whose chain of 7 bytes to pass, and two numbers. Those are a range, or for a receive, `max_size`
+// and what `fill` returns, or `min_size` and `max_size`. A call that takes one number gets the
+// second.
 
 import wipechain { Chain, Pool }
 
@@ -19,6 +20,8 @@ fn call(edit pool: Pool, name: Str, edit chain: Chain, first: Int, second: Int) 
     "append_unvetted" => pool.append_unvetted(edit chain, "hunter2")
     "receive" => pool.receive(edit chain, first, _ => second)
     "receive_secret" => pool.receive_secret(edit chain, first, _ => second)
+    "receive_unvetted" => pool.receive_unvetted(edit chain, first, _ => second)
+    "receive-between" => pool.receive_unvetted(edit chain, second, min_size: first, _ => 0)
     "mark_secret" => pool.mark_secret(chain, first, second)
     "vet" => pool.vet(chain, first, second)
     "slice" => pool.release(pool.slice(chain, first, second, "slice"))
