@@ -2,7 +2,7 @@
 // holds message bytes, and it offers no way to write under a view or to copy without the marks.
 
 import ./kind { Cell, Kind }
-import ./marks { Marks, are_parts, covering }
+import ./marks { Marks, covering }
 import ./places { Byte }
 import ./span { Span }
 
@@ -122,11 +122,9 @@ pub fn Chunk.bytes_in(self, span: Span) -> [u8] {
   @bytes[span.start..span.end]
 }
 
-// Returns the secret parts of a span, as offsets from its start.
-pub fn Chunk.secrets_in(self, span: Span) -> List<Span> { @secret.within(span) }
+pub fn Chunk.secret_bytes(self, span: Span) -> Size { @secret.size_within(span) }
 
-// The same, for the unvetted parts.
-pub fn Chunk.unvetted_in(self, span: Span) -> List<Span> { @unvetted.within(span) }
+pub fn Chunk.unvetted_bytes(self, span: Span) -> Size { @unvetted.size_within(span) }
 
 // Returns a cell for each byte of a span. Dumps are made from this, so they never have a protected
 // byte to leak.
@@ -166,7 +164,9 @@ pub fn Chunk.append_from(edit self, last: Slot?, source: Chunk, span: Span) -> S
   claim @has_grown(old self, last, result, span.size())
 
   start = @used
-  slot = @reserve(last, span.size(), source.secrets_in(span), source.unvetted_in(span))
+  slot = @reserve(last, span.size())
+  @secret.push_copy(start, source.secret, span)
+  @unvetted.push_copy(start, source.unvetted, span)
   @bytes[start..@used].copy_from(source.bytes_in(span))
   slot
 }
@@ -178,8 +178,9 @@ pub fn Chunk.append_own(edit self, last: Slot?, span: Span) -> Slot {
   claim @has_grown(old self, last, result, span.size())
 
   start = @used
-  (secrets, unvetted) = (@secrets_in(span), @unvetted_in(span))
-  slot = @reserve(last, span.size(), secrets, unvetted)
+  slot = @reserve(last, span.size())
+  @secret.push_own(start, span)
+  @unvetted.push_own(start, span)
   @bytes.copy_items(span.start, start, span.size())
   slot
 }
@@ -326,22 +327,15 @@ pub fn Chunk.vet(edit self, slot: Slot, part: Span) {
   @unvetted.unmark(part)
 }
 
-// Covers the next unused bytes with a view, and returns it. `secrets` and `unvetted` are offsets
-// into those bytes, so a byte is marked before it arrives.
-fn Chunk.reserve(edit self, last: Slot?, size: Size, secrets: [Span], unvetted: [Span]) -> Slot {
+// Covers the next unused bytes with a view, and returns it. They have no marks yet.
+fn Chunk.reserve(edit self, last: Slot?, size: Size) -> Slot {
   proved require 0 < size <= @room()
-  proved require are_parts(secrets, size) and are_parts(unvetted, size)
-  proved require every at in 0..size { covering(secrets, at) == 0 or covering(unvetted, at) == 0 }
   claim @has_reserved(old self, size, result) and @has_grown(old self, last, result, size)
-  claim every at in old @used..@used {
-    (@kind(at) == :secret) == (covering(secrets, at - old @used) > 0)
-      and (@kind(at) == :unvetted) == (covering(unvetted, at - old @used) > 0)
-  }
+  claim every at in old @used..@used { covering(@views, at) == 1 }
+  claim every at: Int { at < old @used or not @is_protected(at) }
 
   added = Span { start: @used, end: @used + size }
   prove every at: Int { at < @used or covering(@views, at) == 0 }
-  @secret.push_parts(added, secrets)
-  @unvetted.push_parts(added, unvetted)
   @used = added.end
   if last is some(slot) and @views[slot].start < @views[slot].end == added.start {
     @views[slot].end = added.end
@@ -351,17 +345,21 @@ fn Chunk.reserve(edit self, last: Slot?, size: Size, secrets: [Span], unvetted: 
   add_view(edit @views, edit @vacant, added)
 }
 
-// Like `reserve`, for bytes that are all of one kind.
+// Like `reserve`, for bytes that are all of one kind. So a byte is marked before it arrives.
 fn Chunk.reserve_alike(edit self, last: Slot?, size: Size, kind: Kind) -> Slot {
   proved require 0 < size <= @room()
   claim @has_reserved(old self, size, result) and @has_grown(old self, last, result, size)
   claim every at in old @used..@used { @kind(at) == kind }
 
+  added = Span { start: @used, end: @used + size }
+  slot = @reserve(last, size)
   match kind {
-    :ordinary => @reserve(last, size, [], [])
-    :unvetted => @reserve(last, size, [], [Span { start: 0, end: size }])
-    :secret => @reserve(last, size, [Span { start: 0, end: size }], [])
+    :ordinary => {}
+    :unvetted => @unvetted.push(added)
+    :secret => @secret.push(added)
   }
+
+  slot
 }
 
 // Undoes the last `reserve` from a position on, so that those bytes can be handed out again.

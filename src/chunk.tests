@@ -40,7 +40,7 @@ test "a late mark holds for a view that was made before it" {
   other = chunk.share(0, span(1, 3))
   chunk.mark(0, span(0, 2))
   chunk.release(0)
-  expect contents(chunk) == ".d=...;." and chunk.secrets_in(span(1, 3)) == [span(0, 1)]
+  expect contents(chunk) == ".d=...;." and chunk.masked(span(1, 3)) == [:secret, :ordinary('=')]
   chunk.release(other)
   expect contents(chunk) == "..=...;."
 }

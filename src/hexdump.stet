@@ -3,6 +3,7 @@
 import ./kind { Cell }
 
 const row_size = 16
+const hex_digits = "0123456789abcdef"
 
 pub fn add_rows(edit out: Text, cells: [Cell]) {
   for offset in 0..cells.size by row_size {
@@ -10,7 +11,7 @@ pub fn add_rows(edit out: Text, cells: [Cell]) {
     out.add("{offset.hex(8)} ")
     for cell in row {
       match cell {
-        :ordinary(byte) => out.add(" {Int(byte).hex(2)}")
+        :ordinary(byte) => add_hex(edit out, byte)
         :unvetted => out.add(" ??")
         :secret => out.add(" **")
       }
@@ -18,14 +19,20 @@ pub fn add_rows(edit out: Text, cells: [Cell]) {
 
     out.add("   ".repeat(row_size - row.size))
     out.add("  |")
-    for cell in row { out.push_char(shown(cell)) }
+    for cell in row { out.push(shown(cell)) }
     out.add("|\n")
   }
 }
 
-fn shown(cell: Cell) -> Char {
+fn add_hex(edit out: Text, byte: u8) {
+  out.push(' ')
+  out.push(hex_digits[byte / 16])
+  out.push(hex_digits[byte % 16])
+}
+
+fn shown(cell: Cell) -> u8 {
   match cell {
-    :ordinary(byte) => if ' ' <= byte <= '~' { Char(byte) } else { '.' }
+    :ordinary(byte) => if ' ' <= byte <= '~' { byte } else { '.' }
     :unvetted => '?'
     :secret => '*'
   }

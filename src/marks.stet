@@ -31,41 +31,15 @@ pub fn Marks.new() -> Marks {
   Marks {}
 }
 
-// Returns the marked parts of a span, in order, as offsets from its start.
-pub fn Marks.within(self, span: Span) -> List<Span> {
-  claim are_parts(result, span.size())
-  claim every at in span.start..span.end {
-    (covering(result, at - span.start) > 0) == (@count(at) > 0)
+// Returns how many bytes of a span are marked.
+pub fn Marks.size_within(self, span: Span) -> Size {
+  var size = 0
+  for run in @runs[first_ending_after(@runs, span.start)..] {
+    if run.start >= span.end { break }
+    size += run.moved(span, 0).size()
   }
 
-  var parts = List<Span>()
-  first = first_ending_after(@runs, span.start)
-
-  for index in first..@runs.size {
-    invariant every part in parts {
-      index == @runs.size or span.start + part.end <= @runs[index].start
-    }
-
-    invariant every at in span.start..span.end {
-      (covering(parts, at - span.start) > 0) == (count_at(@runs[..index], at) > 0)
-    }
-
-    start = max(@runs[index].start, span.start)
-    end = min(@runs[index].end, span.end)
-    if start >= end {
-      prove every at in span.start..span.end {
-        count_at(@runs, at) == count_at(@runs[..index], at)
-      } by {
-        joined(@runs, index, at)
-      }
-
-      break
-    }
-
-    parts.push(Span { start: start - span.start, end: end - span.start })
-  }
-
-  parts
+  size
 }
 
 // Puts a mask in the cell of each marked byte of a span.
@@ -75,12 +49,13 @@ pub fn Marks.mask(self, span: Span, mask: Cell, edit cells: [Cell]) {
     cells[i] == if @count(span.start + i) > 0 { mask } else { (old cells)[i] }
   }
 
-  parts = @within(span)
-  for index, part in parts {
+  for index in first_ending_after(@runs, span.start)..@runs.size {
     invariant every i in 0..cells.size {
-      cells[i] == if covering(parts[..index], i) > 0 { mask } else { (old cells)[i] }
+      cells[i] == if count_at(@runs[..index], span.start + i) > 0 { mask } else { (old cells)[i] }
     }
 
+    if @runs[index].start >= span.end { break }
+    part = @runs[index].moved(span, 0)
     cells[part.start..part.end].fill(mask)
   }
 }
@@ -101,29 +76,33 @@ pub fn Marks.push(edit self, span: Span) {
   merge_at(edit @runs, @runs.size - 1)
 }
 
-// Marks parts of a span of new bytes, which are given as offsets from its start.
-pub fn Marks.push_parts(edit self, span: Span, parts: [Span]) {
-  proved require every at: Int { at < span.start or @count(at) == 0 }
-  proved require are_parts(parts, span.size())
-  claim every at: Int {
-    @count(at)
-      == if span.has(at) { Int(covering(parts, at - span.start) > 0) } else { (old self).count(at) }
+// Marks the new bytes from `start` on as a span of another chunk is marked.
+pub fn Marks.push_copy(edit self, start: Size, source: Marks, span: Span) {
+  proved require every at: Int { at < start or @count(at) == 0 }
+  claim @has_copied(old self, start, source.runs, span)
+
+  for index in first_ending_after(source.runs, span.start)..source.runs.size {
+    invariant @has_copied(old self, start, source.runs[..index], span)
+
+    run = source.runs[index]
+    if run.start >= span.end { break }
+    @push(run.moved(span, start))
   }
+}
 
-  for index, part in parts {
-    invariant every at: Int {
-      @count(at)
-        == if at < span.start {
-          (old self).count(at)
-        } else {
-          Int(covering(parts[..index], at - span.start) > 0)
-        }
-    }
+// The same, for a span of this chunk.
+pub fn Marks.push_own(edit self, start: Size, span: Span) {
+  proved require every at: Int { at < start or @count(at) == 0 }
+  proved require span.end <= start
+  claim @has_copied(old self, start, old @runs, span)
 
-    @push(span.part(part.start, part.end))
+  for index in first_ending_after(@runs, span.start)..@runs.size {
+    invariant @has_copied(old self, start, (old @runs)[..index], span)
+
+    run = @runs[index]
+    if run.start >= span.end { break }
+    @push(run.moved(span, start))
   }
-
-  prove every at: Int { at < span.end or covering(parts, at - span.start) == 0 }
 }
 
 // Marks bytes that any of the chunk's views may already cover. At least one of them has to.
@@ -194,7 +173,12 @@ pub fn Marks.cover(edit self, span: Span) {
 
 // Counts one view fewer of a span. The marked bytes that it was the last to cover are set to zero,
 // and lose their marks. Returns how many those were.
-pub fn Marks.uncover(edit self, span: Span, edit bytes: [u8]) -> Int {
+pub inline fn Marks.uncover(edit self, span: Span, edit bytes: [u8]) -> Int {
+  if @runs.is_empty() or span.size() == 0 { 0 } else { @uncover_runs(span, edit bytes) }
+}
+
+// This is apart from `uncover`, so that a kind of mark that a chunk doesn't have costs no call.
+fn Marks.uncover_runs(edit self, span: Span, edit bytes: [u8]) -> Int {
   claim every at: Int {
     @count(at) == (old self).count(at) - Int(span.has(at) and (old self).count(at) > 0)
   }
@@ -203,7 +187,6 @@ pub fn Marks.uncover(edit self, span: Span, edit bytes: [u8]) -> Int {
     bytes[at] == if span.has(at) and (old self).count(at) == 1 { 0 } else { (old bytes)[at] }
   }
 
-  if @runs.is_empty() { return 0 }
   (first, last) = cut_around(edit @runs, span)
   spec cut = @runs
   prove every at: Int { at < span.start or count_at(cut[..first], at) == 0 }
@@ -255,6 +238,11 @@ pub fn Marks.uncover(edit self, span: Span, edit bytes: [u8]) -> Int {
   merge_at(edit @runs, kept)
   merge_at(edit @runs, first)
   wiped
+}
+
+// Returns the part of a run that's in a span, once the span has been moved to `start`.
+fn Run.moved(self, span: Span, start: Size) -> Span {
+  Span { start: start + max(@start - span.start, 0), end: start + min(@end, span.end) - span.start }
 }
 
 fn first_ending_after(runs: [Run], at: Size) -> Size {
@@ -393,13 +381,6 @@ pub spec fn covering(views: [Span], at: Int) -> Int {
   views.count(view => view.start <= at < view.end)
 }
 
-// Each span ends by this size, and before any later one starts.
-pub spec fn are_parts(spans: [Span], size: Int) -> Bool {
-  (every span in spans { span.end <= size }) and every j in 0..spans.size {
-    every i in 0..j { spans[i].end <= spans[j].start }
-  }
-}
-
 spec fn count_at(runs: [Run], at: Int) -> Int {
   runs.sum(run => if run.start <= at < run.end { run.views } else { 0 })
 }
@@ -416,6 +397,18 @@ spec fn is_cut(runs: [Run], index: Int, at: Int) -> Bool {
   0 <= index <= runs.size
     and (every i in 0..index { runs[i].end <= at })
     and every i in index..runs.size { at <= runs[i].start }
+}
+
+// The bytes from `start` on are marked as a span of the source is, and have a single view.
+spec fn Marks.has_copied(self, before: Marks, start: Int, source: [Run], span: Span) -> Bool {
+  every at: Int {
+    @count(at)
+      == if start <= at < start + span.size() {
+        Int(count_at(source, span.start + at - start) > 0)
+      } else {
+        before.count(at)
+      }
+  }
 }
 
 // The total change from the edges up to a position.

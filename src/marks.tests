@@ -1,5 +1,12 @@
 fn span(start: Size, end: Size) -> Span { Span { start, end } }
 
+// Returns the marked parts of a copy of a span.
+fn Marks.within(self, part: Span) -> List<Span> {
+  var copied = Marks.new()
+  copied.push_copy(0, self, part)
+  copied.runs.map(run => span(run.start, run.end))
+}
+
 test "only the secret bytes that lose their last view are wiped" {
   var marks = Marks.new(), bytes = copy "abcdefgh".bytes
   marks.push(span(2, 6))
@@ -14,6 +21,13 @@ test "secrets are clipped to the span that's asked about, and counted from its s
   for secret in [span(0, 3), span(4, 5), span(6, 9)] { marks.push(secret) }
   expect marks.within(span(2, 7)) == [span(0, 1), span(2, 3), span(4, 5)]
   expect marks.within(span(3, 4)).is_empty() and marks.within(span(1, 1)).is_empty()
+}
+
+test "a run that's copied to just after itself isn't copied again" {
+  var marks = Marks.new()
+  for secret in [span(0, 1), span(2, 4)] { marks.push(secret) }
+  marks.push_own(4, span(0, 4))
+  expect marks.within(span(0, 12)) == [span(0, 1), span(2, 5), span(6, 8)]
 }
 
 test "views that come and go leave a secret in one run" {

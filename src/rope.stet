@@ -81,8 +81,8 @@ pub fn Rope.list_views(self, arena: Arena, chain: Size, label: Str, edit views: 
       label,
       offset: piece.start - @pieces[0].start,
       size: span.size(),
-      secret_bytes: chunk.secrets_in(span).sum(part => Int(part.size())),
-      unvetted_bytes: chunk.unvetted_in(span).sum(part => Int(part.size())),
+      secret_bytes: chunk.secret_bytes(span),
+      unvetted_bytes: chunk.unvetted_bytes(span),
       chunk: piece.view.chunk,
       chunk_offset: span.start,
     })
