@@ -69,6 +69,8 @@ pub unique type Chunk {
   }
 
 pub spec fn Chunk.kind(self, at: Int) -> Kind {
+  claim result == :ordinary or 0 <= at < @bytes.size
+
   if @secret.count(at) > 0 {
     :secret
   } else if @unvetted.count(at) > 0 {

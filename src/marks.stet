@@ -67,11 +67,13 @@ pub fn Marks.push(edit self, span: Span) {
     @count(at) == if span.has(at) { 1 } else { (old self).count(at) }
   }
 
-  if span.size() == 0 { return }
+  claim is_extended(@runs, old @runs, span.start)
+
   prove every i in 0..@runs.size { @runs[i].end <= span.start } by {
     inside_run(@runs, i, @runs[i].end - 1)
   }
 
+  if span.size() == 0 { return }
   @runs.push(Run { start: span.start, end: span.end, views: 1 })
   merge_at(edit @runs, @runs.size - 1)
 }
@@ -96,7 +98,12 @@ pub fn Marks.push_own(edit self, start: Size, span: Span) {
   proved require span.end <= start
   claim @has_copied(old self, start, old @runs, span)
 
+  prove every i in 0..@runs.size { @runs[i].end <= start } by {
+    inside_run(@runs, i, @runs[i].end - 1)
+  }
+
   for index in first_ending_after(@runs, span.start)..@runs.size {
+    invariant is_extended(@runs, old @runs, start)
     invariant @has_copied(old self, start, (old @runs)[..index], span)
 
     run = @runs[index]
@@ -397,6 +404,13 @@ spec fn is_cut(runs: [Run], index: Int, at: Int) -> Bool {
   0 <= index <= runs.size
     and (every i in 0..index { runs[i].end <= at })
     and every i in index..runs.size { at <= runs[i].start }
+}
+
+// The earlier runs all ended by a position, and up to there they're as they were.
+spec fn is_extended(runs: [Run], earlier: [Run], at: Int) -> Bool {
+  earlier.size <= runs.size and every i in 0..earlier.size {
+    runs[i].start == earlier[i].start and min(runs[i].end, at) == earlier[i].end
+  }
 }
 
 // The bytes from `start` on are marked as a span of the source is, and have a single view.

@@ -9,12 +9,6 @@ proof fn inside_run(runs: [Run], index: Int, at: Int) {
   claim count_at(runs[..index], at) == 0 and count_at(runs[index + 1..], at) == 0
 }
 
-// A count is the sum of the counts on each side of an index.
-proof fn joined(runs: [Run], index: Int, at: Int) {
-  require 0 <= index <= runs.size
-  claim count_at(runs, at) == count_at(runs[..index], at) + count_at(runs[index..], at)
-}
-
 // Each further run adds its own count.
 proof fn one_more(runs: [Run], index: Int, at: Int) {
   require 0 <= index < runs.size
