@@ -1,18 +1,19 @@
-// A login request arrives, its password goes off to be checked, and the rest is kept for a log.
+// A login request arrives in two reads, and is vetted once its password has been found. The
+// password goes off to be checked, and the rest is kept for a log.
 
 import wipechain { Chain, Pool }
 
-const request = "LOGIN ann:hunter2;lang=en"
+// The first read stops partway through the password.
+const packets: List<Text> = ["LOGIN ann:hun", "ter2;lang=en"]
 
-// This is half a chunk. A read that's lent a whole one takes a new chunk, however little arrives.
-const max_request_size = 32
+const max_read_size = 16
 
 data Malformed {}
 
 // Stands in for a read from a socket.
-fn read_request(edit room: [u8]) -> Int {
-  room[..request.size].copy_from(request)
-  request.size
+fn read_packet(edit room: [u8], packet: Str) -> Int {
+  room[..packet.size].copy_from(packet)
+  packet.size
 }
 
 // In this protocol, the password runs from the first colon to the next semicolon.
@@ -22,16 +23,19 @@ fn find_password(pool: Pool, message: Chain) -> (Size, Size)? {
 }
 
 fn handle_login(edit pool: Pool, edit message: Chain) {
-  pool.receive(edit message, max_request_size, room => read_request(edit room))
-  (start, end) = find_password(pool, message) else {
-    // The password could be anywhere in a request that can't be read.
-    pool.mark_secret(message, 0, message.size)
-    fail Malformed {}
+  for packet in packets {
+    pool.receive_unvetted(edit message, max_read_size, room => read_packet(edit room, packet))
   }
 
-  // Mark a secret as soon as you know where it is, and before anything copies it.
+  show("The request, as it arrived", pool.dump(message))
+
+  // A request that can't be read is never vetted, so all of it is wiped.
+  (start, end) = find_password(pool, message) else fail Malformed {}
+
+  // Mark first, or the password would be ordinary until you did.
   pool.mark_secret(message, start, end)
-  show("The request, with its password marked", pool.dump(message))
+  pool.vet(message, 0, message.size)
+  show("Its password is marked, and the rest is vetted", pool.dump(message))
 
   password = pool.slice(message, start, end, "password check")
   var log_line = pool.split_front(edit message, start, "log line")
@@ -51,7 +55,7 @@ fn handle_login(edit pool: Pool, edit message: Chain) {
 fn show(title: Str, details: Str) { Console.print("{title}:\n{details}") }
 
 fn main() {
-  var pool = Pool.new(chunk_size: 2 * max_request_size)
+  var pool = Pool.new(chunk_size: 64)
   pool.with_chain("request", (edit lent, edit message) => handle_login(edit lent, edit message))
   Console.print("At the end: {pool.audit()}")
 }
