@@ -49,6 +49,31 @@ fn time_messages() {
   })
 }
 
+fn time_vetting() {
+  var pool = Pool.new(), chain = pool.new_chain("stream")
+  bytes = List.filled(mebibyte, u8('x'))
+  count = 5_000_000
+  time("unvetted: append, mark, vet and release", count, "message", () => {
+    for _ in 0..count {
+      var message = pool.new_chain("message")
+      pool.append_unvetted(edit message, bytes[..256])
+      pool.mark_secret(message, 112, 144)
+      pool.vet(message, 0, 256)
+      pool.release(message)
+    }
+  })
+
+  time("unvetted: receive one byte, asking for a chunk", count, "read", () => {
+    for _ in 0..count { pool.receive_unvetted(edit chain, pool.chunk_size(), _ => 1) }
+  })
+
+  pool.truncate(edit chain, 0)
+  for _ in 0..1024 { pool.append_unvetted(edit chain, bytes) }
+  time("1 GiB, unvetted: compact", 1 << 20, "KiB", () => pool.compact(chain))
+  time("1 GiB, unvetted: vet", 1 << 20, "KiB", () => pool.vet(chain, 0, chain.size))
+  pool.release(chain)
+}
+
 fn filled_chain(edit pool: Pool, mebibytes: Int, is_secret: Bool) -> Chain {
   bytes = List.filled(mebibyte, u8('x'))
   var chain = pool.new_chain("large")
@@ -125,6 +150,7 @@ fn time_hard_shapes() {
 
 fn main() {
   time_messages()
+  time_vetting()
   time_large_chains()
   time_hard_shapes()
 }

@@ -63,7 +63,7 @@ if not os.path.exists("/proc/self/mem"):
 os.makedirs("tmp", exist_ok=True)
 with tempfile.TemporaryDirectory(prefix="memory_", dir="tmp") as folder:
     check_program("tests/programs/hold_password.stet", folder,
-                  [{"one view": 1, "released": 0}, {"one view": 1, "freed": 0}])
+                  [{"one view": 1, "released": 0}, {"one view": 1, "freed": 0}] * 2)
     check_program(LOSE_PASSWORD, folder, [{"held": 1, "lost": 0}] * PANICS)
 
     without_wiping = Path(folder, "without_wiping.stet")
