@@ -1,6 +1,6 @@
 # wipechain
 
-Pooled buffer chains for Stet that know which of their bytes are secret. A chain can be sliced, split, joined and compacted, and the marks follow the bytes. A secret byte is set to zero as soon as no chain holds it, even if the rest of its chunk is still in use. Dumps mask secrets, an audit lists the views that survive, and ordinary bytes are never wiped.
+Pooled buffer chains for Stet that know which of their bytes are secret. A chain can be sliced, split, joined and compacted, and the marks follow the bytes. A secret byte is set to zero as soon as no chain holds it, even if the rest of its chunk is still in use. Dumps mask secrets, an audit lists the views that survive, and ordinary bytes are never wiped. Bytes from outside can come in *unvetted*, and are then protected as secrets are until you've found the real ones.
 
 ```stet
 import local/wipechain { Pool }
@@ -8,8 +8,11 @@ import local/wipechain { Pool }
 fn main() {
   var pool = Pool.new()
   var message = pool.new_chain("login")
-  pool.append(edit message, "ann:")
-  pool.append_secret(edit message, "hunter2")
+  pool.append_unvetted(edit message, "ann:hunter2")
+  Console.print(pool.dump(message))  // Its row ends with |???????????|
+
+  pool.mark_secret(message, 4, 11)
+  pool.vet(message, 0, message.size)
   Console.print(pool.dump(message))  // Its row ends with |ann:*******|
 
   start = pool.slice(message, 0, 7, "start")
@@ -21,6 +24,16 @@ fn main() {
 
 Add it to a program with `stet add PATH local/wipechain`. Then put `may use Random` below its entry in package.stet, since each pool draws an id. demo/main.stet follows a login request from arrival to wipe: build it with `stet build demo/main.stet -o tmp/demo`, and run tmp/demo.
 
+## Requests from outside
+
+You don't know where a request's password is until you've parsed it, so:
+
+1. **Receive it unvetted,** with `receive_unvetted`. You can read, search, split and compact it as you parse. Dumps mask it, and whatever you let go of is wiped.
+2. **Mark its secrets,** with `mark_secret`.
+3. **Vet it,** with `vet`. The rest becomes ordinary, so dumps show it and it's no longer wiped.
+
+Vet only what you've parsed, and not the start of the next request behind it. Release a malformed request without vetting it. Mark and vet the same chain, or chains that share its bytes, since neither call goes between a copy and its original.
+
 ## The calls
 
 A chain is a sequence of *views*, and a view is a run of bytes in one of the pool's chunks. All of these are methods of the pool. A range runs from `from` up to, but not including, `to`.
@@ -30,39 +43,44 @@ A chain is a sequence of *views*, and a view is a run of bytes in one of the poo
 | `Pool.new(chunk_size = 4096)` | Makes a pool, which adds chunks as it needs them and reuses them |
 | `new_chain(label)`, `release(chain)` | Start and end a chain. Code that forgets to release one doesn't compile |
 | `with_chain(label, work)` | Lends a new chain, and releases it even if `work` fails |
-| `append`, `append_secret(edit chain, bytes)` | Copy bytes in |
+| `append`, `append_secret`, `append_unvetted(edit chain, bytes)` | Copy bytes in |
 | `receive`, `receive_secret(edit chain, max_size, fill)` | Let `fill` write up to a chunk straight into the pool, as from a socket |
-| `mark_secret(chain, from, to)` | Marks bytes, in every chain that shares them |
+| `receive_unvetted(edit chain, max_size, min_size = 1, fill)` | Does the same with whatever room is left in a chunk, between those sizes |
+| `mark_secret(chain, from, to)` | Makes bytes secret, in every chain that shares them |
+| `vet(chain, from, to)` | Makes unvetted bytes ordinary, in every chain that shares them. Secret ones stay secret |
 | `slice(chain, from, to, label)` | Returns a chain that shares a range |
 | `split_front(edit chain, size, label)`, `join(edit chain, tail)` | Move bytes between chains, without copying |
 | `drop_front`, `truncate(edit chain, size)` | Let go of either end |
-| `duplicate(chain, from, to, label)`, `compact(chain)` | Copy bytes and their marks into as few views as possible |
+| `duplicate(chain, from, to, label)`, `compact(chain)` | Copy bytes, each with its kind, into as few views as possible |
 | `expose(chain, from, to, visit)`, `find(chain, byte, from)` | Read a chain, secrets included |
-| `dump(chain)`, `dump_memory()` | Return a hex dump, with `**` for each secret byte |
-| `audit()` | Lists each surviving view, with its chain's label and how many secret bytes it holds |
+| `dump(chain)`, `dump_memory()` | Return a hex dump, with `**` for each secret byte and `??` for each unvetted one |
+| `audit()` | Lists each surviving view, with its chain's label and how many secret and unvetted bytes it holds. Its `secret_views()` are those that hold either |
 
-Keep a receive's `max_size` to half a chunk or less. It's lent that many bytes of one chunk, so if it asks for a whole one, even a read of one byte takes a new chunk.
+`receive_unvetted` lends all the room that's left in the chunk being filled, up to `max_size`, and moves to another chunk only if less than `min_size` is left. So a stream's short reads share chunks, and `fill` has to cope with as little as `min_size`. For a datagram, give the same number for both.
+
+For `receive` and `receive_secret`, keep `max_size` to half a chunk or less. They lend exactly that many bytes of one chunk, so if they ask for a whole one, even a read of one byte takes a new chunk.
 
 ## What it can't wipe
 
-- **A copy that was made before the mark.** Mark a secret before you duplicate or compact it, or its old bytes stay in the pool, where `dump_memory` shows them. So do the bytes that a plain `receive` wrote and didn't keep. If you can't tell where it is, or a read may stop partway through it, receive the whole message as secret.
-- **Bytes outside the pool,** such as your own argument to `append_secret`, or a copy that you make in `expose`. `receive_secret` avoids the first.
+- **An ordinary copy that was made before the mark.** If you duplicate or compact ordinary or vetted bytes and then mark them, the old ones stay in the pool, where `dump_memory` shows them. So do the bytes that a plain `receive` wrote and didn't keep. Receiving a message unvetted, and marking before you vet, avoids both.
+- **Bytes outside the pool,** such as your own argument to `append_secret`, or a copy that you make in `expose`. `receive_secret` and `receive_unvetted` avoid the first.
 - **A chain whose pool is dropped first.** It can no longer be released, so keep a pool until its chains are gone. `must wipe memory`, below, clears it too.
 - **A chain that's lost to a panic.** Put `must wipe memory` at the top of your program's main file, so that a pool is zeroed when it's freed, as it is when a panic ends the `tasks.isolated` call that owns it. A build with `--dev` doesn't do this, and a panic that ends the whole program leaves its memory to the system.
 - **A lost chain whose pool lives on.** If tasks share a pool and one panics, its chains can never be released, and `must wipe memory` doesn't help. So keep the chains beside the pool, and give each task a value whose `cleanup` releases its chain, as tests/tasks.tests does.
 
 ## What's proved
 
-These hold for every call on a pool that returns or fails, whatever calls came before it. The claims are in wipechain.stet.
+These hold for every call on a pool that returns or fails, whatever calls came before it. The claims are in wipechain.stet. A byte's *kind* is ordinary, unvetted or secret, and the last two are *protected*.
 
-- **Nothing lingers.** A secret byte that no chain holds is zero by the end of the call that let go of it. It stays zero until its place is used again, or lent to a `fill`.
+- **Nothing lingers.** A protected byte that no chain holds is zero by the end of the call that let go of it. It stays zero until its place is used again, or lent to a `fill`.
 - **No view is lost.** The views that the chunks count are exactly those of the live chains, and a released chain has none.
-- **Wiping does no harm.** No call changes a byte of a chain that it wasn't given, and only `mark_secret` changes such a chain's marks. Letting go of an ordinary byte doesn't change it.
+- **Wiping does no harm.** No call changes a byte of a chain that it wasn't given, and only `mark_secret` and `vet` change such a byte's kind. Letting go of an ordinary byte doesn't change it.
 - **A mark lands on its range.** `mark_secret` marks just those bytes, in every chain that shares them.
-- **Marks follow the bytes.** After an append, a slice, a split, a join, a trim, a duplicate or a compaction, each chain has exactly the bytes and the marks that it should. A slice shares its bytes, and a duplicate doesn't.
+- **Vetting stays in its range.** `vet` makes just that range's unvetted bytes ordinary, in every chain that shares them, and changes no byte's value. No other call makes a chain's unvetted byte ordinary, and no call at all does that to a secret one.
+- **Kinds follow the bytes.** After an append, a slice, a split, a join, a trim, a duplicate or a compaction, each chain has exactly the bytes that it should, each of the right kind. A slice shares its bytes, and a duplicate doesn't.
 - **A read stays where it lands.** A receive changes no byte outside one run of `max_size`, and what the chain gains is the start of that run.
-- **A secret read leaves nothing outside its chain.** The bytes that `receive_secret` keeps are marked. Every other byte of the pool is unchanged or zero, even if `fill` fails. `receive` marks nothing, and if either fails, the chain is as it was.
-- **Dumps aren't given secrets.** The rows of both dumps are made from a list that has a blank in place of each secret byte.
+- **A protected read leaves nothing outside its chain.** The bytes that `receive_secret` keeps are secret, and those that `receive_unvetted` keeps are unvetted. Every other byte of the pool is unchanged or zero, even if `fill` fails. What `receive` keeps is ordinary. If any of the three fails, the chain is as it was.
+- **Dumps aren't given secrets.** The rows of both dumps are made from a list that has a blank of the right kind in place of each protected byte.
 - **The audit is complete.** It lists each live view once, with the right chain number, chunk, position in that chunk and size. It lists nothing else, and counts the live chains correctly.
 
 The proofs stop here:
@@ -74,26 +92,29 @@ The proofs stop here:
 
 ## What's only tested or checked
 
-tests/model.tests runs generated steps against a plain model, and checks every chain and every byte of the pool after each. It and wipechain.tests are all that cover these:
+tests/model.tests runs generated steps against a plain model, and checks every chain and every byte of the pool after each. It, wipechain.tests and tests/growth.tests are all that cover these:
 
 - A valid call returns, and doesn't panic.
 - `expose` and `find` read the right bytes, and `with_chain` releases its chain.
 - A receive keeps what `fill` wrote, and as many bytes as it said.
+- A receive lends as much room as it should, and `receive_unvetted` moves to another chunk only when it has to.
 - A duplicate or a compaction has as few views as possible, a compaction stops sharing its bytes, and chunks are reused.
-- The text of dumps and audits is right, and so are an audit's labels, its offsets in a chain and its counts of secret and wiped bytes.
+- The text of dumps and audits is right, and so are an audit's labels, its offsets in a chain and its counts of secret, unvetted and wiped bytes, and which views `secret_views` lists.
 
 tests/growth.tests checks that a released chain leaves no room for its views behind, and that short reads share chunks.
 
 Scripts test the rest on built programs:
 
-- test/memory.py searches a running program's whole memory for a password. It shows that the wipe survives optimization, and that `must wipe memory` clears a chain that's lost to a panic, inside `fill` or between calls.
-- A range outside its chain, a chain from another pool, a `max_size` of 0 or more than a chunk, and an impossible count from `fill` are checked at run time, and panic. test/misuse.sh tries each on every call that it applies to. Pools are told apart by their random ids.
+- test/memory.py searches a running program's whole memory for a password, which arrives as secret and then as unvetted. It shows that the wipe survives optimization, and that `must wipe memory` clears a chain that's lost to a panic, inside `fill` or between calls.
+- A range outside its chain, a chain from another pool, a receive that insists on 0 bytes or more than a chunk, a `min_size` above its `max_size`, and an impossible count from `fill` are checked at run time, and panic. test/misuse.sh tries each on every call that it applies to. Pools are told apart by their random ids.
 - test/install.sh adds the package to a new program, checks that each of its loops is known to end there, and runs the example above.
 - test/misuse.sh also shows that a program doesn't compile if it drops a chain, uses one after its release, takes one apart or sets its size.
 
 ## Speed
 
-A position is found in logarithmic time, and a split or a join only touches the side with fewer views. Only secret bytes have counts. Marking ordinary bytes looks at every view of their chunk, and sharing or wiping a secret can move the counts of all the later ones there. So keep chunks to about 64 KiB if they hold many small messages. 100,000 of those, each with a secret, take 0.03 s to build and release in order with the default chunks, and 4 s with chunks of 16 MiB.
+A position is found in logarithmic time, and a split or a join only touches the side with fewer views. Only protected bytes have counts. Marking bytes that aren't yet secret looks at every view of their chunk, and sharing, vetting or wiping a protected byte can move the counts of all the later ones there. So keep chunks to about 64 KiB if they hold many small messages. 100,000 of those, each with a secret, take 0.03 s to build and release in order with the default chunks, and 4 s with chunks of 16 MiB.
+
+`receive_unvetted` wipes all the room that it lent and didn't keep, so a short read takes time in proportion to that room. A read of one byte that asks for all of a chunk takes 40 ns with the default chunks, and 0.75 ms with chunks of 16 MiB.
 
 These times are from bench/main.stet, on one core of a small cloud machine.
 
@@ -103,3 +124,5 @@ These times are from bench/main.stet, on one core of a small cloud machine.
 | Append 1 GiB | 0.17 s | 0.19 s |
 | Compact 1 GiB | 0.15 s | 0.17 s |
 | Let go of 1 GiB | 0.006 s | 0.13 s |
+
+Unvetted bytes cost about what secret ones do, and vetting 1 GiB takes 0.01 s.

@@ -241,8 +241,8 @@ pub fn Pool.receive_unvetted<E>(
   written
 }
 
-// Marks a range as secret. The mark is on the bytes, so it holds in every chain that shares them.
-// It doesn't reach a copy that has already been made.
+// Marks a range as secret, whatever kind its bytes were. The mark is on the bytes, so it holds in
+// every chain that shares them. It doesn't reach a copy that has already been made.
 pub fn Pool.mark_secret(edit self, chain: Chain, from: Size, to: Size) {
   require @owns(chain), from <= to <= chain.size
   claim @arena.has_marked(old @arena, @places(chain)[from..to])

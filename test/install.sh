@@ -19,5 +19,6 @@ if grep "may not terminate" output; then exit 1; fi
 echo '  may use Random' >> package.stet
 sed -n '/^```stet$/,/^```$/p' "$package/README.md" | grep -v '^```' > src/main.stet
 stet run src/main.stet > output
+grep -qF '|???????????|' output
 grep -qF '|ann:*******|' output
 grep -qF 'chain 1 (start) 0..7 is chunk 0 0..7, 3 secret' output
