@@ -50,6 +50,7 @@ pub fn Marks.mask(self, span: Span, mask: Cell, edit cells: [Cell]) {
   }
 
   for index in first_ending_after(@runs, span.start)..@runs.size {
+    // The runs before `index` have been masked.
     invariant every i in 0..cells.size {
       cells[i] == if count_at(@runs[..index], span.start + i) > 0 { mask } else { (old cells)[i] }
     }
@@ -196,7 +197,6 @@ fn Marks.uncover_runs(edit self, span: Span, edit bytes: [u8]) -> Int {
 
   (first, last) = cut_around(edit @runs, span)
   spec cut = @runs
-  prove every at: Int { at < span.start or count_at(cut[..first], at) == 0 }
 
   var kept = first, wiped = 0
   for index in first..last {
@@ -225,8 +225,6 @@ fn Marks.uncover_runs(edit self, span: Span, edit bytes: [u8]) -> Int {
       prove every at: Int {
         count_at(@runs[..kept + 1], at)
           == count_at(done, at) + if run.start <= at < run.end { run.views - 1 } else { 0 }
-      } by {
-        one_more(@runs, kept, at)
       }
 
       kept += 1

@@ -9,14 +9,6 @@ proof fn inside_run(runs: [Run], index: Int, at: Int) {
   claim count_at(runs[..index], at) == 0 and count_at(runs[index + 1..], at) == 0
 }
 
-// Each further run adds its own count.
-proof fn one_more(runs: [Run], index: Int, at: Int) {
-  require 0 <= index < runs.size
-  claim count_at(runs[..index + 1], at)
-    == count_at(runs[..index], at)
-      + if runs[index].start <= at < runs[index].end { runs[index].views } else { 0 }
-}
-
 // The runs between two cuts hold exactly the counts of the span between them.
 proof fn between_cuts(runs: [Run], span: Span, first: Int, last: Int, at: Int) {
   require in_order(runs),
