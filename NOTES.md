@@ -1,7 +1,7 @@
 # Notes
 
 ## Open questions
-None.
+- **May `LiveView` gain a field?** Programs with no unvetted bytes should compile as before, but the audit needs a count of those bytes for each view. Here that's `unvetted_bytes`, which defaults to 0, so code that builds or reads a `LiveView` is unaffected. A pattern that lists all of its fields with no `..` has to add one.
 
 ## Rules that must always hold
 A byte is ordinary, unvetted or secret. The last two are *protected*.
