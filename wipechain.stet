@@ -343,7 +343,14 @@ pub fn Pool.join(edit self, edit chain: Chain, take tail: Chain) {
   })
 
   chain.size += tail.size
+
+  // The tail is now empty, so releasing it wipes nothing.
+  spec joined = self
   @release(tail)
+  prove every number: Size { @places_of(number) == joined.places_of(number) }
+  prove every place: Place {
+    if joined.is_held(place) { @is_held(place) }
+  }
 }
 
 // Removes a chain's first bytes, and wipes the protected ones that no other view covers.
