@@ -1,7 +1,7 @@
 # Notes
 
 ## Open questions
-- **May `LiveView` gain a field?** Programs with no unvetted bytes should compile as before, but the audit needs a count of those bytes for each view. Here that's `unvetted_bytes`, which defaults to 0, so code that builds or reads a `LiveView` is unaffected. A pattern that lists all of its fields with no `..` has to add one.
+- **Is it all right that a chain with a secret or unvetted byte has no checksum?** The ticket asks for one in every chain's dump, but that would break rule 4. With the rows beside it, a CRC-32 gives away any four masked bytes in a row, and lets a reader test guesses at a longer password. So such a chain's first line ends at its size, as it did before. A checksum of only the other bytes would be safe, but it wouldn't match the sender's, and would stay the same when a stage damaged a masked byte.
 
 ## Rules that must always hold
 A byte is ordinary, unvetted or secret. The last two are *protected*.
@@ -9,12 +9,14 @@ A byte is ordinary, unvetted or secret. The last two are *protected*.
 1. A protected byte that no view covers is zero in the pool, by the time the call that let go of it returns.
 2. Wiping never changes a byte that someone can still read.
 3. A byte keeps its kind through every slice, split, join, copy and compaction.
-4. A dump never reveals a protected byte.
+4. A dump never reveals a protected byte, even through a checksum.
 5. The audit lists every surviving view, and nothing else.
 6. Ordinary bytes are never wiped, and that includes vetted ones.
 7. The views that the chunks count are exactly those of the live chains.
 8. Nothing but vetting that very byte makes an unvetted byte ordinary.
 9. Vetting never makes a secret byte ordinary, changes no byte's value, and touches no byte outside its range.
+10. A chain's checksum doesn't depend on how it's divided into views, or on the size of the chunks.
+11. Taking a dump changes nothing in the pool.
 
 ## Other rules
 - A view is a run of bytes in one chunk that a chain holds. A chain is a sequence of views, and the audit has a line for each.
@@ -23,6 +25,7 @@ A byte is ordinary, unvetted or secret. The last two are *protected*.
 - `receive` and `receive_secret` lend exactly `max_size`. `receive_unvetted` lends what's left of the chunk being filled, up to `max_size`, and moves to another only if less than `min_size` is left.
 - A pool needn't be closed. If it's dropped with live chains, their protected bytes are freed unwiped, unless the program says `must wipe memory`.
 - Dumps show an unvetted byte as `??` and `?`. An audit counts a view's unvetted bytes apart from its secret ones, prints that count only if it isn't 0, and lists such a view in `secret_views`.
+- The first line of a chain's dump ends with the CRC-32 of its bytes, if all of them are ordinary. The pool's dump and the audit have no checksum.
 - Sizes, positions and labels aren't secret: dumps and audits show them. Their text escapes a label's control characters, as in `\u{a}`.
 - A released chain's ordinary bytes stay in the pool until they're overwritten. `dump_memory` shows them, and a later `fill` may be lent them.
 - All the bytes that `receive_secret` or `receive_unvetted` lends are protected, so those that the chain doesn't keep are wiped and counted, even if `fill` never wrote them.
