@@ -395,7 +395,8 @@ pub fn Pool.find(self, chain: Chain, byte: u8, from: Size = 0) -> Size? {
 }
 
 // Returns a chain as rows of hex and ASCII, with `**` and `*` in place of each secret byte, and
-// `??` and `?` in place of each unvetted one.
+// `??` and `?` in place of each unvetted one. The first line ends with the chain's CRC-32, unless
+// it holds such a byte, which a checksum could give away.
 pub fn Pool.dump(self, chain: Chain) -> Text {
   require @owns(chain)
   claim before hexdump.add_rows(_, cells) { cells == cells_of(@bytes(chain)) }
@@ -403,8 +404,11 @@ pub fn Pool.dump(self, chain: Chain) -> Text {
 
   entry = @entries[chain.number]
   label = audit.printable(entry.label)
-  var out = "chain {chain.number} ({label}), {chain.size.with_noun("byte", "bytes")}\n"
-  hexdump.add_rows(edit out, entry.rope.masked(@arena))
+  var out = "chain {chain.number} ({label}), {chain.size.with_noun("byte", "bytes")}"
+  masked = entry.rope.masked(@arena)
+  hexdump.add_checksum(edit out, hexdump.checksum(masked))
+  out.push('\n')
+  hexdump.add_rows(edit out, masked)
   out
 }
 

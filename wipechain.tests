@@ -561,3 +561,114 @@ test "an unvetted read is lent the rest of its chunk, and what it doesn't keep i
   expect pool.shown(chain) == "?".repeat(18)
   pool.release(chain)
 }
+
+fn Pool.ordinary(edit self, label: Str, bytes: [u8]) -> Chain {
+  var chain = @new_chain(label)
+  @append(edit chain, bytes)
+  chain
+}
+
+fn Pool.first_line(self, chain: Chain) -> Text { @dump(chain).lines()[0] }
+
+// Returns the checksum in a chain's dump, if it has one.
+fn Pool.checksum(self, chain: Chain) -> Text? {
+  line = @first_line(chain)
+  try line.cut_text(", crc32 ").1
+}
+
+test "a chain's dump has a checksum at the end of its first line" {
+  var pool = Pool.new(64), chain = pool.new_chain("check")
+  expect pool.dump(chain) == "chain 0 (check), 0 bytes, crc32 00000000\n"
+  pool.append(edit chain, "a")
+  expect pool.first_line(chain) == "chain 0 (check), 1 byte, crc32 e8b7be43"
+  pool.release(chain)
+}
+
+test "a checksum tells two chains apart, and leaves the rows as they were" {
+  var pool = Pool.new(64)
+  chain = pool.ordinary("check", "123456789")
+  other = pool.ordinary("other", "123456788")
+  expect pool.dump(chain) == """
+    chain 0 (check), 9 bytes, crc32 cbf43926
+    00000000  31 32 33 34 35 36 37 38 39                       |123456789|
+
+    """
+
+  expect pool.checksum(other) == "bcf309b0"
+  pool.release(other)
+  pool.release(chain)
+}
+
+test "a checksum doesn't depend on a chain's views, and only its own dump has it" {
+  var pool = Pool.new(4), chain = pool.ordinary("check", "12345")
+  pool.append(edit chain, "6789")
+  expect pool.audit().views.size == 3 and pool.checksum(chain) == "cbf43926"
+  duplicate = pool.duplicate(chain, 0, 9, "duplicate")
+  pool.compact(chain)
+  expect pool.checksum(duplicate) == "cbf43926" and pool.checksum(chain) == "cbf43926"
+  expect not "{pool.dump_memory()}{pool.audit()}".contains("crc32")
+  pool.release(duplicate)
+  pool.release(chain)
+}
+
+test "a checksum follows the bytes through a slice, a split and a join" {
+  var pool = Pool.new(64), rest = pool.ordinary("check", "123456789")
+  sliced = pool.slice(rest, 2, 5, "slice")
+  expect pool.checksum(sliced) == "34f5b50f"
+  front = pool.split_front(edit rest, 4, "front")
+  expect pool.checksum(front) == "9be3e0a3" and pool.checksum(rest) == "131da070"
+  pool.join(edit rest, front)
+  expect pool.text(rest) == "567891234" and pool.checksum(rest) == "5276309d"
+  expect pool.checksum(sliced) == "34f5b50f"
+  pool.release(sliced)
+  pool.release(rest)
+}
+
+fn checksum_of_ordinary(bytes: [u8]) -> Text? {
+  var pool = Pool.new(64)
+  chain = pool.ordinary("check", bytes)
+  sum = pool.checksum(chain)
+  pool.release(chain)
+  sum
+}
+
+test "a checksum keeps its leading zeros, and covers bytes of any value" {
+  expect checksum_of_ordinary("PING 378") == "000c1f1d"
+  expect checksum_of_ordinary([0, 0, 0, 0]) == "2144df1c"
+  expect checksum_of_ordinary(List.filled_by(256, at => u8(at))) == "29058c73"
+}
+
+test "a large chain has a checksum, and its dump changes nothing" {
+  var pool = Pool.new(4096)
+  chain = pool.ordinary("big", "a".repeat(1_000_000))
+  (audit, memory) = (pool.audit(), pool.dump_memory())
+  expect pool.first_line(chain) == "chain 0 (big), 1,000,000 bytes, crc32 dc25bfbc"
+  expect pool.audit() == audit and pool.dump_memory() == memory
+  pool.release(chain)
+}
+
+test "one secret byte hides the checksum of just the chains that hold it" {
+  var pool = Pool.new(each(1, 4, 64)), chain = pool.ordinary("check", "123456789")
+  sliced = pool.slice(chain, 2, 5, "slice")
+  at = each(0..9)
+  pool.mark_secret(chain, at, at + 1)
+  expect pool.first_line(chain) == "chain 0 (check), 9 bytes"
+  expect if 2 <= at < 5 {
+    pool.checksum(sliced) is none
+  } else {
+    pool.checksum(sliced) == "34f5b50f"
+  }
+
+  pool.release(sliced)
+  pool.release(chain)
+}
+
+test "a request has a checksum once all of it is vetted" {
+  var pool = Pool.new(each(1, 4, 64))
+  chain = pool.unvetted("123456789")
+  pool.vet(chain, 0, 8)
+  expect pool.first_line(chain) == "chain 0 (request), 9 bytes"
+  pool.vet(chain, 8, 9)
+  expect pool.first_line(chain) == "chain 0 (request), 9 bytes, crc32 cbf43926"
+  pool.release(chain)
+}

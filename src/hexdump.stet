@@ -1,9 +1,27 @@
-// Lays bytes out as rows of hex and ASCII. It's never given the value of a byte that it masks.
+// Lays bytes out as rows of hex and ASCII, and takes their checksum. It's never given the value of
+// a byte that it masks.
 
+import crc
 import ./kind { Cell }
 
 const row_size = 16
 const hex_digits = "0123456789abcdef"
+
+// Returns the CRC-32 of the bytes, or none if any is masked. A checksum that covered masked bytes
+// would give away a short secret, and let a reader test guesses at a long one.
+pub fn checksum(cells: [Cell]) -> u32? {
+  var bytes = List<u8>()
+  for cell in cells {
+    :ordinary(byte) = cell else return none
+    bytes.push(byte)
+  }
+
+  crc.crc32(0, bytes)
+}
+
+pub fn add_checksum(edit out: Text, sum: u32?) {
+  if sum is some(value) { out.add(", crc32 {value.hex(8)}") }
+}
 
 pub fn add_rows(edit out: Text, cells: [Cell]) {
   for offset in 0..cells.size by row_size {
