@@ -114,6 +114,7 @@ fn time_large_chains() {
 
 fn time_hard_shapes() {
   var pool = Pool.new(), chain = filled_chain(edit pool, 8, is_secret: false)
+  time("all ordinary: dump, with a checksum", chain.size, "byte", () => { _ = pool.dump(chain) })
   time("every other byte secret: mark", 4 * mebibyte, "mark", () => {
     for at in 0..chain.size by 2 { pool.mark_secret(chain, at, at + 1) }
   })

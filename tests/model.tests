@@ -224,14 +224,37 @@ fn masked(byte: Byte) -> Cell {
   }
 }
 
-// Each chain reads as it should, and its dump masks exactly its protected bytes.
+// ZIP's CRC-32, a bit at a time.
+fn plain_crc32(values: [u8]) -> u32 {
+  var register: u32 = 0xffff_ffff
+  for value in values {
+    register ^= u32(value)
+    for _ in 0..8 {
+      register = if register % 2 == 1 { (register >> 1) ^ 0xedb8_8320 } else { register >> 1 }
+    }
+  }
+
+  ~register
+}
+
+// What the first line of a chain's dump has after its label.
+fn summary(bytes: [Byte]) -> Text {
+  size = bytes.size.with_noun("byte", "bytes")
+  if bytes.any(byte => byte.is_protected()) { return size }
+  "{size}, crc32 {plain_crc32(bytes.map(byte => byte.value)).hex(8)}"
+}
+
+// Each chain reads as it should. Its dump masks exactly its protected bytes, and has a checksum if
+// there are none.
 fn Pair.check_chains(self) {
   for index, chain in @chains {
     bytes = @model.chains[index].map(id => @model.bytes[id])
     var values = List<u8>()
     @pool.expose(chain, 0, chain.size, part => values.extend(part))
     expect values == bytes.map(byte => byte.value)
-    expect cells_of(@pool.dump(chain)) == bytes.map(masked)
+    dump = @pool.dump(chain)
+    expect cells_of(dump) == bytes.map(masked)
+    expect dump.lines()[0].ends_with("), {summary(bytes)}")
     if values.last() is some(last) { expect @pool.find(chain, last) == values.find(last) }
   }
 }
