@@ -13,7 +13,7 @@ import ./src/arena { Arena, Extent }
 import ./src/audit
 import ./src/chunk { Chunk }
 import ./src/hexdump
-import ./src/places { Byte, Place, bytes_of, cells_of, places_between, places_from }
+import ./src/places { Byte, Place, bytes_of, cells_of, checksum_of, places_between, places_from }
 import ./src/rope { Rope }
 import ./src/span { Span }
 
@@ -400,6 +400,10 @@ pub fn Pool.find(self, chain: Chain, byte: u8, from: Size = 0) -> Size? {
 pub fn Pool.dump(self, chain: Chain) -> Text {
   require @owns(chain)
   claim before hexdump.add_rows(_, cells) { cells == cells_of(@bytes(chain)) }
+  claim before hexdump.add_checksum(_, sum) { sum == checksum_of(@bytes(chain)) }
+
+  // Whatever a checksum is, it's made without the value of a protected byte.
+  claim before hexdump.checksum(cells) { cells == cells_of(@bytes(chain)) }
   claim never uses Chunk.bytes_in
 
   entry = @entries[chain.number]

@@ -10,8 +10,15 @@ const hex_digits = "0123456789abcdef"
 // Returns the CRC-32 of the bytes, or none if any is masked. A checksum that covered masked bytes
 // would give away a short secret, and let a reader test guesses at a long one.
 pub fn checksum(cells: [Cell]) -> u32? {
+  claim (result is none) == cells.any(cell => cell is not :ordinary(_))
+  claim every values: List<u8> {
+    if cells == values.map(value => Cell.ordinary(value)) { result == crc.crc32(0, values) }
+  }
+
   var bytes = List<u8>()
-  for cell in cells {
+  for at, cell in cells {
+    invariant cells[..at] == bytes.map(value => Cell.ordinary(value))
+
     :ordinary(byte) = cell else return none
     bytes.push(byte)
   }

@@ -1,5 +1,6 @@
 // The words in which claims describe the pool's memory. None of this is ever compiled.
 
+import crc
 import ./kind { Cell, Kind }
 import ./span { Span }
 
@@ -48,3 +49,9 @@ pub spec fn Byte.cell(self) -> Cell {
 }
 
 pub spec fn cells_of(bytes: [Byte]) -> [Cell] { bytes.map(byte => byte.cell()) }
+
+// The checksum that a dump may show of these bytes, wherever they're kept.
+pub spec fn checksum_of(bytes: [Byte]) -> u32? {
+  if bytes.any(byte => byte.kind != :ordinary) { return none }
+  crc.crc32(0, bytes.map(byte => byte.value))
+}
