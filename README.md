@@ -53,12 +53,22 @@ A chain is a sequence of *views*, and a view is a run of bytes in one of the poo
 | `drop_front`, `truncate(edit chain, size)` | Let go of either end |
 | `duplicate(chain, from, to, label)`, `compact(chain)` | Copy bytes, each with its kind, into as few views as possible |
 | `expose(chain, from, to, visit)`, `find(chain, byte, from)` | Read a chain, secrets included |
-| `dump(chain)`, `dump_memory()` | Return a hex dump, with `**` for each secret byte and `??` for each unvetted one |
+| `dump(chain)`, `dump_memory()` | Return a hex dump, with `**` for each secret byte and `??` for each unvetted one. A chain's has a checksum if nothing in it is masked |
 | `audit()` | Lists each surviving view, with its chain's label and how many secret and unvetted bytes it holds. Its `secret_views()` are those that hold either |
 
 `receive_unvetted` lends all the room that's left in the chunk being filled, up to `max_size`, and moves to another chunk only if less than `min_size` is left. So a stream's short reads share chunks, and `fill` has to cope with as little as `min_size`. For a datagram, give the same number for both.
 
 For `receive` and `receive_secret`, keep `max_size` to half a chunk or less. They lend exactly that many bytes of one chunk, so if they ask for a whole one, even a read of one byte takes a new chunk.
+
+## A dump's checksum
+
+The first line of a chain's dump ends with a checksum, so you can see which stage changed a message, or match it with the sender's log:
+
+    chain 0 (check), 9 bytes, crc32 cbf43926
+
+It's the CRC-32 of ZIP, gzip and PNG, taken over the chain's bytes in order, and written as eight lower-case hex digits. An empty chain's is 00000000. It doesn't cover the label, the chain's number or the rest of its chunks. `dump_memory` and the audit have none.
+
+**A chain that holds a secret or unvetted byte has no checksum,** and its first line ends at its size. A CRC-32 would give away a four-byte PIN outright, and let anyone with the dump test guesses at a password. To compare such a message, vet it, and dump a slice of each part that has no secret.
 
 ## What it can't wipe
 
@@ -80,7 +90,8 @@ These hold for every call on a pool that returns or fails, whatever calls came b
 - **Kinds follow the bytes.** After an append, a slice, a split, a join, a trim, a duplicate or a compaction, each chain has exactly the bytes that it should, each of the right kind. A slice shares its bytes, and a duplicate doesn't.
 - **A read stays where it lands.** A receive changes no byte outside one run of `max_size`, and what the chain gains is the start of that run.
 - **A protected read leaves nothing outside its chain.** The bytes that `receive_secret` keeps are secret, and those that `receive_unvetted` keeps are unvetted. Every other byte of the pool is unchanged or zero, even if `fill` fails. What `receive` keeps is ordinary. If any of the three fails, the chain is as it was.
-- **Dumps aren't given secrets.** The rows of both dumps are made from a list that has a blank of the right kind in place of each protected byte.
+- **Dumps aren't given secrets.** The rows of both dumps, and a chain's checksum, are made from a list that has a blank of the right kind in place of each protected byte.
+- **A checksum depends only on the bytes.** The number that a chain's dump works out is std's CRC-32 of its bytes in order, whatever its views and the size of the chunks. There's none just when the chain holds a protected byte. Printing it is only tested.
 - **The audit is complete.** It lists each live view once, with the right chain number, chunk, position in that chunk and size. It lists nothing else, and counts the live chains correctly.
 
 The proofs stop here:
@@ -99,7 +110,9 @@ tests/model.tests runs generated steps against a plain model, and checks every c
 - A receive keeps what `fill` wrote, and as many bytes as it said.
 - A receive lends as much room as it should, and `receive_unvetted` moves to another chunk only when it has to.
 - A duplicate or a compaction has as few views as possible, a compaction stops sharing its bytes, and chunks are reused.
-- The text of dumps and audits is right, and so are an audit's labels, its offsets in a chain and its counts of secret, unvetted and wiped bytes, and which views `secret_views` lists.
+- The text of dumps and audits is right, checksums included, and so are an audit's labels, its offsets in a chain and its counts of secret, unvetted and wiped bytes, and which views `secret_views` lists.
+
+A dump can't change the pool, since the compiler only lets it read.
 
 tests/growth.tests checks that a released chain leaves no room for its views behind, and that short reads share chunks.
 
