@@ -202,6 +202,8 @@ fn Marks.uncover_runs(edit self, span: Span, edit bytes: [u8]) -> Int {
   for index in first..last {
     // The runs before `kept` are the finished form of those that were before `index`.
     invariant every i in index..cut.size { @runs[i] == cut[i] }
+
+    // The finished runs are in order, and end before the next one that's left.
     invariant in_order(@runs[..kept])
     invariant every i in 0..kept { index == cut.size or @runs[i].end <= cut[index].start }
     invariant every at: Int {

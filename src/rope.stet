@@ -694,6 +694,8 @@ fn Rope.index_of(self, offset: Size) -> Size {
 
     // The byte is in one of the pieces from `low` to `high`, unless it's past the rope's end.
     invariant 0 <= low <= high < @pieces.size and @pieces[low].start <= at
+
+    // `high` only comes down to a piece that ends after the byte.
     invariant high == @pieces.size - 1 or at < @pieces[high].end
 
     middle = low + (high - low) / 2
