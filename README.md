@@ -44,7 +44,7 @@ A chain is a sequence of *views*, and a view is a run of bytes in one of the poo
 | `new_chain(label)`, `release(chain)` | Start and end a chain. Code that forgets to release one doesn't compile |
 | `with_chain(label, work)` | Lends a new chain, and releases it even if `work` fails |
 | `append`, `append_secret`, `append_unvetted(edit chain, bytes)` | Copy bytes in |
-| `receive`, `receive_secret(edit chain, max_size, fill)` | Let `fill` write up to a chunk straight into the pool, as from a socket |
+| `receive`, `receive_secret(edit chain, max_size, fill)` | Let `fill` write up to a chunk straight into the pool |
 | `receive_unvetted(edit chain, max_size, min_size = 1, fill)` | Does the same with whatever room is left in a chunk, between those sizes |
 | `mark_secret(chain, from, to)` | Makes bytes secret, in every chain that shares them |
 | `vet(chain, from, to)` | Makes unvetted bytes ordinary, in every chain that shares them. Secret ones stay secret |
@@ -73,33 +73,34 @@ It's the CRC-32 of ZIP, gzip and PNG, taken over the chain's bytes in order, and
 ## What it can't wipe
 
 - **An ordinary copy that was made before the mark.** If you duplicate or compact ordinary or vetted bytes and then mark them, the old ones stay in the pool, where `dump_memory` shows them. So do the bytes that a plain `receive` wrote and didn't keep. Receiving a message unvetted, and marking before you vet, avoids both.
-- **Bytes outside the pool,** such as your own argument to `append_secret`, or a copy that you make in `expose`. `receive_secret` and `receive_unvetted` avoid the first.
+- **Bytes outside the pool,** such as your own argument to `append_secret`, or a copy that you make in `expose`. `receive_secret` and `receive_unvetted` avoid the first if `fill` reads straight into the bytes that it's lent, as `Stdin.read_into` does.
+- **The list that a socket is read into.** Stet's sockets only read into a list, so `fill` has to copy from one, and the password stays in that list's memory. If you read secrets from a socket, use a list that's local to `fill`, and put `must wipe memory` at the top of your program's main file.
 - **A chain whose pool is dropped first.** It can no longer be released, so keep a pool until its chains are gone. `must wipe memory`, below, clears it too.
-- **A chain that's lost to a panic.** Put `must wipe memory` at the top of your program's main file, so that a pool is zeroed when it's freed, as it is when a panic ends the `tasks.isolated` call that owns it. A build with `--dev` doesn't do this, and a panic that ends the whole program leaves its memory to the system.
+- **A chain that's lost to a panic,** or to a task's CPU or memory limit. Put `must wipe memory` at the top of your program's main file, so that a pool is zeroed when it's freed, as it is when a panic ends the `tasks.isolated` call that owns it. A build with `--dev` doesn't do this, and a panic that ends the whole program leaves its memory to the system.
 - **A lost chain whose pool lives on.** If tasks share a pool and one panics, its chains can never be released, and `must wipe memory` doesn't help. So keep the chains beside the pool, and give each task a value whose `cleanup` releases its chain, as tests/tasks.tests does.
 
 ## What's proved
 
-These hold for every call on a pool that returns or fails, whatever calls came before it. The claims are in wipechain.stet. A byte's *kind* is ordinary, unvetted or secret, and the last two are *protected*.
+These hold for every call on a pool that returns or fails, whatever calls came before it, within the limits below. The claims are in wipechain.stet. A byte's *kind* is ordinary, unvetted or secret, and the last two are *protected*.
 
-- **Nothing lingers.** A protected byte that no chain holds is zero by the end of the call that let go of it. It stays zero until its place is used again, or lent to a `fill`.
-- **No view is lost.** The views that the chunks count are exactly those of the live chains, and a released chain has none.
+- **Protected bytes are wiped.** A protected byte that no chain holds is zero by the end of the call that let go of it. It stays zero until its place is used again, or lent to a `fill`.
+- **No view is lost.** The pool keeps track of exactly the live chains' views, and a released chain has none.
 - **Wiping does no harm.** No call changes a byte of a chain that it wasn't given, and only `mark_secret` and `vet` change such a byte's kind. Letting go of an ordinary byte doesn't change it.
 - **A mark lands on its range.** `mark_secret` marks just those bytes, in every chain that shares them.
 - **Vetting stays in its range.** `vet` makes just that range's unvetted bytes ordinary, in every chain that shares them, and changes no byte's value. No other call makes a chain's unvetted byte ordinary, and no call at all does that to a secret one.
 - **Kinds follow the bytes.** After an append, a slice, a split, a join, a trim, a duplicate or a compaction, each chain has exactly the bytes that it should, each of the right kind. A slice shares its bytes, and a duplicate doesn't.
-- **A read stays where it lands.** A receive changes no byte outside one run of `max_size`, and what the chain gains is the start of that run.
-- **A protected read leaves nothing outside its chain.** The bytes that `receive_secret` keeps are secret, and those that `receive_unvetted` keeps are unvetted. Every other byte of the pool is unchanged or zero, even if `fill` fails. What `receive` keeps is ordinary. If any of the three fails, the chain is as it was.
-- **Dumps aren't given secrets.** The rows of both dumps, and a chain's checksum, are made from a list that has a blank of the right kind in place of each protected byte.
-- **A checksum depends only on the bytes.** The number that a chain's dump works out is std's CRC-32 of its bytes in order, whatever its views and the size of the chunks. There's none just when the chain holds a protected byte. Printing it is only tested.
+- **A read stays where it lands.** A receive changes at most `max_size` bytes of the pool, all in a row, and the chain gains the first of those. If it fails, the chain is as it was.
+- **A read has the right kind.** What `receive` keeps is ordinary, what `receive_secret` keeps is secret, and what `receive_unvetted` keeps is unvetted. After the last two, every other byte of the pool is unchanged or zero, even if `fill` fails.
+- **Dumps mask protected bytes.** The rows of both dumps, and a chain's checksum, are made without the value of any protected byte. Keeping them out of the rest of a dump's text is only tested.
+- **A checksum depends only on the bytes.** It's std's CRC-32 of the chain's bytes in order, whatever its views and the size of the chunks. A chain has one unless it holds a protected byte. Printing it is only tested.
 - **The audit is complete.** It lists each live view once, with the right chain number, chunk, position in that chunk and size. It lists nothing else, and counts the live chains correctly.
 
 The proofs stop here:
 
-- They're about the source and the pool's own memory, and not the machine code, its registers or its stack.
+- They're about the bytes in the pool's chunks, and don't rule out a copy of a secret somewhere else. test/memory.py searches for one. They don't cover the machine code, its registers or its stack.
 - They say nothing of a call that panics or never ends, or of what the pool holds afterward.
 - `with_chain` is only proved to lose no view. The rest is proved of the calls that it and `work` make.
-- They cover a `fill` or a `work` with no other effects, and those in this project's programs, one of which reads standard input. Your program's `stet release` proves again that no view is lost, with your own closures. That takes about half a minute the first time.
+- They don't cover a `fill` or a `work` of yours that does input or output, such as reading a socket. For those calls, your program's `stet release` proves that no view is lost, but not the other rules. That takes up to half a minute the first time.
 
 ## What's only tested or checked
 
