@@ -2,9 +2,11 @@
 """Searches an optimized program's whole memory for a password that its pool should have wiped."""
 
 import os
+import signal
 import subprocess
 import sys
 import tempfile
+from contextlib import contextmanager
 from pathlib import Path
 
 PASSWORD_SIZE = 64
@@ -12,6 +14,19 @@ FRAGMENT_SIZE = 8
 ZEROS = bytes(1 << 16)
 LOSE_PASSWORD = "tests/programs/lose_password.stet"
 PANICS = 6
+
+
+@contextmanager
+def stopped(pid):
+    """Holds a program's memory still. Otherwise the runtime unmaps a large block a second or two
+    after it's freed, even while the program is waiting for input."""
+    os.kill(pid, signal.SIGSTOP)
+    _, status = os.waitpid(pid, os.WUNTRACED)
+    assert os.WIFSTOPPED(status), "the program ended before it was searched"
+    try:
+        yield
+    finally:
+        os.kill(pid, signal.SIGCONT)
 
 
 def copies(pid, password):
@@ -37,7 +52,8 @@ def send(child, data):
 
 def check_stage(child, stage, password, expected):
     assert child.stdout.readline().decode().strip() == stage
-    found = copies(child.pid, password)
+    with stopped(child.pid):
+        found = copies(child.pid, password)
     assert found == expected, f"{stage}: {found} copies of the password, and not {expected}"
     send(child, b"\n")
 
