@@ -672,3 +672,69 @@ test "a request has a checksum once all of it is vetted" {
   expect pool.first_line(chain) == "chain 0 (request), 9 bytes, crc32 cbf43926"
   pool.release(chain)
 }
+
+fn Pool.views_of(self, label: Str) -> List<LiveView> {
+  @audit().views.filter(view => view.label == label)
+}
+
+test "a mark on a slice reaches a message that has been compacted" {
+  var pool = Pool.new(32)
+  message = pool.unvetted("ann:hunter2")
+  password = pool.slice(message, 4, 11, "password")
+  pool.compact(message)
+  expect pool.views_of("request").size == 2
+  expect pool.text(message) == "ann:hunter2" and pool.wiped() == 4
+  pool.mark_secret(password, 0, 7)
+  pool.vet(message, 0, 11)
+  expect pool.shown(message) == "ann:*******"
+  pool.release(message)
+  pool.release(password)
+  expect pool.wiped() == 11 and pool.memory().trim_chars(".") == "ann:"
+}
+
+test "a compacted slice still marks its message, and can then be compacted fully" {
+  var pool = Pool.new(8)
+  message = pool.unvetted("ann:hunter2")
+  password = pool.slice(message, 4, 11, "password")
+  pool.compact(password)
+  expect pool.views_of("password").size == 2 and pool.wiped() == 0 and pool.audit().chunks == 2
+  pool.mark_secret(password, 0, 7)
+  pool.vet(message, 0, 11)
+  expect pool.shown(message) == "ann:*******"
+  pool.compact(password)
+  expect pool.views_of("password").map(view => view.secret_bytes) == [7]
+  pool.release(message)
+  pool.release(password)
+}
+
+test "a chain that holds unvetted bytes twice still shares them after a compaction" {
+  var pool = Pool.new(32), chain = pool.unvetted("abcd")
+  again = pool.slice(chain, 0, 2, "again")
+  pool.join(edit chain, again)
+  pool.compact(chain)
+  expect pool.text(chain) == "abcdab" and pool.wiped() == 2
+  pool.mark_secret(chain, 4, 6)
+  pool.vet(chain, 0, 6)
+  expect pool.shown(chain) == "**cd**"
+  pool.release(chain)
+}
+
+test "a compaction copies unvetted bytes that are no longer shared" {
+  var pool = Pool.new(32)
+  message = pool.unvetted("ann:hunter2")
+  pool.release(pool.slice(message, 4, 11, "password"))
+  pool.compact(message)
+  expect pool.views_of("request").size == 1 and pool.wiped() == 11
+  pool.release(message)
+}
+
+test "a compaction copies ordinary bytes that are shared" {
+  var pool = Pool.new(32)
+  message = pool.ordinary("message", "ann:hunter2")
+  password = pool.slice(message, 4, 11, "password")
+  pool.compact(message)
+  pool.mark_secret(password, 0, 7)
+  expect pool.views_of("message").size == 1 and pool.shown(message) == "ann:hunter2"
+  pool.release(message)
+  pool.release(password)
+}
