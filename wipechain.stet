@@ -306,6 +306,16 @@ pub fn Pool.compact(edit self, chain: Chain) {
   claim @owns(chain) and @bytes(chain) == (old self).bytes(chain)
   claim @has_changed_only(old self, [chain.number])
 
+  // A mark or a vetting still goes between an unvetted byte and every other that was the same one.
+  claim every at in 0..(old self).places(chain).size {
+    every other: Position {
+      if (old self).bytes(chain)[at].kind == :unvetted {
+        @are_same_byte(Position { number: chain.number, at }, other)
+          == (old self).are_same_byte(Position { number: chain.number, at }, other)
+      }
+    }
+  }
+
   @entries[chain.number].rope.compact(edit @arena)
   proof others_are_spared(old self, chain.number, @arena)
 }
@@ -488,6 +498,15 @@ spec fn Pool.places_of(self, number: Size) -> [Place] {
 
 // A chain's bytes, with their marks.
 spec fn Pool.bytes(self, chain: Chain) -> [Byte] { @arena.bytes_at(@places(chain)) }
+
+// An offset in the chain with a number.
+spec data Position { number: Size, at: Int }
+
+// Whether a mark or a vetting at one position reaches another.
+spec fn Pool.are_same_byte(self, one: Position, other: Position) -> Bool {
+  @places_of(one.number).get(one.at) is some(place)
+    and @places_of(other.number).get(other.at) == place
+}
 
 spec fn Pool.is_live(self, number: Size) -> Bool {
   number < @entries.size and @entries[number].is_live

@@ -25,6 +25,15 @@ fn Model.copy_of(edit self, ids: [Size]) -> List<Size> {
   ids.flat_map(id => @add([@bytes[id].value], @bytes[id].kind))
 }
 
+// Returns what a compaction leaves in a chain. An unvetted byte that's held twice stays itself.
+fn Model.compacted(edit self, ids: [Size]) -> List<Size> {
+  var holders = Map<Size, Int>()
+  for id in @chains.flatten() { holders.increment(id) }
+  ids.flat_map(id => {
+    if @bytes[id].kind == :unvetted and holders[id] > 1 { [id] } else { @copy_of([id]) }
+  })
+}
+
 fn Model.held(self) -> Set<Size> { Set.of(@chains.flatten()) }
 
 // Every protected byte that nobody holds should have been wiped once, and no other byte at all.
@@ -140,13 +149,46 @@ fn Pair.apply(edit self, step: Step) {
       @pool.truncate(edit @chains[index], size)
       @model.chains[index].truncate(size)
     }
-    :compact(pick) => {
-      index = @pick(pick)
-      @pool.compact(@chains[index])
-      expect_fewest_views(@pool, @chains[index])
-      @model.chains[index] = @model.copy_of(copy @model.chains[index])
+    :compact(pick) => @compact(@pick(pick))
+  }
+}
+
+fn Pair.compact(edit self, index: Size) {
+  (old_ids, old_spots) = (copy @model.chains[index], @spots(index))
+  @pool.compact(@chains[index])
+  ids = @model.compacted(old_ids)
+  spots = @spots(index)
+  var copies = List<Spot>()
+  for at, spot in spots {
+    stays = ids[at] == old_ids[at]
+    if stays {
+      expect spot.chunk == old_spots[at].chunk and spot.at == old_spots[at].at
+    } else {
+      copies.push(spot)
+    }
+
+    // Bytes that are side by side share a view, unless they were in two and have stayed there.
+    if at > 0 and spots[at - 1].chunk == spot.chunk and spots[at - 1].at + 1 == spot.at {
+      expect not spot.starts_view or (stays and old_spots[at].starts_view)
     }
   }
+
+  expect Set.of(copies.map(spot => spot.chunk)).size
+    == Int(copies.size).ceil_div(@pool.chunk_size())
+  if copies.size == spots.size { expect_fewest_views(@pool, @chains[index]) }
+  @model.chains[index] = ids
+}
+
+// Where the audit says that a byte is.
+data Spot { chunk: Size, at: Int, starts_view: Bool }
+
+fn Pair.spots(self, index: Size) -> List<Spot> {
+  dump = @pool.dump(@chains[index])
+  @pool.audit().views.filter(view => dump.starts_with("chain {view.chain} (")).flat_map(view => {
+    List.filled_by(view.size, i => {
+      Spot { chunk: view.chunk, at: view.chunk_offset + i, starts_view: i == 0 }
+    })
+  })
 }
 
 fn Pair.append(edit self, index: Size, size: Size, kind: Kind) {
