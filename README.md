@@ -32,7 +32,9 @@ You don't know where a request's password is until you've parsed it, so:
 2. **Mark its secrets,** with `mark_secret`.
 3. **Vet it,** with `vet`. The rest becomes ordinary, so dumps show it and it's no longer wiped.
 
-Vet only what you've parsed, and not the start of the next request behind it. Release a malformed request without vetting it. Mark and vet the same chain, or chains that share its bytes, since neither call goes between a copy and its original.
+Vet only what you've parsed, and not the start of the next request behind it. Release a malformed request without vetting it. Mark and vet the same chain, or chains that share its bytes. A duplicate is a copy, so neither call goes between it and its original.
+
+A compaction leaves where it is each unvetted byte that another view also covers, in any chain, its own included. So you can slice a password, compact the slice or the message, and still mark both through the slice. It copies the rest, shared ordinary and secret bytes too, and the chain may be left in more views than its size needs. Marking a slice first lets it be compacted fully.
 
 ## The calls
 
@@ -51,7 +53,8 @@ A chain is a sequence of *views*, and a view is a run of bytes in one of the poo
 | `slice(chain, from, to, label)` | Returns a chain that shares a range |
 | `split_front(edit chain, size, label)`, `join(edit chain, tail)` | Move bytes between chains, without copying |
 | `drop_front`, `truncate(edit chain, size)` | Let go of either end |
-| `duplicate(chain, from, to, label)`, `compact(chain)` | Copy bytes, each with its kind, into as few views as possible |
+| `duplicate(chain, from, to, label)` | Copies bytes, each with its kind, into as few views as possible |
+| `compact(chain)` | Does the same to a whole chain, in its place, but leaves shared unvetted bytes where they are |
 | `expose(chain, from, to, visit)`, `find(chain, byte, from)` | Read a chain, secrets included |
 | `dump(chain)`, `dump_memory()` | Return a hex dump, with `**` for each secret byte and `??` for each unvetted one. A chain's has a checksum if nothing in it is masked |
 | `audit()` | Lists each surviving view, with its chain's label and how many secret and unvetted bytes it holds. Its `secret_views()` are those that hold either |

@@ -301,6 +301,9 @@ pub fn Pool.duplicate(edit self, chain: Chain, from: Size, to: Size, label: Str)
 // Copies a chain into as few views as the chunk size allows, and lets go of the old ones. Each byte
 // keeps its kind, and the protected originals are wiped unless another chain holds them. Ordinary
 // bytes aren't wiped, so mark a secret among them before you compact it.
+//
+// An unvetted byte that another view also covers, in any chain, stays where it is, so that a later
+// mark still reaches both. That can leave more views, so mark a slice first to compact it fully.
 pub fn Pool.compact(edit self, chain: Chain) {
   require @owns(chain)
   claim @owns(chain) and @bytes(chain) == (old self).bytes(chain)

@@ -526,16 +526,16 @@ test "a vetted byte can still be marked, and then lasts as long as its slice" {
   expect pool.wiped() == 4
 }
 
-test "vetting a compacted chain leaves its old bytes unvetted in a slice" {
+test "vetting a compacted chain still reaches its slice" {
   var pool = Pool.new(12)
   chain = pool.unvetted("abcd")
   sliced = pool.slice(chain, 1, 3, "slice")
   pool.compact(chain)
   pool.vet(chain, 0, 4)
-  expect pool.shown(chain) == "abcd" and pool.shown(sliced) == "??"
+  expect pool.shown(chain) == "abcd" and pool.shown(sliced) == "bc"
   pool.release(sliced)
   pool.release(chain)
-  expect pool.memory() == "....abcd...."
+  expect pool.memory() == ".bc.ad......"
 }
 
 test "an unvetted read is lent the rest of its chunk, and what it doesn't keep is wiped" {

@@ -128,6 +128,11 @@ pub fn Chunk.secret_bytes(self, span: Span) -> Size { @secret.size_within(span) 
 
 pub fn Chunk.unvetted_bytes(self, span: Span) -> Size { @unvetted.size_within(span) }
 
+// A byte is pinned if it's unvetted and has more than one view.
+pub fn Chunk.has_pinned(self, span: Span) -> Bool { @unvetted.has_shared(span) }
+
+pub fn Chunk.pinned(self) -> Marks { @unvetted.shared() }
+
 // Returns a cell for each byte of a span. Dumps are made from this, so they never have a protected
 // byte to leak.
 pub fn Chunk.masked(self, span: Span) -> List<Cell> {

@@ -42,6 +42,33 @@ pub fn Marks.size_within(self, span: Span) -> Size {
   size
 }
 
+// Returns how many of a span's first bytes are all marked or all not, and which.
+pub fn Marks.first_stretch(self, span: Span) -> (Size, Bool) {
+  run = @runs.get(first_ending_after(@runs, span.start)) else return (span.size(), false)
+  is_marked = run.start <= span.start
+  (min(if is_marked { run.end } else { run.start }, span.end) - span.start, is_marked)
+}
+
+// Whether a span has a marked byte with more than one view.
+pub fn Marks.has_shared(self, span: Span) -> Bool {
+  for index in first_ending_after(@runs, span.start)..@runs.size {
+    if @runs[index].start >= span.end { break }
+    if @runs[index].views > 1 { return true }
+  }
+
+  false
+}
+
+// Returns the marked bytes that have more than one view, each with a count of 1.
+pub fn Marks.shared(self) -> Marks {
+  var shared = Marks.new()
+  for run in @runs {
+    if run.views > 1 { shared.push(Span { start: run.start, end: run.end }) }
+  }
+
+  shared
+}
+
 // Puts a mask in the cell of each marked byte of a span.
 pub fn Marks.mask(self, span: Span, mask: Cell, edit cells: [Cell]) {
   proved require cells.size == span.size()

@@ -8,6 +8,7 @@ part proofs/pieces
 import ./arena { Arena, Extent, View, covered_by_extent }
 import ./audit { Holding, LiveView, holdings_in }
 import ./kind { Cell, Kind }
+import ./pins { Pins }
 import ./places { Byte, Place, bytes_of, cells_of, places_between, places_from, places_in }
 import ./span { Span }
 
@@ -241,8 +242,8 @@ pub fn Rope.append_copy(edit self, edit arena: Arena, source: Rope, range: Span)
   }
 }
 
-// Replaces the pieces with a copy of their bytes and marks. Each is released as soon as it has been
-// copied, so that its chunk can hold the later ones.
+// Replaces the pieces with a copy of their bytes and marks, apart from the pinned bytes. Each is
+// released as soon as it has been copied, so that its chunk can hold the later ones.
 pub fn Rope.compact(edit self, edit arena: Arena) {
   spec is_sound = (old self).is_in(old arena)
 
@@ -261,7 +262,10 @@ pub fn Rope.compact(edit self, edit arena: Arena) {
     }
   }
 
-  arena.make_room_for_fewest_views(@size())
+  var pins = Pins.new(), pinned = 0
+  for piece in @pieces { pinned += pins.add(arena, piece.view) }
+
+  arena.make_room_for_fewest_views(@size() - pinned)
   var packed = Rope.new()
   for index, piece in @pieces {
     spec done = @pieces.items()[..index]
@@ -297,7 +301,7 @@ pub fn Rope.compact(edit self, edit arena: Arena) {
       arena.bytes_at(gone.places()) == (old arena).bytes_at(gone.places())
     }
 
-    packed.absorb(edit arena, piece.view)
+    packed.absorb(edit arena, piece.view, pins)
 
     // A view that's still there has kept its places covered, so nothing has written to them.
     prove every extent: Extent {
@@ -590,8 +594,8 @@ fn Rope.copy_some(edit self, edit arena: Arena, chunk: Size, part: Span) -> Prog
   size
 }
 
-// Adds a copy of a view that isn't this rope's, and releases that view.
-fn Rope.absorb(edit self, edit arena: Arena, view: View) {
+// Adds the bytes of a view that isn't this rope's, and releases that view.
+fn Rope.absorb(edit self, edit arena: Arena, view: View, pins: Pins) {
   spec gone = (old arena).extent_of(view)
   spec is_sound = (old self).is_in(old arena) and (old arena).count(gone) > (old self).count(gone)
 
@@ -623,7 +627,14 @@ fn Rope.absorb(edit self, edit arena: Arena, view: View) {
     if is_sound and gone.has(place) { arena.is_covered(place) }
   }
 
-  @copy_part(edit arena, view.chunk, arena.span(view))
+  var rest = arena.span(view)
+  while rest.size() > 0 {
+    decreases rest.size()
+
+    size = @absorb_some(edit arena, view, rest, pins)
+    rest = rest.part(size, rest.size())
+  }
+
   spec copied = arena
   prove if is_sound { @is_in_step(arena, old self, old arena) }
   prove if is_sound { arena.count(gone) == 1 and @count(gone) == 0 }
@@ -631,6 +642,19 @@ fn Rope.absorb(edit self, edit arena: Arena, view: View) {
   prove if is_sound { @is_in(arena) }
   proof places_are_covered(self, arena)
   prove if is_sound { @bytes(arena) == @bytes(copied) }
+}
+
+// Shares a span's first bytes if they're pinned, or else copies them. Returns how many those are.
+fn Rope.absorb_some(edit self, edit arena: Arena, view: View, span: Span, pins: Pins) -> Progress {
+  (size, is_pinned) = pins.first_stretch(view.chunk, span)
+  part = span.part(0, size)
+  if is_pinned {
+    @push_back(arena.share(view, part), size, proof_only(part.start))
+  } else {
+    @copy_part(edit arena, view.chunk, part)
+  }
+
+  size
 }
 
 fn Rope.last_view(self) -> View? { @pieces.last()?.view }
