@@ -6,6 +6,9 @@ mkdir -p tmp
 work=$(mktemp -d tmp/stalls_XXXXXX)
 trap 'rm -r "$work"' EXIT
 
-stet build tests/programs/two_peers.stet -o "$work/two_peers"
-"$work/two_peers" > "$work/times"
+for program in two_peers interleavings; do
+  stet build "tests/programs/$program.stet" -o "$work/$program"
+  "$work/$program" >> "$work/times"
+done
+
 if grep stalled "$work/times"; then exit 1; fi
