@@ -248,7 +248,7 @@ pub fn Pool.mark_secret(edit self, chain: Chain, from: Size, to: Size) {
   claim @arena.has_marked(old @arena, @places(chain)[from..to])
   claim identical(@entries, old @entries)
 
-  @entries[chain.number].rope.mark(edit @arena, Span { start: from, end: to })
+  @entries[chain.number].rope.apply(edit @arena, :mark, Span { start: from, end: to })
 }
 
 // Makes a range's unvetted bytes ordinary, in every chain that shares them, so dumps show them and
@@ -259,7 +259,7 @@ pub fn Pool.vet(edit self, chain: Chain, from: Size, to: Size) {
   claim @arena.has_vetted(old @arena, @places(chain)[from..to])
   claim identical(@entries, old @entries)
 
-  @entries[chain.number].rope.vet(edit @arena, Span { start: from, end: to })
+  @entries[chain.number].rope.apply(edit @arena, :vet, Span { start: from, end: to })
 }
 
 // Returns a new chain that shares a range of this one. No bytes are copied, and either chain can

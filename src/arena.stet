@@ -1,7 +1,7 @@
 // Keeps the chunks, and decides where new bytes go.
 
 import ./chunk { Chunk, Slot }
-import ./kind { Cell, Kind }
+import ./kind { Action, Cell, Kind }
 import ./places { Byte, Place, bytes_of, cells_of, places_between, places_from, places_in }
 import ./span { Span }
 
@@ -150,18 +150,13 @@ pub fn Arena.release(edit self, view: View) {
   if view.chunk != @open and @chunks[view.chunk].is_idle() { @idle.push(view.chunk) }
 }
 
-// Marks a span that a view covers, for every view of those bytes.
-pub fn Arena.mark(edit self, view: View, part: Span) {
-  claim @has_same_views(old self) and @has_marked(old self, places_in(view.chunk, part))
-
-  @chunks[view.chunk].mark(view.slot, part)
+// Marks or vets a span of a chunk, for every view of those bytes.
+pub fn Arena.apply(edit self, action: Action, chunk: Size, part: Span) {
+  @chunks[chunk].apply(action, part)
 }
 
-// Vets a span that a view covers, for every view of those bytes.
-pub fn Arena.vet(edit self, view: View, part: Span) {
-  claim @has_same_views(old self) and @has_vetted(old self, places_in(view.chunk, part))
-
-  @chunks[view.chunk].vet(view.slot, part)
+pub fn Arena.apply_all(edit self, action: Action, chunk: Size, parts: [Span]) {
+  @chunks[chunk].apply_all(action, parts)
 }
 
 // Returns a view's slot, if it's in the open chunk.

@@ -1,7 +1,7 @@
 // One block of the pool's memory, with its views and its marks. This is the only module that
 // holds message bytes, and it offers no way to write under a view or to copy without the marks.
 
-import ./kind { Cell, Kind }
+import ./kind { Action, Cell, Kind }
 import ./marks { Marks, covering }
 import ./places { Byte }
 import ./span { Span }
@@ -12,6 +12,13 @@ pub type Slot = Size
 // An idle chunk keeps the room for this many views, so that reusing it for a small message doesn't
 // allocate. If it kept more, its next user would hold on to that for as long as it lived.
 const max_spare_slots = 64
+
+// Up to this many changes are quicker one at a time than together, and this many steps cost nothing
+// much.
+pub const few = 16
+
+// A chunk is crowded if changing each of its views in turn could take over this many steps a byte.
+const max_steps_per_byte = 8
 
 // The chunk is unique because a copy would hold secrets that nothing wipes. For the same reason,
 // `bytes` never changes size: a list that grows leaves its old contents in freed memory.
@@ -62,7 +69,7 @@ pub unique type Chunk {
   }
 
   // Unless it adds, marks or vets bytes, a call changes no byte's kind while it has a view.
-  claim every pub method except [append, append_from, append_own, receive, mark, vet] {
+  claim every pub method except [append, append_from, append_own, receive, apply, apply_all] {
     every at: Int {
       @kind(at) == if @is_covered(at) { (old self).kind(at) } else { :ordinary }
     }
@@ -115,6 +122,12 @@ pub fn Chunk.new(size: Size) -> Chunk {
 pub fn Chunk.room(self) -> Size { @bytes.size - @used }
 
 pub fn Chunk.is_idle(self) -> Bool { @views.is_empty() }
+
+// Whether it could be slow to mark or vet the views one at a time. Either can move every run, and a
+// mark also looks at every view.
+pub fn Chunk.is_slow_to(self, action: Action) -> Bool {
+  @is_crowded(@run_count() + if action == :mark { @views.size } else { 0 })
+}
 
 pub fn Chunk.span(self, slot: Slot) -> Span { @views[slot] }
 
@@ -311,27 +324,41 @@ pub fn Chunk.release(edit self, slot: Slot) {
   }
 }
 
-// Marks a part of a view as secret, for every view of those bytes.
-pub fn Chunk.mark(edit self, slot: Slot, part: Span) {
-  require @views[slot].contains(part)
+// Marks or vets some bytes, for every view of them.
+pub fn Chunk.apply(edit self, action: Action, part: Span) {
   claim @views == old @views
-  claim every at: Int {
-    @kind(at) == if part.has(at) { :secret } else { (old self).kind(at) }
-  }
+  claim every at: Int { @has_applied(old self, action, at, part.has(at)) }
 
-  @secret.mark(part, @views)
+  if action == :mark { @secret.mark(part, @views) }
   @unvetted.unmark(part)
 }
 
-// Makes the unvetted bytes in a part of a view ordinary, for every view of those bytes.
-pub fn Chunk.vet(edit self, slot: Slot, part: Span) {
-  require @views[slot].contains(part)
+// The same for any number of parts, in any order, with only a few passes over the chunk.
+pub fn Chunk.apply_all(edit self, action: Action, parts: [Span]) {
   claim @views == old @views
-  claim every at: Int {
-    @kind(at) == if part.has(at) { (old self).kind(at).vetted() } else { (old self).kind(at) }
+  claim every at: Int { @has_applied(old self, action, at, covering(parts, at) > 0) }
+
+  if parts.size <= few {
+    for index, part in parts {
+      invariant every at: Int {
+        @has_applied(old self, action, at, covering(parts[..index], at) > 0)
+      }
+
+      @apply(action, part)
+    }
+
+    return
   }
 
-  @unvetted.unmark(part)
+  chosen = Marks.of(parts)
+  if action == :mark { @secret.mark_all(chosen, @views) }
+  @unvetted.unmark_all(chosen)
+}
+
+fn Chunk.run_count(self) -> Size { @secret.run_count() + @unvetted.run_count() }
+
+fn Chunk.is_crowded(self, steps_per_view: Size) -> Bool {
+  steps_per_view > few and @views.size * steps_per_view > max_steps_per_byte * @bytes.size
 }
 
 // Covers the next unused bytes with a view, and returns it. They have no marks yet.
@@ -454,6 +481,12 @@ spec fn Chunk.has_kept(self, before: Chunk, size: Int, kind: Kind) -> Bool {
       @is_covered(at) == before.is_covered(at) and @kind(at) == before.kind(at)
     }
   }
+}
+
+// A byte has had an action if it was chosen and has a view, and otherwise has kept its kind.
+spec fn Chunk.has_applied(self, before: Chunk, action: Action, at: Int, is_chosen: Bool) -> Bool {
+  was = before.kind(at)
+  @kind(at) == if is_chosen and before.is_covered(at) { was.after(action) } else { was }
 }
 
 // This slot has this view, and the others are as they were.

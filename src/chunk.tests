@@ -38,7 +38,7 @@ test "each half of a split view keeps its own part of a secret" {
 test "a late mark holds for a view that was made before it" {
   var chunk = chunk_with_key()
   other = chunk.share(0, span(1, 3))
-  chunk.mark(0, span(0, 2))
+  chunk.apply(:mark, span(0, 2))
   chunk.release(0)
   expect contents(chunk) == ".d=...;." and chunk.masked(span(1, 3)) == [:secret, :ordinary('=')]
   chunk.release(other)

@@ -31,6 +31,24 @@ pub fn Marks.new() -> Marks {
   Marks {}
 }
 
+// Marks each byte that any of the spans covers, with the number that do.
+pub fn Marks.of(spans: [Span]) -> Marks {
+  claim every at: Int { result.count(at) == covering(spans, at) }
+
+  var bounds = spans.first() else return Marks.new()
+  for index, span in spans {
+    invariant every i in 0..index {
+      bounds.start <= spans[i].start and spans[i].end <= bounds.end
+    }
+
+    bounds = Span { start: min(bounds.start, span.start), end: max(bounds.end, span.end) }
+  }
+
+  count_views(bounds, spans)
+}
+
+pub fn Marks.run_count(self) -> Size { @runs.size }
+
 // Returns how many bytes of a span are marked.
 pub fn Marks.size_within(self, span: Span) -> Size {
   var size = 0
@@ -44,9 +62,8 @@ pub fn Marks.size_within(self, span: Span) -> Size {
 
 // Returns how many of a span's first bytes are all marked or all not, and which.
 pub fn Marks.first_stretch(self, span: Span) -> (Size, Bool) {
-  run = @runs.get(first_ending_after(@runs, span.start)) else return (span.size(), false)
-  is_marked = run.start <= span.start
-  (min(if is_marked { run.end } else { run.start }, span.end) - span.start, is_marked)
+  (count, end) = level(@runs, first_ending_after(@runs, span.start), span)
+  (end - span.start, count > 0)
 }
 
 // Whether a span has a marked byte with more than one view.
@@ -88,11 +105,11 @@ pub fn Marks.mask(self, span: Span, mask: Cell, edit cells: [Cell]) {
   }
 }
 
-// Marks new bytes, which come after all the other marks and have a single view.
-pub fn Marks.push(edit self, span: Span) {
-  proved require every at: Int { at < span.start or @count(at) == 0 }
+// Marks new bytes, which come after all the other marks.
+pub fn Marks.push(edit self, span: Span, views: Int = 1) {
+  proved require views >= 0 and every at: Int { at < span.start or @count(at) == 0 }
   claim every at: Int {
-    @count(at) == if span.has(at) { 1 } else { (old self).count(at) }
+    @count(at) == if span.has(at) { views } else { (old self).count(at) }
   }
 
   claim is_extended(@runs, old @runs, span.start)
@@ -101,8 +118,8 @@ pub fn Marks.push(edit self, span: Span) {
     inside_run(@runs, i, @runs[i].end - 1)
   }
 
-  if span.size() == 0 { return }
-  @runs.push(Run { start: span.start, end: span.end, views: 1 })
+  if span.size() == 0 or views == 0 { return }
+  @runs.push(Run { start: span.start, end: span.end, views })
   merge_at(edit @runs, @runs.size - 1)
 }
 
@@ -140,9 +157,8 @@ pub fn Marks.push_own(edit self, start: Size, span: Span) {
   }
 }
 
-// Marks bytes that any of the chunk's views may already cover. At least one of them has to.
+// Marks the bytes of a span that the chunk's views cover.
 pub fn Marks.mark(edit self, span: Span, views: [Span]) {
-  proved require every at in span.start..span.end { covering(views, at) > 0 }
   proved require every at: Int { @count(at) == 0 or @count(at) == covering(views, at) }
   claim every at: Int {
     @count(at) == if span.has(at) { covering(views, at) } else { (old self).count(at) }
@@ -151,19 +167,24 @@ pub fn Marks.mark(edit self, span: Span, views: [Span]) {
   // Counting looks at every view, so if each of many readers marked the same secret, it would take
   // quadratic time.
   if is_all_marked(@runs, span) { return }
-  (first, last) = cut_around(edit @runs, span)
-  counted = count_views(span, views)
-  end = first + counted.size
-  spec cut = @runs
-  @runs.replace_range(first, last, counted)
-  prove every at: Int {
-    count_at(@runs, at) == if span.has(at) { covering(views, at) } else { count_at(cut, at) }
-  } by {
-    between_cuts(cut, span, first, last, at)
+  @replace(span, count_views(span, views))
+}
+
+// The same, for all the bytes that `chosen` has. It looks at each view once.
+pub fn Marks.mark_all(edit self, chosen: Marks, views: [Span]) {
+  proved require every at: Int { @count(at) == 0 or @count(at) == covering(views, at) }
+  claim every at: Int {
+    @count(at) == if chosen.count(at) > 0 { covering(views, at) } else { (old self).count(at) }
   }
 
-  merge_at(edit @runs, end)
-  merge_at(edit @runs, first)
+  if chosen.runs.all(run => is_all_marked(@runs, Span { start: run.start, end: run.end })) {
+    return
+  }
+
+  span = chosen.bounds()
+  counted = count_views(span, views)
+    .combined(chosen, span, (count, asked) => if asked > 0 { count } else { 0 })
+  @replace(span, @combined(counted, span, (was, count) => max(was, count)))
 }
 
 // Takes the marks off a span, and leaves its bytes as they are.
@@ -175,6 +196,15 @@ pub fn Marks.unmark(edit self, span: Span) {
   if @runs.is_empty() or span.size() == 0 { return }
   (first, last) = cut_around(edit @runs, span)
   @runs.remove_range(first, last)
+}
+
+pub fn Marks.unmark_all(edit self, chosen: Marks) {
+  claim every at: Int {
+    @count(at) == if chosen.count(at) > 0 { 0 } else { (old self).count(at) }
+  }
+
+  span = chosen.bounds()
+  @replace(span, @combined(chosen, span, (count, asked) => if asked > 0 { 0 } else { count }))
 }
 
 // Counts one more view of a span.
@@ -274,6 +304,59 @@ fn Marks.uncover_runs(edit self, span: Span, edit bytes: [u8]) -> Int {
   wiped
 }
 
+// Returns a span that holds every marked byte.
+fn Marks.bounds(self) -> Span {
+  claim every at: Int { result.has(at) or @count(at) == 0 }
+
+  Span { start: @runs.first()?.start else 0, end: @runs.last()?.end else 0 }
+}
+
+// Works out a count for each byte of a span from its two counts, in one pass over both lists.
+fn Marks.combined(self, other: Marks, span: Span, rule: pure fn(Int, Int) -> Size) -> Marks {
+  claim every at: Int {
+    result.count(at) == if span.has(at) { rule(@count(at), other.count(at)) } else { 0 }
+  }
+
+  var combined = Marks.new(), rest = span
+  var ours = first_ending_after(@runs, span.start)
+  var theirs = first_ending_after(other.runs, span.start)
+  while rest.size() > 0 {
+    decreases rest.size()
+
+    (our_count, our_end) = level(@runs, ours, rest)
+    (their_count, their_end) = level(other.runs, theirs, rest)
+    end = min(our_end, their_end)
+    combined.push(Span { ..rest, end }, rule(our_count, their_count))
+    rest = Span { ..rest, start: end }
+    if ours < @runs.size and @runs[ours].end == end { ours += 1 }
+    if theirs < other.runs.size and other.runs[theirs].end == end { theirs += 1 }
+  }
+
+  combined
+}
+
+// Gives a span new counts, which have to be inside it. The later runs only move a few times.
+fn Marks.replace(edit self, span: Span, take counted: Marks) {
+  proved require every at: Int { span.has(at) or counted.count(at) == 0 }
+  claim every at: Int {
+    @count(at) == if span.has(at) { (old counted).count(at) } else { (old self).count(at) }
+  }
+
+  if span.size() == 0 { return }
+  (first, last) = cut_around(edit @runs, span)
+  end = first + counted.runs.size
+  spec cut = @runs
+  @runs.replace_range(first, last, counted.runs)
+  prove every at: Int {
+    count_at(@runs, at) == if span.has(at) { (old counted).count(at) } else { count_at(cut, at) }
+  } by {
+    between_cuts(cut, span, first, last, at)
+  }
+
+  merge_at(edit @runs, end)
+  merge_at(edit @runs, first)
+}
+
 // Returns the part of a run that's in a span, once the span has been moved to `start`.
 fn Run.moved(self, span: Span, start: Size) -> Span {
   Span { start: start + max(@start - span.start, 0), end: start + min(@end, span.end) - span.start }
@@ -284,6 +367,17 @@ fn first_ending_after(runs: [Run], at: Size) -> Size {
   claim result <= runs.size and every i in 0..runs.size { (runs[i].end <= at) == (i < result) }
 
   runs.partition_point(run => run.end <= at)
+}
+
+// Returns the count at a span's start, and how far into the span that's sure to last. The index is
+// that of the first run that ends after the start.
+fn level(runs: [Run], index: Size, span: Span) -> (Int, Size) {
+  run = runs.get(index) else return (0, span.end)
+  if run.start <= span.start {
+    (run.views, min(run.end, span.end))
+  } else {
+    (0, min(run.start, span.end))
+  }
 }
 
 fn is_all_marked(runs: [Run], span: Span) -> Bool {
@@ -353,12 +447,10 @@ fn merge_at(edit runs: List<Run>, index: Size) {
   }
 }
 
-// Divides a span into runs, by how many views cover each part of it.
-fn count_views(span: Span, views: [Span]) -> List<Run> {
-  proved require span.size() > 0 and every at in span.start..span.end { covering(views, at) > 0 }
-  claim in_order(result) and every run in result { span.start <= run.start and run.end <= span.end }
+// Marks the bytes of a span that the views cover, with how many do.
+fn count_views(span: Span, views: [Span]) -> Marks {
   claim every at: Int {
-    count_at(result, at) == if span.has(at) { covering(views, at) } else { 0 }
+    result.count(at) == if span.has(at) { covering(views, at) } else { 0 }
   }
 
   var count = 0, edges = List<Edge>()
@@ -373,17 +465,16 @@ fn count_views(span: Span, views: [Span]) -> List<Run> {
     if span.start < view.end < span.end { edges.push(Edge { at: view.end, change: -1 }) }
   }
 
-  edges.sort_by(edge => edge.at)
+  edges.sort_by_int(edge => edge.at)
   spec initial = count
-  var runs = List<Run>(), start = span.start
+  var counted = Marks.new(), start = span.start
   for index, edge in edges {
-    // The runs reach as far as `start`, and `count` views cover the bytes from there to this edge.
-    invariant span.start <= start < span.end
+    // The marks reach as far as `start`, and `count` views cover the bytes from there to this edge.
+    invariant span.start <= start <= span.end
     invariant count == initial + edges[..index].sum(each => each.change)
     invariant every i in 0..index { edges[i].at <= start }
-    invariant in_order(runs) and every run in runs { span.start <= run.start and run.end <= start }
     invariant every at: Int {
-      count_at(runs, at) == if span.start <= at < start { covering(views, at) } else { 0 }
+      counted.count(at) == if span.start <= at < start { covering(views, at) } else { 0 }
     }
 
     if edge.at > start {
@@ -392,7 +483,7 @@ fn count_views(span: Span, views: [Span]) -> List<Run> {
       }
 
       prove covering(views, start) == count
-      runs.push(Run { start, end: edge.at, views: count })
+      counted.push(Span { start, end: edge.at }, count)
       start = edge.at
     }
 
@@ -403,9 +494,9 @@ fn count_views(span: Span, views: [Span]) -> List<Run> {
     passed_edges(edges, edges.size, at)
   }
 
-  prove covering(views, start) == count
-  runs.push(Run { start, end: span.end, views: count })
-  runs
+  prove start == span.end or covering(views, start) == count
+  counted.push(Span { start, end: span.end }, count)
+  counted
 }
 
 // The claims above are written in terms of these definitions, which are never compiled.

@@ -54,3 +54,27 @@ test "a late mark counts the views that are already there" (ends: List<(Position
     if 2 <= at < 10 { expect counts == [expected] } else { expect counts.is_empty() }
   }
 }
+
+type Ends = List<(Position, Position)>
+
+fn spans(ends: Ends) -> List<Span> { ends.map(((a, b)) => span(min(a, b), max(a, b))) }
+
+// Returns marks that were made one at a time.
+fn marked(parts: [Span], views: [Span]) -> Marks {
+  var marks = Marks.new()
+  for part in parts { marks.mark(part, views) }
+  marks
+}
+
+test "marking many parts at once is like marking each" (views: Ends, earlier: Ends, parts: Ends) {
+  var marks = marked(spans(earlier), spans(views))
+  marks.mark_all(Marks.of(spans(parts)), spans(views))
+  expect marks.runs == marked(spans(earlier + parts), spans(views)).runs
+}
+
+test "unmarking many parts at once is like unmarking each" (views: Ends, parts: Ends) {
+  var together = Marks.of(spans(views)), in_turn = Marks.of(spans(views))
+  together.unmark_all(Marks.of(spans(parts)))
+  for part in spans(parts) { in_turn.unmark(part) }
+  expect together.runs == in_turn.runs
+}

@@ -7,7 +7,8 @@ part proofs/pieces
 
 import ./arena { Arena, Extent, View, covered_by_extent }
 import ./audit { Holding, LiveView, holdings_in }
-import ./kind { Cell, Kind }
+import ./chunk { few }
+import ./kind { Action, Cell, Kind }
 import ./pins { Pins }
 import ./places { Byte, Place, bytes_of, cells_of, places_between, places_from, places_in }
 import ./span { Span }
@@ -158,38 +159,29 @@ pub fn Rope.receive<E>(
   written
 }
 
-pub fn Rope.mark(self, edit arena: Arena, range: Span) {
+// Marks or vets a range. The parts in a crowded chunk wait until the end, and are done together.
+pub fn Rope.apply(self, edit arena: Arena, action: Action, range: Span) {
   require range.end <= @size()
   claim arena.has_same_views(old arena)
   claim if @is_in(old arena) {
-    arena.has_marked(old arena, @places()[range.start..range.end])
+    match action {
+      :mark => arena.has_marked(old arena, @places()[range.start..range.end])
+      :vet => arena.has_vetted(old arena, @places()[range.start..range.end])
+    }
   }
 
   indexes = @indexes_of(range)
+  var waiting = Map<Size, List<Span>>()
   for index in indexes.start..indexes.end {
-    invariant if @is_in(old arena) {
-      arena.has_marked(old arena, @places()[range.start..@reached(index, range)])
+    (chunk, part) = (@pieces[index].view.chunk, @part_at(arena, index, range))
+    if indexes.size() > few and arena.chunks[chunk].is_slow_to(action) {
+      waiting.get_or_insert(chunk, []).push(part)
+    } else {
+      arena.apply(action, chunk, part)
     }
-
-    arena.mark(@pieces[index].view, @part_at(arena, index, range))
-  }
-}
-
-pub fn Rope.vet(self, edit arena: Arena, range: Span) {
-  require range.end <= @size()
-  claim arena.has_same_views(old arena)
-  claim if @is_in(old arena) {
-    arena.has_vetted(old arena, @places()[range.start..range.end])
   }
 
-  indexes = @indexes_of(range)
-  for index in indexes.start..indexes.end {
-    invariant if @is_in(old arena) {
-      arena.has_vetted(old arena, @places()[range.start..@reached(index, range)])
-    }
-
-    arena.vet(@pieces[index].view, @part_at(arena, index, range))
-  }
+  for chunk, parts in waiting { arena.apply_all(action, chunk, parts) }
 }
 
 // Gives an empty rope new views of a range of another.

@@ -347,8 +347,10 @@ fn Pair.check_memory(self, before: Map<Int, Size>, after: Map<Int, Size>) {
   }
 }
 
-fn run(chunk_size: Size, steps: [Step]) {
-  var pair = Pair { pool: Pool.new(chunk_size) }, before = Map<Int, Size>()
+fn run(chunk_size: Size, steps: [Step]) { run_from(Pair { pool: Pool.new(chunk_size) }, steps) }
+
+fn run_from(take pair: Pair, steps: [Step]) {
+  var before = pair.check_audit()
   var done = 0
   while done < steps.size or not pair.chains.is_empty() {
     pair.apply(steps.get(done) else Step.release(0))
@@ -369,6 +371,26 @@ test "a pool agrees with the model" (steps: List<Step>) { run(each(1, 3, 8, 64),
 test "a pool agrees with the model over a long run" (seed: u64) {
   var rng = random.new(seed)
   run(each(5, 32), List.filled_by(120, _ => random_step(edit rng)))
+}
+
+// A call takes another way through a chunk that's crowded with views. So this starts with two
+// chains that are interleaved, and a third of their slices, which overlap and are in no order.
+test "a pool agrees with the model when its chunks are crowded" (seed: u64) {
+  var rng = random.new(seed), pair = Pair { pool: Pool.new(each(48, 256)) }
+  pair.apply(:new_chain)
+  pair.apply(:new_chain)
+  for turn in 0..120 {
+    kind = if rng.below(3) > 0 { Kind.unvetted } else { Kind.all[rng.below(3)] }
+    pair.append(turn % 2, 1 + rng.below(2), kind)
+  }
+
+  for _ in 0..30 {
+    from = u8(rng.below(56))
+    pair.apply(:slice(u8(rng.below(2)), from, from + u8(rng.below(5))))
+    pair.apply(:join(2, 3))
+  }
+
+  run_from(pair, List.filled_by(12, _ => random_step(edit rng)))
 }
 
 fn random_step(edit rng: random.Rng) -> Step {
