@@ -42,6 +42,9 @@ pub unique type Pool {
     @entries.sum(entry => entry.rope.count(extent)) == @arena.count(extent)
   }
 
+  // No call leaves any wiping for later.
+  claim @arena.is_settled()
+
   // A released chain holds nothing, and only such a chain's number is handed out again.
   claim every entry in @entries { entry.is_live or entry.rope.places().is_empty() }
   claim are_vacant(@entries, @vacant)

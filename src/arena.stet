@@ -16,7 +16,9 @@ pub type Arena {
   pub readonly chunks: List<Chunk>,
   open: Size = 0,
   idle: List<Size> = [],
+  unsettled: List<Size> = [],
 }
+  claim every index, chunk in @chunks { chunk.is_settled() or @unsettled.has(index) }
 
 pub fn Arena.new(chunk_size: ChunkSize) -> Arena {
   claim every view: View { result.span_of(view) is none }
@@ -140,14 +142,29 @@ pub fn Arena.narrow(edit self, view: View, from: Size, to: Size) {
   @chunks[view.chunk].narrow(view.slot, @span(view).part(from, to))
 }
 
+// Removes a view. A crowded chunk's wiping waits for `settle`, so that it's done in one pass. But a
+// chunk's last view settles it at once, since a compaction may need it for its next copy.
 pub fn Arena.release(edit self, view: View) {
   claim @has_set_view(old self, view, none) and @has_only_let_go(old self)
-  claim every place: Place {
-    @is_covered(place) == (old self).is_covered(place) or (old self).extent_of(view).has(place)
+
+  edit chunk = @chunks[view.chunk]
+  if chunk.is_slow_to_count() and not chunk.has_one_view() {
+    if chunk.is_settled() { @unsettled.push(view.chunk) }
+    chunk.release_later(view.slot)
+    return
   }
 
-  @chunks[view.chunk].release(view.slot)
-  if view.chunk != @open and @chunks[view.chunk].is_idle() { @idle.push(view.chunk) }
+  if not chunk.is_settled() { chunk.settle() }
+  chunk.release(view.slot)
+  if view.chunk != @open and chunk.is_idle() { @idle.push(view.chunk) }
+}
+
+// Does the wiping that has been put off.
+pub fn Arena.settle(edit self) {
+  claim @is_settled() and @has_same_views(old self) and @has_only_let_go(old self)
+
+  for index in @unsettled { @chunks[index].settle() }
+  @unsettled.clear()
 }
 
 // Marks or vets a span of a chunk, for every view of those bytes.
@@ -177,6 +194,8 @@ fn Arena.add_chunk(edit self) -> Size {
 pub spec fn Arena.span_of(self, view: View) -> Span? {
   if view.chunk < @chunks.size { @chunks[view.chunk].view(view.slot) } else { none }
 }
+
+pub spec fn Arena.is_settled(self) -> Bool { @unsettled.is_empty() }
 
 // A view, with the positions that it covers in its chunk.
 pub spec data Extent { view: View, start: Int, end: Int }
@@ -342,11 +361,11 @@ pub proof fn covered_by_extent(arena: Arena, place: Place) {
     if arena.count(extent) > 0 and extent.has(place) { arena.is_covered(place) }
   }
 
-  claim if arena.is_covered(place) {
+  claim if arena.is_covered(place) and arena.is_settled() {
     any extent: Extent { arena.count(extent) > 0 and extent.has(place) }
   }
 
-  if arena.is_covered(place) {
+  if arena.is_covered(place) and arena.is_settled() {
     view = View { chunk: place.chunk, slot: arena.chunks[place.chunk].slot_over(place.at) }
     if arena.span_of(view) is some(span) {
       extent = Extent { view, start: span.start, end: span.end }

@@ -30,21 +30,25 @@ pub unique type Chunk {
   // A view is never empty, and a vacant slot holds an empty span.
   views: List<Span> = [],
   vacant: List<Slot> = [],
+  // Views that have been released, and that the marks still count. They cover their bytes until the
+  // chunk is settled, which it is by the end of each call on the pool.
+  leaving: List<Span> = [],
   secret: Marks,
   unvetted: Marks,
   // How many bytes have been wiped since the chunk was made.
   pub readonly wiped: Int = 0,
 }
   claim @used <= @bytes.size and every view in @views { view.end <= @used }
+  claim every view in @leaving { view.end <= @used }
   claim are_vacant(@views, @vacant)
   claim @views.count(view => view.start < view.end) + @vacant.size == @views.size
 
   // A marked byte's count is the number of its views. So a byte with no view has no mark.
   claim every at: Int {
-    @secret.count(at) == 0 or @secret.count(at) == covering(@views, at)
+    @secret.count(at) == 0 or @secret.count(at) == covering(@views, at) + covering(@leaving, at)
   }
   claim every at: Int {
-    @unvetted.count(at) == 0 or @unvetted.count(at) == covering(@views, at)
+    @unvetted.count(at) == 0 or @unvetted.count(at) == covering(@views, at) + covering(@leaving, at)
   }
 
   // A byte has one kind, so it's never counted as wiped twice.
@@ -90,7 +94,11 @@ pub spec fn Chunk.kind(self, at: Int) -> Kind {
 // Whether a byte has to be masked, and wiped when its last view goes.
 pub spec fn Chunk.is_protected(self, at: Int) -> Bool { @kind(at) != :ordinary }
 
-pub spec fn Chunk.is_covered(self, at: Int) -> Bool { covering(@views, at) > 0 }
+pub spec fn Chunk.view_count(self, at: Int) -> Int { covering(@views, at) }
+
+pub spec fn Chunk.is_covered(self, at: Int) -> Bool {
+  covering(@views, at) + covering(@leaving, at) > 0
+}
 
 pub spec fn Chunk.byte(self, at: Int) -> Byte {
   Byte { value: if 0 <= at < @bytes.size { @bytes[at] } else { 0 }, kind: @kind(at) }
@@ -110,7 +118,7 @@ pub spec fn Chunk.view(self, slot: Int) -> Span? {
 
 // The slot of a view that covers a byte, if there's one.
 pub spec fn Chunk.slot_over(self, at: Int) -> Slot {
-  claim if @is_covered(at) { @view(result) is some(span) and span.start <= at < span.end }
+  claim if @view_count(at) > 0 { @view(result) is some(span) and span.start <= at < span.end }
 
   @views.find_where(view => view.start <= at < view.end) else 0
 }
@@ -122,6 +130,13 @@ pub fn Chunk.new(size: Size) -> Chunk {
 pub fn Chunk.room(self) -> Size { @bytes.size - @used }
 
 pub fn Chunk.is_idle(self) -> Bool { @views.is_empty() }
+
+pub fn Chunk.is_settled(self) -> Bool { @leaving.is_empty() }
+
+pub fn Chunk.has_one_view(self) -> Bool { @views.size == @vacant.size + 1 }
+
+// Whether it could be slow to count the views out one at a time, since each can move every run.
+pub fn Chunk.is_slow_to_count(self) -> Bool { @is_crowded(@run_count()) }
 
 // Whether it could be slow to mark or vet the views one at a time. Either can move every run, and a
 // mark also looks at every view.
@@ -215,7 +230,7 @@ pub fn Chunk.receive<E>(
   kind: Kind,
   fill: fn(edit [u8]) -> Int fails E,
 ) -> (Slot, Size)? fails E {
-  require 0 < max_size <= @room()
+  require 0 < max_size <= @room(), @is_settled()
 
   // Nothing changes outside the bytes that are lent.
   claim every at in 0..@bytes.size {
@@ -298,7 +313,7 @@ pub fn Chunk.narrow(edit self, slot: Slot, kept: Span) {
 
 // Removes a view, and wipes the protected bytes that this leaves uncovered.
 pub fn Chunk.release(edit self, slot: Slot) {
-  require @views[slot].size() > 0
+  require @views[slot].size() > 0, @is_settled()
   claim @has_set_view(old self, slot, none)
   claim every at: Int {
     covering(@views, at) == covering(old @views, at) - Int((old @views)[slot].has(at))
@@ -324,8 +339,30 @@ pub fn Chunk.release(edit self, slot: Slot) {
   }
 }
 
+// Removes a view, and leaves its bytes for `settle` to wipe.
+pub fn Chunk.release_later(edit self, slot: Slot) {
+  require @views[slot].size() > 0
+  claim @has_set_view(old self, slot, none)
+  claim every at: Int {
+    @view_count(at) == (old self).view_count(at) - Int((old @views)[slot].has(at))
+  }
+
+  @leaving.push(@views[slot])
+  @views[slot] = Span { start: 0, end: 0 }
+  @vacant.push(slot)
+}
+
+// Wipes the protected bytes that only the leaving views covered.
+pub fn Chunk.settle(edit self) {
+  claim @is_settled() and @views == old @views
+
+  @wiped += count_out(@leaving, edit @secret, edit @unvetted, edit @bytes)
+  if @leaving.size > few { @leaving = [] } else { @leaving.clear() }
+}
+
 // Marks or vets some bytes, for every view of them.
 pub fn Chunk.apply(edit self, action: Action, part: Span) {
+  require @is_settled()
   claim @views == old @views
   claim every at: Int { @has_applied(old self, action, at, part.has(at)) }
 
@@ -335,6 +372,7 @@ pub fn Chunk.apply(edit self, action: Action, part: Span) {
 
 // The same for any number of parts, in any order, with only a few passes over the chunk.
 pub fn Chunk.apply_all(edit self, action: Action, parts: [Span]) {
+  require @is_settled()
   claim @views == old @views
   claim every at: Int { @has_applied(old self, action, at, covering(parts, at) > 0) }
 
@@ -422,6 +460,21 @@ fn Chunk.give_back(edit self, slot: Slot, from: Size) {
 
   // A chunk that has lost its last view has already started over.
   if not @is_idle() { @used = from }
+}
+
+// Takes views off the counts of both kinds of mark, and returns how many bytes that wipes.
+fn count_out(views: [Span], edit secret: Marks, edit unvetted: Marks, edit bytes: [u8]) -> Int {
+  if views.size > few {
+    gone = Marks.of(views)
+    return secret.uncover_all(gone, edit bytes) + unvetted.uncover_all(gone, edit bytes)
+  }
+
+  var wiped = 0
+  for view in views {
+    wiped += secret.uncover(view, edit bytes) + unvetted.uncover(view, edit bytes)
+  }
+
+  wiped
 }
 
 fn add_view(edit views: List<Span>, edit vacant: List<Slot>, span: Span) -> Slot {

@@ -242,6 +242,31 @@ pub inline fn Marks.uncover(edit self, span: Span, edit bytes: [u8]) -> Int {
   if @runs.is_empty() or span.size() == 0 { 0 } else { @uncover_runs(span, edit bytes) }
 }
 
+// The same for all the views that `gone` counts, in a few passes over the runs.
+pub fn Marks.uncover_all(edit self, gone: Marks, edit bytes: [u8]) -> Int {
+  claim every at: Int { @count(at) == max((old self).count(at) - gone.count(at), 0) }
+
+  claim every at in 0..bytes.size {
+    bytes[at] == if (old self).count(at) > 0 and @count(at) == 0 { 0 } else { (old bytes)[at] }
+  }
+
+  if @runs.is_empty() { return 0 }
+  span = gone.bounds()
+  bare = @combined(gone, span, (count, fewer) => Int(0 < count <= fewer))
+  @replace(span, @combined(gone, span, (count, fewer) => max(count - fewer, 0)))
+  var wiped = 0
+  for index, run in bare.runs {
+    invariant every at in 0..bytes.size {
+      bytes[at] == if count_at(bare.runs[..index], at) > 0 { 0 } else { (old bytes)[at] }
+    }
+
+    bytes[run.start..run.end].fill(0)
+    wiped += run.end - run.start
+  }
+
+  wiped
+}
+
 // This is apart from `uncover`, so that a kind of mark that a chunk doesn't have costs no call.
 fn Marks.uncover_runs(edit self, span: Span, edit bytes: [u8]) -> Int {
   claim every at: Int {

@@ -78,3 +78,11 @@ test "unmarking many parts at once is like unmarking each" (views: Ends, parts: 
   for part in spans(parts) { in_turn.unmark(part) }
   expect together.runs == in_turn.runs
 }
+
+test "uncovering many views at once is like uncovering each" (kept: Ends, gone: Ends, parts: Ends) {
+  var together = marked(spans(parts), spans(kept + gone)), our_bytes = [u8(7); 12]
+  var in_turn = copy together, their_bytes = [u8(7); 12], wiped = 0
+  for view in spans(gone) { wiped += in_turn.uncover(view, edit their_bytes) }
+  expect together.uncover_all(Marks.of(spans(gone)), edit our_bytes) == wiped
+  expect together.runs == in_turn.runs and our_bytes == their_bytes
+}

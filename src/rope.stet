@@ -308,6 +308,7 @@ pub fn Rope.compact(edit self, edit arena: Arena) {
     }
   }
 
+  arena.settle()
   swap(edit @pieces, edit packed.pieces)
 }
 
@@ -407,6 +408,7 @@ pub fn Rope.drop_front(edit self, edit arena: Arena, size: Size) {
     @pieces.pop_front()
   }
 
+  arena.settle()
   if @pieces.first() is some(piece) and piece.start < cut {
     @trim_first(edit arena, cut - piece.start)
   }
@@ -434,6 +436,7 @@ pub fn Rope.truncate(edit self, edit arena: Arena, size: Size) {
     @pieces.pop_back()
   }
 
+  arena.settle()
   proof cut_at((old @pieces).items(), @pieces.size)
   if @pieces.last() is some(piece) and piece.end > cut { @trim_last(edit arena, piece.end - cut) }
 }
@@ -454,6 +457,8 @@ pub fn Rope.clear(edit self, edit arena: Arena) {
     prove @count(piece.extent()) > 0
     arena.release(piece.view)
   }
+
+  arena.settle()
 
   // A deque that's only cleared keeps its capacity, which the next chain here would inherit.
   @pieces = Deque()
