@@ -104,12 +104,20 @@ pub fn Arena.receive<E>(
   (View { chunk: @open, slot }, written)
 }
 
-// Adds a view of a span that another view covers.
+// Adds a view of a span that another view covers. In a crowded chunk, `settle` counts it.
 pub fn Arena.share(edit self, view: View, part: Span) -> View {
   claim (old self).span_of(result) is none and result.chunk == view.chunk
   claim @has_set_view(old self, result, part) and @has_same_bytes(old self)
 
-  View { chunk: view.chunk, slot: @chunks[view.chunk].share(view.slot, part) }
+  edit chunk = @chunks[view.chunk]
+  slot = if chunk.is_slow_to_count() {
+    if chunk.is_settled() { @unsettled.push(view.chunk) }
+    chunk.share_later(view.slot, part)
+  } else {
+    chunk.share(view.slot, part)
+  }
+
+  View { chunk: view.chunk, slot }
 }
 
 // Cuts a view down to its first bytes, and returns a new view of the rest.
@@ -159,7 +167,7 @@ pub fn Arena.release(edit self, view: View) {
   if view.chunk != @open and chunk.is_idle() { @idle.push(view.chunk) }
 }
 
-// Does the wiping that has been put off.
+// Does the counting and wiping that has been put off.
 pub fn Arena.settle(edit self) {
   claim @is_settled() and @has_same_views(old self) and @has_only_let_go(old self)
 

@@ -30,8 +30,10 @@ pub unique type Chunk {
   // A view is never empty, and a vacant slot holds an empty span.
   views: List<Span> = [],
   vacant: List<Slot> = [],
-  // Views that have been released, and that the marks still count. They cover their bytes until the
-  // chunk is settled, which it is by the end of each call on the pool.
+  // The marks don't yet count the arriving views. They still count the leaving ones, which have
+  // been released and cover their bytes until the chunk is settled. It is by the end of a pool's
+  // call.
+  arriving: List<Span> = [],
   leaving: List<Span> = [],
   secret: Marks,
   unvetted: Marks,
@@ -39,16 +41,17 @@ pub unique type Chunk {
   pub readonly wiped: Int = 0,
 }
   claim @used <= @bytes.size and every view in @views { view.end <= @used }
+  claim every view in @arriving { view.end <= @used }
   claim every view in @leaving { view.end <= @used }
   claim are_vacant(@views, @vacant)
   claim @views.count(view => view.start < view.end) + @vacant.size == @views.size
 
   // A marked byte's count is the number of its views. So a byte with no view has no mark.
   claim every at: Int {
-    @secret.count(at) == 0 or @secret.count(at) == covering(@views, at) + covering(@leaving, at)
+    @secret.count(at) == 0 or @secret.count(at) == counted(@views, @arriving, @leaving, at)
   }
   claim every at: Int {
-    @unvetted.count(at) == 0 or @unvetted.count(at) == covering(@views, at) + covering(@leaving, at)
+    @unvetted.count(at) == 0 or @unvetted.count(at) == counted(@views, @arriving, @leaving, at)
   }
 
   // A byte has one kind, so it's never counted as wiped twice.
@@ -131,11 +134,11 @@ pub fn Chunk.room(self) -> Size { @bytes.size - @used }
 
 pub fn Chunk.is_idle(self) -> Bool { @views.is_empty() }
 
-pub fn Chunk.is_settled(self) -> Bool { @leaving.is_empty() }
+pub fn Chunk.is_settled(self) -> Bool { @arriving.is_empty() and @leaving.is_empty() }
 
 pub fn Chunk.has_one_view(self) -> Bool { @views.size == @vacant.size + 1 }
 
-// Whether it could be slow to count the views out one at a time, since each can move every run.
+// Whether it could be slow to count views in or out one at a time, since each can move every run.
 pub fn Chunk.is_slow_to_count(self) -> Bool { @is_crowded(@run_count()) }
 
 // Whether it could be slow to mark or vet the views one at a time. Either can move every run, and a
@@ -282,6 +285,18 @@ pub fn Chunk.share(edit self, slot: Slot, part: Span) -> Slot {
   add_view(edit @views, edit @vacant, part)
 }
 
+// The same, but it leaves the view for `settle` to count.
+pub fn Chunk.share_later(edit self, slot: Slot, part: Span) -> Slot {
+  require @views[slot].contains(part), part.size() > 0
+  claim (old self).view(result) is none and @has_set_view(old self, result, part)
+  claim every at: Int {
+    @view_count(at) == (old self).view_count(at) + Int(part.has(at))
+  }
+
+  @arriving.push(part)
+  add_view(edit @views, edit @vacant, part)
+}
+
 // Ends a view at a position, and returns a new view of the rest of it.
 pub fn Chunk.split(edit self, slot: Slot, cut: Size) -> Slot {
   require @views[slot].start < cut < @views[slot].end
@@ -300,7 +315,7 @@ pub fn Chunk.split(edit self, slot: Slot, cut: Size) -> Slot {
 
 // Shrinks a view to a part of itself, and wipes the protected bytes that this leaves uncovered.
 pub fn Chunk.narrow(edit self, slot: Slot, kept: Span) {
-  require @views[slot].contains(kept), kept.size() > 0
+  require @views[slot].contains(kept), kept.size() > 0, @is_settled()
   claim @views == (old @views).with_item_at(slot, kept) and @used == old @used
   claim @has_set_view(old self, slot, kept)
 
@@ -352,12 +367,14 @@ pub fn Chunk.release_later(edit self, slot: Slot) {
   @vacant.push(slot)
 }
 
-// Wipes the protected bytes that only the leaving views covered.
+// Brings the counts up to date, and wipes the protected bytes that only the leaving views covered.
 pub fn Chunk.settle(edit self) {
   claim @is_settled() and @views == old @views
 
+  count_in(@arriving, edit @secret, edit @unvetted)
   @wiped += count_out(@leaving, edit @secret, edit @unvetted, edit @bytes)
-  if @leaving.size > few { @leaving = [] } else { @leaving.clear() }
+  empty(edit @arriving)
+  empty(edit @leaving)
 }
 
 // Marks or vets some bytes, for every view of them.
@@ -462,6 +479,21 @@ fn Chunk.give_back(edit self, slot: Slot, from: Size) {
   if not @is_idle() { @used = from }
 }
 
+// Adds views to the counts of both kinds of mark.
+fn count_in(views: [Span], edit secret: Marks, edit unvetted: Marks) {
+  if views.size > few {
+    added = Marks.of(views)
+    secret.cover_all(added)
+    unvetted.cover_all(added)
+    return
+  }
+
+  for view in views {
+    secret.cover(view)
+    unvetted.cover(view)
+  }
+}
+
 // Takes views off the counts of both kinds of mark, and returns how many bytes that wipes.
 fn count_out(views: [Span], edit secret: Marks, edit unvetted: Marks, edit bytes: [u8]) -> Int {
   if views.size > few {
@@ -475,6 +507,11 @@ fn count_out(views: [Span], edit secret: Marks, edit unvetted: Marks, edit bytes
   }
 
   wiped
+}
+
+// A short list keeps its room, so that a small call doesn't allocate.
+fn empty(edit views: List<Span>) {
+  if views.size > few { views = [] } else { views.clear() }
 }
 
 fn add_view(edit views: List<Span>, edit vacant: List<Slot>, span: Span) -> Slot {
@@ -502,6 +539,11 @@ fn add_view(edit views: List<Span>, edit vacant: List<Slot>, span: Span) -> Slot
 }
 
 // The claims above are written in terms of these definitions, which are never compiled.
+
+// How many views of a byte the marks know of.
+spec fn counted(views: [Span], arriving: [Span], leaving: [Span], at: Int) -> Int {
+  covering(views, at) - covering(arriving, at) + covering(leaving, at)
+}
 
 // The listed slots are empty, and none is listed twice.
 spec fn are_vacant(views: [Span], vacant: [Slot]) -> Bool {

@@ -236,6 +236,16 @@ pub fn Marks.cover(edit self, span: Span) {
   merge_at(edit @runs, first)
 }
 
+// The same for all the views that `added` counts, in one pass over the runs.
+pub fn Marks.cover_all(edit self, added: Marks) {
+  claim every at: Int {
+    @count(at) == if (old self).count(at) > 0 { (old self).count(at) + added.count(at) } else { 0 }
+  }
+
+  span = added.bounds()
+  @replace(span, @combined(added, span, (count, more) => if count > 0 { count + more } else { 0 }))
+}
+
 // Counts one view fewer of a span. The marked bytes that it was the last to cover are set to zero,
 // and lose their marks. Returns how many those were.
 pub inline fn Marks.uncover(edit self, span: Span, edit bytes: [u8]) -> Int {

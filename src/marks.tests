@@ -79,6 +79,13 @@ test "unmarking many parts at once is like unmarking each" (views: Ends, parts: 
   expect together.runs == in_turn.runs
 }
 
+test "covering many views at once is like covering each" (views: Ends, added: Ends) {
+  var together = Marks.of(spans(views)), in_turn = Marks.of(spans(views))
+  together.cover_all(Marks.of(spans(added)))
+  for view in spans(added) { in_turn.cover(view) }
+  expect together.runs == in_turn.runs
+}
+
 test "uncovering many views at once is like uncovering each" (kept: Ends, gone: Ends, parts: Ends) {
   var together = marked(spans(parts), spans(kept + gone)), our_bytes = [u8(7); 12]
   var in_turn = copy together, their_bytes = [u8(7); 12], wiped = 0

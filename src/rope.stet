@@ -200,6 +200,8 @@ pub fn Rope.append_shared(edit self, edit arena: Arena, source: Rope, range: Spa
     part = source.part_at(arena, index, range)
     @push_back(arena.share(source.pieces[index].view, part), part.size(), proof_only(part.start))
   }
+
+  arena.settle()
 }
 
 // Gives an empty rope a copy of a range of another, with its marks.
