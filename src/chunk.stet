@@ -13,12 +13,23 @@ pub type Slot = Size
 // allocate. If it kept more, its next user would hold on to that for as long as it lived.
 const max_spare_slots = 64
 
-// Up to this many changes are quicker one at a time than together, and this many steps cost nothing
-// much.
-pub const few = 16
-
-// A chunk is crowded if changing each of its views in turn could take over this many steps a byte.
+// A chunk is *crowded* if changing its views one at a time could take more than this many steps for
+// each view, and also for each of its bytes.
+const max_steps_per_view = 16
 const max_steps_per_byte = 8
+
+// Even then, up to this many changes are quicker one at a time than together. It's fewer for marks,
+// since each of those looks at every view.
+const few_changes = 128
+const few_marks = 16
+
+// A settled chunk keeps the room for this many waiting views, so that a small call doesn't
+// allocate.
+const max_spare_waiting = 4
+
+pub fn few_of(action: Action) -> Size {
+  if action == :mark { few_marks } else { few_changes }
+}
 
 // The chunk is unique because a copy would hold secrets that nothing wipes. For the same reason,
 // `bytes` never changes size: a list that grows leaves its old contents in freed memory.
@@ -393,7 +404,7 @@ pub fn Chunk.apply_all(edit self, action: Action, parts: [Span]) {
   claim @views == old @views
   claim every at: Int { @has_applied(old self, action, at, covering(parts, at) > 0) }
 
-  if parts.size <= few {
+  if parts.size <= few_of(action) {
     for index, part in parts {
       invariant every at: Int {
         @has_applied(old self, action, at, covering(parts[..index], at) > 0)
@@ -413,7 +424,8 @@ pub fn Chunk.apply_all(edit self, action: Action, parts: [Span]) {
 fn Chunk.run_count(self) -> Size { @secret.run_count() + @unvetted.run_count() }
 
 fn Chunk.is_crowded(self, steps_per_view: Size) -> Bool {
-  steps_per_view > few and @views.size * steps_per_view > max_steps_per_byte * @bytes.size
+  steps_per_view > max_steps_per_view
+    and @views.size * steps_per_view > max_steps_per_byte * @bytes.size
 }
 
 // Covers the next unused bytes with a view, and returns it. They have no marks yet.
@@ -481,7 +493,7 @@ fn Chunk.give_back(edit self, slot: Slot, from: Size) {
 
 // Adds views to the counts of both kinds of mark.
 fn count_in(views: [Span], edit secret: Marks, edit unvetted: Marks) {
-  if views.size > few {
+  if views.size > few_changes {
     added = Marks.of(views)
     secret.cover_all(added)
     unvetted.cover_all(added)
@@ -496,7 +508,7 @@ fn count_in(views: [Span], edit secret: Marks, edit unvetted: Marks) {
 
 // Takes views off the counts of both kinds of mark, and returns how many bytes that wipes.
 fn count_out(views: [Span], edit secret: Marks, edit unvetted: Marks, edit bytes: [u8]) -> Int {
-  if views.size > few {
+  if views.size > few_changes {
     gone = Marks.of(views)
     return secret.uncover_all(gone, edit bytes) + unvetted.uncover_all(gone, edit bytes)
   }
@@ -509,9 +521,8 @@ fn count_out(views: [Span], edit secret: Marks, edit unvetted: Marks, edit bytes
   wiped
 }
 
-// A short list keeps its room, so that a small call doesn't allocate.
 fn empty(edit views: List<Span>) {
-  if views.size > few { views = [] } else { views.clear() }
+  if views.size > max_spare_waiting { views = [] } else { views.clear() }
 }
 
 fn add_view(edit views: List<Span>, edit vacant: List<Slot>, span: Span) -> Slot {

@@ -15,6 +15,12 @@ data Run { start: Size, end: Size, views: Int }
 // Where the number of views goes up or down.
 data Edge { at: Size, change: Int }
 
+// What becomes of the counts of the bytes that a change leaves out.
+type Rest = kept | dropped
+
+// It's quicker to walk past this many runs than to search for their end.
+const max_walked_runs = 4
+
 pub type Marks { runs: List<Run> = [] }
   claim in_order(@runs)
 
@@ -181,10 +187,8 @@ pub fn Marks.mark_all(edit self, chosen: Marks, views: [Span]) {
     return
   }
 
-  span = chosen.bounds()
-  counted = count_views(span, views)
-    .combined(chosen, span, (count, asked) => if asked > 0 { count } else { 0 })
-  @replace(span, @combined(counted, span, (was, count) => max(was, count)))
+  counted = count_views(chosen.bounds(), views).combined(chosen, :dropped, (count, _) => count)
+  @update(counted, (_, count) => count)
 }
 
 // Takes the marks off a span, and leaves its bytes as they are.
@@ -203,8 +207,7 @@ pub fn Marks.unmark_all(edit self, chosen: Marks) {
     @count(at) == if chosen.count(at) > 0 { 0 } else { (old self).count(at) }
   }
 
-  span = chosen.bounds()
-  @replace(span, @combined(chosen, span, (count, asked) => if asked > 0 { 0 } else { count }))
+  @update(chosen, (_, _) => 0)
 }
 
 // Counts one more view of a span.
@@ -242,8 +245,7 @@ pub fn Marks.cover_all(edit self, added: Marks) {
     @count(at) == if (old self).count(at) > 0 { (old self).count(at) + added.count(at) } else { 0 }
   }
 
-  span = added.bounds()
-  @replace(span, @combined(added, span, (count, more) => if count > 0 { count + more } else { 0 }))
+  @update(added, (count, more) => if count > 0 { count + more } else { 0 })
 }
 
 // Counts one view fewer of a span. The marked bytes that it was the last to cover are set to zero,
@@ -261,9 +263,8 @@ pub fn Marks.uncover_all(edit self, gone: Marks, edit bytes: [u8]) -> Int {
   }
 
   if @runs.is_empty() { return 0 }
-  span = gone.bounds()
-  bare = @combined(gone, span, (count, fewer) => Int(0 < count <= fewer))
-  @replace(span, @combined(gone, span, (count, fewer) => max(count - fewer, 0)))
+  bare = @combined(gone, :dropped, (count, fewer) => Int(0 < count <= fewer))
+  @update(gone, (count, fewer) => max(count - fewer, 0))
   var wiped = 0
   for index, run in bare.runs {
     invariant every at in 0..bytes.size {
@@ -346,28 +347,53 @@ fn Marks.bounds(self) -> Span {
   Span { start: @runs.first()?.start else 0, end: @runs.last()?.end else 0 }
 }
 
-// Works out a count for each byte of a span from its two counts, in one pass over both lists.
-fn Marks.combined(self, other: Marks, span: Span, rule: pure fn(Int, Int) -> Size) -> Marks {
-  claim every at: Int {
-    result.count(at) == if span.has(at) { rule(@count(at), other.count(at)) } else { 0 }
-  }
+// Changes the count of each byte that `other` has. `rule` is given both of its counts.
+fn Marks.update(edit self, other: Marks, rule: pure fn(Int, Int) -> Size) {
+  @replace(other.bounds(), @combined(other, :kept, rule))
+}
 
-  var combined = Marks.new(), rest = span
-  var ours = first_ending_after(@runs, span.start)
-  var theirs = first_ending_after(other.runs, span.start)
-  while rest.size() > 0 {
-    decreases rest.size()
+// Returns such new counts, from the first byte that `other` has to its last.
+fn Marks.combined(self, other: Marks, rest: Rest, rule: pure fn(Int, Int) -> Size) -> Marks {
+  var combined = Marks.new(), left = other.bounds()
+  var ours = first_ending_after(@runs, left.start), theirs = 0
+  while left.size() > 0 {
+    decreases left.size()
 
-    (our_count, our_end) = level(@runs, ours, rest)
-    (their_count, their_end) = level(other.runs, theirs, rest)
+    (our_count, our_end) = level(@runs, ours, left)
+    (their_count, their_end) = level(other.runs, theirs, left)
     end = min(our_end, their_end)
-    combined.push(Span { ..rest, end }, rule(our_count, their_count))
-    rest = Span { ..rest, start: end }
+    count = if their_count > 0 {
+      rule(our_count, their_count)
+    } else if rest == :kept {
+      our_count
+    } else {
+      0
+    }
+
+    combined.push(Span { ..left, end }, count)
+    left = Span { ..left, start: end }
     if ours < @runs.size and @runs[ours].end == end { ours += 1 }
     if theirs < other.runs.size and other.runs[theirs].end == end { theirs += 1 }
+
+    // A long gap in `other` is crossed in one step, so that a sparse change costs about a copy.
+    if their_count == 0
+        and @runs.get(ours + max_walked_runs) is some(run)
+        and run.end <= their_end {
+      next = first_ending_after(@runs, their_end)
+      if rest == :kept { combined.push_runs(@runs[ours..next]) }
+      left = Span { ..left, start: @runs[next - 1].end }
+      ours = next
+    }
   }
 
   combined
+}
+
+// Adds runs that come after all the others.
+fn Marks.push_runs(edit self, runs: [Run]) {
+  seam = @runs.size
+  @runs.extend(runs)
+  merge_at(edit @runs, seam)
 }
 
 // Gives a span new counts, which have to be inside it. The later runs only move a few times.

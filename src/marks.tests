@@ -55,6 +55,16 @@ test "a late mark counts the views that are already there" (ends: List<(Position
   }
 }
 
+test "a sparse change leaves the runs between its parts as they were" {
+  views = List.filled_by(40, at => span(at, at + 1 + at % 2))
+  var together = Marks.of(views), our_bytes = [u8(7); 41]
+  var in_turn = copy together, their_bytes = [u8(7); 41], wiped = 0
+  gone = [views[each(0..10)], views[each(20..23)], views[each(30..40)]]
+  for view in gone { wiped += in_turn.uncover(view, edit their_bytes) }
+  expect together.uncover_all(Marks.of(gone), edit our_bytes) == wiped
+  expect together.runs == in_turn.runs and our_bytes == their_bytes
+}
+
 type Ends = List<(Position, Position)>
 
 fn spans(ends: Ends) -> List<Span> { ends.map(((a, b)) => span(min(a, b), max(a, b))) }

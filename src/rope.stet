@@ -7,7 +7,7 @@ part proofs/pieces
 
 import ./arena { Arena, Extent, View, covered_by_extent }
 import ./audit { Holding, LiveView, holdings_in }
-import ./chunk { few }
+import ./chunk { few_of }
 import ./kind { Action, Cell, Kind }
 import ./pins { Pins }
 import ./places { Byte, Place, bytes_of, cells_of, places_between, places_from, places_in }
@@ -174,7 +174,7 @@ pub fn Rope.apply(self, edit arena: Arena, action: Action, range: Span) {
   var waiting = Map<Size, List<Span>>()
   for index in indexes.start..indexes.end {
     (chunk, part) = (@pieces[index].view.chunk, @part_at(arena, index, range))
-    if indexes.size() > few and arena.chunks[chunk].is_slow_to(action) {
+    if indexes.size() > few_of(action) and arena.chunks[chunk].is_slow_to(action) {
       waiting.get_or_insert(chunk, []).push(part)
     } else {
       arena.apply(action, chunk, part)

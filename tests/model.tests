@@ -376,21 +376,21 @@ test "a pool agrees with the model over a long run" (seed: u64) {
 // A call takes another way through a chunk that's crowded with views. So this starts with two
 // chains that are interleaved, and a third of their slices, which overlap and are in no order.
 test "a pool agrees with the model when its chunks are crowded" (seed: u64) {
-  var rng = random.new(seed), pair = Pair { pool: Pool.new(each(48, 256)) }
+  var rng = random.new(seed), pair = Pair { pool: Pool.new(each(100, 600)) }
   pair.apply(:new_chain)
   pair.apply(:new_chain)
-  for turn in 0..120 {
+  for turn in 0..500 {
     kind = if rng.below(3) > 0 { Kind.unvetted } else { Kind.all[rng.below(3)] }
-    pair.append(turn % 2, 1 + rng.below(2), kind)
+    pair.append(turn % 2, 1, kind)
   }
 
-  for _ in 0..30 {
-    from = u8(rng.below(56))
+  for _ in 0..100 {
+    from = u8(rng.below(246))
     pair.apply(:slice(u8(rng.below(2)), from, from + u8(rng.below(5))))
     pair.apply(:join(2, 3))
   }
 
-  run_from(pair, List.filled_by(12, _ => random_step(edit rng)))
+  run_from(pair, List.filled_by(8, _ => random_step(edit rng)))
 }
 
 fn random_step(edit rng: random.Rng) -> Step {
