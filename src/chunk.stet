@@ -447,7 +447,7 @@ fn Chunk.reserve(edit self, last: Slot?, size: Size) -> Slot {
 }
 
 // Like `reserve`, for bytes that are all of one kind. So a byte is marked before it arrives.
-fn Chunk.reserve_alike(edit self, last: Slot?, size: Size, kind: Kind) -> Slot {
+inline fn Chunk.reserve_alike(edit self, last: Slot?, size: Size, kind: Kind) -> Slot {
   proved require 0 < size <= @room()
   claim @has_reserved(old self, size, result) and @has_grown(old self, last, result, size)
   claim every at in old @used..@used { @kind(at) == kind }

@@ -526,7 +526,7 @@ fn count_views(span: Span, views: [Span]) -> Marks {
     if span.start < view.end < span.end { edges.push(Edge { at: view.end, change: -1 }) }
   }
 
-  edges.sort_by_int(edge => edge.at)
+  if edges.size > 1 { edges.sort_by_int(edge => edge.at) }
   spec initial = count
   var counted = Marks.new(), start = span.start
   for index, edge in edges {

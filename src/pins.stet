@@ -10,11 +10,13 @@ pub type Pins { by_chunk: Map<Size, Marks> }
 
 pub fn Pins.new() -> Pins { Pins { by_chunk: Map() } }
 
+pub fn Pins.is_empty(self) -> Bool { @by_chunk.is_empty() }
+
 // Makes sure that a view's pinned bytes are among these, and returns how many it has.
 pub fn Pins.add(edit self, arena: Arena, view: View) -> Size {
   chunk = arena.chunks[view.chunk]
   span = chunk.span(view.slot)
-  if not @by_chunk.has(view.chunk) {
+  if @is_empty() or not @by_chunk.has(view.chunk) {
     if not chunk.has_pinned(span) { return 0 }
     @by_chunk[view.chunk] = chunk.pinned()
   }

@@ -159,8 +159,8 @@ pub fn Rope.receive<E>(
   written
 }
 
-// Marks or vets a range. The parts in a crowded chunk wait until the end, and are done together.
-pub fn Rope.apply(self, edit arena: Arena, action: Action, range: Span) {
+// Marks or vets a range.
+pub inline fn Rope.apply(self, edit arena: Arena, action: Action, range: Span) {
   require range.end <= @size()
   claim arena.has_same_views(old arena)
   claim if @is_in(old arena) {
@@ -171,17 +171,10 @@ pub fn Rope.apply(self, edit arena: Arena, action: Action, range: Span) {
   }
 
   indexes = @indexes_of(range)
-  var waiting = Map<Size, List<Span>>()
+  if indexes.size() > few_of(action) { return @apply_by_chunk(edit arena, action, range) }
   for index in indexes.start..indexes.end {
-    (chunk, part) = (@pieces[index].view.chunk, @part_at(arena, index, range))
-    if indexes.size() > few_of(action) and arena.chunks[chunk].is_slow_to(action) {
-      waiting.get_or_insert(chunk, []).push(part)
-    } else {
-      arena.apply(action, chunk, part)
-    }
+    arena.apply(action, @pieces[index].view.chunk, @part_at(arena, index, range))
   }
-
-  for chunk, parts in waiting { arena.apply_all(action, chunk, parts) }
 }
 
 // Gives an empty rope new views of a range of another.
@@ -466,6 +459,22 @@ pub fn Rope.clear(edit self, edit arena: Arena) {
   @pieces = Deque()
 }
 
+// Like `apply`, but the parts in a crowded chunk wait until the end, and are done together.
+fn Rope.apply_by_chunk(self, edit arena: Arena, action: Action, range: Span) {
+  indexes = @indexes_of(range)
+  var waiting = Map<Size, List<Span>>()
+  for index in indexes.start..indexes.end {
+    (chunk, part) = (@pieces[index].view.chunk, @part_at(arena, index, range))
+    if arena.chunks[chunk].is_slow_to(action) {
+      waiting.get_or_insert(chunk, []).push(part)
+    } else {
+      arena.apply(action, chunk, part)
+    }
+  }
+
+  for chunk, parts in waiting { arena.apply_all(action, chunk, parts) }
+}
+
 // Moves the first pieces to an empty rope. Only the side with fewer pieces is touched.
 fn Rope.move_front(edit self, count: Size, edit front: Rope) {
   spec all = (old @pieces).items()
@@ -626,12 +635,10 @@ fn Rope.absorb(edit self, edit arena: Arena, view: View, pins: Pins) {
     if is_sound and gone.has(place) { arena.is_covered(place) }
   }
 
-  var rest = arena.span(view)
-  while rest.size() > 0 {
-    decreases rest.size()
-
-    size = @absorb_some(edit arena, view, rest, pins)
-    rest = rest.part(size, rest.size())
+  if pins.is_empty() {
+    @copy_part(edit arena, view.chunk, arena.span(view))
+  } else {
+    @copy_or_share(edit arena, view, pins)
   }
 
   spec copied = arena
@@ -643,8 +650,25 @@ fn Rope.absorb(edit self, edit arena: Arena, view: View, pins: Pins) {
   prove if is_sound { @bytes(arena) == @bytes(copied) }
 }
 
+// Adds the bytes of a view that isn't this rope's. It shares the pinned ones, and copies the rest.
+fn Rope.copy_or_share(edit self, edit arena: Arena, view: View, pins: Pins) {
+  var rest = arena.span(view)
+  while rest.size() > 0 {
+    decreases rest.size()
+
+    size = @copy_or_share_some(edit arena, view, rest, pins)
+    rest = rest.part(size, rest.size())
+  }
+}
+
 // Shares a span's first bytes if they're pinned, or else copies them. Returns how many those are.
-fn Rope.absorb_some(edit self, edit arena: Arena, view: View, span: Span, pins: Pins) -> Progress {
+fn Rope.copy_or_share_some(
+  edit self,
+  edit arena: Arena,
+  view: View,
+  span: Span,
+  pins: Pins,
+) -> Progress {
   (size, is_pinned) = pins.first_stretch(view.chunk, span)
   part = span.part(0, size)
   if is_pinned {
@@ -679,7 +703,7 @@ fn Rope.record(edit self, arena: Arena, view: View, size: Size) {
   }
 }
 
-fn Rope.push_back(edit self, view: View, size: Size, chunk_offset: ProofOnly<Size>) {
+inline fn Rope.push_back(edit self, view: View, size: Size, chunk_offset: ProofOnly<Size>) {
   spec added = Extent { view, start: chunk_offset, end: chunk_offset + size }
 
   proved require size > 0
