@@ -251,6 +251,7 @@ pub fn Pool.mark_secret(edit self, chain: Chain, from: Size, to: Size) {
   claim @arena.has_marked(old @arena, @places(chain)[from..to])
   claim identical(@entries, old @entries)
 
+  prove @entries[chain.number].rope.is_in(@arena) by { chains_are_sound(self) }
   @entries[chain.number].rope.apply(edit @arena, :mark, Span { start: from, end: to })
 }
 
@@ -262,6 +263,7 @@ pub fn Pool.vet(edit self, chain: Chain, from: Size, to: Size) {
   claim @arena.has_vetted(old @arena, @places(chain)[from..to])
   claim identical(@entries, old @entries)
 
+  prove @entries[chain.number].rope.is_in(@arena) by { chains_are_sound(self) }
   @entries[chain.number].rope.apply(edit @arena, :vet, Span { start: from, end: to })
 }
 
@@ -324,6 +326,17 @@ pub fn Pool.compact(edit self, chain: Chain) {
 
   @entries[chain.number].rope.compact(edit @arena)
   proof others_are_spared(old self, chain.number, @arena)
+  prove every one: Position {
+    every other: Position {
+      (if one != other and @are_same_byte(one, other) { @view_count_at(one) > 1 })
+        and if one != other and (old self).are_same_byte(one, other) {
+          (old self).view_count_at(one) > 1
+        }
+    }
+  } by {
+    same_byte_is_shared(self, one, other)
+    same_byte_is_shared(old self, one, other)
+  }
 }
 
 // Moves a chain's first bytes to a new chain, and returns that. No bytes are copied.
@@ -376,6 +389,7 @@ pub fn Pool.drop_front(edit self, edit chain: Chain, size: Size) {
   claim @is_resized(chain, old chain, old chain.size - size)
   claim @has_changed_only(old self, [chain.number])
 
+  prove @entries[chain.number].rope.is_in(@arena) by { chains_are_sound(self) }
   @entries[chain.number].rope.drop_front(edit @arena, size)
   chain.size -= size
 }
@@ -388,6 +402,7 @@ pub fn Pool.truncate(edit self, edit chain: Chain, size: Size) {
   claim @is_resized(chain, old chain, size)
   claim @has_changed_only(old self, [chain.number])
 
+  prove @entries[chain.number].rope.is_in(@arena) by { chains_are_sound(self) }
   @entries[chain.number].rope.truncate(edit @arena, size)
   chain.size = size
 }
@@ -512,6 +527,14 @@ spec data Position { number: Size, at: Int }
 spec fn Pool.are_same_byte(self, one: Position, other: Position) -> Bool {
   @places_of(one.number).get(one.at) is some(place)
     and @places_of(other.number).get(other.at) == place
+}
+
+spec fn Pool.view_count_at(self, position: Position) -> Int {
+  if @places_of(position.number).get(position.at) is some(place) {
+    @arena.view_count(place)
+  } else {
+    0
+  }
 }
 
 spec fn Pool.is_live(self, number: Size) -> Bool {

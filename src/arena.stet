@@ -1,7 +1,8 @@
 // Keeps the chunks, and decides where new bytes go.
 
-import ./chunk { Chunk, Slot }
+import ./chunk { Chunk, Slot, in_two_slots }
 import ./kind { Action, Cell, Kind }
+import ./marks { covering }
 import ./places { Byte, Place, bytes_of, cells_of, places_between, places_from, places_in }
 import ./span { Span }
 
@@ -108,6 +109,10 @@ pub fn Arena.receive<E>(
 pub fn Arena.share(edit self, view: View, part: Span) -> View {
   claim (old self).span_of(result) is none and result.chunk == view.chunk
   claim @has_set_view(old self, result, part) and @has_same_bytes(old self)
+  claim every place: Place {
+    @is_covered(place) == (old self).is_covered(place)
+      and @view_count(place) == (old self).view_count(place) + Int(@extent_of(result).has(place))
+  }
 
   edit chunk = @chunks[view.chunk]
   slot = if chunk.is_slow_to_count() {
@@ -154,6 +159,9 @@ pub fn Arena.narrow(edit self, view: View, from: Size, to: Size) {
 // chunk's last view settles it at once, since a compaction may need it for its next copy.
 pub fn Arena.release(edit self, view: View) {
   claim @has_set_view(old self, view, none) and @has_only_let_go(old self)
+  claim every place: Place {
+    @view_count(place) == (old self).view_count(place) - Int((old self).extent_of(view).has(place))
+  }
 
   edit chunk = @chunks[view.chunk]
   if chunk.is_slow_to_count() and not chunk.has_one_view() {
@@ -170,17 +178,33 @@ pub fn Arena.release(edit self, view: View) {
 // Does the counting and wiping that has been put off.
 pub fn Arena.settle(edit self) {
   claim @is_settled() and @has_same_views(old self) and @has_only_let_go(old self)
+  claim every place: Place { @view_count(place) == (old self).view_count(place) }
 
-  for index in @unsettled { @chunks[index].settle() }
+  for done, index in @unsettled {
+    invariant @has_same_views(old self) and @has_only_let_go(old self)
+    invariant every place: Place { @view_count(place) == (old self).view_count(place) }
+    invariant every other, chunk in @chunks { chunk.is_settled() or @unsettled[done..].has(other) }
+
+    @chunks[index].settle()
+  }
+
   @unsettled.clear()
 }
 
 // Marks or vets a span of a chunk, for every view of those bytes.
 pub fn Arena.apply(edit self, action: Action, chunk: Size, part: Span) {
+  claim @has_same_views(old self)
+  claim @has_applied_to(old self, action, places_in(chunk, part))
+
   @chunks[chunk].apply(action, part)
 }
 
 pub fn Arena.apply_all(edit self, action: Action, chunk: Size, parts: [Span]) {
+  claim @has_same_views(old self)
+  claim every place: Place {
+    @has_applied(old self, action, place, place.chunk == chunk and covering(parts, place.at) > 0)
+  }
+
   @chunks[chunk].apply_all(action, parts)
 }
 
@@ -236,7 +260,23 @@ pub spec fn Arena.byte(self, place: Place) -> Byte {
 
 pub spec fn Arena.bytes_at(self, places: [Place]) -> [Byte] { places.map(place => @byte(place)) }
 
+// How many views cover a place.
+pub spec fn Arena.view_count(self, place: Place) -> Int {
+  claim result >= 0
+
+  if 0 <= place.chunk < @chunks.size { @chunks[place.chunk].view_count(place.at) } else { 0 }
+}
+
+pub spec fn Arena.is_pinned(self, place: Place) -> Bool {
+  @byte(place).kind == :unvetted and @view_count(place) > 1
+}
+
+// Whether a place has a view, or has lost its last since the arena was settled.
 pub spec fn Arena.is_covered(self, place: Place) -> Bool {
+  claim if @view_count(place) > 0 { result }
+  claim if result and @is_settled() { @view_count(place) > 0 }
+  claim result or @byte(place).kind == :ordinary
+
   0 <= place.chunk < @chunks.size and @chunks[place.chunk].is_covered(place.at)
 }
 
@@ -285,19 +325,30 @@ pub spec fn Arena.has_same_bytes(self, before: Arena) -> Bool {
 
 // Nothing differs but which chunk is open.
 spec fn Arena.is_like(self, before: Arena) -> Bool {
-  @has_same_views(before)
-    and @has_same_bytes(before)
-    and every place: Place { @is_covered(place) == before.is_covered(place) }
+  @has_same_views(before) and @has_same_bytes(before) and every place: Place {
+    @is_covered(place) == before.is_covered(place)
+      and @view_count(place) == before.view_count(place)
+  }
 }
 
-// No place has been uncovered, and only those that have gained a view have changed.
+// No place has been uncovered, and only those that have gained their one view have changed.
 pub spec fn Arena.has_only_added(self, before: Arena) -> Bool {
   every place: Place {
     if before.is_covered(place) == @is_covered(place) {
-      @byte(place) == before.byte(place)
+      @byte(place) == before.byte(place) and @view_count(place) == before.view_count(place)
     } else {
-      @is_covered(place)
+      @view_count(place) == 1 and not before.is_covered(place)
     }
+  }
+}
+
+// No place has lost a view, and only those that have gained their first have changed.
+pub spec fn Arena.has_only_gained(self, before: Arena) -> Bool {
+  every place: Place {
+    @view_count(place) >= before.view_count(place)
+      and if before.is_covered(place) or @view_count(place) == 0 {
+        @byte(place) == before.byte(place) and @is_covered(place) == before.is_covered(place)
+      }
   }
 }
 
@@ -339,11 +390,38 @@ pub spec fn Arena.has_wiped(self, before: Arena) -> Bool {
   }
 }
 
+// That will be so once the arena is settled.
+pub spec fn Arena.will_have_wiped(self, before: Arena) -> Bool {
+  every place: Place {
+    @view_count(place) > 0 or @byte(place).let_go() == before.byte(place).let_go()
+  }
+}
+
 // The bytes of this view are as they were.
 pub spec fn Arena.has_spared(self, before: Arena, extent: Extent) -> Bool {
   every place: Place {
     if extent.has(place) { @byte(place) == before.byte(place) }
   }
+}
+
+// These places have had an action, and nothing else has changed in any byte.
+pub spec fn Arena.has_applied_to(self, before: Arena, action: Action, places: [Place]) -> Bool {
+  every place: Place { @has_applied(before, action, place, places.has(place)) }
+}
+
+// A place has had an action if it was chosen and is covered. Nothing else about it has changed.
+pub spec fn Arena.has_applied(
+  self,
+  before: Arena,
+  action: Action,
+  place: Place,
+  is_chosen: Bool,
+) -> Bool {
+  was = before.byte(place)
+  @is_covered(place) == before.is_covered(place)
+    and @byte(place).value == was.value
+    and @byte(place).kind
+      == if is_chosen and before.is_covered(place) { was.kind.after(action) } else { was.kind }
 }
 
 // These places are now secret, and nothing else has changed in any byte.
@@ -366,7 +444,9 @@ pub spec fn Arena.has_vetted(self, before: Arena, places: [Place]) -> Bool {
 // A place is covered just if it's in one of the views.
 pub proof fn covered_by_extent(arena: Arena, place: Place) {
   claim every extent: Extent {
-    if arena.count(extent) > 0 and extent.has(place) { arena.is_covered(place) }
+    if arena.count(extent) > 0 and extent.has(place) {
+      arena.view_count(place) > 0 and arena.is_covered(place)
+    }
   }
 
   claim if arena.is_covered(place) and arena.is_settled() {
@@ -378,6 +458,29 @@ pub proof fn covered_by_extent(arena: Arena, place: Place) {
     if arena.span_of(view) is some(span) {
       extent = Extent { view, start: span.start, end: span.end }
       prove arena.count(extent) > 0 and extent.has(place)
+    }
+  }
+}
+
+// A place that's in two views has a count of at least two.
+pub proof fn in_two_extents(arena: Arena, place: Place) {
+  claim every one: Extent {
+    every other: Extent {
+      if one != other
+          and arena.count(one) > 0
+          and arena.count(other) > 0
+          and one.has(place)
+          and other.has(place) {
+        arena.view_count(place) > 1
+      }
+    }
+  } by {
+    if one != other
+        and arena.count(one) > 0
+        and arena.count(other) > 0
+        and one.has(place)
+        and other.has(place) {
+      in_two_slots(arena.chunks[place.chunk], one.view.slot, other.view.slot, place.at)
     }
   }
 }

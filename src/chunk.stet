@@ -114,6 +114,11 @@ pub spec fn Chunk.is_covered(self, at: Int) -> Bool {
   covering(@views, at) + covering(@leaving, at) > 0
 }
 
+// Whether a compaction has to leave a byte where it is.
+pub spec fn Chunk.is_pinned(self, at: Int) -> Bool {
+  @kind(at) == :unvetted and @view_count(at) > 1
+}
+
 pub spec fn Chunk.byte(self, at: Int) -> Byte {
   Byte { value: if 0 <= at < @bytes.size { @bytes[at] } else { 0 }, kind: @kind(at) }
 }
@@ -170,10 +175,19 @@ pub fn Chunk.secret_bytes(self, span: Span) -> Size { @secret.size_within(span) 
 
 pub fn Chunk.unvetted_bytes(self, span: Span) -> Size { @unvetted.size_within(span) }
 
-// A byte is pinned if it's unvetted and has more than one view.
-pub fn Chunk.has_pinned(self, span: Span) -> Bool { @unvetted.has_shared(span) }
+pub fn Chunk.has_pinned(self, span: Span) -> Bool {
+  require @is_settled()
+  claim result or every at in span.start..span.end { not @is_pinned(at) }
 
-pub fn Chunk.pinned(self) -> Marks { @unvetted.shared() }
+  @unvetted.has_shared(span)
+}
+
+pub fn Chunk.pinned(self) -> Marks {
+  require @is_settled()
+  claim every at: Int { result.count(at) == Int(@is_pinned(at)) }
+
+  @unvetted.shared()
+}
 
 // Returns a cell for each byte of a span. Dumps are made from this, so they never have a protected
 // byte to leak.
@@ -493,6 +507,8 @@ fn Chunk.give_back(edit self, slot: Slot, from: Size) {
 
 // Adds views to the counts of both kinds of mark.
 fn count_in(views: [Span], edit secret: Marks, edit unvetted: Marks) {
+  claim secret.has_gained(old secret, views) and unvetted.has_gained(old unvetted, views)
+
   if views.size > few_changes {
     added = Marks.of(views)
     secret.cover_all(added)
@@ -500,7 +516,10 @@ fn count_in(views: [Span], edit secret: Marks, edit unvetted: Marks) {
     return
   }
 
-  for view in views {
+  for index, view in views {
+    invariant secret.has_gained(old secret, views[..index])
+    invariant unvetted.has_gained(old unvetted, views[..index])
+
     secret.cover(view)
     unvetted.cover(view)
   }
@@ -508,13 +527,34 @@ fn count_in(views: [Span], edit secret: Marks, edit unvetted: Marks) {
 
 // Takes views off the counts of both kinds of mark, and returns how many bytes that wipes.
 fn count_out(views: [Span], edit secret: Marks, edit unvetted: Marks, edit bytes: [u8]) -> Int {
+  claim secret.has_lost(old secret, views) and unvetted.has_lost(old unvetted, views)
+  claim every at in 0..bytes.size {
+    bytes[at]
+      == if secret.has_ended(old secret, at) or unvetted.has_ended(old unvetted, at) {
+        0
+      } else {
+        (old bytes)[at]
+      }
+  }
+
   if views.size > few_changes {
     gone = Marks.of(views)
     return secret.uncover_all(gone, edit bytes) + unvetted.uncover_all(gone, edit bytes)
   }
 
   var wiped = 0
-  for view in views {
+  for index, view in views {
+    invariant secret.has_lost(old secret, views[..index])
+    invariant unvetted.has_lost(old unvetted, views[..index])
+    invariant every at in 0..bytes.size {
+      bytes[at]
+        == if secret.has_ended(old secret, at) or unvetted.has_ended(old unvetted, at) {
+          0
+        } else {
+          (old bytes)[at]
+        }
+    }
+
     wiped += secret.uncover(view, edit bytes) + unvetted.uncover(view, edit bytes)
   }
 
@@ -549,6 +589,14 @@ fn add_view(edit views: List<Span>, edit vacant: List<Slot>, span: Span) -> Slot
   views.size - 1
 }
 
+// A byte that's in two views has a count of at least two.
+pub proof fn in_two_slots(chunk: Chunk, one: Int, other: Int, at: Int) {
+  require one != other
+  require chunk.view(one) is some(first) and first.has(at)
+  require chunk.view(other) is some(second) and second.has(at)
+  claim chunk.view_count(at) > 1
+}
+
 // The claims above are written in terms of these definitions, which are never compiled.
 
 // How many views of a byte the marks know of.
@@ -568,9 +616,10 @@ spec fn are_vacant(views: [Span], vacant: [Slot]) -> Bool {
 spec fn Chunk.has_added(self, before: Chunk, size: Int) -> Bool {
   @used == before.used + size and @bytes.size == before.bytes.size and every at in 0..@bytes.size {
     if before.used <= at < @used {
-      @is_covered(at) and not before.is_covered(at)
+      @view_count(at) == 1 and not before.is_covered(at)
     } else {
       @bytes[at] == before.bytes[at]
+        and @view_count(at) == before.view_count(at)
         and @is_covered(at) == before.is_covered(at)
         and @kind(at) == before.kind(at)
     }

@@ -68,13 +68,20 @@ pub fn Marks.size_within(self, span: Span) -> Size {
 
 // Returns how many of a span's first bytes are all marked or all not, and which.
 pub fn Marks.first_stretch(self, span: Span) -> (Size, Bool) {
+  claim result.0 <= span.size()
+  claim every at in span.start..span.start + result.0 { (@count(at) > 0) == result.1 }
+
   (count, end) = level(@runs, first_ending_after(@runs, span.start), span)
   (end - span.start, count > 0)
 }
 
 // Whether a span has a marked byte with more than one view.
 pub fn Marks.has_shared(self, span: Span) -> Bool {
+  claim result or every at in span.start..span.end { @count(at) <= 1 }
+
   for index in first_ending_after(@runs, span.start)..@runs.size {
+    invariant every at in span.start..span.end { count_at(@runs[..index], at) <= 1 }
+
     if @runs[index].start >= span.end { break }
     if @runs[index].views > 1 { return true }
   }
@@ -84,8 +91,12 @@ pub fn Marks.has_shared(self, span: Span) -> Bool {
 
 // Returns the marked bytes that have more than one view, each with a count of 1.
 pub fn Marks.shared(self) -> Marks {
+  claim every at: Int { result.count(at) == Int(@count(at) > 1) }
+
   var shared = Marks.new()
-  for run in @runs {
+  for index, run in @runs {
+    invariant every at: Int { shared.count(at) == Int(count_at(@runs[..index], at) > 1) }
+
     if run.views > 1 { shared.push(Span { start: run.start, end: run.end }) }
   }
 
@@ -349,15 +360,29 @@ fn Marks.bounds(self) -> Span {
 
 // Changes the count of each byte that `other` has. `rule` is given both of its counts.
 fn Marks.update(edit self, other: Marks, rule: pure fn(Int, Int) -> Size) {
+  claim every at: Int { @count(at) == (old self).combined_at(other, :kept, rule, at) }
+
   @replace(other.bounds(), @combined(other, :kept, rule))
 }
 
 // Returns such new counts, from the first byte that `other` has to its last.
 fn Marks.combined(self, other: Marks, rest: Rest, rule: pure fn(Int, Int) -> Size) -> Marks {
+  spec bounds = other.bounds()
+
+  claim every at: Int {
+    result.count(at) == if bounds.has(at) { @combined_at(other, rest, rule, at) } else { 0 }
+  }
+
   var combined = Marks.new(), left = other.bounds()
   var ours = first_ending_after(@runs, left.start), theirs = 0
   while left.size() > 0 {
     decreases left.size()
+    invariant bounds.start <= left.start and left.end == bounds.end
+    invariant is_next(@runs, ours, left.start) and is_next(other.runs, theirs, left.start)
+    invariant every at: Int {
+      combined.count(at)
+        == if bounds.start <= at < left.start { @combined_at(other, rest, rule, at) } else { 0 }
+    }
 
     (our_count, our_end) = level(@runs, ours, left)
     (their_count, their_end) = level(other.runs, theirs, left)
@@ -380,7 +405,14 @@ fn Marks.combined(self, other: Marks, rest: Rest, rule: pure fn(Int, Int) -> Siz
         and @runs.get(ours + max_walked_runs) is some(run)
         and run.end <= their_end {
       next = first_ending_after(@runs, their_end)
-      if rest == :kept { combined.push_runs(@runs[ours..next]) }
+      spec crossed = Span { start: end, end: @runs[next - 1].end }
+      prove every at: Int {
+        count_at(@runs[ours..next], at) == if crossed.has(at) { @count(at) } else { 0 }
+      } by {
+        between_cuts(@runs, crossed, ours, next, at)
+      }
+
+      if rest == :kept { combined.push_runs(@runs[ours..next], proof_only(end)) }
       left = Span { ..left, start: @runs[next - 1].end }
       ours = next
     }
@@ -389,8 +421,16 @@ fn Marks.combined(self, other: Marks, rest: Rest, rule: pure fn(Int, Int) -> Siz
   combined
 }
 
-// Adds runs that come after all the others.
-fn Marks.push_runs(edit self, runs: [Run]) {
+// Adds runs that start from a position, which all the others end by.
+fn Marks.push_runs(edit self, runs: [Run], start: ProofOnly<Size>) {
+  proved require in_order(runs) and every run in runs { start <= run.start }
+  proved require every at: Int { at < start or @count(at) == 0 }
+  claim every at: Int { @count(at) == (old self).count(at) + count_at(runs, at) }
+
+  prove every i in 0..@runs.size { @runs[i].end <= start } by {
+    inside_run(@runs, i, @runs[i].end - 1)
+  }
+
   seam = @runs.size
   @runs.extend(runs)
   merge_at(edit @runs, seam)
@@ -401,6 +441,13 @@ fn Marks.replace(edit self, span: Span, take counted: Marks) {
   proved require every at: Int { span.has(at) or counted.count(at) == 0 }
   claim every at: Int {
     @count(at) == if span.has(at) { (old counted).count(at) } else { (old self).count(at) }
+  }
+
+  prove every i in 0..counted.runs.size {
+    span.start <= counted.runs[i].start and counted.runs[i].end <= span.end
+  } by {
+    inside_run(counted.runs, i, counted.runs[i].start)
+    inside_run(counted.runs, i, counted.runs[i].end - 1)
   }
 
   if span.size() == 0 { return }
@@ -430,9 +477,12 @@ fn first_ending_after(runs: [Run], at: Size) -> Size {
   runs.partition_point(run => run.end <= at)
 }
 
-// Returns the count at a span's start, and how far into the span that's sure to last. The index is
-// that of the first run that ends after the start.
+// Returns the count at a span's start, and how far into the span that's sure to last.
 fn level(runs: [Run], index: Size, span: Span) -> (Int, Size) {
+  proved require in_order(runs) and is_next(runs, index, span.start)
+  claim span.start <= result.1 <= span.end and result.0 >= 0
+  claim every at in span.start..result.1 { count_at(runs, at) == result.0 }
+
   run = runs.get(index) else return (0, span.end)
   if run.start <= span.start {
     (run.views, min(run.end, span.end))
@@ -567,6 +617,23 @@ pub spec fn covering(views: [Span], at: Int) -> Int {
   views.count(view => view.start <= at < view.end)
 }
 
+// Each marked byte's count has gone up by the number of these views that cover it.
+pub spec fn Marks.has_gained(self, before: Marks, views: [Span]) -> Bool {
+  every at: Int {
+    @count(at) == if before.count(at) > 0 { before.count(at) + covering(views, at) } else { 0 }
+  }
+}
+
+// Or it has gone down by that number.
+pub spec fn Marks.has_lost(self, before: Marks, views: [Span]) -> Bool {
+  every at: Int { @count(at) == max(before.count(at) - covering(views, at), 0) }
+}
+
+// A byte had a mark, and has lost it.
+pub spec fn Marks.has_ended(self, before: Marks, at: Int) -> Bool {
+  before.count(at) > 0 and @count(at) == 0
+}
+
 spec fn count_at(runs: [Run], at: Int) -> Int {
   runs.sum(run => if run.start <= at < run.end { run.views } else { 0 })
 }
@@ -583,6 +650,27 @@ spec fn is_cut(runs: [Run], index: Int, at: Int) -> Bool {
   0 <= index <= runs.size
     and (every i in 0..index { runs[i].end <= at })
     and every i in index..runs.size { at <= runs[i].start }
+}
+
+// An index is that of the first run that ends after a position.
+spec fn is_next(runs: [Run], index: Int, at: Int) -> Bool {
+  0 <= index <= runs.size and every i in 0..runs.size { (runs[i].end <= at) == (i < index) }
+}
+
+spec fn Marks.combined_at(
+  self,
+  other: Marks,
+  rest: Rest,
+  rule: pure fn(Int, Int) -> Size,
+  at: Int,
+) -> Int {
+  if other.count(at) > 0 {
+    rule(@count(at), other.count(at))
+  } else if rest == :kept {
+    @count(at)
+  } else {
+    0
+  }
 }
 
 // The earlier runs all ended by a position, and up to there they're as they were.

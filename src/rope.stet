@@ -5,10 +5,11 @@
 
 part proofs/pieces
 
-import ./arena { Arena, Extent, View, covered_by_extent }
+import ./arena { Arena, Extent, View, covered_by_extent, in_two_extents }
 import ./audit { Holding, LiveView, holdings_in }
 import ./chunk { few_of }
 import ./kind { Action, Cell, Kind }
+import ./marks { covering }
 import ./pins { Pins }
 import ./places { Byte, Place, bytes_of, cells_of, places_between, places_from, places_in }
 import ./span { Span }
@@ -164,15 +165,16 @@ pub inline fn Rope.apply(self, edit arena: Arena, action: Action, range: Span) {
   require range.end <= @size()
   claim arena.has_same_views(old arena)
   claim if @is_in(old arena) {
-    match action {
-      :mark => arena.has_marked(old arena, @places()[range.start..range.end])
-      :vet => arena.has_vetted(old arena, @places()[range.start..range.end])
-    }
+    arena.has_applied_to(old arena, action, @places()[range.start..range.end])
   }
 
   indexes = @indexes_of(range)
   if indexes.size() > few_of(action) { return @apply_by_chunk(edit arena, action, range) }
   for index in indexes.start..indexes.end {
+    invariant if @is_in(old arena) {
+      arena.has_applied_to(old arena, action, @places()[range.start..@reached(index, range)])
+    }
+
     arena.apply(action, @pieces[index].view.chunk, @part_at(arena, index, range))
   }
 }
@@ -180,11 +182,13 @@ pub inline fn Rope.apply(self, edit arena: Arena, action: Action, range: Span) {
 // Gives an empty rope new views of a range of another.
 pub fn Rope.append_shared(edit self, edit arena: Arena, source: Rope, range: Span) {
   require @pieces.is_empty(), range.end <= source.size()
-  claim arena.has_same_bytes(old arena) and @is_in_step(arena, old self, old arena)
+  claim arena.is_settled() and @is_in_step(arena, old self, old arena)
+  claim if (old arena).is_settled() { arena.has_same_bytes(old arena) }
   claim if source.is_in(old arena) { @places() == source.places()[range.start..range.end] }
 
   indexes = source.indexes_of(range)
   for index in indexes.start..indexes.end {
+    invariant arena.has_same_bytes(old arena) and arena.has_only_gained(old arena)
     invariant if source.is_in(old arena) {
       @places() == source.places()[range.start..source.reached(index, range)]
     }
@@ -234,11 +238,23 @@ pub fn Rope.append_copy(edit self, edit arena: Arena, source: Rope, range: Span)
 pub fn Rope.compact(edit self, edit arena: Arena) {
   spec is_sound = (old self).is_in(old arena)
 
+  claim arena.is_settled()
   claim if is_sound {
     @is_in_step(arena, old self, old arena) and arena.has_wiped(old arena)
   }
 
   claim if is_sound { @bytes(arena) == (old self).bytes(old arena) }
+
+  // A pinned byte is where it was, and any other is in just one view.
+  claim if is_sound {
+    every at, was in (old self).places() {
+      if (old arena).is_pinned(was) {
+        @places()[at] == was
+      } else {
+        arena.view_count(@places()[at]) <= 1
+      }
+    }
+  }
 
   // It may reuse its own places, but no other view's.
   claim if is_sound {
@@ -249,16 +265,15 @@ pub fn Rope.compact(edit self, edit arena: Arena) {
     }
   }
 
-  var pins = Pins.new(), pinned = 0
-  for piece in @pieces { pinned += pins.add(arena, piece.view) }
-
+  (pins, pinned) = @find_pins(arena)
   arena.make_room_for_fewest_views(@size() - pinned)
   var packed = Rope.new()
   for index, piece in @pieces {
     spec done = @pieces.items()[..index]
 
     // The pieces that are done have been copied and released, and no other view has been touched.
-    invariant if is_sound { arena.has_wiped(old arena) }
+    invariant if is_sound { arena.will_have_wiped(old arena) }
+    invariant if is_sound { packed.is_packing(arena, 0, places_of(done), pins) }
     invariant if is_sound { packed.bytes(arena) == (old arena).bytes_at(places_of(done)) }
     invariant if is_sound {
       every extent: Extent {
@@ -303,7 +318,21 @@ pub fn Rope.compact(edit self, edit arena: Arena) {
     }
   }
 
+  proof places_are_covered(packed, arena)
+  spec unsettled = arena
   arena.settle()
+  proof places_are_covered(packed, arena)
+  prove if is_sound { packed.bytes(arena) == packed.bytes(unsettled) }
+  prove every extent: Extent {
+    every place: Place {
+      if arena.count(extent) > 0 and extent.has(place) {
+        arena.byte(place) == unsettled.byte(place)
+      }
+    }
+  } by {
+    covered_by_extent(arena, place)
+  }
+
   swap(edit @pieces, edit packed.pieces)
 }
 
@@ -461,18 +490,66 @@ pub fn Rope.clear(edit self, edit arena: Arena) {
 
 // Like `apply`, but the parts in a crowded chunk wait until the end, and are done together.
 fn Rope.apply_by_chunk(self, edit arena: Arena, action: Action, range: Span) {
+  proved require range.end <= @places().size
+  claim arena.has_same_views(old arena)
+  claim if @is_in(old arena) {
+    arena.has_applied_to(old arena, action, @places()[range.start..range.end])
+  }
+
   indexes = @indexes_of(range)
   var waiting = Map<Size, List<Span>>()
   for index in indexes.start..indexes.end {
+    spec done = @places()[range.start..@reached(index, range)]
+
+    invariant arena.has_same_views(old arena)
+
+    // Each place that has been passed has had the action, or is waiting for it.
+    invariant if @is_in(old arena) {
+      every place: Place {
+        if is_among(waiting, place) { done.has(place) }
+      }
+    }
+
+    invariant if @is_in(old arena) {
+      every place: Place {
+        arena.has_applied(old arena, action, place, done.has(place))
+          or (is_among(waiting, place) and arena.has_applied(old arena, action, place, false))
+      }
+    }
+
     (chunk, part) = (@pieces[index].view.chunk, @part_at(arena, index, range))
+    prove if @is_in(old arena) {
+      @places()[range.start..@reached(index + 1, range)] == done + places_in(chunk, part)
+    }
+
     if arena.chunks[chunk].is_slow_to(action) {
-      waiting.get_or_insert(chunk, []).push(part)
+      add_part(edit waiting, chunk, part)
     } else {
       arena.apply(action, chunk, part)
     }
   }
 
-  for chunk, parts in waiting { arena.apply_all(action, chunk, parts) }
+  for chunk, parts in waiting {
+    invariant arena.has_same_views(old arena)
+    invariant if @is_in(old arena) {
+      every place: Place {
+        arena.has_applied(old arena, action, place, @places()[range.start..range.end].has(place))
+          or (is_among(waiting, place)
+            and _rest.has(place.chunk)
+            and arena.has_applied(old arena, action, place, false))
+      }
+    }
+
+    arena.apply_all(action, chunk, parts)
+  }
+}
+
+fn add_part(edit parts: Map<Size, List<Span>>, chunk: Size, part: Span) {
+  claim every place: Place {
+    is_among(parts, place) == (is_among(old parts, place) or places_in(chunk, part).has(place))
+  }
+
+  parts.get_or_insert(chunk, []).push(part)
 }
 
 // Moves the first pieces to an empty rope. Only the side with fewer pieces is touched.
@@ -602,6 +679,26 @@ fn Rope.copy_some(edit self, edit arena: Arena, chunk: Size, part: Span) -> Prog
   size
 }
 
+// Returns the pinned bytes of the rope's chunks, and how many of the rope's own bytes are pinned.
+fn Rope.find_pins(self, arena: Arena) -> (Pins, Int) {
+  claim if @is_in(arena) {
+    every place in @places() { result.0.is_right(arena, place) }
+  }
+
+  var pins = Pins.new(), pinned = 0
+  for index, piece in @pieces {
+    invariant pins.is_from(arena)
+    invariant if @is_in(arena) {
+      every place in places_of(@pieces.items()[..index]) { pins.is_right(arena, place) }
+    }
+
+    prove @count(piece.extent()) > 0
+    pinned += pins.add(arena, piece.view)
+  }
+
+  (pins, pinned)
+}
+
 // Adds the bytes of a view that isn't this rope's, and releases that view.
 fn Rope.absorb(edit self, edit arena: Arena, view: View, pins: Pins) {
   spec gone = (old arena).extent_of(view)
@@ -618,11 +715,12 @@ fn Rope.absorb(edit self, edit arena: Arena, view: View, pins: Pins) {
     }
   }
 
-  claim if is_sound { arena.has_wiped(old arena) }
+  claim if is_sound { @has_packed(arena, old self, old arena, gone.places(), pins) }
+  claim if is_sound { arena.will_have_wiped(old arena) }
   claim if is_sound {
     every place: Place {
-      if (old arena).is_covered(place) {
-        if arena.is_covered(place) {
+      if (old arena).view_count(place) > 0 {
+        if arena.view_count(place) > 0 {
           arena.byte(place) == (old arena).byte(place)
         } else {
           gone.has(place)
@@ -642,6 +740,8 @@ fn Rope.absorb(edit self, edit arena: Arena, view: View, pins: Pins) {
   }
 
   spec copied = arena
+  prove if is_sound { arena.has_only_gained(old arena) }
+  prove if is_sound { @has_packed(arena, old self, old arena, gone.places(), pins) }
   prove if is_sound { @is_in_step(arena, old self, old arena) }
   prove if is_sound { arena.count(gone) == 1 and @count(gone) == 0 }
   arena.release(view)
@@ -652,11 +752,36 @@ fn Rope.absorb(edit self, edit arena: Arena, view: View, pins: Pins) {
 
 // Adds the bytes of a view that isn't this rope's. It shares the pinned ones, and copies the rest.
 fn Rope.copy_or_share(edit self, edit arena: Arena, view: View, pins: Pins) {
+  spec whole = (old arena).extent_of(view)
+  spec is_sound = (old self).is_in(old arena) and (old arena).count(whole) > (old self).count(whole)
+
+  claim arena.has_only_gained(old arena)
+  claim if is_sound { @has_taken(arena, old self, old arena, whole.places(), pins) }
+
   var rest = arena.span(view)
   while rest.size() > 0 {
-    decreases rest.size()
+    spec done = places_between(view.chunk, whole.start, rest.start)
 
+    decreases rest.size()
+    invariant arena.has_only_gained(old arena)
+    invariant if is_sound { whole.start <= rest.start and rest.end == whole.end }
+    invariant if is_sound { @has_taken(arena, old self, old arena, done, pins) }
+
+    prove if is_sound { @is_in(arena) and arena.count(whole) > @count(whole) }
+    prove every place: Place {
+      if is_sound and whole.has(place) { arena.byte(place) == (old arena).byte(place) }
+    } by {
+      covered_by_extent(old arena, place)
+    }
+
+    spec before = arena
     size = @copy_or_share_some(edit arena, view, rest, pins)
+    spec taken = places_between(view.chunk, rest.start, rest.start + size)
+    prove if is_sound { before.bytes_at(taken) == (old arena).bytes_at(taken) }
+    prove if is_sound {
+      places_between(view.chunk, whole.start, rest.start + size) == done + taken
+    }
+
     rest = rest.part(size, rest.size())
   }
 }
@@ -669,6 +794,31 @@ fn Rope.copy_or_share_some(
   span: Span,
   pins: Pins,
 ) -> Progress {
+  spec whole = (old arena).extent_of(view)
+  spec is_sound = (old self).is_in(old arena)
+    and (old arena).count(whole) > (old self).count(whole)
+    and whole.start <= span.start
+    and span.end <= whole.end
+
+  claim result <= span.size() and arena.has_only_gained(old arena)
+  claim if is_sound {
+    @has_taken(
+      arena,
+      old self,
+      old arena,
+      places_between(view.chunk, span.start, span.start + result),
+      pins,
+    )
+  }
+
+  proof places_are_covered(self, arena)
+  prove every place in @places() {
+    if is_sound and whole.has(place) { arena.view_count(place) > 1 }
+  } by {
+    held_by_extent(self, place)
+    in_two_extents(arena, place)
+  }
+
   (size, is_pinned) = pins.first_stretch(view.chunk, span)
   part = span.part(0, size)
   if is_pinned {
@@ -816,6 +966,48 @@ pub spec fn Rope.has_grown(
     and every place in @places()[before.places().size..] { not arena_before.is_covered(place) }
 }
 
+// The rope's places from an offset on stand for these. Each is the same place if that's pinned, and
+// otherwise is in just one view.
+spec fn Rope.is_packing(self, arena: Arena, offset: Int, sources: [Place], pins: Pins) -> Bool {
+  offset >= 0 and @places().size == offset + sources.size and every at in offset..@places().size {
+    if pins.has(sources[at - offset]) {
+      @places()[at] == sources[at - offset]
+    } else {
+      arena.view_count(@places()[at]) <= 1
+    }
+  }
+}
+
+// The rope has gained such places, and none of its old ones has gained a second view.
+spec fn Rope.has_packed(
+  self,
+  arena: Arena,
+  before: Rope,
+  arena_before: Arena,
+  sources: [Place],
+  pins: Pins,
+) -> Bool {
+  @is_packing(arena, before.places().size, sources, pins)
+    and before.places().is_prefix_of(@places())
+    and every place in before.places() {
+      arena_before.view_count(place) > 1 or arena.view_count(place) <= 1
+    }
+}
+
+// It has also gained the sources' bytes, and the arena is in step with it.
+spec fn Rope.has_taken(
+  self,
+  arena: Arena,
+  before: Rope,
+  arena_before: Arena,
+  sources: [Place],
+  pins: Pins,
+) -> Bool {
+  @has_packed(arena, before, arena_before, sources, pins)
+    and @is_in_step(arena, before, arena_before)
+    and @bytes(arena) == before.bytes(arena_before) + arena_before.bytes_at(sources)
+}
+
 pub spec fn Rope.bytes(self, arena: Arena) -> [Byte] { arena.bytes_at(@places()) }
 
 // The rope's views, as those of the chain with this number.
@@ -826,6 +1018,13 @@ pub spec fn Rope.holdings(self, chain: Int) -> [Holding] {
     start: piece.extent().start,
     end: piece.extent().end,
   })
+}
+
+// Whether a place is in one of its chunk's parts.
+spec fn is_among(parts: Map<Size, List<Span>>, place: Place) -> Bool {
+  Size.of(place.chunk) is some(chunk)
+    and parts.get(chunk) is some(spans)
+    and covering(spans, place.at) > 0
 }
 
 spec fn Piece.extent(self) -> Extent {

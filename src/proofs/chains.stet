@@ -51,3 +51,24 @@ proof fn others_are_spared(pool: Pool, number: Size, changed: Arena) {
     }
   }
 }
+
+// Two positions only have the same place if it's in two views.
+proof fn same_byte_is_shared(pool: Pool, one: Position, other: Position) {
+  claim if one != other and pool.are_same_byte(one, other) { pool.view_count_at(one) > 1 }
+
+  if one == other or not pool.are_same_byte(one, other) { return }
+  place = pool.places_of(one.number)[one.at]
+  (ours, theirs) = (pool.entries[one.number].rope, pool.entries[other.number].rope)
+  chains_are_sound(pool)
+  if one.number == other.number {
+    rope.held_twice(ours, pool.arena, min(one.at, other.at), max(one.at, other.at))
+  } else {
+    rope.held_by_extent(ours, place)
+    rope.held_by_extent(theirs, place)
+    prove every extent: Extent {
+      ours.count(extent) + theirs.count(extent) <= pool.arena.count(extent)
+    }
+
+    arena.in_two_extents(pool.arena, place)
+  }
+}

@@ -72,3 +72,35 @@ pub proof fn places_are_covered(rope: Rope, arena: Arena) {
     held_by_extent(rope, place)
   }
 }
+
+// A place that a rope has twice is in two of the arena's views.
+pub proof fn held_twice(rope: Rope, arena: Arena, first: Int, second: Int) {
+  require rope.is_in(arena), 0 <= first < second < rope.places().size
+  require rope.places()[first] == rope.places()[second]
+  claim arena.view_count(rope.places()[first]) > 1
+
+  in_two_pieces(rope.pieces.items(), arena, first, second)
+}
+
+proof fn in_two_pieces(pieces: [Piece], arena: Arena, first: Int, second: Int) {
+  require every extent: Extent { count_of(pieces, extent) <= arena.count(extent) }
+  require 0 <= first < second < places_of(pieces).size
+  require places_of(pieces)[first] == places_of(pieces)[second]
+  claim arena.view_count(places_of(pieces)[first]) > 1
+
+  place = places_of(pieces)[first]
+  (front, last) = (pieces[..pieces.size - 1], pieces[pieces.size - 1])
+  prove places_of(pieces) == places_of(front) + last.places()
+  if second < places_of(front).size {
+    in_two_pieces(front, arena, first, second)
+  } else {
+    prove first < places_of(front).size
+    prove places_of(front).has(place) and last.extent().has(place)
+    if front.first_where(piece => piece.places().has(place)) is some(piece) {
+      prove count_of(front, piece.extent()) > 0 and piece.extent().has(place)
+      prove piece.extent() != last.extent()
+      prove arena.count(piece.extent()) > 0 and arena.count(last.extent()) > 0
+      in_two_extents(arena, place)
+    }
+  }
+}
