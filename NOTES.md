@@ -18,6 +18,7 @@ A byte is ordinary, unvetted or secret. The last two are *protected*.
 10. A chain's checksum doesn't depend on how it's divided into views, or on the size of the chunks.
 11. Taking a dump changes nothing in the pool.
 12. A compaction never changes which unvetted bytes a later mark or vetting reaches, in any chain.
+13. With chunks of up to 128 KiB, one mark, vetting, compaction, trim or release takes time about in proportion to the bytes and views in the chunks that it touches, however the chains are interleaved.
 
 ## Other rules
 - A view is a run of bytes in one chunk that a chain holds. A chain is a sequence of views, and the audit has a line for each.
@@ -33,4 +34,5 @@ A byte is ordinary, unvetted or secret. The last two are *protected*.
 - `compact` copies every byte but the shared unvetted ones, even in a chain that's already in one view, so the chain stops sharing its other bytes with its slices. The copies go in as few chunks as will hold them, and a compaction that copies nothing takes no chunk. Views that stay aren't merged, even if they're side by side.
 - A pool has no limit on its size, and keeps its chunks until it's dropped.
 - A chain keeps the room for the most views that it has had until it's released, and so does a chunk until it has none. That's about 40 bytes a view, so a kept message that once had thousands of slices costs far more than its bytes. A chunk never gives back the room for its marks.
+- For the time that a mark takes, a chunk counts as having the most views that it has had since it last had none.
 - A pool has one owner. Tasks can share it through a port (tests/tasks.tests), but then `fill` and `visit` can't wait, and a panic during a change to the pool, as from a bad range, ends the whole program.

@@ -92,6 +92,7 @@ These hold for every call on a pool that returns or fails, whatever calls came b
 - **A mark lands on its range.** `mark_secret` marks just those bytes, in every chain that shares them.
 - **Vetting stays in its range.** `vet` makes just that range's unvetted bytes ordinary, in every chain that shares them, and changes no byte's value. No other call makes a chain's unvetted byte ordinary, and no call at all does that to a secret one.
 - **Kinds follow the bytes.** After an append, a slice, a split, a join, a trim, a duplicate or a compaction, each chain has exactly the bytes that it should, each of the right kind. A slice shares its bytes, and a duplicate doesn't.
+- **A compaction doesn't part an unvetted byte from its mark.** Afterward, each unvetted byte of the chain is shared with just the positions that shared it before, in every chain. So a later mark or vetting reaches the same bytes.
 - **A read stays where it lands.** A receive changes at most `max_size` bytes of the pool, all in a row, and the chain gains the first of those. If it fails, the chain is as it was.
 - **A read has the right kind.** What `receive` keeps is ordinary, what `receive_secret` keeps is secret, and what `receive_unvetted` keeps is unvetted. After the last two, every other byte of the pool is unchanged or zero, even if `fill` fails.
 - **Dumps mask protected bytes.** The rows of both dumps, and a chain's checksum, are made without the value of any protected byte. Keeping them out of the rest of a dump's text is only tested.
@@ -113,7 +114,7 @@ tests/model.tests runs generated steps against a plain model, and checks every c
 - `expose` and `find` read the right bytes, and `with_chain` releases its chain.
 - A receive keeps what `fill` wrote, and as many bytes as it said.
 - A receive lends as much room as it should, and `receive_unvetted` moves to another chunk only when it has to.
-- A duplicate or a compaction has as few views as possible, a compaction stops sharing its bytes, and chunks are reused.
+- A duplicate has as few views as possible, and so does a compaction that copies every byte. A compaction stops sharing ordinary and secret bytes, and chunks are reused.
 - The text of dumps and audits is right, checksums included, and so are an audit's labels, its offsets in a chain and its counts of secret, unvetted and wiped bytes, and which views `secret_views` lists.
 
 A dump can't change the pool, since the compiler only lets it read.
@@ -124,12 +125,19 @@ Scripts test the rest on built programs:
 
 - test/memory.py searches a running program's whole memory for a password, which arrives as secret and then as unvetted. It shows that the wipe survives optimization, and that `must wipe memory` clears a chain that's lost to a panic, inside `fill` or between calls.
 - A range outside its chain, a chain from another pool, a receive that insists on 0 bytes or more than a chunk, a `min_size` above its `max_size`, and an impossible count from `fill` are checked at run time, and panic. test/misuse.sh tries each on every call that it applies to. Pools are told apart by their random ids.
+- test/stalls.sh times marks, vettings, compactions, trims, releases and slices, on chains that are interleaved in many ways. Nothing about time is proved.
 - test/install.sh adds the package to a new program, checks that each of its loops is known to end there, and runs the example above.
 - test/misuse.sh also shows that a program doesn't compile if it drops a chain, uses one after its release, takes one apart or sets its size.
 
 ## Speed
 
-A position is found in logarithmic time, and a split or a join only touches the side with fewer views. Only protected bytes have counts. Marking bytes that aren't yet secret looks at every view of their chunk, and sharing, vetting or wiping a protected byte can move the counts of all the later ones there. So keep chunks to about 64 KiB if they hold many small messages. 100,000 of those, each with a secret, take 0.03 s to build and release in order with the default chunks, and 4 s with chunks of 16 MiB.
+Keep chunks to 128 KiB or less. One mark, vetting, compaction, trim, release or slice then takes time about in proportion to the bytes and views in the chunks that it touches, however the chains are interleaved. After two peers have taken turns to send 5,000,000 bytes each, one at a time, releasing either chain takes about half a second. A position is found in logarithmic time, and a split or a join only touches the side with fewer views.
+
+These are still slow:
+
+- **Many small calls on a crowded chunk.** Each call can pay for the whole chunk, since a mark looks at every view there, and sharing, vetting or wiping a protected byte can move the counts of all the later ones. With those two peers and chunks of 128 KiB, marking one byte takes 0.13 ms, and dropping one takes 0.05 ms. So mark or drop a whole range in one call.
+- **Larger chunks that hold many small messages,** for the same reason. 100,000 of those, each with a secret, take 0.05 s to build and release in order with the default chunks, 0.2 s with chunks of 128 KiB, and 4 s with chunks of 16 MiB.
+- **Copying or auditing a chain that holds the same bytes many times.** A duplicate or a compaction writes each of them every time, and an audit counts each view's protected bytes anew.
 
 `receive_unvetted` wipes all the room that it lent and didn't keep, so a short read takes time in proportion to that room. A read of one byte that asks for all of a chunk takes 40 ns with the default chunks, and 0.75 ms with chunks of 16 MiB.
 

@@ -82,7 +82,8 @@ pub unique type Pool {
     }
   }
 
-// Returns a pool that takes its memory in chunks of this many bytes, as it needs them.
+// Returns a pool that takes its memory in chunks of this many bytes, as it needs them. Calls on a
+// chunk that holds many small messages get slower as it gets larger, so keep it to 128 KiB or less.
 pub fn Pool.new(chunk_size: Size = default_chunk_size) -> Pool uses Random {
   require chunk_size > 0
 

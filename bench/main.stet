@@ -149,9 +149,38 @@ fn time_hard_shapes() {
   pool.release(chain)
 }
 
+// Two peers take turns to send a byte, in the largest chunks that README.md advises.
+fn time_two_peers() {
+  var pool = Pool.new(131_072), first = pool.new_chain("first"), second = pool.new_chain("second")
+  for _ in 0..5_000_000 {
+    pool.receive_unvetted(edit first, 4096, _ => 1)
+    pool.receive_unvetted(edit second, 4096, _ => 1)
+  }
+
+  time("two peers: mark a byte at a time", 10_000, "mark", () => {
+    for at in 0..10_000 { pool.mark_secret(first, at, at + 1) }
+  })
+
+  time(
+    "two peers: mark all of one",
+    first.size,
+    "view",
+    () => pool.mark_secret(first, 0, first.size),
+  )
+  time("two peers: drop a byte at a time", 10_000, "drop", () => {
+    for _ in 0..10_000 { pool.drop_front(edit first, 1) }
+  })
+
+  time("two peers: let go of one", first.size, "view", () => pool.truncate(edit first, 0))
+  time("two peers: compact the other", second.size, "view", () => pool.compact(second))
+  pool.release(first)
+  pool.release(second)
+}
+
 fn main() {
   time_messages()
   time_vetting()
   time_large_chains()
   time_hard_shapes()
+  time_two_peers()
 }
