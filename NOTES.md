@@ -25,7 +25,7 @@ A byte is ordinary, unvetted or secret. The last two are *protected*.
 - A mark makes a byte secret, whether it was ordinary, unvetted or vetted. It can't be removed, and ends when its byte is wiped.
 - Marking and vetting hold in every chain that shares the bytes. Neither reaches a copy that was made earlier, nor goes from a copy to its original.
 - `receive` and `receive_secret` lend exactly `max_size`. `receive_unvetted` lends what's left of the chunk being filled, up to `max_size`, and moves to another only if less than `min_size` is left.
-- A pool needn't be closed. If it's dropped with live chains, their protected bytes are freed unwiped, unless the program says `must wipe memory`.
+- A pool needn't be closed. If it's dropped with live chains, their protected bytes are freed unwiped, unless the program is native and says `must wipe memory`.
 - Dumps show an unvetted byte as `??` and `?`. An audit counts a view's unvetted bytes apart from its secret ones, prints that count only if it isn't 0, and lists such a view in `secret_views`.
 - The first line of a chain's dump ends with the CRC-32 of its bytes, if all of them are ordinary. The pool's dump and the audit have no checksum.
 - Sizes, positions and labels aren't secret: dumps and audits show them. Their text escapes a label's control characters, as in `\u{a}`.

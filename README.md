@@ -2,6 +2,8 @@
 
 Pooled buffer chains for Stet that know which of their bytes are secret. A chain can be sliced, split, joined and compacted, and the marks follow the bytes. A secret byte is set to zero as soon as no chain holds it, even if the rest of its chunk is still in use. Dumps mask secrets, an audit lists the views that survive, and ordinary bytes are never wiped. Bytes from outside can come in *unvetted*, and are then protected as secrets are until you've found the real ones.
 
+**Only a native build keeps a secret from lingering in the process.** Built as a script for JavaScript, a program keeps copies outside the pool that nothing can wipe. See [Builds that aren't native](#builds-that-arent-native).
+
 ```stet
 import local/wipechain { Pool }
 
@@ -75,12 +77,26 @@ It's the CRC-32 of ZIP, gzip and PNG, taken over the chain's bytes in order, and
 
 ## What it can't wipe
 
+The remedies here that use `must wipe memory` are for native builds.
+
 - **An ordinary copy that was made before the mark.** If you duplicate or compact ordinary or vetted bytes and then mark them, the old ones stay in the pool, where `dump_memory` shows them. So do the bytes that a plain `receive` wrote and didn't keep. Receiving a message unvetted, and marking before you vet, avoids both.
-- **Bytes outside the pool,** such as your own argument to `append_secret`, or a copy that you make in `expose`. `receive_secret` and `receive_unvetted` avoid the first if `fill` reads straight into the bytes that it's lent, as `Stdin.read_into` does.
+- **Bytes outside the pool,** such as your own argument to `append_secret`, or a copy that you make in `expose`. In a native build, `receive_secret` and `receive_unvetted` avoid the first if `fill` reads straight into the bytes that it's lent, as `Stdin.read_into` does.
 - **The list that a socket is read into.** Stet's sockets only read into a list, so `fill` has to copy from one, and the password stays in that list's memory. If you read secrets from a socket, use a list that's local to `fill`, and put `must wipe memory` at the top of your program's main file.
 - **A chain whose pool is dropped first.** It can no longer be released, so keep a pool until its chains are gone. `must wipe memory`, below, clears it too.
 - **A chain that's lost to a panic,** or to a task's CPU or memory limit. Put `must wipe memory` at the top of your program's main file, so that a pool is zeroed when it's freed, as it is when a panic ends the `tasks.isolated` call that owns it. A build with `--dev` doesn't do this, and a panic that ends the whole program leaves its memory to the system.
 - **A lost chain whose pool lives on.** If tasks share a pool and one panics, its chains can never be released, and `must wipe memory` doesn't help. So keep the chains beside the pool, and give each task a value whose `cleanup` releases its chain, as tests/tasks.tests does.
+
+## Builds that aren't native
+
+These promises hold only in a native build:
+
+- **A secret that's read straight into the lent bytes leaves no copy outside the pool.** In a script (`--js` or `--lib js`), the read goes through the engine's own buffers. Node still had five copies of a password from `Stdin.read_into` after its chain was released.
+- **`must wipe memory` clears what's freed,** such as a socket's list, a dropped pool or a chain that's lost to a panic. A script's release refuses that line, and `stet build --js` accepts it and wipes nothing.
+- **The times under Speed.**
+
+In WebAssembly, the host does the reading and may keep its own copies. Nothing here tests that, so don't rely on those promises there either.
+
+What's about the pool itself still holds in every build. A protected byte is zero in the pool's chunks once no view covers it, wiping changes no byte that can still be read, kinds follow their bytes, dumps mask protected bytes, and the audit is complete. Those are proved of the source, and test/script_build.sh checks that the demo prints the same as a script. So such a build keeps secrets out of dumps and reused buffers, but not from someone who can read the process's memory.
 
 ## What's proved
 
@@ -123,7 +139,7 @@ tests/growth.tests checks that a released chain leaves no room for its views beh
 
 Scripts test the rest on built programs:
 
-- test/memory.py searches a running program's whole memory for a password, which arrives as secret and then as unvetted. It shows that the wipe survives optimization, and that `must wipe memory` clears a chain that's lost to a panic, inside `fill` or between calls.
+- test/memory.py searches a running native program's whole memory for a password, which arrives as secret and then as unvetted. It shows that the wipe survives optimization, and that `must wipe memory` clears a chain that's lost to a panic, inside `fill` or between calls.
 - A range outside its chain, a chain from another pool, a receive that insists on 0 bytes or more than a chunk, a `min_size` above its `max_size`, and an impossible count from `fill` are checked at run time, and panic. test/misuse.sh tries each on every call that it applies to. Pools are told apart by their random ids.
 - test/stalls.sh times marks, vettings, compactions, trims, releases and slices, on chains that are interleaved in many ways. Nothing about time is proved.
 - test/install.sh adds the package to a new program, checks that each of its loops is known to end there, and runs the example above.

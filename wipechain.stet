@@ -195,8 +195,9 @@ pub fn Pool.receive<E>(
   written
 }
 
-// Like `receive`, for secret bytes, which then never have to be in a buffer of the caller's. The
-// lent bytes that the chain doesn't keep are wiped, even if `fill` fails.
+// Like `receive`, for secret bytes, which then never have to be in a buffer of the caller's. In a
+// build that isn't native, the engine may still keep copies of what was read. The lent bytes that
+// the chain doesn't keep are wiped, even if `fill` fails.
 pub fn Pool.receive_secret<E>(
   edit self,
   edit chain: Chain,
