@@ -63,7 +63,7 @@ A chain is a sequence of *views*, and a view is a run of bytes in one of the poo
 
 `receive_unvetted` lends all the room that's left in the chunk being filled, up to `max_size`, and moves to another chunk only if less than `min_size` is left. So a stream's short reads share chunks, and `fill` has to cope with as little as `min_size`. For a datagram, give the same number for both.
 
-For `receive` and `receive_secret`, keep `max_size` to half a chunk or less. They lend exactly that many bytes of one chunk, so if they ask for a whole one, even a read of one byte takes a new chunk.
+**Make a chunk at least twice the size that a receive insists on.** That's `max_size` for `receive` and `receive_secret`, and `min_size` for `receive_unvetted`. Each needs that much room in one chunk, so if it insists on nearly a whole one, even a short read takes a new chunk. Keeping 20,000 datagrams of 40 bytes, with UDP's largest size of 65,507 as both numbers, takes 20,000 chunks of 64 KiB, or 1.2 GiB. With `Pool.new(131_072)` it takes 13 chunks, and those are still within the 128 KiB that's advised under Speed.
 
 ## A dump's checksum
 
@@ -142,6 +142,7 @@ Scripts test the rest on built programs:
 - test/memory.py searches a running native program's whole memory for a password, which arrives as secret and then as unvetted. It shows that the wipe survives optimization, and that `must wipe memory` clears a chain that's lost to a panic, inside `fill` or between calls.
 - A range outside its chain, a chain from another pool, a receive that insists on 0 bytes or more than a chunk, a `min_size` above its `max_size`, and an impossible count from `fill` are checked at run time, and panic. test/misuse.sh tries each on every call that it applies to. Pools are told apart by their random ids.
 - test/stalls.sh times marks, vettings, compactions, trims, releases and slices, on chains that are interleaved in many ways. Nothing about time is proved.
+- test/datagrams.sh counts the chunks that short datagrams take.
 - test/install.sh adds the package to a new program, checks that each of its loops is known to end there, and runs the example above.
 - test/misuse.sh also shows that a program doesn't compile if it drops a chain, uses one after its release, takes one apart or sets its size.
 
@@ -155,7 +156,7 @@ These are still slow:
 - **Larger chunks that hold many small messages,** for the same reason. 100,000 of those, each with a secret, take 0.05 s to build and release in order with the default chunks, 0.2 s with chunks of 128 KiB, and 4 s with chunks of 16 MiB.
 - **Copying or auditing a chain that holds the same bytes many times.** A duplicate or a compaction writes each of them every time, and an audit counts each view's protected bytes anew.
 
-`receive_unvetted` wipes all the room that it lent and didn't keep, so a short read takes time in proportion to that room. A read of one byte that asks for all of a chunk takes 40 ns with the default chunks, and 0.75 ms with chunks of 16 MiB.
+`receive_unvetted` wipes all the room that it lent and didn't keep, so a short read takes time in proportion to that room. A short datagram that's lent 65,507 bytes takes 2 µs. A read of one byte that asks for all of a chunk takes 40 ns with the default chunks, and 0.75 ms with chunks of 16 MiB.
 
 These times are from bench/main.stet, on one core of a small cloud machine.
 

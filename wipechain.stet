@@ -177,7 +177,7 @@ pub fn Pool.append_unvetted(edit self, edit chain: Chain, bytes: [u8]) {
 //
 // Those bytes are all in one chunk, so a chunk that has less room is left part empty. Keep
 // `max_size` to half a chunk, or a peer that sends a byte at a time can cost a chunk for each.
-// `receive_unvetted` has no such cost.
+// `receive_unvetted` has the same cost, but for its `min_size`.
 pub fn Pool.receive<E>(
   edit self,
   edit chain: Chain,
@@ -223,6 +223,9 @@ pub fn Pool.receive_secret<E>(
 // Like `receive_secret`, for unvetted bytes, but it lends all the room that's left in the chunk
 // being filled, up to `max_size`. It moves to another chunk only if less than `min_size` is left,
 // so a stream's short reads share chunks. For a datagram, give the same number for both.
+//
+// Keep `min_size` to half a chunk, or each short datagram can cost a chunk. UDP's largest size of
+// 65,507 does that with chunks of 64 KiB, so use 128 KiB, the most that `Pool.new` advises.
 pub fn Pool.receive_unvetted<E>(
   edit self,
   edit chain: Chain,

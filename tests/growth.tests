@@ -93,6 +93,13 @@ test "reads that are lent half a chunk fill at least half of each" (reads: List<
   pool.release(chain)
 }
 
+test "datagrams that insist on half a chunk fill at least half of each" (reads: List<ReadSize>) {
+  var pool = Pool.new(16), chain = pool.new_chain("input")
+  for size in reads { pool.receive_unvetted(edit chain, 8, min_size: 8, _ => size) }
+  expect pool.audit().chunks <= chain.size / 8 + 1
+  pool.release(chain)
+}
+
 test "unvetted reads of one byte fill each chunk, though each asks for a whole one" {
   var pool = Pool.new(4096), chain = pool.new_chain("input")
   for _ in 0..100_000 { pool.receive_unvetted(edit chain, 4096, _ => 1) }
