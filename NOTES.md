@@ -1,8 +1,5 @@
 # Notes
 
-## Open questions
-- **Is it all right that a chain with a secret or unvetted byte has no checksum?** The ticket asks for one in every chain's dump, but that would break rule 4. With the rows beside it, a CRC-32 gives away any four masked bytes in a row, and lets a reader test guesses at a longer password. So such a chain's first line ends at its size, as it did before. A checksum of only the other bytes would be safe, but it wouldn't match the sender's, and would stay the same when a stage damaged a masked byte.
-
 ## Rules that must always hold
 A byte is ordinary, unvetted or secret. The last two are *protected*.
 
@@ -27,7 +24,7 @@ A byte is ordinary, unvetted or secret. The last two are *protected*.
 - `receive` and `receive_secret` lend exactly `max_size`. `receive_unvetted` lends what's left of the chunk being filled, up to `max_size`, and moves to another only if less than `min_size` is left.
 - A pool needn't be closed. If it's dropped with live chains, their protected bytes are freed unwiped, unless the program is native and says `must wipe memory`.
 - Dumps show an unvetted byte as `??` and `?`. An audit counts a view's unvetted bytes apart from its secret ones, prints that count only if it isn't 0, and lists such a view in `secret_views`.
-- The first line of a chain's dump ends with the CRC-32 of its bytes, if all of them are ordinary. The pool's dump and the audit have no checksum.
+- The first line of a chain's dump ends with the CRC-32 of its bytes, if all of them are ordinary. A chain with a secret or unvetted byte has no checksum, and its first line ends at its size. The pool's dump and the audit have no checksum.
 - Sizes, positions and labels aren't secret: dumps and audits show them. Their text escapes a label's control characters, as in `\u{a}`.
 - A released chain's ordinary bytes stay in the pool until they're overwritten. `dump_memory` shows them, and a later `fill` may be lent them.
 - All the bytes that `receive_secret` or `receive_unvetted` lends are protected, so those that the chain doesn't keep are wiped and counted, even if `fill` never wrote them.
