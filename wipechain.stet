@@ -256,7 +256,7 @@ pub fn Pool.mark_secret(edit self, chain: Chain, from: Size, to: Size) {
   claim @arena.has_marked(old @arena, @places(chain)[from..to])
   claim identical(@entries, old @entries)
 
-  prove @entries[chain.number].rope.is_in(@arena) by { chains_are_sound(self) }
+  prove @entries[chain.number].rope.is_in(@arena)
   @entries[chain.number].rope.apply(edit @arena, :mark, Span { start: from, end: to })
 }
 
@@ -268,7 +268,7 @@ pub fn Pool.vet(edit self, chain: Chain, from: Size, to: Size) {
   claim @arena.has_vetted(old @arena, @places(chain)[from..to])
   claim identical(@entries, old @entries)
 
-  prove @entries[chain.number].rope.is_in(@arena) by { chains_are_sound(self) }
+  prove @entries[chain.number].rope.is_in(@arena)
   @entries[chain.number].rope.apply(edit @arena, :vet, Span { start: from, end: to })
 }
 
@@ -407,7 +407,7 @@ pub fn Pool.truncate(edit self, edit chain: Chain, size: Size) {
   claim @is_resized(chain, old chain, size)
   claim @has_changed_only(old self, [chain.number])
 
-  prove @entries[chain.number].rope.is_in(@arena) by { chains_are_sound(self) }
+  prove @entries[chain.number].rope.is_in(@arena)
   @entries[chain.number].rope.truncate(edit @arena, size)
   chain.size = size
 }

@@ -1,6 +1,6 @@
 // Keeps the chunks, and decides where new bytes go.
 
-import ./chunk { Chunk, Slot, in_two_slots }
+import ./chunk { Chunk, Slot }
 import ./kind { Action, Cell, Kind }
 import ./marks { covering }
 import ./places { Byte, Place, bytes_of, cells_of, places_between, places_from, places_in }
@@ -181,8 +181,7 @@ pub fn Arena.settle(edit self) {
   claim every place: Place { @view_count(place) == (old self).view_count(place) }
 
   for done, index in @unsettled {
-    invariant @has_same_views(old self) and @has_only_let_go(old self)
-    invariant every place: Place { @view_count(place) == (old self).view_count(place) }
+    // A chunk that still isn't settled is further on in the list.
     invariant every other, chunk in @chunks { chunk.is_settled() or @unsettled[done..].has(other) }
 
     @chunks[index].settle()
@@ -473,14 +472,6 @@ pub proof fn in_two_extents(arena: Arena, place: Place) {
           and other.has(place) {
         arena.view_count(place) > 1
       }
-    }
-  } by {
-    if one != other
-        and arena.count(one) > 0
-        and arena.count(other) > 0
-        and one.has(place)
-        and other.has(place) {
-      in_two_slots(arena.chunks[place.chunk], one.view.slot, other.view.slot, place.at)
     }
   }
 }

@@ -419,14 +419,7 @@ pub fn Chunk.apply_all(edit self, action: Action, parts: [Span]) {
   claim every at: Int { @has_applied(old self, action, at, covering(parts, at) > 0) }
 
   if parts.size <= few_of(action) {
-    for index, part in parts {
-      invariant every at: Int {
-        @has_applied(old self, action, at, covering(parts[..index], at) > 0)
-      }
-
-      @apply(action, part)
-    }
-
+    for part in parts { @apply(action, part) }
     return
   }
 
@@ -516,10 +509,7 @@ fn count_in(views: [Span], edit secret: Marks, edit unvetted: Marks) {
     return
   }
 
-  for index, view in views {
-    invariant secret.has_gained(old secret, views[..index])
-    invariant unvetted.has_gained(old unvetted, views[..index])
-
+  for view in views {
     secret.cover(view)
     unvetted.cover(view)
   }
@@ -543,18 +533,7 @@ fn count_out(views: [Span], edit secret: Marks, edit unvetted: Marks, edit bytes
   }
 
   var wiped = 0
-  for index, view in views {
-    invariant secret.has_lost(old secret, views[..index])
-    invariant unvetted.has_lost(old unvetted, views[..index])
-    invariant every at in 0..bytes.size {
-      bytes[at]
-        == if secret.has_ended(old secret, at) or unvetted.has_ended(old unvetted, at) {
-          0
-        } else {
-          (old bytes)[at]
-        }
-    }
-
+  for view in views {
     wiped += secret.uncover(view, edit bytes) + unvetted.uncover(view, edit bytes)
   }
 
@@ -587,14 +566,6 @@ fn add_view(edit views: List<Span>, edit vacant: List<Slot>, span: Span) -> Slot
 
   views.push(span)
   views.size - 1
-}
-
-// A byte that's in two views has a count of at least two.
-pub proof fn in_two_slots(chunk: Chunk, one: Int, other: Int, at: Int) {
-  require one != other
-  require chunk.view(one) is some(first) and first.has(at)
-  require chunk.view(other) is some(second) and second.has(at)
-  claim chunk.view_count(at) > 1
 }
 
 // The claims above are written in terms of these definitions, which are never compiled.

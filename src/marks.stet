@@ -42,11 +42,7 @@ pub fn Marks.of(spans: [Span]) -> Marks {
   claim every at: Int { result.count(at) == covering(spans, at) }
 
   var bounds = spans.first() else return Marks.new()
-  for index, span in spans {
-    invariant every i in 0..index {
-      bounds.start <= spans[i].start and spans[i].end <= bounds.end
-    }
-
+  for span in spans {
     bounds = Span { start: min(bounds.start, span.start), end: max(bounds.end, span.end) }
   }
 
@@ -80,8 +76,6 @@ pub fn Marks.has_shared(self, span: Span) -> Bool {
   claim result or every at in span.start..span.end { @count(at) <= 1 }
 
   for index in first_ending_after(@runs, span.start)..@runs.size {
-    invariant every at in span.start..span.end { count_at(@runs[..index], at) <= 1 }
-
     if @runs[index].start >= span.end { break }
     if @runs[index].views > 1 { return true }
   }
@@ -453,14 +447,7 @@ fn Marks.replace(edit self, span: Span, take counted: Marks) {
   if span.size() == 0 { return }
   (first, last) = cut_around(edit @runs, span)
   end = first + counted.runs.size
-  spec cut = @runs
   @runs.replace_range(first, last, counted.runs)
-  prove every at: Int {
-    count_at(@runs, at) == if span.has(at) { (old counted).count(at) } else { count_at(cut, at) }
-  } by {
-    between_cuts(cut, span, first, last, at)
-  }
-
   merge_at(edit @runs, end)
   merge_at(edit @runs, first)
 }
@@ -593,7 +580,6 @@ fn count_views(span: Span, views: [Span]) -> Marks {
         passed_edges(edges, index, at)
       }
 
-      prove covering(views, start) == count
       counted.push(Span { start, end: edge.at }, count)
       start = edge.at
     }
@@ -605,7 +591,6 @@ fn count_views(span: Span, views: [Span]) -> Marks {
     passed_edges(edges, edges.size, at)
   }
 
-  prove start == span.end or covering(views, start) == count
   counted.push(Span { start, end: span.end }, count)
   counted
 }

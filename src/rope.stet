@@ -318,7 +318,6 @@ pub fn Rope.compact(edit self, edit arena: Arena) {
     }
   }
 
-  proof places_are_covered(packed, arena)
   spec unsettled = arena
   arena.settle()
   proof places_are_covered(packed, arena)
@@ -530,7 +529,6 @@ fn Rope.apply_by_chunk(self, edit arena: Arena, action: Action, range: Span) {
   }
 
   for chunk, parts in waiting {
-    invariant arena.has_same_views(old arena)
     invariant if @is_in(old arena) {
       every place: Place {
         arena.has_applied(old arena, action, place, @places()[range.start..range.end].has(place))
@@ -687,7 +685,6 @@ fn Rope.find_pins(self, arena: Arena) -> (Pins, Int) {
 
   var pins = Pins.new(), pinned = 0
   for index, piece in @pieces {
-    invariant pins.is_from(arena)
     invariant if @is_in(arena) {
       every place in places_of(@pieces.items()[..index]) { pins.is_right(arena, place) }
     }
@@ -740,7 +737,6 @@ fn Rope.absorb(edit self, edit arena: Arena, view: View, pins: Pins) {
   }
 
   spec copied = arena
-  prove if is_sound { arena.has_only_gained(old arena) }
   prove if is_sound { @has_packed(arena, old self, old arena, gone.places(), pins) }
   prove if is_sound { @is_in_step(arena, old self, old arena) }
   prove if is_sound { arena.count(gone) == 1 and @count(gone) == 0 }

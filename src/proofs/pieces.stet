@@ -94,13 +94,10 @@ proof fn in_two_pieces(pieces: [Piece], arena: Arena, first: Int, second: Int) {
   if second < places_of(front).size {
     in_two_pieces(front, arena, first, second)
   } else {
-    prove first < places_of(front).size
     prove places_of(front).has(place) and last.extent().has(place)
     if front.first_where(piece => piece.places().has(place)) is some(piece) {
       prove count_of(front, piece.extent()) > 0 and piece.extent().has(place)
-      prove piece.extent() != last.extent()
       prove arena.count(piece.extent()) > 0 and arena.count(last.extent()) > 0
-      in_two_extents(arena, place)
     }
   }
 }
