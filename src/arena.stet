@@ -440,7 +440,7 @@ pub spec fn Arena.has_vetted(self, before: Arena, places: [Place]) -> Bool {
   }
 }
 
-// A place is covered just if it's in one of the views.
+// In a settled arena, a place is covered just if it's in one of the views.
 pub proof fn covered_by_extent(arena: Arena, place: Place) {
   claim every extent: Extent {
     if arena.count(extent) > 0 and extent.has(place) {

@@ -27,6 +27,7 @@ const few_marks = 16
 // allocate.
 const max_spare_waiting = 4
 
+// How many parts of a chunk are best marked or vetted one at a time.
 pub fn few_of(action: Action) -> Size {
   if action == :mark { few_marks } else { few_changes }
 }
@@ -41,9 +42,8 @@ pub unique type Chunk {
   // A view is never empty, and a vacant slot holds an empty span.
   views: List<Span> = [],
   vacant: List<Slot> = [],
-  // The marks don't yet count the arriving views. They still count the leaving ones, which have
-  // been released and cover their bytes until the chunk is settled. It is by the end of a pool's
-  // call.
+  // In a crowded chunk, views wait here to be counted together by `settle`, before the pool's call
+  // returns. Until then the marks leave out the arriving views, and still count the leaving ones.
   arriving: List<Span> = [],
   leaving: List<Span> = [],
   secret: Marks,
@@ -540,6 +540,7 @@ fn count_out(views: [Span], edit secret: Marks, edit unvetted: Marks, edit bytes
   wiped
 }
 
+// Empties a list of waiting views.
 fn empty(edit views: List<Span>) {
   if views.size > max_spare_waiting { views = [] } else { views.clear() }
 }

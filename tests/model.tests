@@ -374,7 +374,7 @@ test "a pool agrees with the model over a long run" (seed: u64) {
 }
 
 // A call takes another way through a chunk that's crowded with views. So this starts with two
-// chains that are interleaved, and a third of their slices, which overlap and are in no order.
+// interleaved chains, and a third that's joined from their slices, which overlap in no order.
 test "a pool agrees with the model when its chunks are crowded" (seed: u64) {
   var rng = random.new(seed), pair = Pair { pool: Pool.new(each(100, 600)) }
   pair.apply(:new_chain)
