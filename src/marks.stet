@@ -7,7 +7,7 @@
 part proofs/runs
 
 import ./kind { Cell }
-import ./span { Span }
+import ./span { Progress, Span }
 
 // Marked bytes that are all covered by the same number of views.
 data Run { start: Size, end: Size, views: Int }
@@ -390,7 +390,7 @@ fn Marks.combined(self, other: Marks, rest: Rest, rule: pure fn(Int, Int) -> Siz
     }
 
     combined.push(Span { ..left, end }, count)
-    left = Span { ..left, start: end }
+    left = left.part(Progress(end - left.start), left.size())
     if ours < @runs.size and @runs[ours].end == end { ours += 1 }
     if theirs < other.runs.size and other.runs[theirs].end == end { theirs += 1 }
 
@@ -407,7 +407,7 @@ fn Marks.combined(self, other: Marks, rest: Rest, rule: pure fn(Int, Int) -> Siz
       }
 
       if rest == :kept { combined.push_runs(@runs[ours..next], proof_only(end)) }
-      left = Span { ..left, start: @runs[next - 1].end }
+      left = left.part(@runs[next - 1].end - end, left.size())
       ours = next
     }
   }

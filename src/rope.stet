@@ -12,7 +12,7 @@ import ./kind { Action, Cell, Kind }
 import ./marks { covering }
 import ./pins { Pins }
 import ./places { Byte, Place, bytes_of, cells_of, places_between, places_from, places_in }
-import ./span { Span }
+import ./span { Progress, Span }
 
 // A view, and where it stands in its rope. The first piece can start at any number, so that the
 // others needn't be renumbered when the front changes.
@@ -23,10 +23,6 @@ data Piece {
   // Where the view starts in its chunk. With this, claims can compare a rope with the chunks.
   chunk_offset: ProofOnly<Size>,
 }
-
-// How many bytes one pass of a loop has added. This is a type and not a claim, so that a program
-// which imports the package can see that the loop ends.
-type Progress = Size where it > 0
 
 pub type Rope { pieces: Deque<Piece> }
   claim are_adjacent(@pieces.items())

@@ -1,6 +1,10 @@
 // The positions from start up to, but not including, end.
 pub data Span { start: Size, end: Size } where start <= end
 
+// How many bytes one pass of a loop has done. This is a type and not a claim, so that a program
+// which imports the package can see that the loop ends.
+pub type Progress = Size where it > 0
+
 pub fn Span.size(self) -> Size { @end - @start }
 
 pub fn Span.has(self, at: Int) -> Bool { @start <= at < @end }
