@@ -8,7 +8,11 @@ trap 'rm -r "$work"' EXIT
 
 for program in two_peers interleavings; do
   stet build "tests/programs/$program.stet" -o "$work/$program"
-  "$work/$program" >> "$work/times"
 done
 
-if grep stalled "$work/times"; then exit 1; fi
+"$work/two_peers" > "$work/two_peers.txt" &
+two_peers=$!
+"$work/interleavings" > "$work/interleavings.txt" || { wait $two_peers; exit 1; }
+wait $two_peers
+
+if grep stalled "$work"/*.txt; then exit 1; fi
