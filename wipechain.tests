@@ -1,3 +1,39 @@
+// Worked examples of each call, by topic. All the helpers come first.
+
+// Helpers that make chains
+
+fn Pool.ordinary(edit self, label: Str, bytes: [u8]) -> Chain {
+  var chain = @new_chain(label)
+  @append(edit chain, bytes)
+  chain
+}
+
+fn Pool.unvetted(edit self, text: Str) -> Chain {
+  var chain = @new_chain("request")
+  @append_unvetted(edit chain, text)
+  chain
+}
+
+// Returns a chain that holds "pw=hunter2;", with the password marked.
+fn Pool.login(edit self) -> Chain {
+  var chain = @new_chain("login")
+  @append(edit chain, "pw=")
+  @append_secret(edit chain, "hunter2")
+  @append(edit chain, ";")
+  chain
+}
+
+// Returns "r2;pw=hunter2", from a chain that has been trimmed at both ends and added to in front.
+fn Pool.patchwork(edit self) -> Chain {
+  var login = @login(), chain = @slice(login, 6, 11, "patchwork")
+  @join(edit chain, login)
+  @drop_front(edit chain, 2)
+  @truncate(edit chain, 13)
+  chain
+}
+
+// Helpers that look at a pool
+
 fn Pool.text(self, chain: Chain) -> Text {
   var bytes = List<u8>()
   @expose(chain, 0, chain.size, part => bytes.extend(part))
@@ -10,27 +46,91 @@ fn Pool.memory(self) -> Text {
   @arena.chunks.map(chunk => chunk.bytes_in(whole).replace([0], ".").utf8_lossy()).join("|")
 }
 
-// Returns a chain that holds "pw=hunter2;", with the password marked.
-fn Pool.login(edit self) -> Chain {
-  var chain = @new_chain("login")
-  @append(edit chain, "pw=")
-  @append_secret(edit chain, "hunter2")
-  @append(edit chain, ";")
-  chain
+// Returns the text column of a chain's dump.
+fn Pool.shown(self, chain: Chain) -> Text {
+  @dump(chain).lines()[1..].map(row => row[60..row.size - 1]).join("")
+}
+
+fn Pool.first_line(self, chain: Chain) -> Text { @dump(chain).lines()[0] }
+
+// Returns the checksum in a chain's dump, if it has one.
+fn Pool.checksum(self, chain: Chain) -> Text? {
+  line = @first_line(chain)
+  try line.cut_text(", crc32 ").1
+}
+
+fn Pool.views_of(self, label: Str) -> List<LiveView> {
+  @audit().views.filter(view => view.label == label)
+}
+
+fn Pool.wiped(self) -> Int { @audit().wiped_bytes }
+
+// Helpers that stand in for a read
+
+data Dropped {}
+
+// Writes all of a text, and says that it wrote `kept` bytes.
+fn write_then_keep(edit room: [u8], text: Str, kept: Int) -> Int {
+  room[..text.size].copy_from(text)
+  kept
+}
+
+fn write_then_fail(edit room: [u8], text: Str) -> Int {
+  room[..text.size].copy_from(text)
+  fail Dropped {}
+}
+
+// Helpers that report on a pool of their own
+
+fn dumps_of_secret(password: [u8]) -> Text {
+  var pool = Pool.new(4), chain = pool.new_chain("login")
+  pool.append(edit chain, "pw=")
+  pool.append_secret(edit chain, password)
+  pool.compact(chain)
+  dumps = pool.dump(chain) + pool.dump_memory()
+  pool.release(chain)
+  dumps
+}
+
+fn dumps_of_unvetted(request: [u8]) -> Text {
+  var pool = Pool.new(4), chain = pool.new_chain("request")
+  pool.append_unvetted(edit chain, request)
+  pool.compact(chain)
+  dumps = pool.dump(chain) + pool.dump_memory()
+  pool.release(chain)
+  dumps + pool.dump_memory()
+}
+
+fn checksum_of_ordinary(bytes: [u8]) -> Text? {
+  var pool = Pool.new(64)
+  chain = pool.ordinary("check", bytes)
+  sum = pool.checksum(chain)
+  pool.release(chain)
+  sum
+}
+
+// Returns a dump and an audit of a pool whose one chain has this label and one view.
+fn reports_with_label(label: Str) -> Text {
+  var pool = Pool.new(), chain = pool.new_chain(label)
+  pool.append_secret(edit chain, "x")
+  reports = "{pool.dump(chain)}{pool.audit()}"
+  pool.release(chain)
+  reports
+}
+
+// Making and releasing chains
+
+test "a pool knows its own chains" {
+  var ours = Pool.new(), theirs = Pool.new()
+  chain = ours.new_chain("ours")
+  expect ours.owns(chain) and not theirs.owns(chain)
+  ours.release(chain)
 }
 
 test "a chain reads back what was appended, whatever the chunk size" {
   var pool = Pool.new(each(1, 2, 5, 11, 4096))
   login = pool.login()
   expect login.size == 11 and pool.text(login) == "pw=hunter2;"
-  pool.release(login)
-}
-
-test "a range is exposed a view at a time" {
-  var pool = Pool.new(4), parts = List<Text>()
-  login = pool.login()
-  pool.expose(login, 3, 10, part => parts.push(part.utf8_lossy()))
-  expect parts == ["h", "unte", "r2"]
   pool.release(login)
 }
 
@@ -57,12 +157,135 @@ test "a steady turnover of chains needs no more memory" {
   expect pool.arena.chunks.size == 3 and pool.entries.size == 1
 }
 
-test "a pool knows its own chains" {
-  var ours = Pool.new(), theirs = Pool.new()
-  chain = ours.new_chain("ours")
-  expect ours.owns(chain) and not theirs.owns(chain)
-  ours.release(chain)
+test "with_chain wipes its chain whether or not the work fails" {
+  var pool = Pool.new(8)
+  should_fail = each(false, true)
+  size = pool.with_chain("work", (edit lent, edit chain) => {
+    lent.append_secret(edit chain, "hunter2")
+    if should_fail { fail Dropped {} }
+    Int(chain.size)
+  }) catch Dropped {} {
+    -1
+  }
+
+  expect size == (if should_fail { -1 } else { 7 }) and pool.memory() == "........"
 }
+
+test "with_chain's work can return a chain, which keeps just its own bytes" {
+  var pool = Pool.new(8)
+  start = pool.with_chain("work", (edit lent, edit chain) => {
+    lent.append_secret(edit chain, "hunter2")
+    lent.slice(chain, 0, 3, "start")
+  })
+
+  expect pool.text(start) == "hun" and pool.memory() == "hun....." and pool.audit().chains == 1
+  pool.release(start)
+}
+
+// Receiving
+
+test "short reads fill a chunk with no gaps" {
+  var pool = Pool.new(12), chain = pool.new_chain("input")
+  expect pool.receive(edit chain, 8, room => write_then_keep(edit room, "pw=", 3)) == 3
+  expect pool.receive_secret(edit chain, 8, room => write_then_keep(edit room, "abc", 3)) == 3
+  expect pool.text(chain) == "pw=abc" and pool.memory() == "pw=abc......"
+  pool.release(chain)
+  expect pool.memory() == "pw=........."
+}
+
+test "what a secret read leaves past its count is wiped" {
+  var pool = Pool.new(8), chain = pool.new_chain("input")
+  kept = each(0..=7)
+  written = pool.receive_secret(edit chain, 8, room => write_then_keep(edit room, "hunter2", kept))
+  expect written == kept and pool.memory() == "hunter2"[..kept].pad_end(8, '.')
+  pool.release(chain)
+}
+
+test "a secret read that fails halfway is wiped, and leaves the chain as it was" {
+  var pool = Pool.new(16), login = pool.login()
+  expect pool.receive_secret(
+    edit login,
+    5,
+    room => write_then_fail(edit room, "1234"),
+  ) fails Dropped {}
+  expect pool.text(login) == "pw=hunter2;" and pool.memory() == "pw=hunter2;....."
+  pool.release(login)
+}
+
+test "an unvetted read is lent the rest of its chunk, and what it doesn't keep is wiped" {
+  var pool = Pool.new(16), chain = pool.new_chain("input"), lent = List<Int>()
+  pool.receive_unvetted(edit chain, 100, room => {
+    lent.push(room.size)
+    write_then_keep(edit room, "0123456789abcdef", 10)
+  })
+
+  expect pool.memory() == "0123456789......" and pool.wiped() == 6
+  expect pool.receive_unvetted(edit chain, 100, room => {
+    lent.push(room.size)
+    write_then_fail(edit room, "uvwxyz")
+  }) fails Dropped {}
+
+  expect chain.size == 10 and pool.memory() == "0123456789......" and pool.wiped() == 12
+  pool.receive_unvetted(edit chain, 8, min_size: 8, room => {
+    lent.push(room.size)
+    write_then_keep(edit room, "datagram", 8)
+  })
+
+  expect lent == [16, 6, 8] and pool.memory() == "0123456789......|datagram........"
+  expect pool.shown(chain) == "?".repeat(18)
+  pool.release(chain)
+}
+
+// Exposing and finding
+
+test "a range is exposed a view at a time" {
+  var pool = Pool.new(4), parts = List<Text>()
+  login = pool.login()
+  pool.expose(login, 3, 10, part => parts.push(part.utf8_lossy()))
+  expect parts == ["h", "unte", "r2"]
+  pool.release(login)
+}
+
+test "expose shows nothing more once visit has failed" {
+  var pool = Pool.new(4), visits = 0
+  login = pool.login()
+  pool.expose(login, 0, login.size, _ => {
+    visits += 1
+    fail Dropped {}
+  }) catch Dropped {} {}
+
+  expect visits == 1
+  pool.release(login)
+}
+
+test "a byte is found in any view" {
+  var pool = Pool.new(each(1, 4, 16))
+  login = pool.login()
+  expect pool.find(login, '=') == 2 and pool.find(login, ';', from: 10) == 10
+  expect pool.find(login, '=', from: 3) is none and pool.find(login, ';', from: 11) is none
+  pool.release(login)
+}
+
+test "each range of a patched chain is exposed, and searched, as plain text would be" {
+  var pool = Pool.new(each(1, 3, 16))
+  chain = pool.patchwork()
+  text = "r2;pw=hunter2"
+  for from in 0..=text.size {
+    for to in from..=text.size {
+      var bytes = List<u8>()
+      pool.expose(chain, from, to, part => bytes.extend(part))
+      expect bytes == text[from..to].bytes
+    }
+
+    for byte in "r2;pw=huntex".bytes {
+      expect pool.find(chain, byte, from) == text[from..].bytes.find(byte).map(at => from + at)
+    }
+  }
+
+  pool.release(chain)
+}
+
+// Slicing, splitting, joining, trimming and duplicating
 
 test "a slice keeps just its own part of a secret alive" {
   var pool = Pool.new(4)
@@ -72,26 +295,6 @@ test "a slice keeps just its own part of a secret alive" {
   expect pool.text(middle) == "nter" and pool.memory() == "pw=.|.nte|r.;."
   pool.release(middle)
   expect pool.memory() == "pw=.|....|..;."
-}
-
-test "trimming either end wipes what it cuts off" {
-  var pool = Pool.new(4), login = pool.login()
-  pool.drop_front(edit login, 5)
-  expect pool.memory() == "pw=.|.nte|r2;."
-  pool.truncate(edit login, 2)
-  expect pool.text(login) == "nt" and pool.memory() == "pw=.|.nt.|..;."
-  pool.release(login)
-}
-
-test "a mark that's made through a slice holds in the chain that it came from" {
-  var pool = Pool.new(8), message = pool.new_chain("message")
-  pool.append(edit message, "pin=1234;")
-  pin = pool.slice(message, 4, 8, "pin")
-  pool.mark_secret(pin, 0, 4)
-  pool.release(pin)
-  expect pool.text(message) == "pin=1234;"
-  pool.release(message)
-  expect pool.memory() == "pin=....|;......."
 }
 
 test "appending to a chain and to its slice doesn't mix them up" {
@@ -132,6 +335,15 @@ test "a chain that holds a secret twice keeps it until both are gone" {
   expect pool.memory() == "pw=.......;."
 }
 
+test "trimming either end wipes what it cuts off" {
+  var pool = Pool.new(4), login = pool.login()
+  pool.drop_front(edit login, 5)
+  expect pool.memory() == "pw=.|.nte|r2;."
+  pool.truncate(edit login, 2)
+  expect pool.text(login) == "nt" and pool.memory() == "pw=.|.nt.|..;."
+  pool.release(login)
+}
+
 test "a duplicate's secret is wiped too, and apart from the original" {
   var pool = Pool.new(20)
   login = pool.login()
@@ -143,247 +355,17 @@ test "a duplicate's secret is wiped too, and apart from the original" {
   expect pool.memory() == "pw=.......;w=......."
 }
 
-test "compacting gathers a chain into one view, and wipes where its secret was" {
-  var pool = Pool.new(12), rest = pool.login(), parts = List<Text>()
-  front = pool.split_front(edit rest, 6, "front")
-  pool.join(edit rest, front)
-  pool.compact(rest)
-  pool.expose(rest, 0, rest.size, part => parts.push(part.utf8_lossy()))
-  expect parts == ["ter2;pw=hun"] and pool.memory() == "pw=.......;.|ter2;pw=hun."
-  pool.release(rest)
-  expect pool.memory() == "pw=.......;.|....;pw=...."
-}
+// Marking and vetting
 
-test "compacting a long chain reuses its chunks as it goes" {
-  var pool = Pool.new(4), chain = pool.new_chain("long")
-  pool.append_secret(edit chain, "0123456789".repeat(40))
-  pool.compact(chain)
-  expect pool.text(chain) == "0123456789".repeat(40) and pool.arena.chunks.size == 101
-  pool.release(chain)
-}
-
-data Dropped {}
-
-// Writes all of a text, and says that it wrote `kept` bytes.
-fn write_then_keep(edit room: [u8], text: Str, kept: Int) -> Int {
-  room[..text.size].copy_from(text)
-  kept
-}
-
-fn write_then_fail(edit room: [u8], text: Str) -> Int {
-  room[..text.size].copy_from(text)
-  fail Dropped {}
-}
-
-test "short reads fill a chunk with no gaps" {
-  var pool = Pool.new(12), chain = pool.new_chain("input")
-  expect pool.receive(edit chain, 8, room => write_then_keep(edit room, "pw=", 3)) == 3
-  expect pool.receive_secret(edit chain, 8, room => write_then_keep(edit room, "abc", 3)) == 3
-  expect pool.text(chain) == "pw=abc" and pool.memory() == "pw=abc......"
-  pool.release(chain)
-  expect pool.memory() == "pw=........."
-}
-
-test "what a secret read leaves past its count is wiped" {
-  var pool = Pool.new(8), chain = pool.new_chain("input")
-  kept = each(0..=7)
-  written = pool.receive_secret(edit chain, 8, room => write_then_keep(edit room, "hunter2", kept))
-  expect written == kept and pool.memory() == "hunter2"[..kept].pad_end(8, '.')
-  pool.release(chain)
-}
-
-test "a secret read that fails halfway is wiped, and leaves the chain as it was" {
-  var pool = Pool.new(16), login = pool.login()
-  expect pool.receive_secret(
-    edit login,
-    5,
-    room => write_then_fail(edit room, "1234"),
-  ) fails Dropped {}
-  expect pool.text(login) == "pw=hunter2;" and pool.memory() == "pw=hunter2;....."
-  pool.release(login)
-}
-
-test "with_chain wipes its chain whether or not the work fails" {
-  var pool = Pool.new(8)
-  should_fail = each(false, true)
-  size = pool.with_chain("work", (edit lent, edit chain) => {
-    lent.append_secret(edit chain, "hunter2")
-    if should_fail { fail Dropped {} }
-    Int(chain.size)
-  }) catch Dropped {} {
-    -1
-  }
-
-  expect size == (if should_fail { -1 } else { 7 }) and pool.memory() == "........"
-}
-
-test "with_chain's work can return a chain, which keeps just its own bytes" {
-  var pool = Pool.new(8)
-  start = pool.with_chain("work", (edit lent, edit chain) => {
-    lent.append_secret(edit chain, "hunter2")
-    lent.slice(chain, 0, 3, "start")
-  })
-
-  expect pool.text(start) == "hun" and pool.memory() == "hun....." and pool.audit().chains == 1
-  pool.release(start)
-}
-
-test "a byte is found in any view" {
-  var pool = Pool.new(each(1, 4, 16))
-  login = pool.login()
-  expect pool.find(login, '=') == 2 and pool.find(login, ';', from: 10) == 10
-  expect pool.find(login, '=', from: 3) is none and pool.find(login, ';', from: 11) is none
-  pool.release(login)
-}
-
-// Returns "r2;pw=hunter2", from a chain that has been trimmed at both ends and added to in front.
-fn Pool.patchwork(edit self) -> Chain {
-  var login = @login(), chain = @slice(login, 6, 11, "patchwork")
-  @join(edit chain, login)
-  @drop_front(edit chain, 2)
-  @truncate(edit chain, 13)
-  chain
-}
-
-test "each range of a patched chain is exposed, and searched, as plain text would be" {
-  var pool = Pool.new(each(1, 3, 16))
-  chain = pool.patchwork()
-  text = "r2;pw=hunter2"
-  for from in 0..=text.size {
-    for to in from..=text.size {
-      var bytes = List<u8>()
-      pool.expose(chain, from, to, part => bytes.extend(part))
-      expect bytes == text[from..to].bytes
-    }
-
-    for byte in "r2;pw=huntex".bytes {
-      expect pool.find(chain, byte, from) == text[from..].bytes.find(byte).map(at => from + at)
-    }
-  }
-
-  pool.release(chain)
-}
-
-test "expose shows nothing more once visit has failed" {
-  var pool = Pool.new(4), visits = 0
-  login = pool.login()
-  pool.expose(login, 0, login.size, _ => {
-    visits += 1
-    fail Dropped {}
-  }) catch Dropped {} {}
-
-  expect visits == 1
-  pool.release(login)
-}
-
-test "a chain's dump masks its secret, whatever the chunk size" {
-  var pool = Pool.new(each(1, 5, 64)), login = pool.login()
-  pool.append(edit login, "user=ann\n")
-  expect pool.dump(login) == """
-    chain 0 (login), 20 bytes
-    00000000  70 77 3d ** ** ** ** ** ** ** 3b 75 73 65 72 3d  |pw=*******;user=|
-    00000010  61 6e 6e 0a                                      |ann.|
-
-    """
-
-  pool.release(login)
-}
-
-test "a dump of the memory masks a live secret, and shows zeros for a wiped one" {
-  var pool = Pool.new(8), login = pool.login()
-  pool.drop_front(edit login, 6)
-  expect pool.dump_memory() == """
-    chunk 0
-    00000000  70 77 3d 00 00 00 ** **                          |pw=...**|
-    chunk 1
-    00000000  ** ** 3b 00 00 00 00 00                          |**;.....|
-
-    """
-
-  pool.release(login)
-}
-
-fn dumps_of_secret(password: [u8]) -> Text {
-  var pool = Pool.new(4), chain = pool.new_chain("login")
-  pool.append(edit chain, "pw=")
-  pool.append_secret(edit chain, password)
-  pool.compact(chain)
-  dumps = pool.dump(chain) + pool.dump_memory()
-  pool.release(chain)
-  dumps
-}
-
-test "dumps are the same for any two secrets of one size" (password: List<u8>) {
-  expect dumps_of_secret(password) == dumps_of_secret(List.filled(password.size, u8('x')))
-}
-
-test "an audit names the chain that keeps a secret alive" {
-  var pool = Pool.new(8), login = pool.login()
-  cached = pool.slice(login, 6, 11, "cached")
-  pool.truncate(edit login, 2)
-  audit = pool.audit()
-  expect audit.secret_views().map(view => view.label) == ["cached", "cached"]
-  expect "{audit}" == """
-    2 chains, 3 views, 2 chunks, 3 bytes wiped
-      chain 0 (login) 0..2 is chunk 0 0..2, 0 secret
-      chain 1 (cached) 0..2 is chunk 0 6..8, 2 secret
-      chain 1 (cached) 2..5 is chunk 1 0..3, 2 secret
-    """
-
-  pool.release(cached)
-  pool.release(login)
-  expect pool.audit() == Audit { views: [], chains: 0, chunks: 2, wiped_bytes: 7 }
-}
-
-// Returns a dump and an audit of a pool whose one chain has this label and one view.
-fn reports_with_label(label: Str) -> Text {
-  var pool = Pool.new(), chain = pool.new_chain(label)
-  pool.append_secret(edit chain, "x")
-  reports = "{pool.dump(chain)}{pool.audit()}"
-  pool.release(chain)
-  reports
-}
-
-test "a label can't forge a line of an audit" {
-  reports = reports_with_label("ann) 0..1 is chunk 0 0..1, 0 secret\n  chain 9 (zoë")
-  expect reports.ends_with(
-    `(ann) 0..1 is chunk 0 0..1, 0 secret\u{a}  chain 9 (zoë) 0..1 is chunk 0 0..1, 1 secret`
-  )
-}
-
-test "no label adds a line to a report, or controls a terminal" (label: Text) {
-  controls = reports_with_label(label).chars.filter(c => c.is_unsafe_to_print())
-  expect controls == ['\n', '\n', '\n']
-}
-
-fn Pool.unvetted(edit self, text: Str) -> Chain {
-  var chain = @new_chain("request")
-  @append_unvetted(edit chain, text)
-  chain
-}
-
-// Returns the text column of a chain's dump.
-fn Pool.shown(self, chain: Chain) -> Text {
-  @dump(chain).lines()[1..].map(row => row[60..row.size - 1]).join("")
-}
-
-fn Pool.wiped(self) -> Int { @audit().wiped_bytes }
-
-test "an unvetted byte can be read and found, and both dumps mask it" {
-  var pool = Pool.new(8), chain = pool.unvetted("ab")
-  pool.append(edit chain, "c")
-  pool.append_secret(edit chain, "d")
-  expect pool.text(chain) == "abcd" and pool.find(chain, 'b') == 1
-  expect pool.dump(chain) + pool.dump_memory() == """
-    chain 0 (request), 4 bytes
-    00000000  ?? ?? 63 **                                      |??c*|
-    chunk 0
-    00000000  ?? ?? 63 ** 00 00 00 00                          |??c*....|
-
-    """
-
-  pool.release(chain)
-  expect pool.memory() == "..c....." and pool.wiped() == 3
+test "a mark that's made through a slice holds in the chain that it came from" {
+  var pool = Pool.new(8), message = pool.new_chain("message")
+  pool.append(edit message, "pin=1234;")
+  pin = pool.slice(message, 4, 8, "pin")
+  pool.mark_secret(pin, 0, 4)
+  pool.release(pin)
+  expect pool.text(message) == "pin=1234;"
+  pool.release(message)
+  expect pool.memory() == "pin=....|;......."
 }
 
 test "a mark makes unvetted bytes secret, and each is wiped once" {
@@ -396,64 +378,6 @@ test "a mark makes unvetted bytes secret, and each is wiped once" {
   expect pool.memory() == ".bcd...." and pool.wiped() == 3
   pool.release(middle)
   expect pool.memory() == "........" and pool.wiped() == 6
-}
-
-fn dumps_of_unvetted(request: [u8]) -> Text {
-  var pool = Pool.new(4), chain = pool.new_chain("request")
-  pool.append_unvetted(edit chain, request)
-  pool.compact(chain)
-  dumps = pool.dump(chain) + pool.dump_memory()
-  pool.release(chain)
-  dumps + pool.dump_memory()
-}
-
-test "dumps are the same for any two unvetted requests of one size" (request: List<u8>) {
-  expect dumps_of_unvetted(request) == dumps_of_unvetted(List.filled(request.size, u8('x')))
-}
-
-test "an audit counts unvetted bytes apart, and only names them where there are some" {
-  var pool = Pool.new(3), chain = pool.unvetted("abcdefghi")
-  pool.append(edit chain, "j")
-  pool.mark_secret(chain, 5, 9)
-  audit = pool.audit()
-  expect audit.secret_views().map(view => view.offset) == [0, 3, 6]
-  expect "{audit}" == """
-    1 chain, 4 views, 4 chunks, 0 bytes wiped
-      chain 0 (request) 0..3 is chunk 0 0..3, 0 secret, 3 unvetted
-      chain 0 (request) 3..6 is chunk 1 0..3, 1 secret, 2 unvetted
-      chain 0 (request) 6..9 is chunk 2 0..3, 3 secret
-      chain 0 (request) 9..10 is chunk 3 0..1, 0 secret
-    """
-
-  pool.release(chain)
-}
-
-test "a LiveView can be built with no count of unvetted bytes" {
-  view = LiveView {
-    chain: 0,
-    label: "a",
-    offset: 0,
-    size: 2,
-    secret_bytes: 1,
-    chunk: 0,
-    chunk_offset: 0,
-  }
-
-  expect "{view}" == "chain 0 (a) 0..2 is chunk 0 0..2, 1 secret"
-}
-
-test "a request can be compacted before its password is found" {
-  var pool = Pool.new(64), request = pool.unvetted("LOGIN ann:hun")
-  pool.append_unvetted(edit request, "ter2;lang=en")
-  expect pool.dump(request).count(" ??") == 25
-  pool.compact(request)
-  expect pool.wiped() == 25
-  pool.mark_secret(request, 10, 17)
-  pool.vet(request, 0, 25)
-  expect pool.shown(request) == "LOGIN ann:*******;lang=en"
-  pool.release(request)
-  expect pool.wiped() == 32
-  expect pool.memory() == (".".repeat(25) + "LOGIN ann:.......;lang=en").pad_end(64, '.')
 }
 
 test "vetting one request leaves the start of the next protected" {
@@ -493,6 +417,40 @@ test "vetting reaches a slice, and not an earlier copy" {
   expect pool.wiped() == 8
 }
 
+test "a vetted byte can still be marked, and then lasts as long as its slice" {
+  var pool = Pool.new(64)
+  chain = pool.unvetted("abcd")
+  sliced = pool.slice(chain, 1, 3, "slice")
+  pool.vet(chain, 0, 4)
+  expect pool.shown(sliced) == "bc"
+  pool.mark_secret(chain, 0, 4)
+  pool.release(chain)
+  expect pool.wiped() == 2 and pool.shown(sliced) == "**" and pool.text(sliced) == "bc"
+  pool.release(sliced)
+  expect pool.wiped() == 4
+}
+
+// Compacting
+
+test "compacting gathers a chain into one view, and wipes where its secret was" {
+  var pool = Pool.new(12), rest = pool.login(), parts = List<Text>()
+  front = pool.split_front(edit rest, 6, "front")
+  pool.join(edit rest, front)
+  pool.compact(rest)
+  pool.expose(rest, 0, rest.size, part => parts.push(part.utf8_lossy()))
+  expect parts == ["ter2;pw=hun"] and pool.memory() == "pw=.......;.|ter2;pw=hun."
+  pool.release(rest)
+  expect pool.memory() == "pw=.......;.|....;pw=...."
+}
+
+test "compacting a long chain reuses its chunks as it goes" {
+  var pool = Pool.new(4), chain = pool.new_chain("long")
+  pool.append_secret(edit chain, "0123456789".repeat(40))
+  pool.compact(chain)
+  expect pool.text(chain) == "0123456789".repeat(40) and pool.arena.chunks.size == 101
+  pool.release(chain)
+}
+
 test "a compaction keeps all three kinds, and vetting changes only the unvetted" {
   var pool = Pool.new(4), chain = pool.new_chain("mixed")
   pool.append(edit chain, "ab")
@@ -513,17 +471,53 @@ test "a compaction keeps all three kinds, and vetting changes only the unvetted"
   expect pool.wiped() == 7
 }
 
-test "a vetted byte can still be marked, and then lasts as long as its slice" {
-  var pool = Pool.new(64)
-  chain = pool.unvetted("abcd")
-  sliced = pool.slice(chain, 1, 3, "slice")
-  pool.vet(chain, 0, 4)
-  expect pool.shown(sliced) == "bc"
-  pool.mark_secret(chain, 0, 4)
-  pool.release(chain)
-  expect pool.wiped() == 2 and pool.shown(sliced) == "**" and pool.text(sliced) == "bc"
-  pool.release(sliced)
-  expect pool.wiped() == 4
+test "a request can be compacted before its password is found" {
+  var pool = Pool.new(64), request = pool.unvetted("LOGIN ann:hun")
+  pool.append_unvetted(edit request, "ter2;lang=en")
+  expect pool.dump(request).count(" ??") == 25
+  pool.compact(request)
+  expect pool.wiped() == 25
+  pool.mark_secret(request, 10, 17)
+  pool.vet(request, 0, 25)
+  expect pool.shown(request) == "LOGIN ann:*******;lang=en"
+  pool.release(request)
+  expect pool.wiped() == 32
+  expect pool.memory() == (".".repeat(25) + "LOGIN ann:.......;lang=en").pad_end(64, '.')
+}
+
+test "a compaction copies ordinary bytes that are shared" {
+  var pool = Pool.new(32)
+  message = pool.ordinary("message", "ann:hunter2")
+  password = pool.slice(message, 4, 11, "password")
+  pool.compact(message)
+  pool.mark_secret(password, 0, 7)
+  expect pool.views_of("message").size == 1 and pool.shown(message) == "ann:hunter2"
+  pool.release(message)
+  pool.release(password)
+}
+
+test "a compaction copies unvetted bytes that are no longer shared" {
+  var pool = Pool.new(32)
+  message = pool.unvetted("ann:hunter2")
+  pool.release(pool.slice(message, 4, 11, "password"))
+  pool.compact(message)
+  expect pool.views_of("request").size == 1 and pool.wiped() == 11
+  pool.release(message)
+}
+
+test "a mark on a slice reaches a message that has been compacted" {
+  var pool = Pool.new(32)
+  message = pool.unvetted("ann:hunter2")
+  password = pool.slice(message, 4, 11, "password")
+  pool.compact(message)
+  expect pool.views_of("request").size == 2
+  expect pool.text(message) == "ann:hunter2" and pool.wiped() == 4
+  pool.mark_secret(password, 0, 7)
+  pool.vet(message, 0, 11)
+  expect pool.shown(message) == "ann:*******"
+  pool.release(message)
+  pool.release(password)
+  expect pool.wiped() == 11 and pool.memory().trim_chars(".") == "ann:"
 }
 
 test "vetting a compacted chain still reaches its slice" {
@@ -538,43 +532,88 @@ test "vetting a compacted chain still reaches its slice" {
   expect pool.memory() == ".bc.ad......"
 }
 
-test "an unvetted read is lent the rest of its chunk, and what it doesn't keep is wiped" {
-  var pool = Pool.new(16), chain = pool.new_chain("input"), lent = List<Int>()
-  pool.receive_unvetted(edit chain, 100, room => {
-    lent.push(room.size)
-    write_then_keep(edit room, "0123456789abcdef", 10)
-  })
+test "a compacted slice still marks its message, and can then be compacted fully" {
+  var pool = Pool.new(8)
+  message = pool.unvetted("ann:hunter2")
+  password = pool.slice(message, 4, 11, "password")
+  pool.compact(password)
+  expect pool.views_of("password").size == 2 and pool.wiped() == 0 and pool.audit().chunks == 2
+  pool.mark_secret(password, 0, 7)
+  pool.vet(message, 0, 11)
+  expect pool.shown(message) == "ann:*******"
+  pool.compact(password)
+  expect pool.views_of("password").map(view => view.secret_bytes) == [7]
+  pool.release(message)
+  pool.release(password)
+}
 
-  expect pool.memory() == "0123456789......" and pool.wiped() == 6
-  expect pool.receive_unvetted(edit chain, 100, room => {
-    lent.push(room.size)
-    write_then_fail(edit room, "uvwxyz")
-  }) fails Dropped {}
-
-  expect chain.size == 10 and pool.memory() == "0123456789......" and pool.wiped() == 12
-  pool.receive_unvetted(edit chain, 8, min_size: 8, room => {
-    lent.push(room.size)
-    write_then_keep(edit room, "datagram", 8)
-  })
-
-  expect lent == [16, 6, 8] and pool.memory() == "0123456789......|datagram........"
-  expect pool.shown(chain) == "?".repeat(18)
+test "a chain that holds unvetted bytes twice still shares them after a compaction" {
+  var pool = Pool.new(32), chain = pool.unvetted("abcd")
+  again = pool.slice(chain, 0, 2, "again")
+  pool.join(edit chain, again)
+  pool.compact(chain)
+  expect pool.text(chain) == "abcdab" and pool.wiped() == 2
+  pool.mark_secret(chain, 4, 6)
+  pool.vet(chain, 0, 6)
+  expect pool.shown(chain) == "**cd**"
   pool.release(chain)
 }
 
-fn Pool.ordinary(edit self, label: Str, bytes: [u8]) -> Chain {
-  var chain = @new_chain(label)
-  @append(edit chain, bytes)
-  chain
+// Dumps
+
+test "a chain's dump masks its secret, whatever the chunk size" {
+  var pool = Pool.new(each(1, 5, 64)), login = pool.login()
+  pool.append(edit login, "user=ann\n")
+  expect pool.dump(login) == """
+    chain 0 (login), 20 bytes
+    00000000  70 77 3d ** ** ** ** ** ** ** 3b 75 73 65 72 3d  |pw=*******;user=|
+    00000010  61 6e 6e 0a                                      |ann.|
+
+    """
+
+  pool.release(login)
 }
 
-fn Pool.first_line(self, chain: Chain) -> Text { @dump(chain).lines()[0] }
+test "a dump of the memory masks a live secret, and shows zeros for a wiped one" {
+  var pool = Pool.new(8), login = pool.login()
+  pool.drop_front(edit login, 6)
+  expect pool.dump_memory() == """
+    chunk 0
+    00000000  70 77 3d 00 00 00 ** **                          |pw=...**|
+    chunk 1
+    00000000  ** ** 3b 00 00 00 00 00                          |**;.....|
 
-// Returns the checksum in a chain's dump, if it has one.
-fn Pool.checksum(self, chain: Chain) -> Text? {
-  line = @first_line(chain)
-  try line.cut_text(", crc32 ").1
+    """
+
+  pool.release(login)
 }
+
+test "an unvetted byte can be read and found, and both dumps mask it" {
+  var pool = Pool.new(8), chain = pool.unvetted("ab")
+  pool.append(edit chain, "c")
+  pool.append_secret(edit chain, "d")
+  expect pool.text(chain) == "abcd" and pool.find(chain, 'b') == 1
+  expect pool.dump(chain) + pool.dump_memory() == """
+    chain 0 (request), 4 bytes
+    00000000  ?? ?? 63 **                                      |??c*|
+    chunk 0
+    00000000  ?? ?? 63 ** 00 00 00 00                          |??c*....|
+
+    """
+
+  pool.release(chain)
+  expect pool.memory() == "..c....." and pool.wiped() == 3
+}
+
+test "dumps are the same for any two secrets of one size" (password: List<u8>) {
+  expect dumps_of_secret(password) == dumps_of_secret(List.filled(password.size, u8('x')))
+}
+
+test "dumps are the same for any two unvetted requests of one size" (request: List<u8>) {
+  expect dumps_of_unvetted(request) == dumps_of_unvetted(List.filled(request.size, u8('x')))
+}
+
+// Checksums
 
 test "a chain's dump has a checksum at the end of its first line" {
   var pool = Pool.new(64), chain = pool.new_chain("check")
@@ -624,14 +663,6 @@ test "a checksum follows the bytes through a slice, a split and a join" {
   pool.release(rest)
 }
 
-fn checksum_of_ordinary(bytes: [u8]) -> Text? {
-  var pool = Pool.new(64)
-  chain = pool.ordinary("check", bytes)
-  sum = pool.checksum(chain)
-  pool.release(chain)
-  sum
-}
-
 test "a checksum keeps its leading zeros, and covers bytes of any value" {
   expect checksum_of_ordinary("PING 378") == "000c1f1d"
   expect checksum_of_ordinary([0, 0, 0, 0]) == "2144df1c"
@@ -673,68 +704,65 @@ test "a request has a checksum once all of it is vetted" {
   pool.release(chain)
 }
 
-fn Pool.views_of(self, label: Str) -> List<LiveView> {
-  @audit().views.filter(view => view.label == label)
+// Audits and labels
+
+test "an audit names the chain that keeps a secret alive" {
+  var pool = Pool.new(8), login = pool.login()
+  cached = pool.slice(login, 6, 11, "cached")
+  pool.truncate(edit login, 2)
+  audit = pool.audit()
+  expect audit.secret_views().map(view => view.label) == ["cached", "cached"]
+  expect "{audit}" == """
+    2 chains, 3 views, 2 chunks, 3 bytes wiped
+      chain 0 (login) 0..2 is chunk 0 0..2, 0 secret
+      chain 1 (cached) 0..2 is chunk 0 6..8, 2 secret
+      chain 1 (cached) 2..5 is chunk 1 0..3, 2 secret
+    """
+
+  pool.release(cached)
+  pool.release(login)
+  expect pool.audit() == Audit { views: [], chains: 0, chunks: 2, wiped_bytes: 7 }
 }
 
-test "a mark on a slice reaches a message that has been compacted" {
-  var pool = Pool.new(32)
-  message = pool.unvetted("ann:hunter2")
-  password = pool.slice(message, 4, 11, "password")
-  pool.compact(message)
-  expect pool.views_of("request").size == 2
-  expect pool.text(message) == "ann:hunter2" and pool.wiped() == 4
-  pool.mark_secret(password, 0, 7)
-  pool.vet(message, 0, 11)
-  expect pool.shown(message) == "ann:*******"
-  pool.release(message)
-  pool.release(password)
-  expect pool.wiped() == 11 and pool.memory().trim_chars(".") == "ann:"
-}
+test "an audit counts unvetted bytes apart, and only names them where there are some" {
+  var pool = Pool.new(3), chain = pool.unvetted("abcdefghi")
+  pool.append(edit chain, "j")
+  pool.mark_secret(chain, 5, 9)
+  audit = pool.audit()
+  expect audit.secret_views().map(view => view.offset) == [0, 3, 6]
+  expect "{audit}" == """
+    1 chain, 4 views, 4 chunks, 0 bytes wiped
+      chain 0 (request) 0..3 is chunk 0 0..3, 0 secret, 3 unvetted
+      chain 0 (request) 3..6 is chunk 1 0..3, 1 secret, 2 unvetted
+      chain 0 (request) 6..9 is chunk 2 0..3, 3 secret
+      chain 0 (request) 9..10 is chunk 3 0..1, 0 secret
+    """
 
-test "a compacted slice still marks its message, and can then be compacted fully" {
-  var pool = Pool.new(8)
-  message = pool.unvetted("ann:hunter2")
-  password = pool.slice(message, 4, 11, "password")
-  pool.compact(password)
-  expect pool.views_of("password").size == 2 and pool.wiped() == 0 and pool.audit().chunks == 2
-  pool.mark_secret(password, 0, 7)
-  pool.vet(message, 0, 11)
-  expect pool.shown(message) == "ann:*******"
-  pool.compact(password)
-  expect pool.views_of("password").map(view => view.secret_bytes) == [7]
-  pool.release(message)
-  pool.release(password)
-}
-
-test "a chain that holds unvetted bytes twice still shares them after a compaction" {
-  var pool = Pool.new(32), chain = pool.unvetted("abcd")
-  again = pool.slice(chain, 0, 2, "again")
-  pool.join(edit chain, again)
-  pool.compact(chain)
-  expect pool.text(chain) == "abcdab" and pool.wiped() == 2
-  pool.mark_secret(chain, 4, 6)
-  pool.vet(chain, 0, 6)
-  expect pool.shown(chain) == "**cd**"
   pool.release(chain)
 }
 
-test "a compaction copies unvetted bytes that are no longer shared" {
-  var pool = Pool.new(32)
-  message = pool.unvetted("ann:hunter2")
-  pool.release(pool.slice(message, 4, 11, "password"))
-  pool.compact(message)
-  expect pool.views_of("request").size == 1 and pool.wiped() == 11
-  pool.release(message)
+test "a LiveView can be built with no count of unvetted bytes" {
+  view = LiveView {
+    chain: 0,
+    label: "a",
+    offset: 0,
+    size: 2,
+    secret_bytes: 1,
+    chunk: 0,
+    chunk_offset: 0,
+  }
+
+  expect "{view}" == "chain 0 (a) 0..2 is chunk 0 0..2, 1 secret"
 }
 
-test "a compaction copies ordinary bytes that are shared" {
-  var pool = Pool.new(32)
-  message = pool.ordinary("message", "ann:hunter2")
-  password = pool.slice(message, 4, 11, "password")
-  pool.compact(message)
-  pool.mark_secret(password, 0, 7)
-  expect pool.views_of("message").size == 1 and pool.shown(message) == "ann:hunter2"
-  pool.release(message)
-  pool.release(password)
+test "a label can't forge a line of an audit" {
+  reports = reports_with_label("ann) 0..1 is chunk 0 0..1, 0 secret\n  chain 9 (zoë")
+  expect reports.ends_with(
+    `(ann) 0..1 is chunk 0 0..1, 0 secret\u{a}  chain 9 (zoë) 0..1 is chunk 0 0..1, 1 secret`
+  )
+}
+
+test "no label adds a line to a report, or controls a terminal" (label: Text) {
+  controls = reports_with_label(label).chars.filter(c => c.is_unsafe_to_print())
+  expect controls == ['\n', '\n', '\n']
 }
