@@ -8,9 +8,9 @@ fn Pool.ordinary(edit self, label: Str, bytes: [u8]) -> Chain {
   chain
 }
 
-fn Pool.unvetted(edit self, text: Str) -> Chain {
-  var chain = @new_chain("request")
-  @append_unvetted(edit chain, text)
+fn Pool.unvetted(edit self, label: Str, bytes: [u8]) -> Chain {
+  var chain = @new_chain(label)
+  @append_unvetted(edit chain, bytes)
   chain
 }
 
@@ -59,8 +59,8 @@ fn Pool.checksum(self, chain: Chain) -> Text? {
   try line.cut_text(", crc32 ").1
 }
 
-fn Pool.views_of(self, label: Str) -> List<LiveView> {
-  @audit().views.filter(view => view.label == label)
+fn Pool.views_of(self, chain: Chain) -> List<LiveView> {
+  @audit().views.filter(view => view.chain == chain.number)
 }
 
 fn Pool.wiped(self) -> Int { @audit().wiped_bytes }
@@ -82,19 +82,16 @@ fn write_then_fail(edit room: [u8], text: Str) -> Int {
 
 // Helpers that report on a pool of their own
 
-fn dumps_of_secret(password: [u8]) -> Text {
-  var pool = Pool.new(4), chain = pool.new_chain("login")
-  pool.append(edit chain, "pw=")
-  pool.append_secret(edit chain, password)
-  pool.compact(chain)
-  dumps = pool.dump(chain) + pool.dump_memory()
-  pool.release(chain)
-  dumps
-}
+// Returns the dumps of a compacted chain that has an ordinary prefix and then protected bytes, and
+// of its pool before and after it's released.
+fn dumps_of(prefix: Str, protected: [u8], is_secret: Bool) -> Text {
+  var pool = Pool.new(4), chain = pool.ordinary("request", prefix)
+  if is_secret {
+    pool.append_secret(edit chain, protected)
+  } else {
+    pool.append_unvetted(edit chain, protected)
+  }
 
-fn dumps_of_unvetted(request: [u8]) -> Text {
-  var pool = Pool.new(4), chain = pool.new_chain("request")
-  pool.append_unvetted(edit chain, request)
   pool.compact(chain)
   dumps = pool.dump(chain) + pool.dump_memory()
   pool.release(chain)
@@ -370,7 +367,7 @@ test "a mark that's made through a slice holds in the chain that it came from" {
 
 test "a mark makes unvetted bytes secret, and each is wiped once" {
   var pool = Pool.new(8)
-  chain = pool.unvetted("abcdef")
+  chain = pool.unvetted("request", "abcdef")
   middle = pool.slice(chain, 1, 4, "middle")
   pool.mark_secret(chain, 2, 5)
   expect pool.shown(chain) == "??***?" and pool.shown(middle) == "?**"
@@ -381,7 +378,7 @@ test "a mark makes unvetted bytes secret, and each is wiped once" {
 }
 
 test "vetting one request leaves the start of the next protected" {
-  var pool = Pool.new(64), rest = pool.unvetted("PING;LOGIN bob:swo")
+  var pool = Pool.new(64), rest = pool.unvetted("request", "PING;LOGIN bob:swo")
   ping = pool.split_front(edit rest, 5, "ping")
   pool.vet(ping, 0, 5)
   expect pool.shown(ping) == "PING;" and pool.shown(rest) == "?".repeat(13)
@@ -392,7 +389,7 @@ test "vetting one request leaves the start of the next protected" {
 
 test "vetting reaches a slice, and not an earlier copy" {
   var pool = Pool.new(64)
-  chain = pool.unvetted("abcdef")
+  chain = pool.unvetted("request", "abcdef")
   sliced = pool.slice(chain, 2, 6, "slice")
   duplicate = pool.duplicate(chain, 0, 6, "duplicate")
   pool.mark_secret(chain, 3, 4)
@@ -419,7 +416,7 @@ test "vetting reaches a slice, and not an earlier copy" {
 
 test "a vetted byte can still be marked, and then lasts as long as its slice" {
   var pool = Pool.new(64)
-  chain = pool.unvetted("abcd")
+  chain = pool.unvetted("request", "abcd")
   sliced = pool.slice(chain, 1, 3, "slice")
   pool.vet(chain, 0, 4)
   expect pool.shown(sliced) == "bc"
@@ -472,7 +469,7 @@ test "a compaction keeps all three kinds, and vetting changes only the unvetted"
 }
 
 test "a request can be compacted before its password is found" {
-  var pool = Pool.new(64), request = pool.unvetted("LOGIN ann:hun")
+  var pool = Pool.new(64), request = pool.unvetted("request", "LOGIN ann:hun")
   pool.append_unvetted(edit request, "ter2;lang=en")
   expect pool.dump(request).count(" ??") == 25
   pool.compact(request)
@@ -491,26 +488,26 @@ test "a compaction copies ordinary bytes that are shared" {
   password = pool.slice(message, 4, 11, "password")
   pool.compact(message)
   pool.mark_secret(password, 0, 7)
-  expect pool.views_of("message").size == 1 and pool.shown(message) == "ann:hunter2"
+  expect pool.views_of(message).size == 1 and pool.shown(message) == "ann:hunter2"
   pool.release(message)
   pool.release(password)
 }
 
 test "a compaction copies unvetted bytes that are no longer shared" {
   var pool = Pool.new(32)
-  message = pool.unvetted("ann:hunter2")
+  message = pool.unvetted("request", "ann:hunter2")
   pool.release(pool.slice(message, 4, 11, "password"))
   pool.compact(message)
-  expect pool.views_of("request").size == 1 and pool.wiped() == 11
+  expect pool.views_of(message).size == 1 and pool.wiped() == 11
   pool.release(message)
 }
 
 test "a mark on a slice reaches a message that has been compacted" {
   var pool = Pool.new(32)
-  message = pool.unvetted("ann:hunter2")
+  message = pool.unvetted("request", "ann:hunter2")
   password = pool.slice(message, 4, 11, "password")
   pool.compact(message)
-  expect pool.views_of("request").size == 2
+  expect pool.views_of(message).size == 2
   expect pool.text(message) == "ann:hunter2" and pool.wiped() == 4
   pool.mark_secret(password, 0, 7)
   pool.vet(message, 0, 11)
@@ -522,7 +519,7 @@ test "a mark on a slice reaches a message that has been compacted" {
 
 test "vetting a compacted chain still reaches its slice" {
   var pool = Pool.new(12)
-  chain = pool.unvetted("abcd")
+  chain = pool.unvetted("request", "abcd")
   sliced = pool.slice(chain, 1, 3, "slice")
   pool.compact(chain)
   pool.vet(chain, 0, 4)
@@ -534,21 +531,21 @@ test "vetting a compacted chain still reaches its slice" {
 
 test "a compacted slice still marks its message, and can then be compacted fully" {
   var pool = Pool.new(8)
-  message = pool.unvetted("ann:hunter2")
+  message = pool.unvetted("request", "ann:hunter2")
   password = pool.slice(message, 4, 11, "password")
   pool.compact(password)
-  expect pool.views_of("password").size == 2 and pool.wiped() == 0 and pool.audit().chunks == 2
+  expect pool.views_of(password).size == 2 and pool.wiped() == 0 and pool.audit().chunks == 2
   pool.mark_secret(password, 0, 7)
   pool.vet(message, 0, 11)
   expect pool.shown(message) == "ann:*******"
   pool.compact(password)
-  expect pool.views_of("password").map(view => view.secret_bytes) == [7]
+  expect pool.views_of(password).map(view => view.secret_bytes) == [7]
   pool.release(message)
   pool.release(password)
 }
 
 test "a chain that holds unvetted bytes twice still shares them after a compaction" {
-  var pool = Pool.new(32), chain = pool.unvetted("abcd")
+  var pool = Pool.new(32), chain = pool.unvetted("request", "abcd")
   again = pool.slice(chain, 0, 2, "again")
   pool.join(edit chain, again)
   pool.compact(chain)
@@ -589,7 +586,7 @@ test "a dump of the memory masks a live secret, and shows zeros for a wiped one"
 }
 
 test "an unvetted byte can be read and found, and both dumps mask it" {
-  var pool = Pool.new(8), chain = pool.unvetted("ab")
+  var pool = Pool.new(8), chain = pool.unvetted("request", "ab")
   pool.append(edit chain, "c")
   pool.append_secret(edit chain, "d")
   expect pool.text(chain) == "abcd" and pool.find(chain, 'b') == 1
@@ -606,11 +603,13 @@ test "an unvetted byte can be read and found, and both dumps mask it" {
 }
 
 test "dumps are the same for any two secrets of one size" (password: List<u8>) {
-  expect dumps_of_secret(password) == dumps_of_secret(List.filled(password.size, u8('x')))
+  other = List.filled(password.size, u8('x'))
+  expect dumps_of("pw=", password, is_secret: true) == dumps_of("pw=", other, is_secret: true)
 }
 
 test "dumps are the same for any two unvetted requests of one size" (request: List<u8>) {
-  expect dumps_of_unvetted(request) == dumps_of_unvetted(List.filled(request.size, u8('x')))
+  other = List.filled(request.size, u8('x'))
+  expect dumps_of("", request, is_secret: false) == dumps_of("", other, is_secret: false)
 }
 
 // Checksums
@@ -696,7 +695,7 @@ test "one secret byte hides the checksum of just the chains that hold it" {
 
 test "a request has a checksum once all of it is vetted" {
   var pool = Pool.new(each(1, 4, 64))
-  chain = pool.unvetted("123456789")
+  chain = pool.unvetted("request", "123456789")
   pool.vet(chain, 0, 8)
   expect pool.first_line(chain) == "chain 0 (request), 9 bytes"
   pool.vet(chain, 8, 9)
@@ -725,7 +724,7 @@ test "an audit names the chain that keeps a secret alive" {
 }
 
 test "an audit counts unvetted bytes apart, and only names them where there are some" {
-  var pool = Pool.new(3), chain = pool.unvetted("abcdefghi")
+  var pool = Pool.new(3), chain = pool.unvetted("request", "abcdefghi")
   pool.append(edit chain, "j")
   pool.mark_secret(chain, 5, 9)
   audit = pool.audit()
