@@ -1,5 +1,8 @@
 // Worked examples of each call, by topic. All the helpers come first.
 
+import sim
+import tasks
+
 // Helpers that make chains
 
 fn Pool.ordinary(edit self, label: Str, bytes: [u8]) -> Chain {
@@ -65,6 +68,9 @@ fn Pool.views_of(self, chain: Chain) -> List<LiveView> {
 
 fn Pool.wiped(self) -> Int { @audit().wiped_bytes }
 
+// Returns the first line of the audit.
+fn Pool.totals(self) -> Text { "{@audit()}".lines()[0] }
+
 // Helpers that stand in for a read
 
 data Dropped {}
@@ -115,7 +121,15 @@ fn reports_with_label(label: Str) -> Text {
   reports
 }
 
-// Making and releasing chains
+// Making pools and chains, and releasing them
+
+test "a pool has chunks of 4,096 bytes unless it's given a size, which can't be 0" {
+  sim.allow_panics(1)
+  expect Pool.new().chunk_size() == 4096 and default_chunk_size == 4096
+  size = each(0, 1)
+  made = tasks.isolated(() => Int(Pool.new(size).chunk_size())) catch _ { -1 }
+  expect made == if size == 0 { -1 } else { 1 }
+}
 
 test "a pool knows its own chains" {
   var ours = Pool.new(), theirs = Pool.new()
@@ -207,6 +221,18 @@ test "a secret read that fails halfway is wiped, and leaves the chain as it was"
   ) fails Dropped {}
   expect pool.text(login) == "pw=hunter2;" and pool.memory() == "pw=hunter2;....."
   pool.release(login)
+}
+
+test "a failed read leaves its bytes if they're ordinary, and wipes them if they're secret" {
+  var pool = Pool.new(8), chain = pool.new_chain("input")
+  expect pool.receive(edit chain, 4, room => write_then_fail(edit room, "abcd")) fails Dropped {}
+  expect chain.size == 0 and pool.wiped() == 0 and pool.dump_memory().contains("|abcd....|")
+  expect pool.receive_secret(edit chain, 2, room => {
+    write_then_fail(edit room, "xy")
+  }) fails Dropped {}
+
+  expect pool.wiped() == 2 and pool.dump_memory().contains("|..cd....|")
+  pool.release(chain)
 }
 
 test "an unvetted read is lent the rest of its chunk, and what it doesn't keep is wiped" {
@@ -350,6 +376,25 @@ test "a duplicate's secret is wiped too, and apart from the original" {
   expect pool.memory() == "pw=.......;w=hun...."
   pool.release(duplicate)
   expect pool.memory() == "pw=.......;w=......."
+}
+
+test "an empty range makes a chain with no views, and calls on that change nothing" {
+  var pool = Pool.new(8), chain = pool.new_chain("password")
+  pool.append_secret(edit chain, "hunter2")
+  sliced = pool.slice(chain, 3, 3, "slice")
+  duplicate = pool.duplicate(chain, 7, 7, "duplicate")
+  front = pool.split_front(edit chain, 0, "front")
+  pool.compact(sliced)
+  pool.mark_secret(sliced, 0, 0)
+  pool.vet(sliced, 0, 0)
+  expect pool.totals() == "4 chains, 1 view, 1 chunk, 0 bytes wiped"
+
+  before = pool.audit()
+  pool.join(edit chain, sliced)
+  pool.join(edit chain, duplicate)
+  pool.join(edit chain, front)
+  expect pool.audit() == Audit { ..before, chains: 1 }
+  pool.release(chain)
 }
 
 // Marking and vetting
@@ -556,6 +601,59 @@ test "a chain that holds unvetted bytes twice still shares them after a compacti
   pool.release(chain)
 }
 
+test "a compaction of shared bytes of each kind leaves just the unvetted ones in place" {
+  var pool = Pool.new(32), message = pool.ordinary("message", "ab")
+  pool.append_secret(edit message, "cd")
+  pool.append_unvetted(edit message, "ef")
+  sliced = pool.slice(message, 0, 6, "slice")
+  pool.compact(message)
+  expect pool.views_of(message).map(view => "{view}") == [
+    "chain 0 (message) 0..4 is chunk 0 6..10, 2 secret",
+    "chain 0 (message) 4..6 is chunk 0 4..6, 0 secret, 2 unvetted",
+  ]
+
+  expect pool.wiped() == 0
+  pool.mark_secret(sliced, 0, 6)
+  expect pool.shown(message) == "ab****"
+  pool.release(sliced)
+  expect pool.wiped() == 4
+  pool.release(message)
+}
+
+test "a compaction doesn't merge the views that stay, and takes no chunk for them" {
+  var pool = Pool.new(4), rest = pool.unvetted("request", "abcd")
+  sliced = pool.slice(rest, 0, 4, "slice")
+  var chain = pool.split_front(edit rest, 2, "front")
+  pool.join(edit chain, rest)
+  pool.compact(chain)
+  expect pool.views_of(chain).size == 2 and pool.audit().chunks == 1 and pool.wiped() == 0
+  pool.release(sliced)
+  pool.compact(chain)
+  expect pool.views_of(chain).size == 1 and pool.audit().chunks == 2 and pool.wiped() == 4
+  pool.release(chain)
+}
+
+test "shared bytes of a crowded chunk stay through a compaction, until they're marked" {
+  var pool = Pool.new(1000), first = pool.new_chain("first"), second = pool.new_chain("second")
+  for _ in 0..500 {
+    pool.append_unvetted(edit first, "a")
+    pool.append_unvetted(edit second, "b")
+  }
+
+  pool.release(second)
+  sliced = pool.slice(first, 0, 500, "slice")
+  expect pool.totals() == "2 chains, 1,000 views, 1 chunk, 500 bytes wiped"
+  pool.compact(first)
+  expect pool.totals() == "2 chains, 1,000 views, 1 chunk, 500 bytes wiped"
+  pool.mark_secret(sliced, 0, 500)
+  pool.compact(first)
+  expect pool.totals() == "2 chains, 501 views, 2 chunks, 500 bytes wiped"
+  pool.release(sliced)
+  expect pool.wiped() == 1000
+  pool.release(first)
+  expect pool.wiped() == 1500
+}
+
 // Dumps
 
 test "a chain's dump masks its secret, whatever the chunk size" {
@@ -600,6 +698,25 @@ test "an unvetted byte can be read and found, and both dumps mask it" {
 
   pool.release(chain)
   expect pool.memory() == "..c....." and pool.wiped() == 3
+}
+
+test "a dump's hex tells a mask from an ordinary byte that looks like one" {
+  var pool = Pool.new(), chain = pool.ordinary("signs", "*?")
+  expect pool.dump(chain) == """
+    chain 0 (signs), 2 bytes, crc32 98d4f3ea
+    00000000  2a 3f                                            |*?|
+
+    """
+
+  pool.mark_secret(chain, 0, 1)
+  pool.append_unvetted(edit chain, "x")
+  expect pool.dump(chain) == """
+    chain 0 (signs), 3 bytes
+    00000000  ** 3f ??                                         |*??|
+
+    """
+
+  pool.release(chain)
 }
 
 test "dumps are the same for any two secrets of one size" (password: List<u8>) {
@@ -738,6 +855,21 @@ test "an audit counts unvetted bytes apart, and only names them where there are 
     """
 
   pool.release(chain)
+}
+
+test "an audit lists chains by their numbers, which are used again" {
+  var pool = Pool.new(8)
+  first = pool.new_chain("first")
+  second = pool.ordinary("second", "b")
+  pool.release(first)
+  third = pool.ordinary("third", "c")
+  expect pool.audit().views.map(view => "{view}") == [
+    "chain 0 (third) 0..1 is chunk 0 1..2, 0 secret",
+    "chain 1 (second) 0..1 is chunk 0 0..1, 0 secret",
+  ]
+
+  pool.release(second)
+  pool.release(third)
 }
 
 test "a LiveView can be built with no count of unvetted bytes" {
