@@ -84,7 +84,7 @@ The remedies here that use `must wipe memory` are for native builds.
 - **The list that a socket is read into.** Stet's sockets only read into a list, so `fill` has to copy from one, and the password stays in that list's memory. If you read secrets from a socket, use a list that's local to `fill`, and put `must wipe memory` at the top of your program's main file.
 - **A chain whose pool is dropped first.** It can no longer be released, so keep a pool until its chains are gone. `must wipe memory`, below, clears it too.
 - **A chain that's lost to a panic,** or to a task's CPU or memory limit. Put `must wipe memory` at the top of your program's main file, so that a pool is zeroed when it's freed, as it is when a panic ends the `tasks.isolated` call that owns it. A build with `--dev` doesn't do this, and a panic that ends the whole program leaves its memory to the system.
-- **A lost chain whose pool lives on.** If tasks share a pool and one panics, its chains can never be released, and `must wipe memory` doesn't help. So keep the chains beside the pool, and give each task a value whose `cleanup` releases its chain, as tests/tasks.tests does.
+- **A lost chain whose pool lives on.** If tasks share a pool and one panics, its chains can never be released, and `must wipe memory` doesn't help. So keep the chains beside the pool, and give each task a value whose `cleanup` releases its chain, as test/tasks.tests does.
 
 ## Builds that aren't native
 
@@ -124,7 +124,7 @@ The proofs stop here:
 
 ## What's only tested or checked
 
-tests/model.tests runs generated steps against a plain model, and checks every chain and every byte of the pool after each. It, wipechain.tests and tests/growth.tests are all that cover these:
+test/model.tests runs generated steps against a plain model, and checks every chain and every byte of the pool after each. It, wipechain.tests and test/growth.tests are all that cover these:
 
 - A valid call returns, and doesn't panic.
 - `expose` and `find` read the right bytes, and `with_chain` releases its chain.
@@ -135,7 +135,7 @@ tests/model.tests runs generated steps against a plain model, and checks every c
 
 A dump can't change the pool, since the compiler only lets it read.
 
-tests/growth.tests checks that a released chain leaves no room for its views behind, and that short reads share chunks.
+test/growth.tests checks that a released chain leaves no room for its views behind, and that short reads share chunks.
 
 Scripts test the rest on built programs:
 

@@ -2,10 +2,8 @@
 # Checks what README.md says that short datagrams cost. The first pool takes 1.2 GiB.
 set -e
 
-mkdir -p tmp
-work=$(mktemp -d tmp/datagrams_XXXXXX)
-trap 'rm -r "$work"' EXIT
+. test/support/scratch.sh
 
-stet build tests/programs/datagrams.stet -o "$work/datagrams"
+build_program datagrams
 "$work/datagrams" > "$work/printed"
 printf '20000 of 65536\n13 of 131072\n' | diff - "$work/printed"

@@ -2,6 +2,7 @@
 # Adds the package to a new program as README.md says, and runs the README's example there.
 set -e
 
+# The program has to be outside this project, so it can't use scratch.sh's folder.
 package=$PWD
 work=$(mktemp -d)
 trap 'rm -rf "$work"' EXIT

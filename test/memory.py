@@ -16,7 +16,7 @@ BLOCK_SIZE = 1 << 16
 # Reads overlap, so that a fragment is found whole in the block where it starts.
 READ_SIZE = BLOCK_SIZE + FRAGMENT_SIZE - 1
 ZEROS = bytes(READ_SIZE)
-LOSE_PASSWORD = "tests/programs/lose_password.stet"
+LOSE_PASSWORD = "test_programs/lose_password.stet"
 PANICS = 6
 MAX_RUNS = 5
 
@@ -104,7 +104,7 @@ if not os.path.exists("/proc/self/mem"):
 
 os.makedirs("tmp", exist_ok=True)
 with tempfile.TemporaryDirectory(prefix="memory_", dir="tmp") as folder:
-    check_program("tests/programs/hold_password.stet", folder,
+    check_program("test_programs/hold_password.stet", folder,
                   [{"one view": 1, "released": 0}, {"one view": 1, "freed": 0}] * 2)
     check_program(LOSE_PASSWORD, folder, [{"held": 1, "lost": 0}] * PANICS)
 

@@ -2,9 +2,7 @@
 # Checks that a program which misuses a chain doesn't compile, or else panics.
 set -e
 
-mkdir -p tmp
-work=$(mktemp -d tmp/misuse_XXXXXX)
-trap 'rm -r "$work"' EXIT
+. test/support/scratch.sh
 
 # Expects the compiler to refuse a main that ends with these lines, with this error.
 refused() {
@@ -26,7 +24,7 @@ refused unmet-trait '  var second = copy pool' '  second.release(chain)'
 refused not-yours '  wipechain.Chain { size, .. } = take chain' '  Console.print("{size}")'
 refused private-field '  var longer = chain' '  longer.size = 9' '  pool.release(longer)'
 
-stet build tests/programs/misuse.stet -o "$work/misuse"
+build_program misuse
 
 returns() {
   "$work/misuse" "$@" 2> "$work/output" || { echo "this failed: $*"; cat "$work/output"; exit 1; }

@@ -7,9 +7,7 @@ if ! command -v node > /dev/null; then
   exit 0
 fi
 
-mkdir -p tmp
-work=$(mktemp -d tmp/script_XXXXXX)
-trap 'rm -r "$work"' EXIT
+. test/support/scratch.sh
 
 stet build demo/main.stet -o "$work/native"
 stet build demo/main.stet --js "$work"

@@ -2,13 +2,10 @@
 # Checks that no call stalls on chains whose views are interleaved, in an optimized build.
 set -e
 
-mkdir -p tmp
-work=$(mktemp -d tmp/stalls_XXXXXX)
-trap 'rm -r "$work"' EXIT
+. test/support/scratch.sh
 
-for program in two_peers interleavings; do
-  stet build "tests/programs/$program.stet" -o "$work/$program"
-done
+build_program two_peers
+build_program interleavings
 
 "$work/two_peers" > "$work/two_peers.txt" &
 two_peers=$!

@@ -5,7 +5,7 @@ must wipe memory
 
 import tasks
 import wipechain { Pool }
-import /tests/programs/stages { password_size, pause, read_password }
+import /test_programs/stages { password_size, pause, read_password }
 
 fn lose_password(chunk_size: Size, panics_in_fill: Bool) {
   var pool = Pool.new(chunk_size), message = pool.new_chain("message")
