@@ -5,7 +5,7 @@
 
 import random
 import wipechain { Chain, Pool }
-import ./timing
+import ./timing { Call, time }
 
 const chunk_size = 131_072
 const size = 2 * chunk_size
@@ -18,8 +18,6 @@ type Partner = the_other_bytes | every_byte | every_byte_many_times
 
 // The order of the first chain's views, and of the second's if it has the other bytes.
 type Order = forward | backward | shuffled
-
-type Call = mark | vet | compact | drop_front | truncate | release | slice
 
 data Mix { kind: Kind, partner: Partner, order: Order }
 
@@ -61,35 +59,11 @@ fn interleaved(edit pool: Pool, mix: Mix) -> List<Chain> {
   [joined(edit pool, firsts, mix.order), joined(edit pool, seconds, mix.order)]
 }
 
-// Makes a call on a whole chain, and returns the chains that are left.
-fn make(edit pool: Pool, take chain: Chain, call: Call) -> List<Chain> {
-  match call {
-    :mark => pool.mark_secret(chain, 0, chain.size)
-    :vet => pool.vet(chain, 0, chain.size)
-    :compact => pool.compact(chain)
-    :drop_front => pool.drop_front(edit chain, chain.size)
-    :truncate => pool.truncate(edit chain, 0)
-    :release => {
-      pool.release(chain)
-      return []
-    }
-    :slice => return [pool.slice(chain, 0, chain.size, "slice"), chain]
-  }
-
-  [chain]
-}
-
 fn time_on_both(mix: Mix, call: Call, is_second_first: Bool) {
-  var pool = Pool.new(chunk_size), chains = interleaved(edit pool, mix), left = List<Chain>()
+  var pool = Pool.new(chunk_size), chains = interleaved(edit pool, mix)
   if is_second_first { chains.reverse() }
-  for chain in take chains {
-    name = "{call.name} {chain.size} bytes of {mix}"
-    start = Clock.monotonic()
-    left.append(make(edit pool, chain, call))
-    timing.report(name, start, limit)
-  }
-
-  for chain in take left { pool.release(chain) }
+  for edit chain in chains { time(edit pool, edit chain, call, "{mix}", limit) }
+  for chain in take chains { pool.release(chain) }
 }
 
 // This would write 5 GB, and so has to take longer.

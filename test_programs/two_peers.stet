@@ -2,7 +2,7 @@
 // byte.
 
 import wipechain { Chain, Pool }
-import ./timing
+import ./timing { Call, time }
 
 // Each call should take about a second at most. This leaves room for a slow or busy machine, and
 // a call that stalls takes 8 to 50 s on a fast one.
@@ -23,20 +23,11 @@ fn send(edit room: [u8], byte: u8) -> Int {
   1
 }
 
-fn time(name: Str, call: fn()) {
-  start = Clock.monotonic()
-  call()
-  timing.report(name, start, limit)
-}
-
-fn time_release(name: Str, edit pool: Pool, take chain: Chain) {
-  start = Clock.monotonic()
-  pool.release(chain)
-  timing.report("{name}, in chunks of {pool.chunk_size()}", start, limit)
-}
-
-fn check(is_true: Bool) {
-  if not is_true { panic("a call had the wrong result") }
+fn check(what: Str, found: Int, expected: Int) {
+  if found != expected {
+    Log.line("{what}: {found}, and not {expected}")
+    panic("a call had the wrong result")
+  }
 }
 
 // Returns how many of a chain's bytes a dump shows as this character.
@@ -44,31 +35,31 @@ fn shown_as(pool: Pool, chain: Chain, character: Str) -> Int {
   pool.dump(chain).lines()[1..].sum(row => row[60..].count(character))
 }
 
+fn check_all_secret(pool: Pool, chain: Chain, name: Str, size: Int) {
+  check("secret bytes in {name}", shown_as(pool, chain, "*"), size)
+}
+
 fn mark_both() {
   var pool = Pool.new(65_536)
-  (first, second) = take_turns(edit pool, 2_000_000)
-  time("mark the first", () => pool.mark_secret(first, 0, first.size))
-  time("compact the second", () => pool.compact(second))
-  time("mark the second", () => pool.mark_secret(second, 0, second.size))
-  check(shown_as(pool, first, "*") == 2_000_000 and shown_as(pool, second, "*") == 2_000_000)
+  var (first, second) = take_turns(edit pool, 2_000_000)
+  time(edit pool, edit first, :mark, "the first peer", limit)
+  time(edit pool, edit second, :compact, "the second peer", limit)
+  time(edit pool, edit second, :mark, "the second peer", limit)
+  check_all_secret(pool, first, "the first peer", 2_000_000)
+  check_all_secret(pool, second, "the second peer", 2_000_000)
   pool.release(first)
   pool.release(second)
 }
 
-type Call = vet | drop_front | truncate | compact
-
 fn call_and_check(edit pool: Pool, edit chain: Chain, call: Call, letter: Str) {
-  wiped = pool.audit().wiped_bytes
-  time("{call.name} \"{letter}\"", () => match call {
-    :vet => pool.vet(chain, 0, chain.size)
-    :drop_front => pool.drop_front(edit chain, chain.size)
-    :truncate => pool.truncate(edit chain, 0)
-    :compact => pool.compact(chain)
-  })
-
-  check(pool.audit().wiped_bytes - wiped == if call == :vet { 0 } else { 2_000_000 })
-  check(shown_as(pool, chain, letter) == if call == :vet { 2_000_000 } else { 0 })
-  check(shown_as(pool, chain, "?") == if call == :compact { 2_000_000 } else { 0 })
+  wiped_before = pool.audit().wiped_bytes
+  time(edit pool, edit chain, call, "the peer who sends {letter}", limit)
+  wiped = pool.audit().wiped_bytes - wiped_before
+  (shown, unvetted) = (shown_as(pool, chain, letter), shown_as(pool, chain, "?"))
+  after = "after {call.name} of {letter}"
+  check("bytes wiped {after}", wiped, if call == :vet { 0 } else { 2_000_000 })
+  check("bytes shown {after}", shown, if call == :vet { 2_000_000 } else { 0 })
+  check("unvetted bytes {after}", unvetted, if call == :compact { 2_000_000 } else { 0 })
 }
 
 fn call_on_both(call: Call) {
@@ -82,12 +73,15 @@ fn call_on_both(call: Call) {
 
 fn release_both(chunk_size: Size) {
   var pool = Pool.new(chunk_size), rest = List<u8>()
-  (first, second) = take_turns(edit pool, 5_000_000)
-  time_release("release the first", edit pool, first)
+  var (first, second) = take_turns(edit pool, 5_000_000)
+  time(edit pool, edit first, :release, "the first peer, in chunks of {chunk_size}", limit)
   pool.expose(second, 0, second.size, part => rest.extend(part))
-  check(rest == List.filled(5_000_000, u8('b')))
-  time_release("release the second", edit pool, second)
-  check(pool.dump_memory().count(" 00") == pool.audit().chunks * chunk_size)
+  check("bytes that the second peer still has", rest.size, 5_000_000)
+  check("bytes of the second peer's that have changed", rest.count(byte => byte != 'b'), 0)
+  time(edit pool, edit second, :release, "the second peer, in chunks of {chunk_size}", limit)
+  check("zeros in the pool", pool.dump_memory().count(" 00"), pool.audit().chunks * chunk_size)
+  pool.release(first)
+  pool.release(second)
 }
 
 fn mark_slices() {
@@ -97,15 +91,16 @@ fn mark_slices() {
     pool.join(edit slices, pool.slice(whole, at, at + 2, "slice"))
   }
 
-  time("mark the slices", () => pool.mark_secret(slices, 0, slices.size))
-  check(shown_as(pool, whole, "*") == 10_000_000 and shown_as(pool, slices, "*") == 10_000_000)
+  time(edit pool, edit slices, :mark, "the slices", limit)
+  check_all_secret(pool, whole, "the slices' source", 10_000_000)
+  check_all_secret(pool, slices, "the slices", 10_000_000)
   pool.release(slices)
   pool.release(whole)
 }
 
 fn main() {
   mark_both()
-  for call in Call.all { call_on_both(call) }
+  for call in [Call.vet, :drop_front, :truncate, :compact] { call_on_both(call) }
   release_both(65_536)
   release_both(131_072)
   mark_slices()
