@@ -63,7 +63,10 @@ for call in $range_calls $position_calls; do
   panics Size $call ours -1 -1
 done
 
-for call in $range_calls; do panics chain.size $call ours 7 2; done
+for call in $range_calls; do
+  panics chain.size $call ours 7 2
+  panics chain.size $call ours 4 3
+done
 
 for call in $receive_calls; do
   returns $call ours 16 16
@@ -83,6 +86,8 @@ panics "fill returned a count" receive_unvetted ours 4 5
 panics "fill returned a count" receive_unvetted ours 4 -1
 
 returns receive-between ours 1 1
+returns receive-between ours 1 8
+returns receive-between ours 8 8
 returns receive-between ours 16 100
 panics min_size receive-between ours 0 8
 panics max_size receive-between ours 9 8

@@ -5,9 +5,11 @@
 
 import wipechain { Chain, Pool }
 
+// Returns a chain that has both kinds of protected byte.
 fn password(edit pool: Pool) -> Chain {
   var chain = pool.new_chain("password")
-  pool.append_secret(edit chain, "hunter2")
+  pool.append_secret(edit chain, "hun")
+  pool.append_unvetted(edit chain, "ter2")
   chain
 }
 
