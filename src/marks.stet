@@ -4,22 +4,15 @@
 // comes and goes without any work here. Counts are kept for runs of bytes, so a long secret costs
 // no more to share than a short one.
 
-part proofs/runs
-
 import ./kind { Cell }
-import ./span { Progress, Span }
-
-// Marked bytes that are all covered by the same number of views.
-data Run { start: Size, end: Size, views: Int }
+import ./runs {
+  Run, bounds_of, combined, count_at, cut_around, first_ending_after, in_order, inside_run,
+  is_extended, level, merge_at, push_run, replace_runs, size_in, update,
+}
+import ./span { Span }
 
 // Where the number of views goes up or down.
 data Edge { at: Size, change: Int }
-
-// What becomes of the counts of the bytes that a change leaves out.
-type Rest = kept | dropped
-
-// It's quicker to walk past this many runs than to search for their end.
-const max_walked_runs = 4
 
 pub type Marks { runs: List<Run> = [] }
   claim in_order(@runs)
@@ -52,15 +45,7 @@ pub fn Marks.of(spans: [Span]) -> Marks {
 pub fn Marks.run_count(self) -> Size { @runs.size }
 
 // Returns how many bytes of a span are marked.
-pub fn Marks.size_within(self, span: Span) -> Size {
-  var size = 0
-  for run in @runs[first_ending_after(@runs, span.start)..] {
-    if run.start >= span.end { break }
-    size += run.moved(span, 0).size()
-  }
-
-  size
-}
+pub fn Marks.size_within(self, span: Span) -> Size { size_in(@runs, span) }
 
 // Returns how many of a span's first bytes are all marked or all not, and which.
 pub fn Marks.first_stretch(self, span: Span) -> (Size, Bool) {
@@ -77,7 +62,7 @@ pub fn Marks.has_shared(self, span: Span) -> Bool {
 
   for index in first_ending_after(@runs, span.start)..@runs.size {
     if @runs[index].start >= span.end { break }
-    if @runs[index].views > 1 { return true }
+    if @runs[index].count > 1 { return true }
   }
 
   false
@@ -91,7 +76,7 @@ pub fn Marks.shared(self) -> Marks {
   for index, run in @runs {
     invariant every at: Int { shared.count(at) == Int(count_at(@runs[..index], at) > 1) }
 
-    if run.views > 1 { shared.push(Span { start: run.start, end: run.end }) }
+    if run.count > 1 { shared.push(Span { start: run.start, end: run.end }) }
   }
 
   shared
@@ -117,21 +102,15 @@ pub fn Marks.mask(self, span: Span, mask: Cell, edit cells: [Cell]) {
 }
 
 // Marks new bytes, which come after all the other marks.
-pub fn Marks.push(edit self, span: Span, views: Int = 1) {
-  proved require views >= 0 and every at: Int { at < span.start or @count(at) == 0 }
+pub fn Marks.push(edit self, span: Span) {
+  proved require every at: Int { at < span.start or @count(at) == 0 }
   claim every at: Int {
-    @count(at) == if span.has(at) { views } else { (old self).count(at) }
+    @count(at) == if span.has(at) { 1 } else { (old self).count(at) }
   }
 
   claim is_extended(@runs, old @runs, span.start)
 
-  prove every i in 0..@runs.size { @runs[i].end <= span.start } by {
-    inside_run(@runs, i, @runs[i].end - 1)
-  }
-
-  if span.size() == 0 or views == 0 { return }
-  @runs.push(Run { start: span.start, end: span.end, views })
-  merge_at(edit @runs, @runs.size - 1)
+  push_run(edit @runs, span, 1)
 }
 
 // Marks the new bytes from `start` on as a span of another chunk is marked.
@@ -178,7 +157,7 @@ pub fn Marks.mark(edit self, span: Span, views: [Span]) {
   // Counting looks at every view, so if each of many readers marked the same secret, it would take
   // quadratic time.
   if is_all_marked(@runs, span) { return }
-  @replace(span, count_views(span, views))
+  replace_runs(edit @runs, span, count_views(span, views).runs)
 }
 
 // The same, for all the bytes that `chosen` has. It looks at each view once.
@@ -192,8 +171,9 @@ pub fn Marks.mark_all(edit self, chosen: Marks, views: [Span]) {
     return
   }
 
-  counted = count_views(chosen.bounds(), views).combined(chosen, :dropped, (count, _) => count)
-  @update(counted, (_, count) => count)
+  around = count_views(bounds_of(chosen.runs), views)
+  counted = combined(around.runs, chosen.runs, :dropped, (count, _) => count)
+  update(edit @runs, counted, (_, count) => count)
 }
 
 // Takes the marks off a span, and leaves its bytes as they are.
@@ -212,7 +192,7 @@ pub fn Marks.unmark_all(edit self, chosen: Marks) {
     @count(at) == if chosen.count(at) > 0 { 0 } else { (old self).count(at) }
   }
 
-  @update(chosen, (_, _) => 0)
+  update(edit @runs, chosen.runs, (_, _) => 0)
 }
 
 // Counts one more view of a span.
@@ -228,10 +208,10 @@ pub fn Marks.cover(edit self, span: Span) {
     invariant every i in 0..cut.size {
       @runs[i].start == cut[i].start
         and @runs[i].end == cut[i].end
-        and @runs[i].views == cut[i].views + Int(first <= i < index)
+        and @runs[i].count == cut[i].count + Int(first <= i < index)
     }
 
-    @runs[index].views += 1
+    @runs[index].count += 1
   }
 
   prove every at: Int {
@@ -250,7 +230,7 @@ pub fn Marks.cover_all(edit self, added: Marks) {
     @count(at) == if (old self).count(at) > 0 { (old self).count(at) + added.count(at) } else { 0 }
   }
 
-  @update(added, (count, more) => if count > 0 { count + more } else { 0 })
+  update(edit @runs, added.runs, (count, more) => if count > 0 { count + more } else { 0 })
 }
 
 // Counts one view fewer of a span. The marked bytes that it was the last to cover are set to zero,
@@ -268,12 +248,12 @@ pub fn Marks.uncover_all(edit self, gone: Marks, edit bytes: [u8]) -> Int {
   }
 
   if @runs.is_empty() { return 0 }
-  bare = @combined(gone, :dropped, (count, fewer) => Int(0 < count <= fewer))
-  @update(gone, (count, fewer) => max(count - fewer, 0))
+  bare = combined(@runs, gone.runs, :dropped, (count, fewer) => Int(0 < count <= fewer))
+  update(edit @runs, gone.runs, (count, fewer) => max(count - fewer, 0))
   var wiped = 0
-  for index, run in bare.runs {
+  for index, run in bare {
     invariant every at in 0..bytes.size {
-      bytes[at] == if count_at(bare.runs[..index], at) > 0 { 0 } else { (old bytes)[at] }
+      bytes[at] == if count_at(bare[..index], at) > 0 { 0 } else { (old bytes)[at] }
     }
 
     bytes[run.start..run.end].fill(0)
@@ -317,14 +297,14 @@ fn Marks.uncover_runs(edit self, span: Span, edit bytes: [u8]) -> Int {
     run = @runs[index]
     spec done = @runs[..kept]
 
-    if run.views == 1 {
+    if run.count == 1 {
       bytes[run.start..run.end].fill(0)
       wiped += run.end - run.start
     } else {
-      @runs[kept] = Run { ..run, views: run.views - 1 }
+      @runs[kept] = Run { ..run, count: run.count - 1 }
       prove every at: Int {
         count_at(@runs[..kept + 1], at)
-          == count_at(done, at) + if run.start <= at < run.end { run.views - 1 } else { 0 }
+          == count_at(done, at) + if run.start <= at < run.end { run.count - 1 } else { 0 }
       }
 
       kept += 1
@@ -343,139 +323,6 @@ fn Marks.uncover_runs(edit self, span: Span, edit bytes: [u8]) -> Int {
   merge_at(edit @runs, kept)
   merge_at(edit @runs, first)
   wiped
-}
-
-// Returns a span that holds every marked byte.
-fn Marks.bounds(self) -> Span {
-  claim every at: Int { result.has(at) or @count(at) == 0 }
-
-  Span { start: @runs.first()?.start else 0, end: @runs.last()?.end else 0 }
-}
-
-// Changes the count of each byte that `other` has. `rule` is given both of its counts.
-fn Marks.update(edit self, other: Marks, rule: pure fn(Int, Int) -> Size) {
-  claim every at: Int { @count(at) == (old self).combined_at(other, :kept, rule, at) }
-
-  @replace(other.bounds(), @combined(other, :kept, rule))
-}
-
-// Returns such new counts, from the first byte that `other` has to its last.
-fn Marks.combined(self, other: Marks, rest: Rest, rule: pure fn(Int, Int) -> Size) -> Marks {
-  spec bounds = other.bounds()
-
-  claim every at: Int {
-    result.count(at) == if bounds.has(at) { @combined_at(other, rest, rule, at) } else { 0 }
-  }
-
-  var combined = Marks.new(), left = other.bounds()
-  var ours = first_ending_after(@runs, left.start), theirs = 0
-  while left.size() > 0 {
-    decreases left.size()
-    invariant bounds.start <= left.start and left.end == bounds.end
-    invariant is_next(@runs, ours, left.start) and is_next(other.runs, theirs, left.start)
-    invariant every at: Int {
-      combined.count(at)
-        == if bounds.start <= at < left.start { @combined_at(other, rest, rule, at) } else { 0 }
-    }
-
-    (our_count, our_end) = level(@runs, ours, left)
-    (their_count, their_end) = level(other.runs, theirs, left)
-    end = min(our_end, their_end)
-    count = if their_count > 0 {
-      rule(our_count, their_count)
-    } else if rest == :kept {
-      our_count
-    } else {
-      0
-    }
-
-    combined.push(Span { ..left, end }, count)
-    left = left.part(Progress(end - left.start), left.size())
-    if ours < @runs.size and @runs[ours].end == end { ours += 1 }
-    if theirs < other.runs.size and other.runs[theirs].end == end { theirs += 1 }
-
-    // A long gap in `other` is crossed in one step, so that a sparse change costs about a copy.
-    if their_count == 0
-        and @runs.get(ours + max_walked_runs) is some(run)
-        and run.end <= their_end {
-      next = first_ending_after(@runs, their_end)
-      spec crossed = Span { start: end, end: @runs[next - 1].end }
-      prove every at: Int {
-        count_at(@runs[ours..next], at) == if crossed.has(at) { @count(at) } else { 0 }
-      } by {
-        between_cuts(@runs, crossed, ours, next, at)
-      }
-
-      if rest == :kept { combined.push_runs(@runs[ours..next], proof_only(end)) }
-      left = left.part(@runs[next - 1].end - end, left.size())
-      ours = next
-    }
-  }
-
-  combined
-}
-
-// Adds runs that start from a position, which all the others end by.
-fn Marks.push_runs(edit self, runs: [Run], start: ProofOnly<Size>) {
-  proved require in_order(runs) and every run in runs { start <= run.start }
-  proved require every at: Int { at < start or @count(at) == 0 }
-  claim every at: Int { @count(at) == (old self).count(at) + count_at(runs, at) }
-
-  prove every i in 0..@runs.size { @runs[i].end <= start } by {
-    inside_run(@runs, i, @runs[i].end - 1)
-  }
-
-  seam = @runs.size
-  @runs.extend(runs)
-  merge_at(edit @runs, seam)
-}
-
-// Gives a span new counts, which have to be inside it. The later runs only move a few times.
-fn Marks.replace(edit self, span: Span, take counted: Marks) {
-  proved require every at: Int { span.has(at) or counted.count(at) == 0 }
-  claim every at: Int {
-    @count(at) == if span.has(at) { (old counted).count(at) } else { (old self).count(at) }
-  }
-
-  prove every i in 0..counted.runs.size {
-    span.start <= counted.runs[i].start and counted.runs[i].end <= span.end
-  } by {
-    inside_run(counted.runs, i, counted.runs[i].start)
-    inside_run(counted.runs, i, counted.runs[i].end - 1)
-  }
-
-  if span.size() == 0 { return }
-  (first, last) = cut_around(edit @runs, span)
-  end = first + counted.runs.size
-  @runs.replace_range(first, last, counted.runs)
-  merge_at(edit @runs, end)
-  merge_at(edit @runs, first)
-}
-
-// Returns the part of a run that's in a span, once the span has been moved to `start`.
-fn Run.moved(self, span: Span, start: Size) -> Span {
-  Span { start: start + max(@start - span.start, 0), end: start + min(@end, span.end) - span.start }
-}
-
-fn first_ending_after(runs: [Run], at: Size) -> Size {
-  proved require in_order(runs)
-  claim result <= runs.size and every i in 0..runs.size { (runs[i].end <= at) == (i < result) }
-
-  runs.partition_point(run => run.end <= at)
-}
-
-// Returns the count at a span's start, and how far into the span that's sure to last.
-fn level(runs: [Run], index: Size, span: Span) -> (Int, Size) {
-  proved require in_order(runs) and is_next(runs, index, span.start)
-  claim span.start <= result.1 <= span.end and result.0 >= 0
-  claim every at in span.start..result.1 { count_at(runs, at) == result.0 }
-
-  run = runs.get(index) else return (0, span.end)
-  if run.start <= span.start {
-    (run.views, min(run.end, span.end))
-  } else {
-    (0, min(run.start, span.end))
-  }
 }
 
 fn is_all_marked(runs: [Run], span: Span) -> Bool {
@@ -498,53 +345,6 @@ fn is_all_marked(runs: [Run], span: Span) -> Bool {
   reached >= span.end
 }
 
-// Splits the runs that cross a span's ends. Returns the range of the runs that are then inside it.
-fn cut_around(edit runs: List<Run>, span: Span) -> (Size, Size) {
-  proved require in_order(runs)
-  claim in_order(runs) and every at: Int { count_at(runs, at) == count_at(old runs, at) }
-  claim result.0 <= result.1
-    and is_cut(runs, result.0, span.start)
-    and is_cut(runs, result.1, span.end)
-
-  first = cut_at(edit runs, span.start)
-  (first, cut_at(edit runs, span.end))
-}
-
-// Splits the run that crosses a position, if one does. Returns how many runs come before it.
-fn cut_at(edit runs: List<Run>, position: Size) -> Size {
-  proved require in_order(runs)
-  claim in_order(runs) and every at: Int { count_at(runs, at) == count_at(old runs, at) }
-  claim is_cut(runs, result, position)
-  claim every index: Int {
-    every at: Int {
-      if at <= position and is_cut(old runs, index, at) {
-        index <= result and is_cut(runs, index, at)
-      }
-    }
-  }
-
-  index = first_ending_after(runs, position)
-  if index == runs.size or runs[index].start >= position { return index }
-  run = runs[index]
-  runs[index].end = position
-  runs.insert(index + 1, Run { ..run, start: position })
-  index + 1
-}
-
-// Merges a run into the one before it, if they touch and have the same count. Without this, views
-// that came and went would leave a secret in ever smaller runs.
-fn merge_at(edit runs: List<Run>, index: Size) {
-  proved require in_order(runs)
-  claim in_order(runs) and every at: Int { count_at(runs, at) == count_at(old runs, at) }
-
-  if not 0 < index < runs.size { return }
-  run = runs[index]
-  if runs[index - 1].end == run.start and runs[index - 1].views == run.views {
-    runs[index - 1].end = run.end
-    runs.remove(index)
-  }
-}
-
 // Marks the bytes of a span that the views cover, with how many do.
 fn count_views(span: Span, views: [Span]) -> Marks {
   claim every at: Int {
@@ -565,14 +365,14 @@ fn count_views(span: Span, views: [Span]) -> Marks {
 
   if edges.size > 1 { edges.sort_by_int(edge => edge.at) }
   spec initial = count
-  var counted = Marks.new(), start = span.start
+  var counted = List<Run>(), start = span.start
   for index, edge in edges {
     // The marks reach as far as `start`, and `count` views cover the bytes from there to this edge.
-    invariant span.start <= start <= span.end
+    invariant span.start <= start <= span.end and in_order(counted)
     invariant count == initial + edges[..index].sum(each => each.change)
     invariant every i in 0..index { edges[i].at <= start }
     invariant every at: Int {
-      counted.count(at) == if span.start <= at < start { covering(views, at) } else { 0 }
+      count_at(counted, at) == if span.start <= at < start { covering(views, at) } else { 0 }
     }
 
     if edge.at > start {
@@ -580,7 +380,7 @@ fn count_views(span: Span, views: [Span]) -> Marks {
         passed_edges(edges, index, at)
       }
 
-      counted.push(Span { start, end: edge.at }, count)
+      push_run(edit counted, Span { start, end: edge.at }, count)
       start = edge.at
     }
 
@@ -591,8 +391,8 @@ fn count_views(span: Span, views: [Span]) -> Marks {
     passed_edges(edges, edges.size, at)
   }
 
-  counted.push(Span { start, end: span.end }, count)
-  counted
+  push_run(edit counted, Span { start, end: span.end }, count)
+  Marks { runs: counted }
 }
 
 // The claims above are written in terms of these definitions, which are never compiled.
@@ -619,52 +419,6 @@ pub spec fn Marks.has_ended(self, before: Marks, at: Int) -> Bool {
   before.count(at) > 0 and @count(at) == 0
 }
 
-spec fn count_at(runs: [Run], at: Int) -> Int {
-  runs.sum(run => if run.start <= at < run.end { run.views } else { 0 })
-}
-
-// Each run has some bytes and some views, and ends before any later one starts.
-spec fn in_order(runs: [Run]) -> Bool {
-  (every run in runs { run.start < run.end and run.views > 0 }) and every j in 0..runs.size {
-    every i in 0..j { runs[i].end <= runs[j].start }
-  }
-}
-
-// The runs before an index end by a position, and the others start from it.
-spec fn is_cut(runs: [Run], index: Int, at: Int) -> Bool {
-  0 <= index <= runs.size
-    and (every i in 0..index { runs[i].end <= at })
-    and every i in index..runs.size { at <= runs[i].start }
-}
-
-// An index is that of the first run that ends after a position.
-spec fn is_next(runs: [Run], index: Int, at: Int) -> Bool {
-  0 <= index <= runs.size and every i in 0..runs.size { (runs[i].end <= at) == (i < index) }
-}
-
-spec fn Marks.combined_at(
-  self,
-  other: Marks,
-  rest: Rest,
-  rule: pure fn(Int, Int) -> Size,
-  at: Int,
-) -> Int {
-  if other.count(at) > 0 {
-    rule(@count(at), other.count(at))
-  } else if rest == :kept {
-    @count(at)
-  } else {
-    0
-  }
-}
-
-// The earlier runs all ended by a position, and up to there they're as they were.
-spec fn is_extended(runs: [Run], earlier: [Run], at: Int) -> Bool {
-  earlier.size <= runs.size and every i in 0..earlier.size {
-    runs[i].start == earlier[i].start and min(runs[i].end, at) == earlier[i].end
-  }
-}
-
 // The bytes from `start` on are marked as a span of the source is, and have a single view.
 spec fn Marks.has_copied(self, before: Marks, start: Int, source: [Run], span: Span) -> Bool {
   every at: Int {
@@ -680,4 +434,11 @@ spec fn Marks.has_copied(self, before: Marks, start: Int, source: [Run], span: S
 // The total change from the edges up to a position.
 spec fn change_by(edges: [Edge], at: Int) -> Int {
   edges.sum(edge => if edge.at <= at { edge.change } else { 0 })
+}
+
+// In sorted edges, the change up to a position is that of the edges which have been passed.
+proof fn passed_edges(edges: [Edge], index: Int, at: Int) {
+  require 0 <= index <= edges.size
+  require every i in 0..edges.size { (edges[i].at <= at) == (i < index) }
+  claim change_by(edges, at) == edges[..index].sum(each => each.change)
 }

@@ -38,7 +38,7 @@ test "views that come and go leave a secret in one run" {
     expect marks.uncover(span(at, at + 3), edit bytes) == 0
   }
 
-  expect marks.runs == [Run { start: 0, end: 100, views: 1 }]
+  expect marks.runs == [Run { start: 0, end: 100, count: 1 }]
 }
 
 type Position = Int where 0 <= it <= 12
@@ -49,7 +49,7 @@ test "a late mark counts the views that are already there" (ends: List<(Position
   marks.mark(span(4, 6), views)
   marks.mark(span(2, 10), views)
   for at in 0..12 {
-    counts = marks.runs.filter(run => run.start <= at < run.end).map(run => run.views)
+    counts = marks.runs.filter(run => run.start <= at < run.end).map(run => run.count)
     expected = views.count(view => view.start <= at < view.end)
     if 2 <= at < 10 { expect counts == [expected] } else { expect counts.is_empty() }
   }

@@ -1,11 +1,11 @@
 // Lemmas about lists of runs.
 
-part of marks
+part of runs
 
 // A byte that's in a run has that run's count, and nothing from the runs on either side.
-proof fn inside_run(runs: [Run], index: Int, at: Int) {
+pub proof fn inside_run(runs: [Run], index: Int, at: Int) {
   require in_order(runs), 0 <= index < runs.size, runs[index].start <= at < runs[index].end
-  claim count_at(runs, at) == runs[index].views
+  claim count_at(runs, at) == runs[index].count
   claim count_at(runs[..index], at) == 0 and count_at(runs[index + 1..], at) == 0
 }
 
@@ -20,11 +20,4 @@ proof fn between_cuts(runs: [Run], span: Span, first: Int, last: Int, at: Int) {
   claim if at >= span.start { count_at(runs[..first], at) == 0 }
   claim if at < span.end { count_at(runs[last..], at) == 0 }
   claim if not span.has(at) { count_at(runs[first..last], at) == 0 }
-}
-
-// In sorted edges, the change up to a position is that of the edges which have been passed.
-proof fn passed_edges(edges: [Edge], index: Int, at: Int) {
-  require 0 <= index <= edges.size
-  require every i in 0..edges.size { (edges[i].at <= at) == (i < index) }
-  claim change_by(edges, at) == edges[..index].sum(each => each.change)
 }
