@@ -172,7 +172,7 @@ pub fn Marks.mark_all(edit self, chosen: Marks, views: [Span]) {
   }
 
   around = count_views(bounds_of(chosen.runs), views)
-  counted = combined(around.runs, chosen.runs, :dropped, (count, _) => count)
+  counted = combined(around.runs, chosen.runs, (count, _) => count)
   update(edit @runs, counted, (_, count) => count)
 }
 
@@ -248,7 +248,7 @@ pub fn Marks.uncover_all(edit self, gone: Marks, edit bytes: [u8]) -> Int {
   }
 
   if @runs.is_empty() { return 0 }
-  bare = combined(@runs, gone.runs, :dropped, (count, fewer) => Int(0 < count <= fewer))
+  bare = combined(@runs, gone.runs, (count, fewer) => Int(0 < count <= fewer))
   update(edit @runs, gone.runs, (count, fewer) => max(count - fewer, 0))
   var wiped = 0
   for index, run in bare {

@@ -9,9 +9,6 @@ import ./span { Progress, Span }
 // Bytes in a row that all have the same count.
 pub data Run { start: Size, end: Size, count: Int }
 
-// What becomes of the counts of the bytes that a change leaves out.
-pub type Rest = kept | dropped
-
 // It's quicker to walk past this many runs than to search for their end.
 const max_walked_runs = 4
 
@@ -120,80 +117,144 @@ pub fn replace_runs(edit runs: List<Run>, span: Span, take inside: List<Run>) {
   merge_at(edit runs, first)
 }
 
-// Changes the count of each byte that `other` has. `rule` is given both of its counts.
-pub fn update(edit runs: List<Run>, other: [Run], rule: pure fn(Int, Int) -> Size) {
+// Returns new counts for just the bytes that `other` has. `rule` is given both of a byte's counts.
+pub fn combined(runs: [Run], other: [Run], rule: pure fn(Int, Int) -> Size) -> List<Run> {
   proved require in_order(runs) and in_order(other)
-  claim in_order(runs)
+  claim in_order(result)
   claim every at: Int {
-    count_at(runs, at) == combined_at(old runs, other, :kept, rule, at)
+    count_at(result, at) == combined_at(runs, other, rule, at, 0)
   }
 
-  replace_runs(edit runs, bounds_of(other), combined(runs, other, :kept, rule))
+  var out = List<Run>(), next = 0
+  spec var reached = 0
+  for index, run in other {
+    invariant reached == if index > 0 { other[index - 1].end } else { 0 }
+    invariant is_next(runs, next, reached) and in_order(out)
+    invariant every at: Int {
+      count_at(out, at) == if at < reached { combined_at(runs, other, rule, at, 0) } else { 0 }
+    }
+
+    proof around_run(other, index)
+    next = push_combined(edit out, runs, skip_to(runs, next, run.start), run, rule)
+    spec reached = run.end
+  }
+
+  out
 }
 
-// Returns such new counts, from the first byte that `other` has to its last.
-pub fn combined(
-  runs: [Run],
-  other: [Run],
-  rest: Rest,
-  rule: pure fn(Int, Int) -> Size,
-) -> List<Run> {
-  spec bounds = bounds_of(other)
-
+// Gives those new counts to the bytes that `other` has, and leaves the rest as they are.
+pub fn update(edit runs: List<Run>, other: [Run], rule: pure fn(Int, Int) -> Size) {
   proved require in_order(runs) and in_order(other)
-  claim in_order(result) and every at: Int {
-    count_at(result, at)
-      == if bounds.has(at) { combined_at(runs, other, rest, rule, at) } else { 0 }
+  claim in_order(runs) and every at: Int {
+    count_at(runs, at) == combined_at(old runs, other, rule, at, count_at(old runs, at))
   }
 
-  var out = List<Run>(), left = bounds_of(other)
-  var ours = first_ending_after(runs, left.start), theirs = 0
-  while left.size() > 0 {
-    decreases left.size()
-    invariant bounds.start <= left.start and left.end == bounds.end
-    invariant is_next(runs, ours, left.start) and is_next(other, theirs, left.start)
-    invariant in_order(out) and every at: Int {
+  proof counts_fit(runs)
+  proof counts_fit(other)
+  bounds = bounds_of(other)
+  var out = List<Run>(), reached = bounds.start, next = first_ending_after(runs, reached)
+  for index, run in other {
+    invariant reached == if index > 0 { other[index - 1].end } else { bounds.start }
+    invariant is_next(runs, next, reached) and in_order(out)
+    invariant every at: Int {
       count_at(out, at)
-        == if bounds.start <= at < left.start {
-          combined_at(runs, other, rest, rule, at)
+        == if bounds.start <= at < reached {
+          combined_at(runs, other, rule, at, count_at(runs, at))
         } else {
           0
         }
     }
 
-    (our_count, our_end) = level(runs, ours, left)
-    (their_count, their_end) = level(other, theirs, left)
-    end = min(our_end, their_end)
-    count = if their_count > 0 {
-      rule(our_count, their_count)
-    } else if rest == :kept {
-      our_count
-    } else {
-      0
-    }
-
-    push_run(edit out, Span { ..left, end }, count)
-    left = left.part(Progress(end - left.start), left.size())
-    if ours < runs.size and runs[ours].end == end { ours += 1 }
-    if theirs < other.size and other[theirs].end == end { theirs += 1 }
-
-    // A long gap in `other` is crossed in one step, so that a sparse change costs about a copy.
-    if their_count == 0 and runs.get(ours + max_walked_runs) is some(run) and run.end <= their_end {
-      next = first_ending_after(runs, their_end)
-      spec crossed = Span { start: end, end: runs[next - 1].end }
-      prove every at: Int {
-        count_at(runs[ours..next], at) == if crossed.has(at) { count_at(runs, at) } else { 0 }
-      } by {
-        between_cuts(runs, crossed, ours, next, at)
-      }
-
-      if rest == :kept { push_runs(edit out, runs[ours..next], proof_only(end)) }
-      left = left.part(runs[next - 1].end - end, left.size())
-      ours = next
-    }
+    proof around_run(other, index)
+    next = push_unchanged(edit out, runs, next, Span { start: reached, end: run.start })
+    next = push_combined(edit out, runs, next, run, rule)
+    reached = run.end
   }
 
-  out
+  replace_runs(edit runs, bounds, out)
+}
+
+// Adds what `rule` makes of the counts under another list's run. Here and in the next two
+// functions, `next` is the first run that ends after where the walk has got to, and the result is
+// its new value.
+fn push_combined(
+  edit out: List<Run>,
+  runs: [Run],
+  next: Size,
+  other: Run,
+  rule: pure fn(Int, Int) -> Size,
+) -> Size {
+  proved require in_order(runs) and is_next(runs, next, other.start) and other.start < other.end
+  proved require in_order(out) and every at: Int { at < other.start or count_at(out, at) == 0 }
+  claim is_next(runs, result, other.end) and in_order(out)
+  claim every at: Int {
+    count_at(out, at)
+      == if other.start <= at < other.end {
+        rule(count_at(runs, at), other.count)
+      } else {
+        count_at(old out, at)
+      }
+  }
+
+  var index = next, left = Span { start: other.start, end: other.end }
+  while left.size() > 0 {
+    decreases left.size()
+    invariant other.start <= left.start and left.end == other.end
+    invariant is_next(runs, index, left.start) and in_order(out)
+    invariant every at: Int {
+      count_at(out, at)
+        == if other.start <= at < left.start {
+          rule(count_at(runs, at), other.count)
+        } else {
+          count_at(old out, at)
+        }
+    }
+
+    (count, end) = level(runs, index, left)
+    push_run(edit out, Span { ..left, end }, rule(count, other.count))
+    left = left.part(Progress(end - left.start), left.size())
+    if index < runs.size and runs[index].end == end { index += 1 }
+  }
+
+  index
+}
+
+// Adds the counts of a span as they are. The runs that are wholly inside it go in one step, so that
+// a sparse change costs about a copy.
+fn push_unchanged(edit out: List<Run>, runs: [Run], next: Size, span: Span) -> Size {
+  proved require in_order(runs) and is_next(runs, next, span.start)
+  proved require in_order(out) and every at: Int { at < span.start or count_at(out, at) == 0 }
+  claim is_next(runs, result, span.end) and in_order(out)
+  claim every at: Int {
+    count_at(out, at) == if span.has(at) { count_at(runs, at) } else { count_at(old out, at) }
+  }
+
+  last = skip_to(runs, next, span.end)
+  if next < last {
+    push_run(edit out, runs[next].moved(span, span.start), runs[next].count)
+  }
+
+  if next + 1 < last {
+    push_runs(edit out, runs[next + 1..last], proof_only(runs[next].end))
+  }
+
+  if runs.get(last) is some(run) and run.start < span.end {
+    push_run(edit out, run.moved(span, span.start), run.count)
+  }
+
+  last
+}
+
+// Passes the runs that end by a position.
+fn skip_to(runs: [Run], next: Size, at: Size) -> Size {
+  proved require in_order(runs) and next <= runs.size and every i in 0..next { runs[i].end <= at }
+  claim next <= result and is_next(runs, result, at)
+
+  for index in next..next + max_walked_runs {
+    if index == runs.size or runs[index].end > at { return index }
+  }
+
+  first_ending_after(runs, at)
 }
 
 // Splits the runs that cross a span's ends. Returns the range of the runs that are then inside it.
@@ -275,18 +336,13 @@ pub spec fn is_extended(runs: [Run], earlier: [Run], at: Int) -> Bool {
   }
 }
 
+// What `rule` makes of a byte's two counts, or `otherwise` if `other` doesn't have the byte.
 spec fn combined_at(
   runs: [Run],
   other: [Run],
-  rest: Rest,
   rule: pure fn(Int, Int) -> Size,
   at: Int,
+  otherwise: Int,
 ) -> Int {
-  if count_at(other, at) > 0 {
-    rule(count_at(runs, at), count_at(other, at))
-  } else if rest == :kept {
-    count_at(runs, at)
-  } else {
-    0
-  }
+  if count_at(other, at) > 0 { rule(count_at(runs, at), count_at(other, at)) } else { otherwise }
 }

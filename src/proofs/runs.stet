@@ -9,15 +9,21 @@ pub proof fn inside_run(runs: [Run], index: Int, at: Int) {
   claim count_at(runs[..index], at) == 0 and count_at(runs[index + 1..], at) == 0
 }
 
-// The runs between two cuts hold exactly the counts of the span between them.
-proof fn between_cuts(runs: [Run], span: Span, first: Int, last: Int, at: Int) {
-  require in_order(runs),
-    is_cut(runs, first, span.start),
-    is_cut(runs, last, span.end),
-    first <= last
-  claim count_at(runs, at)
-    == count_at(runs[..first], at) + count_at(runs[first..last], at) + count_at(runs[last..], at)
-  claim if at >= span.start { count_at(runs[..first], at) == 0 }
-  claim if at < span.end { count_at(runs[last..], at) == 0 }
-  claim if not span.has(at) { count_at(runs[first..last], at) == 0 }
+// A run's bytes have its count, and those between it and the run before it have none.
+proof fn around_run(runs: [Run], index: Int) {
+  require in_order(runs), 0 <= index < runs.size
+  claim every at in runs[index].start..runs[index].end { count_at(runs, at) == runs[index].count }
+  claim every at: Int {
+    if at < runs[index].start and (index == 0 or runs[index - 1].end <= at) {
+      count_at(runs, at) == 0
+    }
+  }
+}
+
+// A byte's count comes from one run, so it fits in an Int and can be passed to a rule.
+proof fn counts_fit(runs: [Run]) {
+  require in_order(runs)
+  claim every at: Int { 0 <= count_at(runs, at) <= Int.max_value() } by {
+    if runs.find_where(run => run.start <= at < run.end) is some(i) { inside_run(runs, i, at) }
+  }
 }
