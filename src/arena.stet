@@ -2,9 +2,9 @@
 
 import ./chunk { Chunk, Slot }
 import ./kind { Action, Cell, Kind }
-import ./marks { covering }
 import ./places { Byte, Place, bytes_of, cells_of, places_between, places_from, places_in }
 import ./span { Span }
+import ./view_counts { covering }
 
 pub type ChunkSize = Size where it > 0
 

@@ -1,10 +1,12 @@
 // One block of the pool's memory, with its views and its marks. This is the only module that
 // holds message bytes, and it offers no way to write under a view or to copy without the marks.
 
+import ./byte_set { ByteSet }
 import ./kind { Action, Cell, Kind }
-import ./marks { Marks, covering }
+import ./marks { Marks }
 import ./places { Byte }
 import ./span { Span }
+import ./view_counts { ViewCounts, covering }
 
 // Names one of a chunk's views.
 pub type Slot = Size
@@ -182,9 +184,9 @@ pub fn Chunk.has_pinned(self, span: Span) -> Bool {
   @unvetted.has_shared(span)
 }
 
-pub fn Chunk.pinned(self) -> Marks {
+pub fn Chunk.pinned(self) -> ByteSet {
   require @is_settled()
-  claim every at: Int { result.count(at) == Int(@is_pinned(at)) }
+  claim every at: Int { result.has(at) == @is_pinned(at) }
 
   @unvetted.shared()
 }
@@ -423,7 +425,7 @@ pub fn Chunk.apply_all(edit self, action: Action, parts: [Span]) {
     return
   }
 
-  chosen = Marks.of(parts)
+  chosen = ByteSet.of(parts)
   if action == :mark { @secret.mark_all(chosen, @views) }
   @unvetted.unmark_all(chosen)
 }
@@ -503,7 +505,7 @@ fn count_in(views: [Span], edit secret: Marks, edit unvetted: Marks) {
   claim secret.has_gained(old secret, views) and unvetted.has_gained(old unvetted, views)
 
   if views.size > few_changes {
-    added = Marks.of(views)
+    added = ViewCounts.of(views)
     secret.cover_all(added)
     unvetted.cover_all(added)
     return
@@ -528,7 +530,7 @@ fn count_out(views: [Span], edit secret: Marks, edit unvetted: Marks, edit bytes
   }
 
   if views.size > few_changes {
-    gone = Marks.of(views)
+    gone = ViewCounts.of(views)
     return secret.uncover_all(gone, edit bytes) + unvetted.uncover_all(gone, edit bytes)
   }
 

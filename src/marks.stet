@@ -4,15 +4,14 @@
 // comes and goes without any work here. Counts are kept for runs of bytes, so a long secret costs
 // no more to share than a short one.
 
+import ./byte_set { ByteSet }
 import ./kind { Cell }
 import ./runs {
   Run, bounds_of, combined, count_at, cut_around, first_ending_after, in_order, inside_run,
-  is_extended, level, merge_at, push_run, replace_runs, size_in, update,
+  is_extended, merge_at, push_run, replace_runs, size_in, update,
 }
 import ./span { Span }
-
-// Where the number of views goes up or down.
-data Edge { at: Size, change: Int }
+import ./view_counts { ViewCounts, covering }
 
 pub type Marks { runs: List<Run> = [] }
   claim in_order(@runs)
@@ -30,31 +29,10 @@ pub fn Marks.new() -> Marks {
   Marks {}
 }
 
-// Marks each byte that any of the spans covers, with the number that do.
-pub fn Marks.of(spans: [Span]) -> Marks {
-  claim every at: Int { result.count(at) == covering(spans, at) }
-
-  var bounds = spans.first() else return Marks.new()
-  for span in spans {
-    bounds = Span { start: min(bounds.start, span.start), end: max(bounds.end, span.end) }
-  }
-
-  count_views(bounds, spans)
-}
-
 pub fn Marks.run_count(self) -> Size { @runs.size }
 
 // Returns how many bytes of a span are marked.
 pub fn Marks.size_within(self, span: Span) -> Size { size_in(@runs, span) }
-
-// Returns how many of a span's first bytes are all marked or all not, and which.
-pub fn Marks.first_stretch(self, span: Span) -> (Size, Bool) {
-  claim result.0 <= span.size()
-  claim every at in span.start..span.start + result.0 { (@count(at) > 0) == result.1 }
-
-  (count, end) = level(@runs, first_ending_after(@runs, span.start), span)
-  (end - span.start, count > 0)
-}
 
 // Whether a span has a marked byte with more than one view.
 pub fn Marks.has_shared(self, span: Span) -> Bool {
@@ -68,13 +46,13 @@ pub fn Marks.has_shared(self, span: Span) -> Bool {
   false
 }
 
-// Returns the marked bytes that have more than one view, each with a count of 1.
-pub fn Marks.shared(self) -> Marks {
-  claim every at: Int { result.count(at) == Int(@count(at) > 1) }
+// Returns the marked bytes that have more than one view.
+pub fn Marks.shared(self) -> ByteSet {
+  claim every at: Int { result.has(at) == (@count(at) > 1) }
 
-  var shared = Marks.new()
+  var shared = ByteSet.new()
   for index, run in @runs {
-    invariant every at: Int { shared.count(at) == Int(count_at(@runs[..index], at) > 1) }
+    invariant every at: Int { shared.has(at) == (count_at(@runs[..index], at) > 1) }
 
     if run.count > 1 { shared.push(Span { start: run.start, end: run.end }) }
   }
@@ -157,21 +135,21 @@ pub fn Marks.mark(edit self, span: Span, views: [Span]) {
   // Counting looks at every view, so if each of many readers marked the same secret, it would take
   // quadratic time.
   if is_all_marked(@runs, span) { return }
-  replace_runs(edit @runs, span, count_views(span, views).runs)
+  replace_runs(edit @runs, span, ViewCounts.within(span, views).into_runs())
 }
 
 // The same, for all the bytes that `chosen` has. It looks at each view once.
-pub fn Marks.mark_all(edit self, chosen: Marks, views: [Span]) {
+pub fn Marks.mark_all(edit self, chosen: ByteSet, views: [Span]) {
   proved require every at: Int { @count(at) == 0 or @count(at) == covering(views, at) }
   claim every at: Int {
-    @count(at) == if chosen.count(at) > 0 { covering(views, at) } else { (old self).count(at) }
+    @count(at) == if chosen.has(at) { covering(views, at) } else { (old self).count(at) }
   }
 
   if chosen.runs.all(run => is_all_marked(@runs, Span { start: run.start, end: run.end })) {
     return
   }
 
-  around = count_views(bounds_of(chosen.runs), views)
+  around = ViewCounts.within(bounds_of(chosen.runs), views)
   counted = combined(around.runs, chosen.runs, (count, _) => count)
   update(edit @runs, counted, (_, count) => count)
 }
@@ -187,9 +165,9 @@ pub fn Marks.unmark(edit self, span: Span) {
   @runs.remove_range(first, last)
 }
 
-pub fn Marks.unmark_all(edit self, chosen: Marks) {
+pub fn Marks.unmark_all(edit self, chosen: ByteSet) {
   claim every at: Int {
-    @count(at) == if chosen.count(at) > 0 { 0 } else { (old self).count(at) }
+    @count(at) == if chosen.has(at) { 0 } else { (old self).count(at) }
   }
 
   update(edit @runs, chosen.runs, (_, _) => 0)
@@ -225,7 +203,7 @@ pub fn Marks.cover(edit self, span: Span) {
 }
 
 // The same for all the views that `added` counts, in one pass over the runs.
-pub fn Marks.cover_all(edit self, added: Marks) {
+pub fn Marks.cover_all(edit self, added: ViewCounts) {
   claim every at: Int {
     @count(at) == if (old self).count(at) > 0 { (old self).count(at) + added.count(at) } else { 0 }
   }
@@ -240,7 +218,7 @@ pub inline fn Marks.uncover(edit self, span: Span, edit bytes: [u8]) -> Int {
 }
 
 // The same for all the views that `gone` counts, in a few passes over the runs.
-pub fn Marks.uncover_all(edit self, gone: Marks, edit bytes: [u8]) -> Int {
+pub fn Marks.uncover_all(edit self, gone: ViewCounts, edit bytes: [u8]) -> Int {
   claim every at: Int { @count(at) == max((old self).count(at) - gone.count(at), 0) }
 
   claim every at in 0..bytes.size {
@@ -345,62 +323,7 @@ fn is_all_marked(runs: [Run], span: Span) -> Bool {
   reached >= span.end
 }
 
-// Marks the bytes of a span that the views cover, with how many do.
-fn count_views(span: Span, views: [Span]) -> Marks {
-  claim every at: Int {
-    result.count(at) == if span.has(at) { covering(views, at) } else { 0 }
-  }
-
-  var count = 0, edges = List<Edge>()
-  for index, view in views {
-    invariant every edge in edges { span.start < edge.at < span.end }
-    invariant every at in span.start..span.end {
-      count + change_by(edges, at) == covering(views[..index], at)
-    }
-
-    if view.has(span.start) { count += 1 }
-    if span.start < view.start < span.end { edges.push(Edge { at: view.start, change: 1 }) }
-    if span.start < view.end < span.end { edges.push(Edge { at: view.end, change: -1 }) }
-  }
-
-  if edges.size > 1 { edges.sort_by_int(edge => edge.at) }
-  spec initial = count
-  var counted = List<Run>(), start = span.start
-  for index, edge in edges {
-    // The marks reach as far as `start`, and `count` views cover the bytes from there to this edge.
-    invariant span.start <= start <= span.end and in_order(counted)
-    invariant count == initial + edges[..index].sum(each => each.change)
-    invariant every i in 0..index { edges[i].at <= start }
-    invariant every at: Int {
-      count_at(counted, at) == if span.start <= at < start { covering(views, at) } else { 0 }
-    }
-
-    if edge.at > start {
-      prove every at in start..edge.at { covering(views, at) == count } by {
-        passed_edges(edges, index, at)
-      }
-
-      push_run(edit counted, Span { start, end: edge.at }, count)
-      start = edge.at
-    }
-
-    count += edge.change
-  }
-
-  prove every at in start..span.end { covering(views, at) == count } by {
-    passed_edges(edges, edges.size, at)
-  }
-
-  push_run(edit counted, Span { start, end: span.end }, count)
-  Marks { runs: counted }
-}
-
 // The claims above are written in terms of these definitions, which are never compiled.
-
-// How many of the views cover a byte.
-pub spec fn covering(views: [Span], at: Int) -> Int {
-  views.count(view => view.start <= at < view.end)
-}
 
 // Each marked byte's count has gone up by the number of these views that cover it.
 pub spec fn Marks.has_gained(self, before: Marks, views: [Span]) -> Bool {
@@ -429,16 +352,4 @@ spec fn Marks.has_copied(self, before: Marks, start: Int, source: [Run], span: S
         before.count(at)
       }
   }
-}
-
-// The total change from the edges up to a position.
-spec fn change_by(edges: [Edge], at: Int) -> Int {
-  edges.sum(edge => if edge.at <= at { edge.change } else { 0 })
-}
-
-// In sorted edges, the change up to a position is that of the edges which have been passed.
-proof fn passed_edges(edges: [Edge], index: Int, at: Int) {
-  require 0 <= index <= edges.size
-  require every i in 0..edges.size { (edges[i].at <= at) == (i < index) }
-  claim change_by(edges, at) == edges[..index].sum(each => each.change)
 }

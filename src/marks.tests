@@ -1,5 +1,8 @@
 fn span(start: Size, end: Size) -> Span { Span { start, end } }
 
+// Returns marks on every byte that the views cover.
+fn all_marked(views: [Span]) -> Marks { Marks { runs: ViewCounts.of(views).into_runs() } }
+
 // Returns the marked parts of a copy of a span.
 fn Marks.within(self, part: Span) -> List<Span> {
   var copied = Marks.new()
@@ -57,11 +60,11 @@ test "a late mark counts the views that are already there" (ends: List<(Position
 
 test "a sparse change leaves the runs between its parts as they were" {
   views = List.filled_by(40, at => span(at, at + 1 + at % 2))
-  var together = Marks.of(views), our_bytes = [u8(7); 41]
+  var together = all_marked(views), our_bytes = [u8(7); 41]
   var in_turn = copy together, their_bytes = [u8(7); 41], wiped = 0
   gone = [views[each(0..10)], views[each(20..23)], views[each(30..40)]]
   for view in gone { wiped += in_turn.uncover(view, edit their_bytes) }
-  expect together.uncover_all(Marks.of(gone), edit our_bytes) == wiped
+  expect together.uncover_all(ViewCounts.of(gone), edit our_bytes) == wiped
   expect together.runs == in_turn.runs and our_bytes == their_bytes
 }
 
@@ -78,20 +81,20 @@ fn marked(parts: [Span], views: [Span]) -> Marks {
 
 test "marking many parts at once is like marking each" (views: Ends, earlier: Ends, parts: Ends) {
   var marks = marked(spans(earlier), spans(views))
-  marks.mark_all(Marks.of(spans(parts)), spans(views))
+  marks.mark_all(ByteSet.of(spans(parts)), spans(views))
   expect marks.runs == marked(spans(earlier + parts), spans(views)).runs
 }
 
 test "unmarking many parts at once is like unmarking each" (views: Ends, parts: Ends) {
-  var together = Marks.of(spans(views)), in_turn = Marks.of(spans(views))
-  together.unmark_all(Marks.of(spans(parts)))
+  var together = all_marked(spans(views)), in_turn = all_marked(spans(views))
+  together.unmark_all(ByteSet.of(spans(parts)))
   for part in spans(parts) { in_turn.unmark(part) }
   expect together.runs == in_turn.runs
 }
 
 test "covering many views at once is like covering each" (views: Ends, added: Ends) {
-  var together = Marks.of(spans(views)), in_turn = Marks.of(spans(views))
-  together.cover_all(Marks.of(spans(added)))
+  var together = all_marked(spans(views)), in_turn = all_marked(spans(views))
+  together.cover_all(ViewCounts.of(spans(added)))
   for view in spans(added) { in_turn.cover(view) }
   expect together.runs == in_turn.runs
 }
@@ -100,6 +103,6 @@ test "uncovering many views at once is like uncovering each" (kept: Ends, gone: 
   var together = marked(spans(parts), spans(kept + gone)), our_bytes = [u8(7); 12]
   var in_turn = copy together, their_bytes = [u8(7); 12], wiped = 0
   for view in spans(gone) { wiped += in_turn.uncover(view, edit their_bytes) }
-  expect together.uncover_all(Marks.of(spans(gone)), edit our_bytes) == wiped
+  expect together.uncover_all(ViewCounts.of(spans(gone)), edit our_bytes) == wiped
   expect together.runs == in_turn.runs and our_bytes == their_bytes
 }

@@ -2,12 +2,12 @@
 // unvetted and has more than one view, since a mark through one of those wouldn't reach a copy.
 
 import ./arena { Arena, View }
-import ./marks { Marks }
+import ./byte_set { ByteSet }
 import ./places { Place }
 import ./span { Span }
 
 // The pinned bytes of some chunks. Each chunk's are found once, however many views ask.
-pub type Pins { by_chunk: Map<Size, Marks> }
+pub type Pins { by_chunk: Map<Size, ByteSet> }
 
 pub fn Pins.new() -> Pins { Pins { by_chunk: Map() } }
 
@@ -47,7 +47,7 @@ pub fn Pins.first_stretch(self, chunk: Size, span: Span) -> (Size, Bool) {
 pub spec fn Pins.has(self, place: Place) -> Bool {
   Size.of(place.chunk) is some(chunk)
     and @by_chunk.get(chunk) is some(pinned)
-    and pinned.count(place.at) > 0
+    and pinned.has(place.at)
 }
 
 pub spec fn Pins.is_right(self, arena: Arena, place: Place) -> Bool {

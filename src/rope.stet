@@ -9,10 +9,10 @@ import ./arena { Arena, Extent, View, covered_by_extent, in_two_extents }
 import ./audit { Holding, LiveView, holdings_in }
 import ./chunk { few_of }
 import ./kind { Action, Cell, Kind }
-import ./marks { covering }
 import ./pins { Pins }
 import ./places { Byte, Place, bytes_of, cells_of, places_between, places_from, places_in }
 import ./span { Progress, Span }
+import ./view_counts { covering }
 
 // A view, and where it stands in its rope. The first piece can start at any number, so that the
 // others needn't be renumbered when the front changes.
