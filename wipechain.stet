@@ -501,7 +501,7 @@ fn add_entry(edit entries: List<Entry>) -> Size {
 
 spec fn Pool.byte(self, place: Place) -> Byte { @arena.byte(place) }
 
-// Whether any chain can read a place. Only such a place can be marked.
+// Whether any chain can read a place. Only such a place can be protected.
 spec fn Pool.is_held(self, place: Place) -> Bool {
   claim result == @arena.is_covered(place) by {
     chains_are_sound(self)
@@ -522,7 +522,7 @@ spec fn Pool.places_of(self, number: Size) -> [Place] {
   if number < @entries.size { @entries[number].rope.places() } else { [] }
 }
 
-// A chain's bytes, with their marks.
+// A chain's bytes, with their kinds.
 spec fn Pool.bytes(self, chain: Chain) -> [Byte] { @arena.bytes_at(@places(chain)) }
 
 // An offset in the chain with a number.
@@ -552,7 +552,7 @@ spec fn Pool.holdings_before(self, number: Int) -> [audit.Holding] {
   @holdings_before(number - 1) + @entries[number - 1].rope.holdings(number - 1)
 }
 
-// Every other chain is as it was, with the same bytes and marks in the same places.
+// Every other chain is as it was, with the same bytes and kinds in the same places.
 spec fn Pool.has_changed_only(self, before: Pool, numbers: [Size]) -> Bool {
   every number: Size {
     numbers.has(number)

@@ -1,9 +1,10 @@
-// One block of the pool's memory, with its views and its marks. This is the only module that
-// holds message bytes, and it offers no way to write under a view or to copy without the marks.
+// One block of the pool's memory, with its views and its bytes' kinds. This is the only module
+// that holds message bytes, and it offers no way to write under a view or to copy a byte without
+// its kind.
 
 import ./byte_set { ByteSet }
 import ./kind { Action, Cell, Kind }
-import ./marks { Marks }
+import ./protected { ProtectedBytes }
 import ./places { Byte }
 import ./span { Span }
 import ./view_counts { ViewCounts, covering }
@@ -45,11 +46,11 @@ pub unique type Chunk {
   views: List<Span> = [],
   vacant: List<Slot> = [],
   // In a crowded chunk, views wait here to be counted together by `settle`, before the pool's call
-  // returns. Until then the marks leave out the arriving views, and still count the leaving ones.
+  // returns. Until then the counts leave out the arriving views, and still count the leaving ones.
   arriving: List<Span> = [],
   leaving: List<Span> = [],
-  secret: Marks,
-  unvetted: Marks,
+  secret: ProtectedBytes,
+  unvetted: ProtectedBytes,
   // How many bytes have been wiped since the chunk was made.
   pub readonly wiped: Int = 0,
 }
@@ -59,7 +60,8 @@ pub unique type Chunk {
   claim are_vacant(@views, @vacant)
   claim @views.count(view => view.start < view.end) + @vacant.size == @views.size
 
-  // A marked byte's count is the number of its views. So a byte with no view has no mark.
+  // Once the chunk is settled, a protected byte's count is the number of its views, so a byte with
+  // no view is ordinary. Until then, the count is behind by the views that are waiting.
   claim every at: Int {
     @secret.count(at) == 0 or @secret.count(at) == counted(@views, @arriving, @leaving, at)
   }
@@ -145,7 +147,11 @@ pub spec fn Chunk.slot_over(self, at: Int) -> Slot {
 }
 
 pub fn Chunk.new(size: Size) -> Chunk {
-  Chunk { bytes: List.filled(size, 0), secret: Marks.new(), unvetted: Marks.new() }
+  Chunk {
+    bytes: List.filled(size, 0),
+    secret: ProtectedBytes.new(),
+    unvetted: ProtectedBytes.new(),
+  }
 }
 
 pub fn Chunk.room(self) -> Size { @bytes.size - @used }
@@ -222,7 +228,7 @@ pub fn Chunk.append(edit self, last: Slot?, bytes: [u8], kind: Kind) -> Slot {
   slot
 }
 
-// Adds a copy of a span of another chunk, with its marks.
+// Adds a copy of a span of another chunk. Each byte keeps its kind.
 pub fn Chunk.append_from(edit self, last: Slot?, source: Chunk, span: Span) -> Slot {
   require 0 < span.size() <= @room(), span.end <= source.used
   claim @has_added(old self, span.size()) and @is_copy(old @used, source, span)
@@ -236,7 +242,7 @@ pub fn Chunk.append_from(edit self, last: Slot?, source: Chunk, span: Span) -> S
   slot
 }
 
-// Adds a copy of a span of this chunk, with its marks.
+// The same, for a span of this chunk.
 pub fn Chunk.append_own(edit self, last: Slot?, span: Span) -> Slot {
   require 0 < span.size() <= @room(), span.end <= @used
   claim @has_added(old self, span.size()) and @is_copy(old @used, old self, span)
@@ -268,13 +274,13 @@ pub fn Chunk.receive<E>(
       or (@bytes[at] == (old @bytes)[at] and @is_covered(at) == (old self).is_covered(at))
   }
 
-  // Unless they're ordinary, the lent bytes are each either kept and marked, or wiped.
+  // Unless they're ordinary, the lent bytes are each either kept and protected, or wiped.
   claim if kind != :ordinary {
     every at in old @used..old @used + max_size { @is_protected(at) or @bytes[at] == 0 }
   }
 
-  // The bytes that are kept go in the view that's returned, and have the mark that was asked for.
-  // No other byte gains or loses a view or a mark.
+  // The bytes that are kept go in the view that's returned, and are of the kind that was asked for.
+  // No other byte gains or loses a view, or changes its kind.
   claim if succeeds and result is some((slot, kept)) {
     0 < kept <= max_size
       and @has_grown(old self, last, slot, kept)
@@ -404,14 +410,14 @@ pub fn Chunk.settle(edit self) {
   empty(edit @leaving)
 }
 
-// Marks or vets some bytes, for every view of them.
+// Marks or vets some bytes, for every view of them. Either way, they're no longer unvetted.
 pub fn Chunk.apply(edit self, action: Action, part: Span) {
   require @is_settled()
   claim @views == old @views
   claim every at: Int { @has_applied(old self, action, at, part.has(at)) }
 
-  if action == :mark { @secret.mark(part, @views) }
-  @unvetted.unmark(part)
+  if action == :mark { @secret.add(part, @views) }
+  @unvetted.remove(part)
 }
 
 // The same for any number of parts, in any order, with only a few passes over the chunk.
@@ -426,8 +432,8 @@ pub fn Chunk.apply_all(edit self, action: Action, parts: [Span]) {
   }
 
   chosen = ByteSet.of(parts)
-  if action == :mark { @secret.mark_all(chosen, @views) }
-  @unvetted.unmark_all(chosen)
+  if action == :mark { @secret.add_all(chosen, @views) }
+  @unvetted.remove_all(chosen)
 }
 
 fn Chunk.run_count(self) -> Size { @secret.run_count() + @unvetted.run_count() }
@@ -437,7 +443,7 @@ fn Chunk.is_crowded(self, steps_per_view: Size) -> Bool {
     and @views.size * steps_per_view > max_steps_per_byte * @bytes.size
 }
 
-// Covers the next unused bytes with a view, and returns it. They have no marks yet.
+// Covers the next unused bytes with a view, and returns it. They're still ordinary.
 fn Chunk.reserve(edit self, last: Slot?, size: Size) -> Slot {
   proved require 0 < size <= @room()
   claim @has_reserved(old self, size, result) and @has_grown(old self, last, result, size)
@@ -455,7 +461,7 @@ fn Chunk.reserve(edit self, last: Slot?, size: Size) -> Slot {
   add_view(edit @views, edit @vacant, added)
 }
 
-// Like `reserve`, for bytes that are all of one kind. So a byte is marked before it arrives.
+// Like `reserve`, for bytes that are all of one kind. So a byte is protected before it arrives.
 inline fn Chunk.reserve_alike(edit self, last: Slot?, size: Size, kind: Kind) -> Slot {
   proved require 0 < size <= @room()
   claim @has_reserved(old self, size, result) and @has_grown(old self, last, result, size)
@@ -500,8 +506,8 @@ fn Chunk.give_back(edit self, slot: Slot, from: Size) {
   if not @is_idle() { @used = from }
 }
 
-// Adds views to the counts of both kinds of mark.
-fn count_in(views: [Span], edit secret: Marks, edit unvetted: Marks) {
+// Adds views to the counts of both protected kinds.
+fn count_in(views: [Span], edit secret: ProtectedBytes, edit unvetted: ProtectedBytes) {
   claim secret.has_gained(old secret, views) and unvetted.has_gained(old unvetted, views)
 
   if views.size > few_changes {
@@ -517,8 +523,13 @@ fn count_in(views: [Span], edit secret: Marks, edit unvetted: Marks) {
   }
 }
 
-// Takes views off the counts of both kinds of mark, and returns how many bytes that wipes.
-fn count_out(views: [Span], edit secret: Marks, edit unvetted: Marks, edit bytes: [u8]) -> Int {
+// Takes views off the counts of both protected kinds, and returns how many bytes that wipes.
+fn count_out(
+  views: [Span],
+  edit secret: ProtectedBytes,
+  edit unvetted: ProtectedBytes,
+  edit bytes: [u8],
+) -> Int {
   claim secret.has_lost(old secret, views) and unvetted.has_lost(old unvetted, views)
   claim every at in 0..bytes.size {
     bytes[at]
@@ -573,7 +584,7 @@ fn add_view(edit views: List<Span>, edit vacant: List<Slot>, span: Span) -> Slot
 
 // The claims above are written in terms of these definitions, which are never compiled.
 
-// How many views of a byte the marks know of.
+// How many views of a byte have been counted.
 spec fn counted(views: [Span], arriving: [Span], leaving: [Span], at: Int) -> Int {
   covering(views, at) - covering(arriving, at) + covering(leaving, at)
 }
@@ -600,8 +611,8 @@ spec fn Chunk.has_added(self, before: Chunk, size: Int) -> Bool {
   }
 }
 
-// The next `size` unused bytes are now covered, and marked as asked. No other byte gains or loses
-// a view or a mark.
+// The next `size` unused bytes are now covered, and are of this kind. No other byte gains or loses
+// a view, or changes its kind.
 spec fn Chunk.has_kept(self, before: Chunk, size: Int, kind: Kind) -> Bool {
   every at in 0..@bytes.size {
     if before.used <= at < before.used + size {
@@ -648,7 +659,7 @@ spec fn Chunk.is_last_view(self, slot: Int, from: Int) -> Bool {
     and every other in 0..@views.size { other == slot or @views[other].end <= from }
 }
 
-// The bytes from `start` on have the values and the marks of a span of the source.
+// The bytes from `start` on have the values and the kinds of a span of the source.
 spec fn Chunk.is_copy(self, start: Int, source: Chunk, span: Span) -> Bool {
   span.end <= source.bytes.size
     and 0 <= start

@@ -1,5 +1,5 @@
 // How the pool treats a byte. Unvetted and secret bytes are *protected*: dumps mask them, and
-// they're wiped when their last view goes. A byte's *mark* says which of those two it is.
+// they're wiped when their last view goes.
 pub type Kind = ordinary | unvetted | secret
 
 // What vetting leaves a byte as.
@@ -7,7 +7,8 @@ pub spec fn Kind.vetted(self) -> Kind {
   if self == :secret { :secret } else { :ordinary }
 }
 
-// The two ways to change the kind of bytes that are already in the pool.
+// The two ways to change the kind of bytes that are already in the pool. To *mark* a byte
+// always means to make it secret.
 pub type Action = mark | vet
 
 pub spec fn Kind.after(self, action: Action) -> Kind {

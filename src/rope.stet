@@ -197,7 +197,7 @@ pub fn Rope.append_shared(edit self, edit arena: Arena, source: Rope, range: Spa
   arena.settle()
 }
 
-// Gives an empty rope a copy of a range of another, with its marks.
+// Gives an empty rope a copy of a range of another. Each byte keeps its kind.
 pub fn Rope.append_copy(edit self, edit arena: Arena, source: Rope, range: Span) {
   require @pieces.is_empty(), range.end <= source.size()
   claim arena.has_only_added(old arena)
@@ -229,7 +229,7 @@ pub fn Rope.append_copy(edit self, edit arena: Arena, source: Rope, range: Span)
   }
 }
 
-// Replaces the pieces with a copy of their bytes and marks, apart from the pinned bytes. Each is
+// Replaces the pieces with a copy of their bytes and kinds, apart from the pinned bytes. Each is
 // released as soon as it has been copied, so that its chunk can hold the later ones.
 pub fn Rope.compact(edit self, edit arena: Arena) {
   spec is_sound = (old self).is_in(old arena)
@@ -621,7 +621,7 @@ fn Rope.append_some(edit self, edit arena: Arena, bytes: [u8], kind: Kind) -> Pr
   size
 }
 
-// Adds a copy of a span of a chunk, with its marks.
+// Adds a copy of a span of a chunk. Each byte keeps its kind.
 fn Rope.copy_part(edit self, edit arena: Arena, chunk: Size, part: Span) {
   spec source = places_in(chunk, part)
   spec is_sound = (old self).is_in(old arena) and (old arena).covers(source)

@@ -1,8 +1,7 @@
-// Tracks which bytes of one chunk have one kind of mark, and how many views cover each of them.
+// The bytes of one chunk that are of one protected kind, with how many views cover each of them. A
+// chunk has one of these for its secret bytes, and one for its unvetted ones.
 //
-// Only marked bytes have a count, so a chunk of ordinary bytes has an empty list, and a view of it
-// comes and goes without any work here. Counts are kept for runs of bytes, so a long secret costs
-// no more to share than a short one.
+// Ordinary bytes have no count, so a view of them comes and goes without any work here.
 
 import ./byte_set { ByteSet }
 import ./kind { Cell }
@@ -13,29 +12,29 @@ import ./runs {
 import ./span { Span }
 import ./view_counts { ViewCounts, covering }
 
-pub type Marks { runs: List<Run> = [] }
+pub type ProtectedBytes { runs: List<Run> = [] }
   claim in_order(@runs)
 
-// How many views cover a marked byte, or 0 for any other byte.
-pub spec fn Marks.count(self, at: Int) -> Int {
+// How many views cover one of these bytes, or 0 for any other byte.
+pub spec fn ProtectedBytes.count(self, at: Int) -> Int {
   claim result >= 0
 
   count_at(@runs, at)
 }
 
-pub fn Marks.new() -> Marks {
+pub fn ProtectedBytes.new() -> ProtectedBytes {
   claim every at: Int { result.count(at) == 0 }
 
-  Marks {}
+  ProtectedBytes {}
 }
 
-pub fn Marks.run_count(self) -> Size { @runs.size }
+pub fn ProtectedBytes.run_count(self) -> Size { @runs.size }
 
-// Returns how many bytes of a span are marked.
-pub fn Marks.size_within(self, span: Span) -> Size { size_in(@runs, span) }
+// Returns how many bytes of a span are among these.
+pub fn ProtectedBytes.size_within(self, span: Span) -> Size { size_in(@runs, span) }
 
-// Whether a span has a marked byte with more than one view.
-pub fn Marks.has_shared(self, span: Span) -> Bool {
+// Whether a span has one of these bytes with more than one view.
+pub fn ProtectedBytes.has_shared(self, span: Span) -> Bool {
   claim result or every at in span.start..span.end { @count(at) <= 1 }
 
   for index in first_ending_after(@runs, span.start)..@runs.size {
@@ -46,8 +45,8 @@ pub fn Marks.has_shared(self, span: Span) -> Bool {
   false
 }
 
-// Returns the marked bytes that have more than one view.
-pub fn Marks.shared(self) -> ByteSet {
+// Returns those of these bytes that have more than one view.
+pub fn ProtectedBytes.shared(self) -> ByteSet {
   claim every at: Int { result.has(at) == (@count(at) > 1) }
 
   var shared = ByteSet.new()
@@ -60,8 +59,8 @@ pub fn Marks.shared(self) -> ByteSet {
   shared
 }
 
-// Puts a mask in the cell of each marked byte of a span.
-pub fn Marks.mask(self, span: Span, mask: Cell, edit cells: [Cell]) {
+// Puts a mask in the cell of each of these bytes that's in a span.
+pub fn ProtectedBytes.mask(self, span: Span, mask: Cell, edit cells: [Cell]) {
   proved require cells.size == span.size()
   claim every i in 0..cells.size {
     cells[i] == if @count(span.start + i) > 0 { mask } else { (old cells)[i] }
@@ -79,8 +78,8 @@ pub fn Marks.mask(self, span: Span, mask: Cell, edit cells: [Cell]) {
   }
 }
 
-// Marks new bytes, which come after all the other marks.
-pub fn Marks.push(edit self, span: Span) {
+// Adds new bytes, which have one view and come after all the others.
+pub fn ProtectedBytes.push(edit self, span: Span) {
   proved require every at: Int { at < span.start or @count(at) == 0 }
   claim every at: Int {
     @count(at) == if span.has(at) { 1 } else { (old self).count(at) }
@@ -91,8 +90,8 @@ pub fn Marks.push(edit self, span: Span) {
   push_run(edit @runs, span, 1)
 }
 
-// Marks the new bytes from `start` on as a span of another chunk is marked.
-pub fn Marks.push_copy(edit self, start: Size, source: Marks, span: Span) {
+// Adds the copies of those of another chunk that are in a span, which has been copied to `start`.
+pub fn ProtectedBytes.push_copy(edit self, start: Size, source: ProtectedBytes, span: Span) {
   proved require every at: Int { at < start or @count(at) == 0 }
   claim @has_copied(old self, start, source.runs, span)
 
@@ -106,7 +105,7 @@ pub fn Marks.push_copy(edit self, start: Size, source: Marks, span: Span) {
 }
 
 // The same, for a span of this chunk.
-pub fn Marks.push_own(edit self, start: Size, span: Span) {
+pub fn ProtectedBytes.push_own(edit self, start: Size, span: Span) {
   proved require every at: Int { at < start or @count(at) == 0 }
   proved require span.end <= start
   claim @has_copied(old self, start, old @runs, span)
@@ -125,8 +124,8 @@ pub fn Marks.push_own(edit self, start: Size, span: Span) {
   }
 }
 
-// Marks the bytes of a span that the chunk's views cover.
-pub fn Marks.mark(edit self, span: Span, views: [Span]) {
+// Adds the bytes of a span that the chunk's views cover.
+pub fn ProtectedBytes.add(edit self, span: Span, views: [Span]) {
   proved require every at: Int { @count(at) == 0 or @count(at) == covering(views, at) }
   claim every at: Int {
     @count(at) == if span.has(at) { covering(views, at) } else { (old self).count(at) }
@@ -134,28 +133,26 @@ pub fn Marks.mark(edit self, span: Span, views: [Span]) {
 
   // Counting looks at every view, so if each of many readers marked the same secret, it would take
   // quadratic time.
-  if is_all_marked(@runs, span) { return }
+  if has_all(@runs, span) { return }
   replace_runs(edit @runs, span, ViewCounts.within(span, views).into_runs())
 }
 
 // The same, for all the bytes that `chosen` has. It looks at each view once.
-pub fn Marks.mark_all(edit self, chosen: ByteSet, views: [Span]) {
+pub fn ProtectedBytes.add_all(edit self, chosen: ByteSet, views: [Span]) {
   proved require every at: Int { @count(at) == 0 or @count(at) == covering(views, at) }
   claim every at: Int {
     @count(at) == if chosen.has(at) { covering(views, at) } else { (old self).count(at) }
   }
 
-  if chosen.runs.all(run => is_all_marked(@runs, Span { start: run.start, end: run.end })) {
-    return
-  }
+  if chosen.runs.all(run => has_all(@runs, Span { start: run.start, end: run.end })) { return }
 
   around = ViewCounts.within(bounds_of(chosen.runs), views)
   counted = combined(around.runs, chosen.runs, (count, _) => count)
   update(edit @runs, counted, (_, count) => count)
 }
 
-// Takes the marks off a span, and leaves its bytes as they are.
-pub fn Marks.unmark(edit self, span: Span) {
+// Takes a span out of these bytes, without wiping it.
+pub fn ProtectedBytes.remove(edit self, span: Span) {
   claim every at: Int {
     @count(at) == if span.has(at) { 0 } else { (old self).count(at) }
   }
@@ -165,7 +162,8 @@ pub fn Marks.unmark(edit self, span: Span) {
   @runs.remove_range(first, last)
 }
 
-pub fn Marks.unmark_all(edit self, chosen: ByteSet) {
+// The same for all the bytes that `chosen` has, in one pass over the runs.
+pub fn ProtectedBytes.remove_all(edit self, chosen: ByteSet) {
   claim every at: Int {
     @count(at) == if chosen.has(at) { 0 } else { (old self).count(at) }
   }
@@ -174,7 +172,7 @@ pub fn Marks.unmark_all(edit self, chosen: ByteSet) {
 }
 
 // Counts one more view of a span.
-pub fn Marks.cover(edit self, span: Span) {
+pub fn ProtectedBytes.cover(edit self, span: Span) {
   claim every at: Int {
     @count(at) == (old self).count(at) + Int(span.has(at) and (old self).count(at) > 0)
   }
@@ -203,7 +201,7 @@ pub fn Marks.cover(edit self, span: Span) {
 }
 
 // The same for all the views that `added` counts, in one pass over the runs.
-pub fn Marks.cover_all(edit self, added: ViewCounts) {
+pub fn ProtectedBytes.cover_all(edit self, added: ViewCounts) {
   claim every at: Int {
     @count(at) == if (old self).count(at) > 0 { (old self).count(at) + added.count(at) } else { 0 }
   }
@@ -211,14 +209,14 @@ pub fn Marks.cover_all(edit self, added: ViewCounts) {
   update(edit @runs, added.runs, (count, more) => if count > 0 { count + more } else { 0 })
 }
 
-// Counts one view fewer of a span. The marked bytes that it was the last to cover are set to zero,
-// and lose their marks. Returns how many those were.
-pub inline fn Marks.uncover(edit self, span: Span, edit bytes: [u8]) -> Int {
+// Counts one view fewer of a span. Those of these bytes that it was the last to cover are set to
+// zero, and become ordinary. Returns how many those were.
+pub inline fn ProtectedBytes.uncover(edit self, span: Span, edit bytes: [u8]) -> Int {
   if @runs.is_empty() or span.size() == 0 { 0 } else { @uncover_runs(span, edit bytes) }
 }
 
 // The same for all the views that `gone` counts, in a few passes over the runs.
-pub fn Marks.uncover_all(edit self, gone: ViewCounts, edit bytes: [u8]) -> Int {
+pub fn ProtectedBytes.uncover_all(edit self, gone: ViewCounts, edit bytes: [u8]) -> Int {
   claim every at: Int { @count(at) == max((old self).count(at) - gone.count(at), 0) }
 
   claim every at in 0..bytes.size {
@@ -241,8 +239,8 @@ pub fn Marks.uncover_all(edit self, gone: ViewCounts, edit bytes: [u8]) -> Int {
   wiped
 }
 
-// This is apart from `uncover`, so that a kind of mark that a chunk doesn't have costs no call.
-fn Marks.uncover_runs(edit self, span: Span, edit bytes: [u8]) -> Int {
+// This is apart from `uncover`, so that a kind of byte that a chunk doesn't have costs no call.
+fn ProtectedBytes.uncover_runs(edit self, span: Span, edit bytes: [u8]) -> Int {
   claim every at: Int {
     @count(at) == (old self).count(at) - Int(span.has(at) and (old self).count(at) > 0)
   }
@@ -303,7 +301,7 @@ fn Marks.uncover_runs(edit self, span: Span, edit bytes: [u8]) -> Int {
   wiped
 }
 
-fn is_all_marked(runs: [Run], span: Span) -> Bool {
+fn has_all(runs: [Run], span: Span) -> Bool {
   proved require in_order(runs)
   claim if result {
     every at in span.start..span.end { count_at(runs, at) > 0 }
@@ -325,25 +323,31 @@ fn is_all_marked(runs: [Run], span: Span) -> Bool {
 
 // The claims above are written in terms of these definitions, which are never compiled.
 
-// Each marked byte's count has gone up by the number of these views that cover it.
-pub spec fn Marks.has_gained(self, before: Marks, views: [Span]) -> Bool {
+// The count of each of these bytes has gone up by the number of these views that cover it.
+pub spec fn ProtectedBytes.has_gained(self, before: ProtectedBytes, views: [Span]) -> Bool {
   every at: Int {
     @count(at) == if before.count(at) > 0 { before.count(at) + covering(views, at) } else { 0 }
   }
 }
 
 // Or it has gone down by that number.
-pub spec fn Marks.has_lost(self, before: Marks, views: [Span]) -> Bool {
+pub spec fn ProtectedBytes.has_lost(self, before: ProtectedBytes, views: [Span]) -> Bool {
   every at: Int { @count(at) == max(before.count(at) - covering(views, at), 0) }
 }
 
-// A byte had a mark, and has lost it.
-pub spec fn Marks.has_ended(self, before: Marks, at: Int) -> Bool {
+// A byte was one of these, and no longer is.
+pub spec fn ProtectedBytes.has_ended(self, before: ProtectedBytes, at: Int) -> Bool {
   before.count(at) > 0 and @count(at) == 0
 }
 
-// The bytes from `start` on are marked as a span of the source is, and have a single view.
-spec fn Marks.has_copied(self, before: Marks, start: Int, source: [Run], span: Span) -> Bool {
+// From `start` on, these are the copies of the source's bytes in a span, and have a single view.
+spec fn ProtectedBytes.has_copied(
+  self,
+  before: ProtectedBytes,
+  start: Int,
+  source: [Run],
+  span: Span,
+) -> Bool {
   every at: Int {
     @count(at)
       == if start <= at < start + span.size() {
