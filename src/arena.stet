@@ -1,6 +1,6 @@
 // Keeps the chunks, and decides where new bytes go.
 
-import ./chunk { Chunk, Slot }
+import ./chunk { Backlog, Chunk, Slot }
 import ./kind { Action, Cell, Kind }
 import ./places { Byte, Place, bytes_of, cells_of, places_between, places_from, places_in }
 import ./span { Span }
@@ -17,9 +17,10 @@ pub type Arena {
   pub readonly chunks: List<Chunk>,
   open: Size = 0,
   idle: List<Size> = [],
-  unsettled: List<Size> = [],
+  // The chunks whose work is waiting for `settle`. crowding.stet says when it does, and why.
+  backlog: Backlog = Backlog.new(),
 }
-  claim every index, chunk in @chunks { chunk.is_settled() or @unsettled.has(index) }
+  claim @backlog.lists_all_unsettled(@chunks)
 
 pub fn Arena.new(chunk_size: ChunkSize) -> Arena {
   claim every view: View { result.span_of(view) is none }
@@ -105,7 +106,7 @@ pub fn Arena.receive<E>(
   (View { chunk: @open, slot }, written)
 }
 
-// Adds a view of a span that another view covers. In a crowded chunk, `settle` counts it.
+// Adds a view of a span that another view covers. Call `settle` after the last one.
 pub fn Arena.share(edit self, view: View, part: Span) -> View {
   claim (old self).span_of(result) is none and result.chunk == view.chunk
   claim @has_set_view(old self, result, part) and @has_same_bytes(old self)
@@ -114,14 +115,7 @@ pub fn Arena.share(edit self, view: View, part: Span) -> View {
       and @view_count(place) == (old self).view_count(place) + Int(@extent_of(result).has(place))
   }
 
-  edit chunk = @chunks[view.chunk]
-  slot = if chunk.is_slow_to_count() {
-    if chunk.is_settled() { @unsettled.push(view.chunk) }
-    chunk.share_later(view.slot, part)
-  } else {
-    chunk.share(view.slot, part)
-  }
-
+  slot = @backlog.share(edit @chunks[view.chunk], view.chunk, view.slot, part)
   View { chunk: view.chunk, slot }
 }
 
@@ -155,8 +149,7 @@ pub fn Arena.narrow(edit self, view: View, from: Size, to: Size) {
   @chunks[view.chunk].narrow(view.slot, @span(view).part(from, to))
 }
 
-// Removes a view. A crowded chunk's wiping waits for `settle`, so that it's done in one pass. But a
-// chunk's last view settles it at once, since a compaction may need it for its next copy.
+// Removes a view. Its protected bytes may not be wiped until `settle`.
 pub fn Arena.release(edit self, view: View) {
   claim @has_set_view(old self, view, none) and @has_only_let_go(old self)
   claim every place: Place {
@@ -164,14 +157,7 @@ pub fn Arena.release(edit self, view: View) {
   }
 
   edit chunk = @chunks[view.chunk]
-  if chunk.is_slow_to_count() and not chunk.has_one_view() {
-    if chunk.is_settled() { @unsettled.push(view.chunk) }
-    chunk.release_later(view.slot)
-    return
-  }
-
-  if not chunk.is_settled() { chunk.settle() }
-  chunk.release(view.slot)
+  @backlog.release(edit chunk, view.chunk, view.slot)
   if view.chunk != @open and chunk.is_idle() { @idle.push(view.chunk) }
 }
 
@@ -180,14 +166,7 @@ pub fn Arena.settle(edit self) {
   claim @is_settled() and @has_same_views(old self) and @has_only_let_go(old self)
   claim every place: Place { @view_count(place) == (old self).view_count(place) }
 
-  for done, index in @unsettled {
-    // A chunk that still isn't settled is further on in the list.
-    invariant every other, chunk in @chunks { chunk.is_settled() or @unsettled[done..].has(other) }
-
-    @chunks[index].settle()
-  }
-
-  @unsettled.clear()
+  @backlog.settle(edit @chunks)
 }
 
 // Marks or vets a span of a chunk, for every view of those bytes.
@@ -226,7 +205,7 @@ pub spec fn Arena.span_of(self, view: View) -> Span? {
   if view.chunk < @chunks.size { @chunks[view.chunk].view(view.slot) } else { none }
 }
 
-pub spec fn Arena.is_settled(self) -> Bool { @unsettled.is_empty() }
+pub spec fn Arena.is_settled(self) -> Bool { @backlog.is_empty() }
 
 // A view, with the positions that it covers in its chunk.
 pub spec data Extent { view: View, start: Int, end: Int }

@@ -2,6 +2,8 @@
 // that holds message bytes, and it offers no way to write under a view or to copy a byte without
 // its kind.
 
+part crowding
+
 import ./byte_set { ByteSet }
 import ./kind { Action, Cell, Kind }
 import ./protected { ProtectedBytes }
@@ -16,25 +18,6 @@ pub type Slot = Size
 // allocate. If it kept more, its next user would hold on to that for as long as it lived.
 const max_spare_slots = 64
 
-// A chunk is *crowded* if changing its views one at a time could take more than this many steps for
-// each view, and also for each of its bytes.
-const max_steps_per_view = 16
-const max_steps_per_byte = 8
-
-// Even then, up to this many changes are quicker one at a time than together. It's fewer for marks,
-// since each of those looks at every view.
-const few_changes = 128
-const few_marks = 16
-
-// A settled chunk keeps the room for this many waiting views, so that a small call doesn't
-// allocate.
-const max_spare_waiting = 4
-
-// How many parts of a chunk are best marked or vetted one at a time.
-pub fn few_of(action: Action) -> Size {
-  if action == :mark { few_marks } else { few_changes }
-}
-
 // The chunk is unique because a copy would hold secrets that nothing wipes. For the same reason,
 // `bytes` never changes size: a list that grows leaves its old contents in freed memory.
 pub unique type Chunk {
@@ -45,8 +28,7 @@ pub unique type Chunk {
   // A view is never empty, and a vacant slot holds an empty span.
   views: List<Span> = [],
   vacant: List<Slot> = [],
-  // In a crowded chunk, views wait here to be counted together by `settle`, before the pool's call
-  // returns. Until then the counts leave out the arriving views, and still count the leaving ones.
+  // The views that are waiting to be counted in or out. crowding.stet says when they do, and why.
   arriving: List<Span> = [],
   leaving: List<Span> = [],
   secret: ProtectedBytes,
@@ -114,6 +96,8 @@ pub spec fn Chunk.is_protected(self, at: Int) -> Bool { @kind(at) != :ordinary }
 
 pub spec fn Chunk.view_count(self, at: Int) -> Int { covering(@views, at) }
 
+// Whether a byte has a view, or had one that has gone and is still waiting to be counted out. Until
+// that's done, the byte keeps its value and its kind.
 pub spec fn Chunk.is_covered(self, at: Int) -> Bool {
   covering(@views, at) + covering(@leaving, at) > 0
 }
@@ -158,18 +142,8 @@ pub fn Chunk.room(self) -> Size { @bytes.size - @used }
 
 pub fn Chunk.is_idle(self) -> Bool { @views.is_empty() }
 
+// Whether no view is waiting to be counted.
 pub fn Chunk.is_settled(self) -> Bool { @arriving.is_empty() and @leaving.is_empty() }
-
-pub fn Chunk.has_one_view(self) -> Bool { @views.size == @vacant.size + 1 }
-
-// Whether it could be slow to count views in or out one at a time, since each can move every run.
-pub fn Chunk.is_slow_to_count(self) -> Bool { @is_crowded(@run_count()) }
-
-// Whether it could be slow to mark or vet the views one at a time. Either can move every run, and a
-// mark also looks at every view.
-pub fn Chunk.is_slow_to(self, action: Action) -> Bool {
-  @is_crowded(@run_count() + if action == :mark { @views.size } else { 0 })
-}
 
 pub fn Chunk.span(self, slot: Slot) -> Span { @views[slot] }
 
@@ -318,18 +292,6 @@ pub fn Chunk.share(edit self, slot: Slot, part: Span) -> Slot {
   add_view(edit @views, edit @vacant, part)
 }
 
-// The same, but it leaves the view for `settle` to count.
-pub fn Chunk.share_later(edit self, slot: Slot, part: Span) -> Slot {
-  require @views[slot].contains(part), part.size() > 0
-  claim (old self).view(result) is none and @has_set_view(old self, result, part)
-  claim every at: Int {
-    @view_count(at) == (old self).view_count(at) + Int(part.has(at))
-  }
-
-  @arriving.push(part)
-  add_view(edit @views, edit @vacant, part)
-}
-
 // Ends a view at a position, and returns a new view of the rest of it.
 pub fn Chunk.split(edit self, slot: Slot, cut: Size) -> Slot {
   require @views[slot].start < cut < @views[slot].end
@@ -360,7 +322,7 @@ pub fn Chunk.narrow(edit self, slot: Slot, kept: Span) {
 }
 
 // Removes a view, and wipes the protected bytes that this leaves uncovered.
-pub fn Chunk.release(edit self, slot: Slot) {
+pub inline fn Chunk.release(edit self, slot: Slot) {
   require @views[slot].size() > 0, @is_settled()
   claim @has_set_view(old self, slot, none)
   claim every at: Int {
@@ -375,39 +337,10 @@ pub fn Chunk.release(edit self, slot: Slot) {
   @views[slot] = Span { start: 0, end: 0 }
   @vacant.push(slot)
   if @vacant.size == @views.size {
-    if @views.size > max_spare_slots {
-      @views = []
-      @vacant = []
-    } else {
-      @views.clear()
-      @vacant.clear()
-    }
-
+    empty(edit @views, max_spare_slots)
+    empty(edit @vacant, max_spare_slots)
     @used = 0
   }
-}
-
-// Removes a view, and leaves its bytes for `settle` to wipe.
-pub fn Chunk.release_later(edit self, slot: Slot) {
-  require @views[slot].size() > 0
-  claim @has_set_view(old self, slot, none)
-  claim every at: Int {
-    @view_count(at) == (old self).view_count(at) - Int((old @views)[slot].has(at))
-  }
-
-  @leaving.push(@views[slot])
-  @views[slot] = Span { start: 0, end: 0 }
-  @vacant.push(slot)
-}
-
-// Brings the counts up to date, and wipes the protected bytes that only the leaving views covered.
-pub fn Chunk.settle(edit self) {
-  claim @is_settled() and @views == old @views
-
-  count_in(@arriving, edit @secret, edit @unvetted)
-  @wiped += count_out(@leaving, edit @secret, edit @unvetted, edit @bytes)
-  empty(edit @arriving)
-  empty(edit @leaving)
 }
 
 // Marks or vets some bytes, for every view of them. Either way, they're no longer unvetted.
@@ -418,29 +351,6 @@ pub fn Chunk.apply(edit self, action: Action, part: Span) {
 
   if action == :mark { @secret.add(part, @views) }
   @unvetted.remove(part)
-}
-
-// The same for any number of parts, in any order, with only a few passes over the chunk.
-pub fn Chunk.apply_all(edit self, action: Action, parts: [Span]) {
-  require @is_settled()
-  claim @views == old @views
-  claim every at: Int { @has_applied(old self, action, at, covering(parts, at) > 0) }
-
-  if parts.size <= few_of(action) {
-    for part in parts { @apply(action, part) }
-    return
-  }
-
-  chosen = ByteSet.of(parts)
-  if action == :mark { @secret.add_all(chosen, @views) }
-  @unvetted.remove_all(chosen)
-}
-
-fn Chunk.run_count(self) -> Size { @secret.run_count() + @unvetted.run_count() }
-
-fn Chunk.is_crowded(self, steps_per_view: Size) -> Bool {
-  steps_per_view > max_steps_per_view
-    and @views.size * steps_per_view > max_steps_per_byte * @bytes.size
 }
 
 // Covers the next unused bytes with a view, and returns it. They're still ordinary.
@@ -479,7 +389,7 @@ inline fn Chunk.reserve_alike(edit self, last: Slot?, size: Size, kind: Kind) ->
 }
 
 // Undoes the last `reserve` from a position on, so that those bytes can be handed out again.
-fn Chunk.give_back(edit self, slot: Slot, from: Size) {
+inline fn Chunk.give_back(edit self, slot: Slot, from: Size) {
   proved require @is_last_view(slot, from) and from <= @used
   claim @bytes.size == old @bytes.size
   claim if (old @views)[slot].start < from {
@@ -506,56 +416,9 @@ fn Chunk.give_back(edit self, slot: Slot, from: Size) {
   if not @is_idle() { @used = from }
 }
 
-// Adds views to the counts of both protected kinds.
-fn count_in(views: [Span], edit secret: ProtectedBytes, edit unvetted: ProtectedBytes) {
-  claim secret.has_gained(old secret, views) and unvetted.has_gained(old unvetted, views)
-
-  if views.size > few_changes {
-    added = ViewCounts.of(views)
-    secret.cover_all(added)
-    unvetted.cover_all(added)
-    return
-  }
-
-  for view in views {
-    secret.cover(view)
-    unvetted.cover(view)
-  }
-}
-
-// Takes views off the counts of both protected kinds, and returns how many bytes that wipes.
-fn count_out(
-  views: [Span],
-  edit secret: ProtectedBytes,
-  edit unvetted: ProtectedBytes,
-  edit bytes: [u8],
-) -> Int {
-  claim secret.has_lost(old secret, views) and unvetted.has_lost(old unvetted, views)
-  claim every at in 0..bytes.size {
-    bytes[at]
-      == if secret.has_ended(old secret, at) or unvetted.has_ended(old unvetted, at) {
-        0
-      } else {
-        (old bytes)[at]
-      }
-  }
-
-  if views.size > few_changes {
-    gone = ViewCounts.of(views)
-    return secret.uncover_all(gone, edit bytes) + unvetted.uncover_all(gone, edit bytes)
-  }
-
-  var wiped = 0
-  for view in views {
-    wiped += secret.uncover(view, edit bytes) + unvetted.uncover(view, edit bytes)
-  }
-
-  wiped
-}
-
-// Empties a list of waiting views.
-fn empty(edit views: List<Span>) {
-  if views.size > max_spare_waiting { views = [] } else { views.clear() }
+// Empties a list, and gives its room back if it had more than this many items.
+inline fn empty<T: Plain>(edit items: List<T>, max_spare: Size) {
+  if items.size > max_spare { items = [] } else { items.clear() }
 }
 
 fn add_view(edit views: List<Span>, edit vacant: List<Slot>, span: Span) -> Slot {
