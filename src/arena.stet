@@ -1,10 +1,9 @@
 // Keeps the chunks, and decides where new bytes go.
 
-import ./chunk { Backlog, Chunk, Slot }
+import ./chunk { Backlog, Batch, Chunk, Slot }
 import ./kind { Action, Cell, Kind }
 import ./places { Byte, Place, bytes_of, cells_of, places_between, places_from, places_in }
 import ./span { Span }
-import ./view_counts { covering }
 
 pub type ChunkSize = Size where it > 0
 
@@ -169,21 +168,19 @@ pub fn Arena.settle(edit self) {
   @backlog.settle(edit @chunks)
 }
 
-// Marks or vets a span of a chunk, for every view of those bytes.
-pub fn Arena.apply(edit self, action: Action, chunk: Size, part: Span) {
-  claim @has_same_views(old self)
-  claim @has_applied_to(old self, action, places_in(chunk, part))
-
-  @chunks[chunk].apply(action, part)
+// Marks or vets a span of a chunk, for every view of those bytes. Call `finish` after the last one.
+pub inline fn Arena.apply(edit self, edit batch: Batch, chunk: Size, part: Span) {
+  batch.apply(edit @chunks[chunk], chunk, part)
 }
 
-pub fn Arena.apply_all(edit self, action: Action, chunk: Size, parts: [Span]) {
+// Does the marking or vetting that has been put off.
+pub inline fn Arena.finish(edit self, take batch: Batch) {
   claim @has_same_views(old self)
   claim every place: Place {
-    @has_applied(old self, action, place, place.chunk == chunk and covering(parts, place.at) > 0)
+    @has_applied(old self, batch.action, place, batch.has(place.chunk, place.at))
   }
 
-  @chunks[chunk].apply_all(action, parts)
+  batch.finish(edit @chunks)
 }
 
 // Returns a view's slot, if it's in the open chunk.

@@ -1,14 +1,17 @@
 // Decides when work on a chunk waits, and finishes that work.
 //
-// Counting a view in or out can move every run of the chunk's protected bytes. If peers take turns
-// to send a byte, a chunk has thousands of both runs and views, and a call that dealt with its
-// views one at a time would take quadratic time. So in such a *crowded* chunk the work waits, and
-// is then done in a few passes. It never waits beyond the pool's call, and changes none of its
-// answers.
+// Counting a view in or out, or marking or vetting it, can move every run of the chunk's protected
+// bytes. If peers take turns to send a byte, a chunk has thousands of both runs and views, and a
+// call that dealt with its views one at a time would take quadratic time. So in such a *crowded*
+// chunk the work waits, and is then done in a few passes. Two kinds of work can wait:
 //
-// A view that comes or goes waits in its chunk, which a Backlog then lists as *unsettled*. Its
-// bytes aren't wiped yet. Each method of Rope that shares or releases views calls `Arena.settle`
-// after its last one, and Pool's claims prove that none forgets to.
+// - A view that comes or goes waits in its chunk, which the arena's Backlog lists as *unsettled*.
+//   Each method of Rope that shares or releases views calls `Arena.settle` after the last one, and
+//   that does the counting and the wiping.
+// - A part that's to be marked or vetted waits in a Batch. `Rope.apply` makes that, and gives it to
+//   `Arena.finish` after the last part.
+//
+// So nothing waits beyond one call on the pool, as Pool's claims prove.
 
 part of chunk
 
@@ -25,11 +28,6 @@ const few_marks = 16
 // A settled chunk keeps the room for this many waiting views, so that a small call doesn't
 // allocate.
 const max_spare_waiting = 4
-
-// How many parts of a chunk are best marked or vetted one at a time.
-pub fn few_of(action: Action) -> Size {
-  if action == :mark { few_marks } else { few_changes }
-}
 
 // The numbers of the chunks that may have views waiting. With this, a call can settle those without
 // looking at all the others.
@@ -82,12 +80,62 @@ inline fn Backlog.note(edit self, chunk: Chunk, number: Size) {
   if chunk.is_settled() { @unsettled.push(number) }
 }
 
+// One mark or vetting, with the parts that are waiting for it, by their chunks' numbers.
+pub type Batch { pub readonly action: Action, waiting: Map<Size, List<Span>>? }
+
+// A batch of only a few parts has no map and does each part at once, which keeps small calls quick.
+pub inline fn Batch.new(action: Action, part_count: Size) -> Batch {
+  Batch { action, waiting: if part_count > few_of(action) { Map() } else { none } }
+}
+
+// Marks or vets a part of the chunk with this number, or else leaves it for `finish`.
+pub inline fn Batch.apply(edit self, edit chunk: Chunk, number: Size, part: Span) {
+  if edit @waiting is some(waiting) and chunk.is_slow_to(@action) {
+    add_part(edit waiting, number, part)
+  } else {
+    chunk.apply(@action, part)
+  }
+}
+
+// Marks or vets all the parts that are waiting. It takes the batch apart, since dropping a whole
+// one would cost every small mark a call.
+pub inline fn Batch.finish(take self, edit chunks: [Chunk]) {
+  Batch { action, waiting } = take self
+  by_chunk = take waiting else return
+  for number, parts in by_chunk {
+    invariant every other, chunk in chunks {
+      every at: Int {
+        is_done = is_among(by_chunk, other, at) and not _rest.has(other)
+        chunk.has_applied((old chunks)[other], action, at, is_done)
+      }
+    }
+
+    chunks[number].apply_all(action, parts)
+  }
+}
+
+fn add_part(edit parts: Map<Size, List<Span>>, number: Size, part: Span) {
+  claim every other: Int {
+    every at: Int {
+      is_among(parts, other, at)
+        == (is_among(old parts, other, at) or (other == number and part.has(at)))
+    }
+  }
+
+  parts.get_or_insert(number, []).push(part)
+}
+
+// How many parts are best marked or vetted one at a time.
+fn few_of(action: Action) -> Size {
+  if action == :mark { few_marks } else { few_changes }
+}
+
 // Whether it could be slow to count views in or out one at a time, since each can move every run.
 fn Chunk.is_slow_to_count(self) -> Bool { @is_crowded(@run_count()) }
 
 // Whether it could be slow to mark or vet the views one at a time. Either can move every run, and a
 // mark also looks at every view.
-pub fn Chunk.is_slow_to(self, action: Action) -> Bool {
+fn Chunk.is_slow_to(self, action: Action) -> Bool {
   @is_crowded(@run_count() + if action == :mark { @views.size } else { 0 })
 }
 
@@ -207,4 +255,13 @@ pub spec fn Backlog.is_empty(self) -> Bool { @unsettled.is_empty() }
 
 pub spec fn Backlog.lists_all_unsettled(self, chunks: [Chunk]) -> Bool {
   every number, chunk in chunks { chunk.is_settled() or @unsettled.has(number) }
+}
+
+// Whether a byte of the chunk with this number is waiting.
+pub spec fn Batch.has(self, number: Int, at: Int) -> Bool {
+  @waiting is some(waiting) and is_among(waiting, number, at)
+}
+
+spec fn is_among(parts: Map<Size, List<Span>>, number: Int, at: Int) -> Bool {
+  Size.of(number) is some(key) and parts.get(key) is some(spans) and covering(spans, at) > 0
 }

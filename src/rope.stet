@@ -7,12 +7,11 @@ part proofs/pieces
 
 import ./arena { Arena, Extent, View, covered_by_extent, in_two_extents }
 import ./audit { Holding, LiveView, holdings_in }
-import ./chunk { few_of }
+import ./chunk { Batch }
 import ./kind { Action, Cell, Kind }
 import ./pins { Pins }
 import ./places { Byte, Place, bytes_of, cells_of, places_between, places_from, places_in }
 import ./span { Progress, Span }
-import ./view_counts { covering }
 
 // A view, and where it stands in its rope. The first piece can start at any number, so that the
 // others needn't be renumbered when the front changes.
@@ -165,14 +164,36 @@ pub inline fn Rope.apply(self, edit arena: Arena, action: Action, range: Span) {
   }
 
   indexes = @indexes_of(range)
-  if indexes.size() > few_of(action) { return @apply_by_chunk(edit arena, action, range) }
+  var batch = Batch.new(action, indexes.size())
   for index in indexes.start..indexes.end {
+    spec done = @places()[range.start..@reached(index, range)]
+
+    invariant arena.has_same_views(old arena) and batch.action == action
+
+    // Each place that has been passed has had the action, or is waiting for it.
     invariant if @is_in(old arena) {
-      arena.has_applied_to(old arena, action, @places()[range.start..@reached(index, range)])
+      every place: Place {
+        if batch.has(place.chunk, place.at) { done.has(place) }
+      }
     }
 
-    arena.apply(action, @pieces[index].view.chunk, @part_at(arena, index, range))
+    invariant if @is_in(old arena) {
+      every place: Place {
+        arena.has_applied(old arena, action, place, done.has(place))
+          or (batch.has(place.chunk, place.at)
+            and arena.has_applied(old arena, action, place, false))
+      }
+    }
+
+    (chunk, part) = (@pieces[index].view.chunk, @part_at(arena, index, range))
+    prove if @is_in(old arena) {
+      @places()[range.start..@reached(index + 1, range)] == done + places_in(chunk, part)
+    }
+
+    arena.apply(edit batch, chunk, part)
   }
+
+  arena.finish(batch)
 }
 
 // Gives an empty rope new views of a range of another.
@@ -481,69 +502,6 @@ pub fn Rope.clear(edit self, edit arena: Arena) {
 
   // A deque that's only cleared keeps its capacity, which the next chain here would inherit.
   @pieces = Deque()
-}
-
-// Like `apply`, but the parts in a crowded chunk wait until the end, and are done together.
-fn Rope.apply_by_chunk(self, edit arena: Arena, action: Action, range: Span) {
-  proved require range.end <= @places().size
-  claim arena.has_same_views(old arena)
-  claim if @is_in(old arena) {
-    arena.has_applied_to(old arena, action, @places()[range.start..range.end])
-  }
-
-  indexes = @indexes_of(range)
-  var waiting = Map<Size, List<Span>>()
-  for index in indexes.start..indexes.end {
-    spec done = @places()[range.start..@reached(index, range)]
-
-    invariant arena.has_same_views(old arena)
-
-    // Each place that has been passed has had the action, or is waiting for it.
-    invariant if @is_in(old arena) {
-      every place: Place {
-        if is_among(waiting, place) { done.has(place) }
-      }
-    }
-
-    invariant if @is_in(old arena) {
-      every place: Place {
-        arena.has_applied(old arena, action, place, done.has(place))
-          or (is_among(waiting, place) and arena.has_applied(old arena, action, place, false))
-      }
-    }
-
-    (chunk, part) = (@pieces[index].view.chunk, @part_at(arena, index, range))
-    prove if @is_in(old arena) {
-      @places()[range.start..@reached(index + 1, range)] == done + places_in(chunk, part)
-    }
-
-    if arena.chunks[chunk].is_slow_to(action) {
-      add_part(edit waiting, chunk, part)
-    } else {
-      arena.apply(action, chunk, part)
-    }
-  }
-
-  for chunk, parts in waiting {
-    invariant if @is_in(old arena) {
-      every place: Place {
-        arena.has_applied(old arena, action, place, @places()[range.start..range.end].has(place))
-          or (is_among(waiting, place)
-            and _rest.has(place.chunk)
-            and arena.has_applied(old arena, action, place, false))
-      }
-    }
-
-    arena.apply_all(action, chunk, parts)
-  }
-}
-
-fn add_part(edit parts: Map<Size, List<Span>>, chunk: Size, part: Span) {
-  claim every place: Place {
-    is_among(parts, place) == (is_among(old parts, place) or places_in(chunk, part).has(place))
-  }
-
-  parts.get_or_insert(chunk, []).push(part)
 }
 
 // Moves the first pieces to an empty rope. Only the side with fewer pieces is touched.
@@ -895,7 +853,7 @@ fn Rope.index_of(self, offset: Size) -> Size {
 }
 
 // Returns the indexes of the pieces that a range touches.
-fn Rope.indexes_of(self, range: Span) -> Span {
+inline fn Rope.indexes_of(self, range: Span) -> Span {
   claim result.end <= @pieces.size and @reached(result.start, range) == range.start
   claim if range.end <= @places().size { @reached(result.end, range) == range.end }
 
@@ -1010,13 +968,6 @@ pub spec fn Rope.holdings(self, chain: Int) -> [Holding] {
     start: piece.extent().start,
     end: piece.extent().end,
   })
-}
-
-// Whether a place is in one of its chunk's parts.
-spec fn is_among(parts: Map<Size, List<Span>>, place: Place) -> Bool {
-  Size.of(place.chunk) is some(chunk)
-    and parts.get(chunk) is some(spans)
-    and covering(spans, place.at) > 0
 }
 
 spec fn Piece.extent(self) -> Extent {
