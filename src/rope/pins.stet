@@ -1,10 +1,10 @@
 // Finds the bytes that a compaction has to leave where they are. A byte is *pinned* if it's
 // unvetted and has more than one view, since a mark through one of those wouldn't reach a copy.
 
-import ./arena { Arena, View }
-import ./byte_set { ByteSet }
-import ./places { Place }
-import ./span { Span }
+import ../arena { Arena, View }
+import ../byte_set { ByteSet }
+import ../places { Place }
+import ../span { Span }
 
 // The pinned bytes of some chunks. Each chunk's are found once, however many views ask.
 pub type Pins { by_chunk: Map<Size, ByteSet> }
