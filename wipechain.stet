@@ -282,10 +282,8 @@ pub fn Pool.slice(edit self, chain: Chain, from: Size, to: Size, label: Str) -> 
 
   var sliced = @new_chain(label)
   proof chains_are_sound(self)
-  @entries.edit_two(sliced.number, chain.number, (target, source) => {
-    target.rope.append_shared(edit @arena, source.rope, Span { start: from, end: to })
-  })
-
+  range = Span { start: from, end: to }
+  @entries[sliced.number].rope = @entries[chain.number].rope.slice(edit @arena, range)
   sliced.size = to - from
   sliced
 }
@@ -300,10 +298,8 @@ pub fn Pool.duplicate(edit self, chain: Chain, from: Size, to: Size, label: Str)
 
   var duplicate = @new_chain(label)
   proof chains_are_sound(self)
-  @entries.edit_two(duplicate.number, chain.number, (target, source) => {
-    target.rope.append_copy(edit @arena, source.rope, Span { start: from, end: to })
-  })
-
+  range = Span { start: from, end: to }
+  @entries[duplicate.number].rope = @entries[chain.number].rope.duplicate(edit @arena, range)
   duplicate.size = to - from
   duplicate
 }

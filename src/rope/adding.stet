@@ -1,4 +1,4 @@
-// Adds bytes to a rope: new ones, or those of another rope, either shared or copied.
+// Puts bytes in a rope: new ones at its end, or another rope's in a slice or a duplicate.
 
 part of rope
 
@@ -73,58 +73,64 @@ pub fn Rope.receive<E>(
   written
 }
 
-// Gives an empty rope new views of a range of another.
-pub fn Rope.append_shared(edit self, edit arena: Arena, source: Rope, range: Span) {
-  require @pieces.is_empty(), range.end <= source.size()
-  claim arena.is_settled() and @is_in_step(arena, old self, old arena)
+// Returns a rope with new views of a range of this one.
+pub fn Rope.slice(self, edit arena: Arena, range: Span) -> Rope {
+  require range.end <= @size()
+  claim arena.is_settled() and result.is_in_step(arena, Rope.new(), old arena)
   claim if (old arena).is_settled() { arena.has_same_bytes(old arena) }
-  claim if source.is_in(old arena) { @places() == source.places()[range.start..range.end] }
+  claim if @is_in(old arena) { result.places() == @places()[range.start..range.end] }
 
-  indexes = source.indexes_of(range)
+  var sliced = Rope.new()
+  indexes = @indexes_of(range)
   for index in indexes.start..indexes.end {
     invariant arena.has_same_bytes(old arena) and arena.has_only_gained(old arena)
-    invariant if source.is_in(old arena) {
-      @places() == source.places()[range.start..source.reached(index, range)]
+    invariant sliced.is_in_step(arena, Rope.new(), old arena)
+    invariant if @is_in(old arena) {
+      sliced.places() == @places()[range.start..@reached(index, range)]
     }
 
-    prove if source.is_in(old arena) { source.is_in(arena) }
-    part = source.part_at(arena, index, range)
-    @push_back(arena.share(source.pieces[index].view, part), part.size(), proof_only(part.start))
+    prove if @is_in(old arena) { @is_in(arena) }
+    part = @part_at(arena, index, range)
+    sliced.push_back(arena.share(@pieces[index].view, part), part.size(), proof_only(part.start))
   }
 
   arena.settle()
+  sliced
 }
 
-// Gives an empty rope a copy of a range of another. Each byte keeps its kind.
-pub fn Rope.append_copy(edit self, edit arena: Arena, source: Rope, range: Span) {
-  require @pieces.is_empty(), range.end <= source.size()
+// Returns a rope with a copy of a range of this one. Each byte keeps its kind.
+pub fn Rope.duplicate(self, edit arena: Arena, range: Span) -> Rope {
+  require range.end <= @size()
   claim arena.has_only_added(old arena)
-  claim if source.is_in(old arena) {
-    @has_grown(arena, old self, old arena, range.size())
-      and @bytes(arena) == (old arena).bytes_at(source.places()[range.start..range.end])
+  claim if @is_in(old arena) {
+    result.has_grown(arena, Rope.new(), old arena, range.size())
+      and result.bytes(arena) == (old arena).bytes_at(@places()[range.start..range.end])
   }
 
-  proof places_are_covered(source, arena)
+  proof places_are_covered(self, arena)
   arena.make_room_for_fewest_views(range.size())
-  indexes = source.indexes_of(range)
+  var duplicate = Rope.new()
+  indexes = @indexes_of(range)
   for index in indexes.start..indexes.end {
-    spec reached = source.reached(index, range)
+    spec reached = @reached(index, range)
 
     invariant arena.has_only_added(old arena)
-    invariant if source.is_in(old arena) {
-      @has_grown(arena, old self, old arena, reached - range.start)
-        and @bytes(arena) == (old arena).bytes_at(source.places()[range.start..reached])
+    invariant if @is_in(old arena) {
+      duplicate.has_grown(arena, Rope.new(), old arena, reached - range.start)
+        and duplicate.bytes(arena) == (old arena).bytes_at(@places()[range.start..reached])
     }
 
-    spec next = source.places()[source.reached(index, range)..source.reached(index + 1, range)]
-    prove if source.is_in(old arena) { source.is_in(arena) and @is_in(arena) }
-    prove if source.is_in(old arena) {
+    spec next = @places()[@reached(index, range)..@reached(index + 1, range)]
+    prove if @is_in(old arena) { @is_in(arena) and duplicate.is_in(arena) }
+    prove if @is_in(old arena) {
       arena.covers(next) and arena.bytes_at(next) == (old arena).bytes_at(next)
     }
 
-    part = source.part_at(arena, index, range)
-    @copy_part(edit arena, source.pieces[index].view.chunk, part)
+    part = @part_at(arena, index, range)
+    duplicate.copy_part(edit arena, @pieces[index].view.chunk, part)
   }
+
+  duplicate
 }
 
 // Adds a copy of a span of a chunk. Each byte keeps its kind.
