@@ -1,4 +1,9 @@
-// Compacts a rope.
+// Compacts a rope, by building a new one in these steps:
+//
+// 1. `find_pins` finds the bytes that have to stay where they are. pins.stet says why.
+// 2. `take_over` moves each old view's bytes to the new rope, and releases that view.
+// 3. For that, `copy_or_share` goes through the view a *stretch* at a time. A stretch is all
+//    pinned, and is then shared, or has no pins, and is then copied.
 
 part of rope
 
@@ -42,7 +47,7 @@ pub fn Rope.compact(edit self, edit arena: Arena) {
 
     // The pieces that are done have been copied and released, and no other view has been touched.
     invariant if is_sound { arena.will_have_wiped(old arena) }
-    invariant if is_sound { packed.is_packing(arena, 0, places_of(done), pins) }
+    invariant if is_sound { packed.shares_only_pins(arena, 0, places_of(done), pins) }
     invariant if is_sound { packed.bytes(arena) == (old arena).bytes_at(places_of(done)) }
     invariant if is_sound {
       every extent: Extent {
@@ -72,7 +77,7 @@ pub fn Rope.compact(edit self, edit arena: Arena) {
       arena.bytes_at(gone.places()) == (old arena).bytes_at(gone.places())
     }
 
-    packed.absorb(edit arena, piece.view, pins)
+    packed.take_over(edit arena, piece.view, pins)
 
     // A view that's still there has kept its places covered, so nothing has written to them.
     prove every extent: Extent {
@@ -124,7 +129,7 @@ fn Rope.find_pins(self, arena: Arena) -> (Pins, Int) {
 }
 
 // Adds the bytes of a view that isn't this rope's, and releases that view.
-fn Rope.absorb(edit self, edit arena: Arena, view: View, pins: Pins) {
+fn Rope.take_over(edit self, edit arena: Arena, view: View, pins: Pins) {
   spec gone = (old arena).extent_of(view)
   spec is_sound = (old self).is_in(old arena) and (old arena).count(gone) > (old self).count(gone)
 
@@ -139,7 +144,10 @@ fn Rope.absorb(edit self, edit arena: Arena, view: View, pins: Pins) {
     }
   }
 
-  claim if is_sound { @has_packed(arena, old self, old arena, gone.places(), pins) }
+  claim if is_sound {
+    @has_grown_sharing_only_pins(arena, old self, old arena, gone.places(), pins)
+  }
+
   claim if is_sound { arena.will_have_wiped(old arena) }
   claim if is_sound {
     every place: Place {
@@ -157,6 +165,8 @@ fn Rope.absorb(edit self, edit arena: Arena, view: View, pins: Pins) {
     if is_sound and gone.has(place) { arena.is_covered(place) }
   }
 
+  // Most compactions have no pins. `copy_or_share` would then copy the view whole too, but looking
+  // for its stretches would add about 4% to the work of a long compaction.
   if pins.is_empty() {
     @copy_part(edit arena, view.chunk, arena.span(view))
   } else {
@@ -164,7 +174,10 @@ fn Rope.absorb(edit self, edit arena: Arena, view: View, pins: Pins) {
   }
 
   spec copied = arena
-  prove if is_sound { @has_packed(arena, old self, old arena, gone.places(), pins) }
+  prove if is_sound {
+    @has_grown_sharing_only_pins(arena, old self, old arena, gone.places(), pins)
+  }
+
   prove if is_sound { @is_in_step(arena, old self, old arena) }
   prove if is_sound { arena.count(gone) == 1 and @count(gone) == 0 }
   arena.release(view)
@@ -179,7 +192,9 @@ fn Rope.copy_or_share(edit self, edit arena: Arena, view: View, pins: Pins) {
   spec is_sound = (old self).is_in(old arena) and (old arena).count(whole) > (old self).count(whole)
 
   claim arena.has_only_gained(old arena)
-  claim if is_sound { @has_taken(arena, old self, old arena, whole.places(), pins) }
+  claim if is_sound {
+    @has_copied_or_shared(arena, old self, old arena, whole.places(), pins)
+  }
 
   var rest = arena.span(view)
   while rest.size() > 0 {
@@ -188,7 +203,9 @@ fn Rope.copy_or_share(edit self, edit arena: Arena, view: View, pins: Pins) {
     decreases rest.size()
     invariant arena.has_only_gained(old arena)
     invariant if is_sound { whole.start <= rest.start and rest.end == whole.end }
-    invariant if is_sound { @has_taken(arena, old self, old arena, done, pins) }
+    invariant if is_sound {
+      @has_copied_or_shared(arena, old self, old arena, done, pins)
+    }
 
     prove if is_sound { @is_in(arena) and arena.count(whole) > @count(whole) }
     prove every place: Place {
@@ -198,7 +215,7 @@ fn Rope.copy_or_share(edit self, edit arena: Arena, view: View, pins: Pins) {
     }
 
     spec before = arena
-    size = @copy_or_share_some(edit arena, view, rest, pins)
+    size = @copy_or_share_stretch(edit arena, view, rest, pins)
     spec taken = places_between(view.chunk, rest.start, rest.start + size)
     prove if is_sound { before.bytes_at(taken) == (old arena).bytes_at(taken) }
     prove if is_sound {
@@ -209,8 +226,8 @@ fn Rope.copy_or_share(edit self, edit arena: Arena, view: View, pins: Pins) {
   }
 }
 
-// Shares a span's first bytes if they're pinned, or else copies them. Returns how many those are.
-fn Rope.copy_or_share_some(
+// Shares a span's first stretch if it's pinned, or else copies it. Returns its size.
+fn Rope.copy_or_share_stretch(
   edit self,
   edit arena: Arena,
   view: View,
@@ -225,7 +242,7 @@ fn Rope.copy_or_share_some(
 
   claim result <= span.size() and arena.has_only_gained(old arena)
   claim if is_sound {
-    @has_taken(
+    @has_copied_or_shared(
       arena,
       old self,
       old arena,
@@ -255,9 +272,15 @@ fn Rope.copy_or_share_some(
 
 // The claims above are written in terms of these definitions, which are never compiled.
 
-// The rope's places from an offset on stand for these. Each is the same place if that's pinned, and
-// otherwise is in just one view.
-spec fn Rope.is_packing(self, arena: Arena, offset: Int, sources: [Place], pins: Pins) -> Bool {
+// Where the bytes are: from an offset on, the rope has a place for each of the sources. That's the
+// source itself if it's pinned, and otherwise a place that no other view shares.
+spec fn Rope.shares_only_pins(
+  self,
+  arena: Arena,
+  offset: Int,
+  sources: [Place],
+  pins: Pins,
+) -> Bool {
   offset >= 0 and @places().size == offset + sources.size and every at in offset..@places().size {
     if pins.has(sources[at - offset]) {
       @places()[at] == sources[at - offset]
@@ -267,8 +290,9 @@ spec fn Rope.is_packing(self, arena: Arena, offset: Int, sources: [Place], pins:
   }
 }
 
-// The rope has gained such places, and none of its old ones has gained a second view.
-spec fn Rope.has_packed(
+// How a step changes that: the rope has gained such places at its end, and none of its earlier ones
+// has become shared.
+spec fn Rope.has_grown_sharing_only_pins(
   self,
   arena: Arena,
   before: Rope,
@@ -276,15 +300,16 @@ spec fn Rope.has_packed(
   sources: [Place],
   pins: Pins,
 ) -> Bool {
-  @is_packing(arena, before.places().size, sources, pins)
+  @shares_only_pins(arena, before.places().size, sources, pins)
     and before.places().is_prefix_of(@places())
     and every place in before.places() {
       arena_before.view_count(place) > 1 or arena.view_count(place) <= 1
     }
 }
 
-// It has also gained the sources' bytes, and the arena is in step with it.
-spec fn Rope.has_taken(
+// All that `copy_or_share` does: the new places also hold the sources' bytes, and the arena has
+// gained just the rope's new views.
+spec fn Rope.has_copied_or_shared(
   self,
   arena: Arena,
   before: Rope,
@@ -292,7 +317,7 @@ spec fn Rope.has_taken(
   sources: [Place],
   pins: Pins,
 ) -> Bool {
-  @has_packed(arena, before, arena_before, sources, pins)
+  @has_grown_sharing_only_pins(arena, before, arena_before, sources, pins)
     and @is_in_step(arena, before, arena_before)
     and @bytes(arena) == before.bytes(arena_before) + arena_before.bytes_at(sources)
 }
