@@ -20,6 +20,7 @@ import ./src/span { Span }
 pub type Audit = audit.Audit
 pub type LiveView = audit.LiveView
 
+// The size of a chunk in bytes, in a pool that isn't given one.
 pub const default_chunk_size = 4096
 
 // A sequence of bytes in a Pool. It can't be copied or dropped, so code that forgets to release a
@@ -90,8 +91,10 @@ pub fn Pool.new(chunk_size: Size = default_chunk_size) -> Pool uses Random {
   Pool { id: Random.below(Int.max_value()), arena: Arena.new(chunk_size) }
 }
 
+// Returns how many bytes each of the pool's chunks holds.
 pub fn Pool.chunk_size(self) -> Size { @arena.chunk_size }
 
+// Whether a chain came from this pool. Every other call panics if it's given one that didn't.
 pub fn Pool.owns(self, chain: Chain) -> Bool {
   chain.pool_id == @id and @entries.get(chain.number) is some(entry) and entry.is_live
 }
@@ -171,9 +174,9 @@ pub fn Pool.append_unvetted(edit self, edit chain: Chain, bytes: [u8]) {
   chain.size += bytes.size
 }
 
-// Lends `max_size` bytes at the end of a chain for `fill` to write, as from a socket. It returns
-// how many it wrote, and the chain grows by that many. If it fails, the chain is left as it was.
-// The bytes that it's lent may still hold the ordinary bytes of earlier messages.
+// Lends `max_size` bytes at the end of a chain for `fill` to write. It returns how many it wrote,
+// and the chain grows by that many. If it fails, the chain is left as it was. The bytes that it's
+// lent may still hold the ordinary bytes of earlier messages.
 //
 // Those bytes are all in one chunk, so a chunk that has less room is left part empty. Keep
 // `max_size` to half a chunk, or a peer that sends a byte at a time can cost a chunk for each.
@@ -195,9 +198,12 @@ pub fn Pool.receive<E>(
   written
 }
 
-// Like `receive`, for secret bytes, which then never have to be in a buffer of the caller's. In a
-// build that isn't native, the engine may still keep copies of what was read. The lent bytes that
-// the chain doesn't keep are wiped, even if `fill` fails.
+// Like `receive`, for secret bytes. The lent bytes that the chain doesn't keep are wiped, even if
+// `fill` fails.
+//
+// In a native build, a `fill` that reads straight into them, as `Stdin.read_into` does, leaves no
+// copy outside the pool. A socket only reads into a list, which the pool can't wipe, so see "What
+// it can't wipe" in README.md. In other builds, the engine may keep copies of whatever is read.
 pub fn Pool.receive_secret<E>(
   edit self,
   edit chain: Chain,
@@ -304,12 +310,13 @@ pub fn Pool.duplicate(edit self, chain: Chain, from: Size, to: Size, label: Str)
   duplicate
 }
 
-// Copies a chain into as few views as the chunk size allows, and lets go of the old ones. Each byte
-// keeps its kind, and the protected originals are wiped unless another chain holds them. Ordinary
-// bytes aren't wiped, so mark a secret among them before you compact it.
+// Gathers a chain's bytes into new views, apart from the unvetted ones that another view also
+// covers, in any chain. Those stay where they are, so that a later mark still reaches both. If none
+// stays, the chain ends up in as few views as the chunk size allows, so mark a slice first to
+// compact it fully.
 //
-// An unvetted byte that another view also covers, in any chain, stays where it is, so that a later
-// mark still reaches both. That can leave more views, so mark a slice first to compact it fully.
+// Each byte keeps its kind, and the protected originals are wiped unless another chain holds them.
+// Ordinary bytes aren't wiped, so mark a secret among them before you compact it.
 pub fn Pool.compact(edit self, chain: Chain) {
   require @owns(chain)
   claim @owns(chain) and @bytes(chain) == (old self).bytes(chain)

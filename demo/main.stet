@@ -10,7 +10,7 @@ const max_read_size = 16
 
 data Malformed {}
 
-// Stands in for a read from a socket.
+// Stands in for a read that writes straight into the pool, as `Stdin.read_into` does.
 fn read_packet(edit room: [u8], packet: Str) -> Int {
   room[..packet.size].copy_from(packet)
   packet.size

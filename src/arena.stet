@@ -242,6 +242,7 @@ pub spec fn Arena.view_count(self, place: Place) -> Int {
   if 0 <= place.chunk < @chunks.size { @chunks[place.chunk].view_count(place.at) } else { 0 }
 }
 
+// Whether a compaction has to leave a place's byte where it is.
 pub spec fn Arena.is_pinned(self, place: Place) -> Bool {
   @byte(place).kind == :unvetted and @view_count(place) > 1
 }

@@ -6,24 +6,24 @@ part crowding
 
 import ./byte_set { ByteSet }
 import ./kind { Action, Cell, Kind }
-import ./protected { ProtectedBytes }
 import ./places { Byte }
+import ./protected { ProtectedBytes }
 import ./span { Span }
 import ./view_counts { ViewCounts, covering }
 
 // Names one of a chunk's views.
 pub type Slot = Size
 
-// An idle chunk keeps the room for this many views, so that reusing it for a small message doesn't
-// allocate. If it kept more, its next user would hold on to that for as long as it lived.
+// An idle chunk keeps the room for up to this many views, so that reusing it for a small message
+// doesn't allocate. If it kept more, its next user would hold on to that for as long as it lived.
 const max_spare_slots = 64
 
 // The chunk is unique because a copy would hold secrets that nothing wipes. For the same reason,
 // `bytes` never changes size: a list that grows leaves its old contents in freed memory.
 pub unique type Chunk {
   bytes: List<u8>,
-  // Bytes are handed out from the front, and none again until the chunk has no views. So a new
-  // write never lands under a view.
+  // Bytes are handed out from the front, and none again until the chunk has no views, apart from
+  // those that a receive lent and didn't keep. So a new write never lands under a view.
   used: Size = 0,
   // A view is never empty, and a vacant slot holds an empty span.
   views: List<Span> = [],

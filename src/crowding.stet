@@ -25,7 +25,7 @@ const max_steps_per_byte = 8
 const few_changes = 128
 const few_marks = 16
 
-// A settled chunk keeps the room for this many waiting views, so that a small call doesn't
+// A settled chunk keeps the room for up to this many waiting views, so that a small call doesn't
 // allocate.
 const max_spare_waiting = 4
 

@@ -15,7 +15,7 @@ import ./view_counts { ViewCounts, covering }
 pub type ProtectedBytes { runs: List<Run> = [] }
   claim in_order(@runs)
 
-// How many views cover one of these bytes, or 0 for any other byte.
+// How many views have been counted for one of these bytes, or 0 for any other byte.
 pub spec fn ProtectedBytes.count(self, at: Int) -> Int {
   claim result >= 0
 
