@@ -1,50 +1,120 @@
 # wipechain
 
-Pooled buffer chains for Stet that know which of their bytes are secret. A chain can be sliced, split, joined and compacted, and the marks follow the bytes. A secret byte is set to zero as soon as no chain holds it, even if the rest of its chunk is still in use. Dumps mask secrets, an audit lists the views that survive, and ordinary bytes are never wiped. Bytes from outside can come in *unvetted*, and are then protected as secrets are until you've found the real ones.
+wipechain is a Stet package that keeps passwords from lingering in a program's reusable message buffers. You keep each message in a *chain*, whose memory comes from a *pool*, and you say which of its bytes are secret. The pool remembers that through every slice, split, join and copy, and sets a secret byte to zero as soon as no chain holds it. Its dumps mask secrets, and its audit shows which chains are keeping one alive.
 
 **Only a native build keeps a secret from lingering in the process.** Built as a script for JavaScript, a program keeps copies outside the pool that nothing can wipe. See [Builds that aren't native](#builds-that-arent-native).
 
+Every byte is of one of three *kinds*:
+
+- An **ordinary** byte shows in dumps, and is never wiped.
+- A **secret** byte is masked in dumps, and is wiped when the last chain lets go of it.
+- An **unvetted** byte came from outside, and nobody has yet said whether it's secret. Until then it's masked and wiped too.
+
+Secret and unvetted bytes are together called *protected*.
+
+## Handling a request
+
+Add the package to your program with `stet add PATH local/wipechain`. Then put `may use Random` below its entry in package.stet, since each pool draws an id.
+
+You don't know where a request's password is until you've parsed it. So you receive the request unvetted, find and mark its password, vet the rest, and release it. This program does that for one line of standard input:
+
 ```stet
-import local/wipechain { Pool }
+import local/wipechain { Chain, Pool }
+
+data BadRequest {}
+
+// Reads straight into the pool's memory, so that there's no other copy to wipe.
+fn read_input(edit room: [u8]) -> Int {
+  :ok(size) = Stdin.read_into(edit room) else fail BadRequest {}
+  size
+}
+
+// Receives unvetted bytes until a line has ended, and returns where it ends.
+fn receive_line(edit pool: Pool, edit request: Chain) -> Size {
+  while request.size < 1000 {
+    pool.receive_unvetted(edit request, 32, room => read_input(edit room))
+    if pool.find(request, '\n') is some(end) { return end }
+  }
+
+  fail BadRequest {}
+}
+
+fn handle_login(edit pool: Pool, edit request: Chain) {
+  // 1. Receive the request.
+  end = receive_line(edit pool, edit request)
+  Console.print(pool.dump(request))
+
+  // 2. Find and mark its password, which runs from the colon to the end of the line.
+  colon = pool.find(request, ':') else fail BadRequest {}
+  if colon > end { fail BadRequest {} }
+  pool.mark_secret(request, colon + 1, end)
+
+  // 3. Vet the line, so that the rest of it becomes ordinary.
+  pool.vet(request, 0, end + 1)
+  Console.print(pool.dump(request))
+}
 
 fn main() {
-  var pool = Pool.new()
-  var message = pool.new_chain("login")
-  pool.append_unvetted(edit message, "ann:hunter2")
-  Console.print(pool.dump(message))  // Its row ends with |???????????|
+  var pool = Pool.new(chunk_size: 32)
 
-  pool.mark_secret(message, 4, 11)
-  pool.vet(message, 0, message.size)
-  Console.print(pool.dump(message))  // Its row ends with |ann:*******|
-
-  start = pool.slice(message, 0, 7, "start")
-  pool.release(message)  // This wipes "ter2". The slice still holds "hun".
-  Console.print("{pool.audit()}")
-  pool.release(start)  // This wipes "hun".
+  // 4. `with_chain` releases the request, whether or not it could be handled.
+  pool.with_chain("login", (edit lent, edit request) => handle_login(edit lent, edit request))
+  Console.print("{pool.dump_memory()}{pool.audit()}")
 }
 ```
 
-Add it to a program with `stet add PATH local/wipechain`. Then put `may use Random` below its entry in package.stet, since each pool draws an id. demo/main.stet follows a login request from arrival to wipe: build it with `stet build demo/main.stet -o tmp/demo`, and run tmp/demo.
+Save it as src/main.stet, and run it:
 
-## Requests from outside
+```sh
+echo 'ann:hunter2' | stet run src/main.stet
+```
 
-You don't know where a request's password is until you've parsed it, so:
+It prints the request as it arrived, then the request once it's vetted, and then the pool's memory after the release:
 
-1. **Receive it unvetted,** with `receive_unvetted`. You can read, search, split and compact it as you parse. Dumps mask it, and whatever you let go of is wiped.
-2. **Mark its secrets,** with `mark_secret`.
-3. **Vet it,** with `vet`. The rest becomes ordinary, so dumps show it and it's no longer wiped.
+```text
+chain 0 (login), 12 bytes
+00000000  ?? ?? ?? ?? ?? ?? ?? ?? ?? ?? ?? ??              |????????????|
 
-Vet only what you've parsed, and not the start of the next request behind it. Release a malformed request without vetting it. Mark and vet the same chain, or chains that share its bytes. A duplicate is a copy, so neither call goes between it and its original.
+chain 0 (login), 12 bytes
+00000000  61 6e 6e 3a ** ** ** ** ** ** ** 0a              |ann:*******.|
 
-A compaction leaves where it is each unvetted byte that another view also covers, in any chain, its own included. So you can slice a password, compact the slice or the message, and still mark both through the slice. It copies the rest, shared ordinary and secret bytes too, and the chain may be left in more views than its size needs. Marking a slice first lets it be compacted fully.
+chunk 0
+00000000  61 6e 6e 3a 00 00 00 00 00 00 00 0a 00 00 00 00  |ann:............|
+00000010  00 00 00 00 00 00 00 00 00 00 00 00 00 00 00 00  |................|
+0 chains, 0 views, 1 chunk, 27 bytes wiped
+```
+
+The wiped bytes are the password's 7, and the 20 that the read was lent and didn't use. The pool here is tiny so that its dump is short, and `Pool.new()` suits most programs.
+
+When you write your own, keep to these rules:
+
+- **Mark before you vet,** or the password is ordinary in between.
+- **Vet only what you've parsed,** and not the start of the next request behind it. Release a malformed request without vetting it, so that all of it is wiped.
+- **Mark and vet the same chain, or chains that share its bytes,** such as its slices. Neither call goes between a copy and its original.
+- **If you read from a socket, put `must wipe memory` at the top of your main file.** [What it can't wipe](#what-it-cant-wipe) says why.
+
+While you parse, you can read, search, split and compact an unvetted request. `expose` lends you the password itself, when it's time to check it. demo/main.stet goes on to slice, join and audit a request: build it with `stet build demo/main.stet -o tmp/demo`, and run tmp/demo.
+
+## What's proved, and what's only tested
+
+Stet's prover has shown that these hold after a call on the pool returns or fails, whatever calls came before it:
+
+- A protected byte is zero in the pool once no chain holds it, and wiping never changes a byte that a chain can still read.
+- A byte keeps its kind wherever it's sliced, split, joined or copied. A mark or a vetting changes just the range that you give it.
+- A dump's rows and its checksum are made without the value of any protected byte.
+- The audit lists every part of the pool that a chain still holds, and nothing else.
+
+It's only tested that a valid call doesn't panic, that `find` and `expose` read the right bytes, that a receive keeps what was written, that `with_chain` releases its chain, and that the text of dumps and audits is right. So are speed, and the absence of copies elsewhere in a native program's memory. The proofs cover `with_chain` only through the calls that it makes, and don't cover a receive whose `fill` does input or output, as the example's does. They do cover its mark, its vetting and its release. The full lists and their limits are [further down](#whats-proved-in-full).
 
 ## The calls
 
-A chain is a sequence of *views*, and a view is a run of bytes in one of the pool's chunks. All of these are methods of the pool. A range runs from `from` up to, but not including, `to`.
+The pool's memory is divided into *chunks*. A chain is a sequence of *views*, and a view is a run of bytes in one chunk. A range runs from `from` up to, but not including, `to`, and `chain.size` is how many bytes a chain has. Apart from the constant `default_chunk_size`, everything in this table is called on the pool.
 
 | Call | What it does |
 |-|-|
 | `Pool.new(chunk_size = 4096)` | Makes a pool, which adds chunks as it needs them and reuses them |
+| `chunk_size()`, `default_chunk_size` | Give this pool's chunk size, and the 4,096 bytes of a pool that's made with no size |
+| `owns(chain)` | Says whether a chain came from this pool. Any other call panics if it's given one that didn't |
 | `new_chain(label)`, `release(chain)` | Start and end a chain. Code that forgets to release one doesn't compile |
 | `with_chain(label, work)` | Lends a new chain, and releases it even if `work` fails |
 | `append`, `append_secret`, `append_unvetted(edit chain, bytes)` | Copy bytes in |
@@ -56,16 +126,22 @@ A chain is a sequence of *views*, and a view is a run of bytes in one of the poo
 | `split_front(edit chain, size, label)`, `join(edit chain, tail)` | Move bytes between chains, without copying |
 | `drop_front`, `truncate(edit chain, size)` | Let go of either end |
 | `duplicate(chain, from, to, label)` | Copies bytes, each with its kind, into as few views as possible |
-| `compact(chain)` | Does the same to a whole chain, in its place, but leaves shared unvetted bytes where they are |
+| `compact(chain)` | Gathers a chain's bytes into new views, but leaves shared unvetted bytes where they are |
 | `expose(chain, from, to, visit)`, `find(chain, byte, from)` | Read a chain, secrets included |
-| `dump(chain)`, `dump_memory()` | Return a hex dump, with `**` for each secret byte and `??` for each unvetted one. A chain's has a checksum if nothing in it is masked |
+| `dump(chain)`, `dump_memory()` | Return a hex dump, with `**` for each secret byte and `??` for each unvetted one. A chain's dump has a checksum if nothing in it is masked |
 | `audit()` | Lists each surviving view, with its chain's label and how many secret and unvetted bytes it holds. Its `secret_views()` are those that hold either |
 
-`receive_unvetted` lends all the room that's left in the chunk being filled, up to `max_size`, and moves to another chunk only if less than `min_size` is left. So a stream's short reads share chunks, and `fill` has to cope with as little as `min_size`. For a datagram, give the same number for both.
+### Receiving
+
+`receive` and `receive_secret` lend exactly `max_size` bytes. `receive_unvetted` lends all the room that's left in the chunk being filled, up to `max_size`, and moves to another chunk only if less than `min_size` is left. So a stream's short reads share chunks, and `fill` has to cope with as little as `min_size`. For a datagram, give the same number for both.
 
 **Make a chunk at least twice the size that a receive insists on.** That's `max_size` for `receive` and `receive_secret`, and `min_size` for `receive_unvetted`. Each needs that much room in one chunk, so if it insists on nearly a whole one, even a short read takes a new chunk. Keeping 20,000 datagrams of 40 bytes, with UDP's largest size of 65,507 as both numbers, takes 20,000 chunks of 64 KiB, or 1.2 GiB. With `Pool.new(131_072)` it takes 13 chunks, and those are still within the 128 KiB that's advised under Speed.
 
-## A dump's checksum
+### Compacting
+
+A compaction leaves where it is each unvetted byte that another view also covers, in any chain, its own included. So you can slice a password, compact the slice or the message, and still mark both through the slice. It copies the rest, shared ordinary and secret bytes too, and the chain may be left in more views than its size needs. Marking a slice first lets it be compacted fully.
+
+### A dump's checksum
 
 The first line of a chain's dump ends with a checksum, so you can see which stage changed a message, or match it with the sender's log:
 
@@ -98,9 +174,15 @@ In WebAssembly, the host does the reading and may keep its own copies. Nothing h
 
 What's about the pool itself still holds in every build. A protected byte is zero in the pool's chunks once no view covers it, wiping changes no byte that can still be read, kinds follow their bytes, dumps mask protected bytes, and the audit is complete. Those are proved of the source, and test/script_build.sh checks that the demo prints the same as a script. So such a build keeps secrets out of dumps and reused buffers, but not from someone who can read the process's memory.
 
-## What's proved
+## Other limits
 
-These hold for every call on a pool that returns or fails, whatever calls came before it, within the limits below. The claims are in wipechain.stet. A byte's *kind* is ordinary, unvetted or secret, and the last two are *protected*.
+- **An audit's text repeats a chain's label for every view.** A label of 8 KB on 100,000 views made 807 MB of text, so keep labels short.
+- **In a test that has parameters, two pools can draw the same id,** since Stet generates `Random`'s answers there. They then accept each other's chains, and don't panic. A built program's ids are really random.
+- **`trace(pool)` shows secrets in a test's log.** Use `dump` or `dump_memory` to look at a pool. A release refuses `trace`.
+
+## What's proved, in full
+
+These hold for every call on a pool that returns or fails, whatever calls came before it, within the limits below. The claims are in wipechain.stet.
 
 - **Protected bytes are wiped.** A protected byte that no chain holds is zero by the end of the call that let go of it. It stays zero until its place is used again, or lent to a `fill`.
 - **No view is lost.** The pool keeps track of exactly the live chains' views, and a released chain has none.
@@ -122,7 +204,7 @@ The proofs stop here:
 - `with_chain` is only proved to lose no view. The rest is proved of the calls that it and `work` make.
 - They don't cover a `fill` or a `work` of yours that does input or output, such as reading a socket. For those calls, your program's `stet release` proves that no view is lost, but not the other rules. That takes up to half a minute the first time.
 
-## What's only tested or checked
+## What's only tested or checked, in full
 
 test/model.tests runs generated steps against a plain model, and checks every chain and every byte of the pool after each. It, wipechain.tests and test/growth.tests are all that cover these:
 
@@ -143,7 +225,7 @@ Scripts test the rest on built programs:
 - A range outside its chain, a chain from another pool, a receive that insists on 0 bytes or more than a chunk, a `min_size` above its `max_size`, and an impossible count from `fill` are checked at run time, and panic. test/misuse.sh tries each on every call that it applies to. Pools are told apart by their random ids.
 - test/stalls.sh times marks, vettings, compactions, trims, releases and slices, on chains that are interleaved in many ways. Nothing about time is proved.
 - test/datagrams.sh counts the chunks that short datagrams take.
-- test/install.sh adds the package to a new program, checks that each of its loops is known to end there, and runs the example above.
+- test/install.sh adds the package to a new program, checks that each of its loops is known to end there, and checks that the example above prints just what it shows.
 - test/misuse.sh also shows that a program doesn't compile if it drops a chain, uses one after its release, takes one apart or sets its size.
 
 ## Speed

@@ -17,9 +17,13 @@ stet add "$package" local/wipechain > output 2>&1 || { cat output; exit 1; }
 # that it ends.
 if grep "may not terminate" output; then exit 1; fi
 
+# Prints the README's block of code in this language.
+block() {
+  sed -n "/^\`\`\`$1\$/,/^\`\`\`\$/p" "$package/README.md" | grep -v '^```'
+}
+
 echo '  may use Random' >> package.stet
-sed -n '/^```stet$/,/^```$/p' "$package/README.md" | grep -v '^```' > src/main.stet
-stet run src/main.stet > output
-grep -qF '|???????????|' output
-grep -qF '|ann:*******|' output
-grep -qF 'chain 1 (start) 0..7 is chunk 0 0..7, 3 secret' output
+block stet > src/main.stet
+sh -c "$(block sh)" > output
+test -s output
+block text | diff - output
