@@ -46,7 +46,7 @@ fn handle_login(edit pool: Pool, edit request: Chain) {
 
   // 2. Find and mark its password, which runs from the colon to the end of the line.
   colon = pool.find(request, ':') else fail BadRequest {}
-  if colon > end { fail BadRequest {} }
+  if colon >= end { fail BadRequest {} }
   pool.mark_secret(request, colon + 1, end)
 
   // 3. Vet the line, so that the rest of it becomes ordinary.
