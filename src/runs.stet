@@ -199,7 +199,8 @@ fn push_combined(
   var index = next, left = Span { start: other.start, end: other.end }
   while left.size() > 0 {
     decreases left.size()
-    invariant other.start <= left.start and left.end == other.end
+
+    // The bytes before `left` are done, and `index` is the first run that reaches into it.
     invariant is_next(runs, index, left.start) and in_order(out)
     invariant every at: Int {
       count_at(out, at)

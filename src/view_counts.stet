@@ -45,7 +45,6 @@ pub fn ViewCounts.within(span: Span, views: [Span]) -> ViewCounts {
     // The runs reach as far as `start`, and `count` views cover the bytes from there to this edge.
     invariant span.start <= start <= span.end and in_order(counted)
     invariant count == initial + edges[..index].sum(each => each.change)
-    invariant every i in 0..index { edges[i].at <= start }
     invariant every at: Int {
       count_at(counted, at) == if span.start <= at < start { covering(views, at) } else { 0 }
     }

@@ -97,7 +97,6 @@ proof fn in_two_pieces(pieces: [Piece], arena: Arena, first: Int, second: Int) {
     prove places_of(front).has(place) and last.extent().has(place)
     if front.first_where(piece => piece.places().has(place)) is some(piece) {
       prove count_of(front, piece.extent()) > 0 and piece.extent().has(place)
-      prove arena.count(piece.extent()) > 0 and arena.count(last.extent()) > 0
     }
   }
 }

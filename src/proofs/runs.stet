@@ -23,7 +23,5 @@ proof fn around_run(runs: [Run], index: Int) {
 // A byte's count comes from one run, so it fits in an Int and can be passed to a rule.
 proof fn counts_fit(runs: [Run]) {
   require in_order(runs)
-  claim every at: Int { 0 <= count_at(runs, at) <= Int.max_value() } by {
-    if runs.find_where(run => run.start <= at < run.end) is some(i) { inside_run(runs, i, at) }
-  }
+  claim every at: Int { 0 <= count_at(runs, at) <= Int.max_value() }
 }

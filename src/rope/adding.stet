@@ -84,7 +84,6 @@ pub fn Rope.slice(self, edit arena: Arena, range: Span) -> Rope {
   indexes = @indexes_of(range)
   for index in indexes.start..indexes.end {
     invariant arena.has_same_bytes(old arena) and arena.has_only_gained(old arena)
-    invariant sliced.is_in_step(arena, Rope.new(), old arena)
     invariant if @is_in(old arena) {
       sliced.places() == @places()[range.start..@reached(index, range)]
     }
